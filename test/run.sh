@@ -1,0 +1,33 @@
+#!/bin/sh
+# Tests the output and exit codes of the built program, $PROGRAM. It runs in an empty folder.
+set -eu
+
+# Runs a command, saves what it prints in the files out and err, and checks its exit code.
+expect_exit() {
+  expected_code=$1
+  shift
+  code=0
+  "$@" > out 2> err || code=$?
+  if [ "$code" != "$expected_code" ]; then
+    echo "$*: expected exit code $expected_code, but got $code: $(cat err)"
+    exit 1
+  fi
+}
+
+expect_text() {
+  grep -qF -- "$2" "$1" || { echo "expected '$2' in $1, but got: $(cat "$1")"; exit 1; }
+}
+
+expect_exit 0 "$PROGRAM" -n 50 sh -c 'echo noise; echo ran >> count'
+[ "$(wc -l < count)" = 50 ]
+expect_text out '50 runs of: sh -c'
+[ "$(grep -cx noise out)" = 0 ]
+
+expect_exit 1 "$PROGRAM" -n 3 sh -c 'kill -9 $$'
+expect_text out '3 runs failed, starting with run 1 (signal 9)'
+
+expect_exit 2 "$PROGRAM" ./missing
+expect_text err "run 1 didn't start: no such file or folder"
+
+expect_exit 0 "$PROGRAM" --help
+expect_text out usage
