@@ -4,7 +4,8 @@ import exec
 import io
 import printf
 import system
-import ./measure { Halt }
+import ./export
+import ./measure { Halt, Session }
 import ./report
 
 type RunCount = Int where 1 <= it <= 1 << 56  // Any size but 0.
@@ -12,17 +13,21 @@ type RunCount = Int where 1 <= it <= 1 << 56  // Any size but 0.
 // Repeats a command, and explains its slowest runs.
 data Options {
   runs: RunCount = 2000,  // how many times to run it
+  csv: cli.File?,         // also save every run's timing and counters here
   program: cli.Setting,
   arguments: cli.Rest,
 }
 
 Options is cli.Cli {
-  runs as "-n --runs N", program as "PROGRAM", arguments as "ARGUMENT"
+  runs as "-n --runs N", csv as "--csv FILE", program as "PROGRAM", arguments as "ARGUMENT"
 }
 
 const some_runs_failed: u8 = 1
 const ended_early: u8 = 2
 const output_lost: u8 = 3
+
+// This is a failure so that an earlier CSV file isn't replaced by an empty one.
+type NothingMeasured { exit_code: u8 }
 
 // Writes the command as it could be typed in a shell.
 fn command_text(words: [Text]) -> Text {
@@ -48,21 +53,55 @@ fn complain(exit_code: u8, message: Str) -> u8 {
   io.report(exit_code, "slowruns: {system.unquoted_line(message)}")
 }
 
-fn main() -> u8 {
-  options = cli.read<Options>("slowruns") catch e { return cli.report(e) }
-  arguments = options.arguments.texts()
-  session = measure.repeat(exec.any_program(options.program.setting(), arguments), options.runs)
-
-  if not session.runs.is_empty() {
-    command = command_text([copy options.program.text()] + arguments)
-    io.write_stdout(report.text(command, session.runs)) catch e {
-      return complain(output_lost, "{e}")
-    }
-  }
-
+fn conclude(session: Session) -> u8 {
   if session.halt is some(halt) {
     return complain(ended_early, "run {session.runs.size + 1} {halt_text(halt)}")
   }
 
   if session.runs.any(run => run.has_failed()) { some_runs_failed } else { 0 }
+}
+
+// This doesn't fail, so that the CSV file is saved even if nobody is reading the report.
+fn print_report(text: Str) -> Bool {
+  io.write_stdout(text) catch e {
+    if e.reason is not :closed { _ = complain(output_lost, "{e}") }
+    return false
+  }
+
+  true
+}
+
+// Measures the command and prints the report. If a CSV file was asked for, passes it to `add_csv`.
+fn investigate(options: Options, add_csv: fn([u8]) fails io.Error) -> u8 {
+  arguments = options.arguments.texts()
+  session = measure.repeat(exec.any_program(options.program.setting(), arguments), options.runs)
+  if session.runs.is_empty() { fail NothingMeasured { exit_code: conclude(session) } }
+
+  command = command_text([copy options.program.text()] + arguments)
+  is_printed = print_report(report.text(command, session.runs))
+  if options.csv is not none {
+    add_csv(export.header())
+    for index, run in session.runs { add_csv(export.row(index + 1, run)) }
+  }
+
+  if is_printed { conclude(session) } else { output_lost }
+}
+
+fn investigate_and_save(options: Options) -> u8 {
+  file = options.csv else return investigate(options, _ => {})
+
+  // The file is begun first, so that a mistake in its name doesn't cost a whole session.
+  var exit_code: u8 = 0
+  io.save_or_print(file.path(), add => { exit_code = investigate(options, add) })
+  exit_code
+}
+
+fn main() -> u8 {
+  options = cli.read<Options>("slowruns") catch e { return cli.report(e) }
+  investigate_and_save(options) catch e {
+    match e {
+      NothingMeasured(failure) => failure.exit_code
+      io.Error(reason) => complain(output_lost, "{reason}")
+    }
+  }
 }

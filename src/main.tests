@@ -1,7 +1,7 @@
 // These tests run the real main on a simulated machine, whose clock is exact.
 import exec { Script }
 import sim
-import server/scenarios { CommandResult, run_command }
+import server/scenarios { CommandResult, read_file, run_command, write_file }
 
 fn with_tool(scene: fn()) {
   sim.set_max_delay(0ms)
@@ -44,6 +44,36 @@ test "a wrong command line runs nothing" with scenarios {
   with_tool(() => {
     expect run_command(each("", "-n 0 quote", "-n many quote", "--fast quote")).exit_code == 2
     expect Exec.calls.is_empty()
+  })
+}
+
+test "counters that the kernel doesn't give are left blank" with scenarios {
+  with_tool(() => {
+    write_file("/proc/self/io", "read_bytes: 4096\nwrite_bytes: 8192\n")
+    Exec.register("quote", Script { ..taking(2ms), resource_usage: (700, 50, none) })
+    expect run_command("-n 2 --csv runs.csv quote").exit_code == 0
+    expect read_file("runs.csv") == """
+      run,started_us,elapsed_us,cpu_us,exit_code,signal,command_wait_us,launcher_wait_us,machine_cpu_stall_us,minor_faults,major_faults,disk_read_kib,disk_written_kib,machine_disk_stall_us
+      1,0,2000,750,0,,,,,,,0,0,
+      2,2000,2000,750,0,,,,,,,0,0,
+
+      """
+  })
+}
+
+test "a CSV file that can't be written is noticed before the first run" with scenarios {
+  with_tool(() => {
+    expect run_command("--csv absent/runs.csv quote").exit_code == 3
+    expect Exec.calls.is_empty()
+  })
+}
+
+test "a session with no runs leaves an earlier CSV file alone" with scenarios {
+  with_tool(() => {
+    write_file("runs.csv", "earlier")
+    Exec.register("quote", Script { runnable: false })
+    expect run_command("--csv runs.csv quote").exit_code == 2
+    expect read_file("runs.csv") == "earlier"
   })
 }
 

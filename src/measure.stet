@@ -1,6 +1,7 @@
 // Runs the command again and again, one run at a time, and records each run.
 import exec
 import system
+import ./kernel
 import ./run { Ending, Micros, Run }
 
 // Why a session ended before its last run.
@@ -25,11 +26,15 @@ pub fn repeat(command: exec.Command, count: Size) -> Session {
   Session { runs }
 }
 
+// Nothing is read or printed while the clock runs, so that it times only the command.
 fn measure_run(command: exec.Command, origin: Int) -> Run {
+  var before = kernel.totals()
+  before.set(:launcher_wait, kernel.own_wait())
   start = Clock.monotonic_micros()
   child = start_child(command)
   outcome = Exec.wait(child)
   elapsed = Clock.monotonic_micros() - start
+  launcher_wait = kernel.own_wait()
 
   ending: Ending = match outcome {
     :exited(code) => :exited(code)
@@ -39,8 +44,19 @@ fn measure_run(command: exec.Command, origin: Int) -> Run {
     :closed | :malformed => panic("only this function waits for the child")
   }
 
+  // The total is read first. A thread can still be tidying up after its end is announced, and the
+  // other order would take that for the work of another thread.
+  :ok(user_time, system_time, _) = Exec.resource_usage(child) else panic("it isn't reaped yet")
+  cpu_time = user_time + system_time
+  first_thread = kernel.scheduling_of(Exec.pid(child))
   reap(child)
-  Run { started: start - origin, elapsed, ending }
+
+  var after = kernel.totals()
+  after.set(:launcher_wait, launcher_wait)
+  var readings = after.since(before)
+  readings.set(:command_wait, first_thread?.waiting)
+  is_one_thread = first_thread is some(thread) and cpu_time <= thread.running
+  Run { started: start - origin, elapsed, cpu_time, is_one_thread, ending, readings }
 }
 
 // The child stays in the process table after it ends, until `reap`. It leads a group, so that

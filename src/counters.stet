@@ -1,0 +1,40 @@
+// The operating system's counters that are recorded for each run.
+
+pub table Counter    | column: Str {
+  command_wait       | "command_wait_us"
+  launcher_wait      | "launcher_wait_us"
+  machine_cpu_stall  | "machine_cpu_stall_us"
+  minor_faults       | "minor_faults"
+  major_faults       | "major_faults"
+  disk_read          | "disk_read_kib"
+  disk_written       | "disk_written_kib"
+  machine_disk_stall | "machine_disk_stall_us"
+}
+
+const counter_count = Counter.all.size
+
+// A reading of each counter, or none for one that the kernel didn't give.
+pub data Readings { values: [Size?; counter_count] = [none; counter_count] }
+
+pub fn Readings.of(self, counter: Counter) -> Size? { @values[Int(counter)] }
+
+pub fn Readings.set(edit self, counter: Counter, value: Size?) { @values[Int(counter)] = value }
+
+// Returns how much each running total has grown. One that went backward can't be trusted.
+pub fn Readings.since(self, before: Readings) -> Readings {
+  var growth = Readings {}
+  for counter in Counter.all {
+    if @of(counter) is some(now) and before.of(counter) is some(then) {
+      growth.set(counter, Size.of(now - then))
+    }
+  }
+
+  growth
+}
+
+test "growth is known only if both totals are, and the second is no less" {
+  var before = Readings {}, after = Readings {}
+  before.values = [5, none, 5, 5, 5, none, none, none]
+  after.values = [9, 9, none, 4, 5, none, none, none]
+  expect after.since(before).values == [4, none, none, none, 0, none, none, none]
+}
