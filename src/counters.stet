@@ -1,14 +1,18 @@
 // The operating system's counters that are recorded for each run.
 
-pub table Counter    | column: Str {
-  command_wait       | "command_wait_us"
-  launcher_wait      | "launcher_wait_us"
-  machine_cpu_stall  | "machine_cpu_stall_us"
-  minor_faults       | "minor_faults"
-  major_faults       | "major_faults"
-  disk_read          | "disk_read_kib"
-  disk_written       | "disk_written_kib"
-  machine_disk_stall | "machine_disk_stall_us"
+pub type Unit = micros | faults | kib
+
+// The launcher is this program, which needs a processor to start the command and to see it end. A
+// stall is time in which some task, anywhere on the machine, was kept waiting.
+pub table Counter    | title: Str                  | unit: Unit | column: Str {
+  command_wait       | "command's processor wait"  | :micros    | "command_wait_us"
+  launcher_wait      | "launcher's processor wait" | :micros    | "launcher_wait_us"
+  machine_cpu_stall  | "machine's processor stall" | :micros    | "machine_cpu_stall_us"
+  minor_faults       | "minor page faults"         | :faults    | "minor_faults"
+  major_faults       | "major page faults"         | :faults    | "major_faults"
+  disk_read          | "read from disk"            | :kib       | "disk_read_kib"
+  disk_written       | "written to disk"           | :kib       | "disk_written_kib"
+  machine_disk_stall | "machine's disk stall"      | :micros    | "machine_disk_stall_us"
 }
 
 const counter_count = Counter.all.size

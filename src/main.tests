@@ -51,7 +51,9 @@ test "counters that the kernel doesn't give are left blank" with scenarios {
   with_tool(() => {
     write_file("/proc/self/io", "read_bytes: 4096\nwrite_bytes: 8192\n")
     Exec.register("quote", Script { ..taking(2ms), resource_usage: (700, 50, none) })
-    expect run_command("-n 2 --csv runs.csv quote").exit_code == 0
+    result = run_command("-n 2 --csv runs.csv quote")
+    expect result.exit_code == 0
+    expect result.stdout.contains("  major page faults           missing\n")
     expect read_file("runs.csv") == """
       run,started_us,elapsed_us,cpu_us,exit_code,signal,command_wait_us,launcher_wait_us,machine_cpu_stall_us,minor_faults,major_faults,disk_read_kib,disk_written_kib,machine_disk_stall_us
       1,0,2000,750,0,,,,,,,0,0,

@@ -1,5 +1,7 @@
 // Words the report.
 import unicode
+import ./baseline { Baseline }
+import ./counters { Counter }
 import ./ranks { Permille }
 import ./run { Ending, Micros, Run }
 
@@ -25,6 +27,14 @@ test time_text {
 
 fn runs_text(count: Int) -> Text {
   "{count.with_commas()} {if count == 1 { "run" } else { "runs" }}"
+}
+
+fn reading_text(counter: Counter, value: Size) -> Text {
+  match counter.unit {
+    :micros => time_text(value)
+    :faults => value.with_commas()
+    :kib => "{value.with_commas()} KiB"
+  }
 }
 
 fn ending_text(ending: Ending) -> Text {
@@ -61,8 +71,27 @@ fn timings(runs: [Run]) -> Text {
   "Elapsed time\n" + table_text([titles, values], labels: 0)
 }
 
+fn counter_row(counter: Counter, runs: [Run], baseline: Baseline) -> List<Text> {
+  usual = baseline.usual_for(counter) else return [counter.title, "missing"]
+  var row: List<Text> = [counter.title]
+  for value in [usual.median, usual.low, usual.high] { row.push(reading_text(counter, value)) }
+  missing = runs.count(run => run.readings.of(counter) is none)
+  if missing > 0 { row.push("missing in {runs_text(missing)}") }
+  row
+}
+
+fn typical_runs(runs: [Run], baseline: Baseline) -> Text {
+  count = runs.count(run => not baseline.is_slow(run))
+  var rows: List<List<Text>> = [["", "median", "usual from", "to"]]
+  rows.push(["elapsed time", time_text(baseline.elapsed)])
+  rows.push(["time on a processor", time_text(baseline.cpu_time)])
+  for counter in Counter.all { rows.push(counter_row(counter, runs, baseline)) }
+  "Typical: {runs_text(count)} took up to {time_text(baseline.slow_above)}\n"
+    + table_text(rows, labels: 1)
+}
+
 pub fn text(command: Str, runs: [Run]) -> Text {
   require not runs.is_empty()
 
-  [heading(command, runs), timings(runs)].join("\n")
+  [heading(command, runs), timings(runs), typical_runs(runs, Baseline.of(runs))].join("\n")
 }

@@ -1,0 +1,56 @@
+// Divides the runs into slow and typical ones, and describes the typical ones.
+import ./counters { Counter }
+import ./ranks { median, percentile }
+import ./run { Micros, Run }
+
+// A counter's readings in the typical runs: their 1st percentile, median and 99th percentile.
+pub data Usual { low: Size, median: Size, high: Size }
+
+pub type Baseline {
+  pub readonly slow_above: Micros,
+  pub readonly elapsed: Micros,   // the median of the typical runs
+  pub readonly cpu_time: Micros,  // likewise
+  usual: List<Usual?>,            // for each counter
+}
+  claim @elapsed <= @slow_above
+  claim @usual.size == Counter.all.size
+
+// The slowest run in a hundred is always slow. So is any other that's well clear of the ordinary
+// scatter, or a fault that hits more runs than that would pass for typical. The scatter is measured
+// from the median, so that the slow runs themselves don't widen it.
+fn slow_threshold(times: [Micros]) -> Micros {
+  require not times.is_empty()
+  claim median(times) <= result <= percentile(times, 990)
+
+  middle = median(times)
+  scatter = median(times.map(time => Size((time - middle).abs())))
+  min(percentile(times, 990), middle + max(6 * scatter, middle / 10))
+}
+
+fn usual_range(readings: [Size]) -> Usual? {
+  if readings.is_empty() { return none }
+  Usual { low: percentile(readings, 10), median: median(readings), high: percentile(readings, 990) }
+}
+
+pub fn Baseline.of(runs: [Run]) -> Baseline {
+  require not runs.is_empty()
+
+  slow_above = slow_threshold(runs.map(run => run.elapsed))
+  typical = runs.filter(run => run.elapsed <= slow_above)
+  Baseline {
+    slow_above,
+    elapsed: median(typical.map(run => run.elapsed)),
+    cpu_time: median(typical.map(run => run.cpu_time)),
+    usual: Counter.all.map(
+      counter => usual_range(typical.filter_map(run => run.readings.of(counter)))
+    ),
+  }
+}
+
+pub fn Baseline.is_slow(self, run: Run) -> Bool { run.elapsed > @slow_above }
+
+// Returns how much longer than a typical run this one took.
+pub fn Baseline.excess(self, run: Run) -> Micros { max(run.elapsed - @elapsed, 0) }
+
+// Returns none if no typical run has a reading of the counter.
+pub fn Baseline.usual_for(self, counter: Counter) -> Usual? { @usual[Int(counter)] }
