@@ -1,0 +1,140 @@
+// Estimates how much of a slow run's excess each counter accounts for, and names the likely cause.
+import ./baseline { Baseline }
+import ./counters { Counter }
+import ./run { Micros, Run }
+
+// A tie goes to the earlier cause. So the reading that a major fault does is put down to the fault.
+pub type Cause = processor | page_faults | disk
+
+// The most microseconds that one unit of a counter could plausibly cost, on a processor and off it.
+// Without these, one extra fault would explain any delay that it happened to fall in.
+data Rule { cause: Cause, working: Size, waiting: Size }
+
+table rule(counter: Counter) -> Rule {
+  :command_wait or :launcher_wait or :machine_cpu_stall => Rule { cause: :processor, working: 0, waiting: 1 }
+  :minor_faults                                         => Rule { cause: :page_faults, working: 25, waiting: 0 }
+  :major_faults                                         => Rule { cause: :page_faults, working: 200, waiting: 10_000 }
+  :disk_read or :disk_written                           => Rule { cause: :disk, working: 10, waiting: 250 }
+  :machine_disk_stall                                   => Rule { cause: :disk, working: 0, waiting: 1 }
+}
+
+pub fn cause_of(counter: Counter) -> Cause { rule(counter).cause }
+
+pub fn is_machine_wide(counter: Counter) -> Bool {
+  counter is :machine_cpu_stall | :machine_disk_stall
+}
+
+// The machine's stalls may be anybody's. They only count where the run could have had a part in
+// them that its own counters miss: the waits of its other threads and processes, or its waits for a
+// disk.
+fn could_affect(counter: Counter, run: Run) -> Bool {
+  match counter {
+    :machine_cpu_stall => not run.is_one_thread
+    :machine_disk_stall => [Counter.major_faults, :disk_read, :disk_written].any(traffic => {
+      run.readings.of(traffic) is some(amount) and amount > 0
+    })
+    else => true
+  }
+}
+
+// Returns how far the counter was above its median, or none unless it rose out of its usual range.
+fn rise(counter: Counter, run: Run, baseline: Baseline) -> Size? {
+  reading = try run.readings.of(counter)
+  usual = try baseline.usual_for(counter)
+  if reading <= usual.high { return none }
+  reading - usual.median
+}
+
+// Waits for a processor are measured, so that time isn't there for another counter to explain.
+fn time_spoken_for(counter: Counter, run: Run, baseline: Baseline) -> Int {
+  command = rise(:command_wait, run, baseline) else 0
+  launcher = rise(:launcher_wait, run, baseline) else 0
+  match counter {
+    :command_wait | :machine_cpu_stall => 0
+    :launcher_wait => command
+    else => command + launcher
+  }
+}
+
+fn cost(units: Size, price: F64, at_most: Micros) -> Micros {
+  claim result <= at_most
+
+  (F64(units) * price).round().to_int_clamped(0, at_most)
+}
+
+// A counter that rose in a run, and the most time that the rise could have cost it.
+data Suspect { rise: Size, room: Micros }
+
+fn suspect(counter: Counter, run: Run, baseline: Baseline) -> Suspect? {
+  units = try rise(counter, run, baseline)
+  if not could_affect(counter, run) { return none }
+
+  excess = baseline.excess(run)
+  working = (run.cpu_time - baseline.cpu_time).clamp(0, excess)
+  waiting = max(excess - working - time_spoken_for(counter, run, baseline), 0)
+  limits = rule(counter)
+  room = cost(units, F64(limits.working), working) + cost(units, F64(limits.waiting), waiting)
+  Suspect { rise: units, room }
+}
+
+// Fits time to rise by least absolute deviations, through zero, which is the median of their ratios
+// with each weighted by its rise. Returns none if there's nothing to fit.
+fn fitted_price(suspects: [Suspect]) -> F64? {
+  ratios = suspects.map(each => (F64(each.room) / F64(each.rise), F64(each.rise)))
+  var weight_left = ratios.sum(((_, weight)) => weight) / 2
+  for (ratio, weight) in ratios.sorted_by(((ratio, _)) => ratio) {
+    weight_left -= weight
+    if weight_left <= 0 { return ratio }
+  }
+
+  none
+}
+
+// The microseconds that one unit of each counter cost in this session, or none if it never rose.
+pub type Prices { per_unit: List<F64?> }
+  claim @per_unit.size == Counter.all.size
+
+// Typical runs are in the fit too, so a rise that usually does no harm is priced at nothing.
+pub fn Prices.fit(runs: [Run], baseline: Baseline) -> Prices {
+  per_unit = Counter.all.map(counter => {
+    if counter.unit is :micros { return some(1.0) }
+    fitted_price(runs.filter_map(run => suspect(counter, run, baseline)))
+  })
+
+  Prices { per_unit }
+}
+
+pub data Estimate { counter: Counter, time: Micros }
+
+fn estimate(counter: Counter, run: Run, baseline: Baseline, prices: Prices) -> Estimate? {
+  found = try suspect(counter, run, baseline)
+  time = cost(found.rise, try prices.per_unit[Int(counter)], found.room)
+  if time == 0 { none } else { Estimate { counter, time } }
+}
+
+// Returns the counters that account for some of the run's excess. Their times may overlap.
+pub fn estimates(run: Run, baseline: Baseline, prices: Prices) -> List<Estimate> {
+  Counter.all.filter_map(counter => estimate(counter, run, baseline, prices))
+}
+
+// A stall of the machine's includes the run's own waits, so it's an alternative and not an
+// addition.
+fn time_for(cause: Cause, found: [Estimate], is_machine: Bool) -> Int {
+  found
+    .filter(each => cause_of(each.counter) == cause and is_machine_wide(each.counter) == is_machine)
+    .sum(each => each.time)
+}
+
+// Returns the cause that accounts for most of the excess, or none if none accounts for half of it.
+pub fn likely_cause(found: [Estimate], excess: Micros) -> Cause? {
+  var likeliest: Cause? = none, most = 0
+  for cause in Cause.all {
+    time = min(max(time_for(cause, found, false), time_for(cause, found, true)), excess)
+    if time > most {
+      likeliest = cause
+      most = time
+    }
+  }
+
+  if 2 * most >= excess { likeliest } else { none }
+}
