@@ -1,0 +1,100 @@
+// Finds chains of events that are a whole number of periods apart.
+//
+// Each pair of nearby events proposes a period, which predicts where the next event will be. A
+// prediction that comes true is evidence, worth more the less likely it was by chance, and one that
+// doesn't is evidence against. This is a sequential likelihood ratio test, so chance alone takes a
+// chain's evidence up to e with a probability of about exp(-e) at most.
+
+// How often a real beat is expected to show on one of its ticks.
+const hit_rate = 0.8
+
+// How many of the events that follow an event are tried as the next tick.
+pub const partners = 16
+
+// Positions are times or run numbers, in rising order.
+pub data Track {
+  events: [F64],
+  chances: [F64],  // where an event could have been, which is at the start of any run
+  step: F64,       // the usual distance between chances
+  slack: F64,      // how far an event may be from its tick
+  drift: F64,      // further slack, as a share of the period
+}
+
+fn Track.tolerance(self, period: F64) -> F64 { @slack + @drift * period }
+
+pub data Link { event: Size, evidence: F64 }
+
+pub data Chain { links: List<Link>, period: F64, evidence: F64 }
+
+fn count_within(positions: [F64], middle: F64, reach: F64) -> F64 {
+  before = positions.partition_point(position => position < middle - reach)
+  F64(positions[before..].partition_point(position => position <= middle + reach))
+}
+
+// Returns the event that's nearest to a tick, if it's near enough.
+fn Track.event_at(self, tick: F64, period: F64) -> Size? {
+  next = @events.partition_point(position => position < tick)
+  is_earlier =
+    next == @events.size or (next > 0 and tick - @events[next - 1] < @events[next] - tick)
+  nearest = if is_earlier { next - 1 } else { next }
+  if (@events[nearest] - tick).abs() <= @tolerance(period) { nearest } else { none }
+}
+
+// The odds come from the period around the tick, so a noisy stretch earns little. They're counted
+// in chances and not in time: long slow runs crowd out the others, and that alone spaces them
+// evenly.
+fn Track.hit_evidence(self, tick: F64, period: F64) -> F64 {
+  events_per_chance =
+    count_within(@events, tick, period / 2) / count_within(@chances, tick, period / 2)
+  by_chance = events_per_chance * 2 * @tolerance(period) / @step
+  (hit_rate / min(by_chance, 1.0)).ln()
+}
+
+// Follows the period that two events propose, and returns the chain up to where it was strongest.
+// Each tick is predicted from the latest hit, since a job that sleeps between bursts keeps no grid.
+fn Track.follow(self, first: Size, second: Size) -> Chain {
+  var period = @events[second] - @events[first]
+  var links: List<Link> = [Link { event: first, evidence: 0 }, Link { event: second, evidence: 0 }]
+  var best = (links.size, period, 0.0)
+  var tick = @events[second], ticks = 1, evidence = 0.0
+
+  // It gives up after two misses at first, and after eight in a row once the chain is strong.
+  while period > 4 * @tolerance(period) and evidence > max(-3.0, best.2 - 12) {
+    tick += period
+    ticks += 1
+    if @event_at(tick, period) is some(event) {
+      link = Link { event, evidence: @hit_evidence(tick, period) }
+      links.push(link)
+      evidence += link.evidence
+      tick = @events[event]
+      period = (tick - @events[first]) / F64(ticks)
+      if evidence > best.2 { best = (links.size, period, evidence) }
+    } else {
+      evidence += (1 - hit_rate).ln()
+    }
+  }
+
+  links.truncate(best.0)
+  Chain { links, period: best.1, evidence: best.2 }
+}
+
+// Returns the chains with at least that much evidence. They overlap, since a beat also gives chains
+// at multiples of its period.
+pub fn find(track: Track, least_evidence: F64) -> List<Chain> {
+  var chains = List<Chain>()
+  var followed = Set<(Size, Size)>()  // Starting from one of these pairs would only find a tail.
+  for first in 0..track.events.size {
+    for second in first + 1..min(first + 1 + partners, track.events.size) {
+      if followed.has((first, second)) { continue }
+      chain = track.follow(first, second)
+      if chain.evidence < least_evidence { continue }
+      for at in 1..chain.links.size {
+        _ = followed.add((chain.links[at - 1].event, chain.links[at].event))
+      }
+
+      chains.push(chain)
+    }
+  }
+
+  chains
+}
