@@ -22,9 +22,10 @@ pub data Track {
 
 fn Track.tolerance(self, period: F64) -> F64 { @slack + @drift * period }
 
-pub data Link { event: Size, evidence: F64 }
+pub data Link { event: Size, evidence: F64 = 0 }
 
-pub data Chain { links: List<Link>, period: F64, evidence: F64 }
+// `ticks` is how many periods there are from the first link to the last.
+pub data Chain { links: List<Link>, period: F64, ticks: Int = 1, evidence: F64 = 0 }
 
 fn count_within(positions: [F64], middle: F64, reach: F64) -> F64 {
   before = positions.partition_point(position => position < middle - reach)
@@ -50,32 +51,38 @@ fn Track.hit_evidence(self, tick: F64, period: F64) -> F64 {
   (hit_rate / min(by_chance, 1.0)).ln()
 }
 
-// Follows the period that two events propose, and returns the chain up to where it was strongest.
-// Each tick is predicted from the latest hit, since a job that sleeps between bursts keeps no grid.
-fn Track.follow(self, first: Size, second: Size) -> Chain {
-  var period = @events[second] - @events[first]
-  var links: List<Link> = [Link { event: first, evidence: 0 }, Link { event: second, evidence: 0 }]
-  var best = (links.size, period, 0.0)
-  var tick = @events[second], ticks = 1, evidence = 0.0
+// Carries a chain on past its last link, forward or backward, as far as makes it strongest. Each
+// tick is predicted from the latest hit, since a job that sleeps between bursts keeps to no grid.
+fn Track.extend(self, edit chain: Chain) {
+  origin = @events[chain.links[0].event]
+  var tick = @events[chain.links[chain.links.size - 1].event]
+  direction = if tick < origin { -1.0 } else { 1.0 }
+  var period = chain.period, ticks = chain.ticks, evidence = chain.evidence
+  var best_size = chain.links.size
 
   // It gives up after two misses at first, and after eight in a row once the chain is strong.
-  while period > 4 * @tolerance(period) and evidence > max(-3.0, best.2 - 12) {
-    tick += period
+  while period > 4 * @tolerance(period) and evidence > max(-3.0, chain.evidence - 12) {
+    tick += direction * period
     ticks += 1
-    if @event_at(tick, period) is some(event) {
-      link = Link { event, evidence: @hit_evidence(tick, period) }
-      links.push(link)
-      evidence += link.evidence
-      tick = @events[event]
-      period = (tick - @events[first]) / F64(ticks)
-      if evidence > best.2 { best = (links.size, period, evidence) }
-    } else {
+    event = @event_at(tick, period) else {
       evidence += (1 - hit_rate).ln()
+      continue
+    }
+
+    link = Link { event, evidence: @hit_evidence(tick, period) }
+    chain.links.push(link)
+    evidence += link.evidence
+    tick = @events[event]
+    period = (tick - origin).abs() / F64(ticks)
+    if evidence > chain.evidence {
+      best_size = chain.links.size
+      chain.period = period
+      chain.ticks = ticks
+      chain.evidence = evidence
     }
   }
 
-  links.truncate(best.0)
-  Chain { links, period: best.1, evidence: best.2 }
+  chain.links.truncate(best_size)
 }
 
 // Returns the chains with at least that much evidence. They overlap, since a beat also gives chains
@@ -86,8 +93,15 @@ pub fn find(track: Track, least_evidence: F64) -> List<Chain> {
   for first in 0..track.events.size {
     for second in first + 1..min(first + 1 + partners, track.events.size) {
       if followed.has((first, second)) { continue }
-      chain = track.follow(first, second)
+      period = track.events[second] - track.events[first]
+      var chain = Chain { links: [Link { event: first }, Link { event: second }], period }
+      track.extend(edit chain)
       if chain.evidence < least_evidence { continue }
+
+      // One gap is a rough guess at the period, so earlier ticks may have failed to start a chain.
+      chain.links.reverse()
+      track.extend(edit chain)
+      chain.links.reverse()
       for at in 1..chain.links.size {
         _ = followed.add((chain.links[at - 1].event, chain.links[at].event))
       }

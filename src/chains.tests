@@ -18,6 +18,11 @@ test "an event may be off its tick by the slack, and no more" {
   expect strongest(positions) is none
 }
 
+test "a chain reaches back to a first gap that was misleading" {
+  positions = [2, 200, 402, 602, 802, 1002, 1202, 1402]
+  expect strongest(positions, slack: 3) == (200.0, copy positions[..])
+}
+
 test "a few even gaps aren't enough" {
   expect strongest([]) is none
   expect strongest([100]) is none

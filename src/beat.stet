@@ -1,0 +1,140 @@
+// Looks for slowdowns that recur at a fixed period.
+import ./chains { Track }
+import ./ranks
+import ./run { Run }
+
+// A beat keeps time, as a timer does, or counts runs, as a log does that's rotated when it's full.
+pub type Scale = time | runs
+
+// `period` is in microseconds or in runs. `members` are the indexes of its slow runs.
+pub data Beat { scale: Scale, period: F64, members: Set<Size> }
+
+// The chance that a session of random slowdowns is said to have a beat is at most about this.
+const false_alarm_rate = 0.01
+
+// - `slack` is in runs. A slowdown is only seen from the start of the run that it falls in, so the
+//   gap between two is uncertain by a run or so.
+// - `reach` joins slow runs into one burst if they're at most that many runs apart. Joining finds a
+//   job that slows several runs, but lets a stray slow run hide the start of one that doesn't.
+// - `handicap` makes up for that slack when searches compete, as the count of runs needs none.
+table Search   | scale: Scale | slack: F64 | drift: F64 | reach: Size | handicap: F64 {
+  counted      | :runs        | 0.5        | 0.0        | 0           | 0.0
+  timer        | :time        | 1.5        | 0.002      | 0           | 0.9
+  timer_bursts | :time        | 1.5        | 0.002      | 4           | 0.9
+  loose_bursts | :time        | 1.5        | 0.04       | 4           | 0.9
+}
+
+// A chain, in terms of runs. Each of its bursts has the evidence that it added.
+data Burst { first: Size, last: Size, evidence: F64 = 0 }
+data Candidate { search: Search, period: F64, bursts: List<Burst>, spare_evidence: F64, rank: F64 }
+
+fn bursts_of(indexes: [Size], reach: Size) -> List<Burst> {
+  var bursts = List<Burst>()
+  for index in indexes {
+    if edit bursts.last() is some(burst) and index - burst.last <= reach {
+      burst.last = index
+    } else {
+      bursts.push(Burst { first: index, last: index })
+    }
+  }
+
+  bursts
+}
+
+// Returns all the slow runs, then their slower half, and so on. A rare, heavy beat that's lost
+// among many light slowdowns stands out in one of the later lists.
+fn tiers(runs: [Run], slow: [Size]) -> List<List<Size>> {
+  var remaining = slow.sorted_by(index => -runs[index].elapsed)
+  var lists = List<List<Size>>()
+  while remaining.size >= 4 {
+    lists.push(remaining.sorted())
+    remaining.truncate(remaining.size.ceil_div(2))
+  }
+
+  lists
+}
+
+// Returns the median time from the start of one run to the start of the next.
+fn usual_spacing(runs: [Run]) -> F64 {
+  gaps = List.filled_by(runs.size - 1, i => Size(runs[i + 1].started - runs[i].started))
+  F64(max(ranks.median(gaps), 1))  // The clock can't show less than a microsecond.
+}
+
+fn candidates(search: Search, runs: [Run], lists: [List<Size>]) -> List<Candidate> {
+  (chances, step) = match search.scale {
+    :time => (runs.map(run => F64(run.started)), usual_spacing(runs))
+    :runs => (List.filled_by(runs.size, i => F64(i)), 1.0)
+  }
+
+  var found = List<Candidate>()
+  for indexes in lists {
+    bursts = bursts_of(indexes, search.reach)
+    events = bursts.map(burst => chances[burst.first])
+    track = Track { events, chances, step, slack: search.slack * step, drift: search.drift }
+
+    // The more periods are tried, the more evidence each needs.
+    tries = Search.all.size * lists.size * bursts.size * min(chains.partners, bursts.size)
+    needed = (F64(tries) / false_alarm_rate).ln()
+    for chain in chains.find(track, needed) {
+      found.push(Candidate {
+        search,
+        period: chain.period,
+        bursts: chain.links.map(link => Burst { ..bursts[link.event], evidence: link.evidence }),
+        spare_evidence: chain.evidence - needed,
+        rank: chain.evidence + search.handicap * F64(chain.links.size),
+      })
+    }
+  }
+
+  found
+}
+
+fn Beat.has_period(self, scale: Scale, period: F64) -> Bool {
+  margin = if scale is :time { 0.02 * @period } else { 0.0 }
+  @scale == scale and (@period - period).abs() <= margin
+}
+
+// Returns whether a beat in time already has a run for the tick that's nearest to this run.
+fn Beat.covers(self, runs: [Run], index: Size) -> Bool {
+  middle = F64(runs[index].started)
+  first = runs.partition_point(run => F64(run.started) < middle - @period / 2)
+  count = runs[first..].partition_point(run => F64(run.started) < middle + @period / 2)
+  for near in first..first + count {
+    if @members.has(near) { return true }
+  }
+
+  false
+}
+
+// Returns the beats, strongest first. `slow` has the indexes of the slow runs, and no run is a
+// member of two beats.
+pub fn find(runs: [Run], slow: [Size]) -> List<Beat> {
+  lists = tiers(runs, slow)
+  if lists.is_empty() { return [] }
+  found = Search.all.flat_map(search => candidates(search, runs, lists))
+
+  var unclaimed = Set.of(slow)
+  var beats = List<Beat>()
+  for candidate in found.sorted_by(each => -each.rank) {
+    // An echo of a stronger beat, as at twice its period, has little evidence of its own.
+    borrowed = candidate.bursts.filter(burst => not unclaimed.has(burst.first))
+    is_echo = borrowed.sum(burst => max(burst.evidence, 0.0)) > candidate.spare_evidence
+
+    // A beat that pauses, or hits several runs in a row, is found in pieces that share a period.
+    (scale, period) = (candidate.search.scale, candidate.period)
+    if not is_echo and not beats.any(beat => beat.has_period(scale, period)) {
+      beats.push(Beat { scale, period, members: Set() })
+    }
+
+    edit beat = beats.first_where(each => each.has_period(scale, period)) else continue
+    for burst in candidate.bursts {
+      // An echo with more slack can still fill in a tick that came late.
+      if is_echo and (scale is :runs or beat.covers(runs, burst.first)) { continue }
+      for index in burst.first..=burst.last {
+        if unclaimed.swap_remove(index) { _ = beat.members.add(index) }
+      }
+    }
+  }
+
+  beats
+}

@@ -1,0 +1,106 @@
+import random
+
+// A made-up session, whose runs take 0.9 to 1.1 ms and are 0.1 ms apart.
+data Plan {
+  count: Size = 3000,
+  noise: F64 = 0,  // the share of runs that are slow at random
+  noise_delay: Size = 2000,
+  noise_spread: Size = 2000,
+  is_stormy: Bool = false,  // whether the noise comes and goes
+  timers: List<Size> = [],  // periods in microseconds
+  every: Size? = none,      // a period in runs
+}
+
+data Trial { beats: List<Beat>, planted: List<Size> }
+
+fn trial(plan: Plan, seed: Int) -> Trial {
+  var rng = random.new(seed)
+  var runs = List<Run>(), slow = List<Size>(), planted = List<Size>()
+  var now = 0, is_calm = false
+  var ticks = plan.timers.map(period => rng.below(period))
+  for index in 0..plan.count {
+    var elapsed = 900 + rng.below(201)
+    var is_planted = plan.every is some(every) and index % every == every - 1
+    for at, edit tick in ticks {
+      while tick < now + elapsed {
+        tick += plan.timers[at]
+        is_planted = true
+      }
+    }
+
+    if plan.is_stormy and rng.below(100) == 0 { is_calm = not is_calm }
+    is_noise = not is_calm and rng.float() < plan.noise
+    if is_noise {
+      elapsed += plan.noise_delay + rng.below(plan.noise_spread + 1)
+    }
+
+    if is_planted {
+      elapsed += 5000
+      planted.push(index)
+    }
+
+    if is_noise or is_planted { slow.push(index) }
+    runs.push(Run { started: now, elapsed })
+    now += elapsed + 100
+  }
+
+  Trial { beats: find(runs, slow), planted }
+}
+
+// Returns each beat's period, to the nearest millisecond or run.
+fn Trial.periods(self) -> List<Text> {
+  @beats
+    .map(beat => match beat.scale {
+      :time => "{(beat.period / 1000).round()} ms"
+      :runs => "{beat.period} runs"
+    })
+    .sorted()
+}
+
+test "a timer is found with its period, and all its runs" {
+  period = each(20, 100, 500)
+  result = trial(Plan { timers: [period * 1000] }, each(0..5))
+  expect result.periods() == ["{period} ms"]
+  expect result.beats[0].members.keys().sorted() == result.planted
+}
+
+test "a count of runs is found with its period, and all its runs" {
+  period = each(3, 5, 50, 400)
+  result = trial(Plan { count: 2400, every: period }, 1)
+  expect result.periods() == ["{period} runs"]
+  expect result.beats[0].members.keys().sorted() == result.planted
+}
+
+test "a timer is found among several times as many random slow runs" {
+  result = trial(Plan { timers: [250_000], noise: 0.03 }, each(0..10))
+  expect result.periods() == ["250 ms"]
+  expect result.planted.count(index => not result.beats[0].members.has(index)) <= 1
+}
+
+test "two beats are told apart" {
+  expect trial(Plan { timers: [70_000, 190_000] }, each(0..5)).periods() == ["190 ms", "70 ms"]
+}
+
+test "a beat in time is told from one in runs" {
+  result = trial(Plan { timers: [130_000], every: 170, noise: 0.005 }, each(0..5))
+  expect result.periods() == ["130 ms", "170 runs"]
+}
+
+// Long delays of one length space the slow runs almost evenly, though each comes by chance.
+test "random slow runs have no beat" {
+  set_time_limit(120s)
+  (noise_delay, noise_spread) = each((500, 3000), (50_000, 0))
+  plan = Plan {
+    count: 1000,
+    noise: each(0.01, 0.1, 0.4),
+    is_stormy: each(false, true),
+    noise_delay,
+    noise_spread,
+  }
+
+  for seed in 0..10 { expect trial(plan, seed).beats.is_empty() }
+}
+
+test "a session with few runs has no beat" {
+  expect trial(Plan { count: each(0..6), noise: 1 }, 1).beats.is_empty()
+}
