@@ -1,18 +1,31 @@
 // Lays out every run as CSV. No cell can hold a comma or a quote.
+import ./analysis { Analysis }
 import ./counters { Counter }
 import ./run { Run }
 
-pub fn header() -> Text {
+fn header() -> Text {
   columns = Counter.all.map(counter => counter.column).join(",")
-  "run,started_us,elapsed_us,cpu_us,exit_code,signal,{columns}\n"
+  "run,group,beat,started_us,elapsed_us,cpu_us,exit_code,signal,{columns}\n"
 }
 
-pub fn row(number: Int, run: Run) -> Text {
+fn row(number: Int, group: Str, beat: Size?, run: Run) -> Text {
   ending = match run.ending {
     :exited(code) => "{code},"
     :killed(signal) => ",{signal}"
   }
 
   cells = Counter.all.map(counter => run.readings.of(counter).map(value => "{value}") else "")
-  "{number},{run.started},{run.elapsed},{run.cpu_time},{ending},{cells.join(",")}\n"
+  beat_number = beat.map(index => "{index + 1}") else ""
+  "{number},{group},{beat_number},{run.started},{run.elapsed},{run.cpu_time},{ending},{cells.join(",")}\n"
+}
+
+pub fn write<E>(runs: [Run], analysis: Analysis, add: fn([u8]) fails E) {
+  add(header())
+  verdicts = Map.of(analysis.slow, each => (each.index, (each.group, each.beat)))
+  for index, run in runs {
+    match verdicts.get(index) {
+      some((group, beat)) => add(row(index + 1, group.name, beat, run))
+      none => add(row(index + 1, "typical", none, run))
+    }
+  }
 }

@@ -4,6 +4,7 @@ import exec
 import io
 import printf
 import system
+import ./analysis { Analysis }
 import ./export
 import ./measure { Halt, Session }
 import ./report
@@ -13,7 +14,7 @@ type RunCount = Int where 1 <= it <= 1 << 56  // Any size but 0.
 // Repeats a command, and explains its slowest runs.
 data Options {
   runs: RunCount = 2000,  // how many times to run it
-  csv: cli.File?,         // also save every run's timing and counters here
+  csv: cli.File?,         // also save every run's timing, counters and group here
   program: cli.Setting,
   arguments: cli.Rest,
 }
@@ -78,11 +79,9 @@ fn investigate(options: Options, add_csv: fn([u8]) fails io.Error) -> u8 {
   if session.runs.is_empty() { fail NothingMeasured { exit_code: conclude(session) } }
 
   command = command_text([copy options.program.text()] + arguments)
-  is_printed = print_report(report.text(command, session.runs))
-  if options.csv is not none {
-    add_csv(export.header())
-    for index, run in session.runs { add_csv(export.row(index + 1, run)) }
-  }
+  analysis = Analysis.of(session.runs)
+  is_printed = print_report(report.text(command, session.runs, analysis))
+  if options.csv is not none { export.write(session.runs, analysis, add_csv) }
 
   if is_printed { conclude(session) } else { output_lost }
 }

@@ -55,11 +55,27 @@ test "counters that the kernel doesn't give are left blank" with scenarios {
     expect result.exit_code == 0
     expect result.stdout.contains("  major page faults           missing\n")
     expect read_file("runs.csv") == """
-      run,started_us,elapsed_us,cpu_us,exit_code,signal,command_wait_us,launcher_wait_us,machine_cpu_stall_us,minor_faults,major_faults,disk_read_kib,disk_written_kib,machine_disk_stall_us
-      1,0,2000,750,0,,,,,,,0,0,
-      2,2000,2000,750,0,,,,,,,0,0,
+      run,group,beat,started_us,elapsed_us,cpu_us,exit_code,signal,command_wait_us,launcher_wait_us,machine_cpu_stall_us,minor_faults,major_faults,disk_read_kib,disk_written_kib,machine_disk_stall_us
+      1,typical,,0,2000,750,0,,,,,,,0,0,
+      2,typical,,2000,2000,750,0,,,,,,,0,0,
 
       """
+  })
+}
+
+test "the CSV file names each slow run's group and beat" with scenarios {
+  with_tool(() => {
+    for number in 1..=120 {
+      Exec.register_once("quote", taking(if number % 10 == 0 or number == 3 { 9ms } else { 2ms }))
+    }
+
+    expect run_command("-n 120 --csv runs.csv quote").exit_code == 0
+    saved = read_file("runs.csv") else panic("it succeeded")
+    lines = saved.lines()
+    expect lines.size == 121
+    expect lines[3].starts_with("3,unexplained,,4000,9000,")
+    expect lines[4].starts_with("4,typical,,13000,2000,")
+    expect lines.count(line => line.contains("0,beat,1,")) == 12
   })
 }
 

@@ -1,5 +1,6 @@
 // Words the report.
 import unicode
+import ./analysis { Analysis }
 import ./baseline { Baseline }
 import ./counters { Counter }
 import ./ranks { Permille }
@@ -90,8 +91,8 @@ fn typical_runs(runs: [Run], baseline: Baseline) -> Text {
     + table_text(rows, labels: 1)
 }
 
-pub fn text(command: Str, runs: [Run]) -> Text {
+pub fn text(command: Str, runs: [Run], analysis: Analysis) -> Text {
   require not runs.is_empty()
 
-  [heading(command, runs), timings(runs), typical_runs(runs, Baseline.of(runs))].join("\n")
+  [heading(command, runs), timings(runs), typical_runs(runs, analysis.baseline)].join("\n")
 }

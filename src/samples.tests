@@ -14,3 +14,22 @@ pub fn sample(elapsed: Micros, readings: [(Counter, Size)] = [], cpu_time: Micro
 pub fn ordinary(count: Size) -> List<Run> {
   List.filled_by(count, i => sample(1000, [(:minor_faults, 50 + i % 3), (:command_wait, i % 21)]))
 }
+
+// A session of 1,000 runs with something for each group. Every 100th run is slow, and one of those
+// also waits for a processor.
+pub fn mixed_session() -> List<Run> {
+  var runs = ordinary(1000)
+  for index in 99..1000 by 100 { runs[index] = sample(3000 + index) }
+  runs[0] = sample(21_000, [(:major_faults, 6), (:disk_read, 512)], cpu_time: 1800)
+  runs[142] = sample(9000, [(:command_wait, 4010), (:launcher_wait, 3500)])
+  runs[399] = sample(5000, [(:command_wait, 3910)])
+  runs[517] = sample(7000, [(:machine_disk_stall, 5000), (:disk_written, 4)])
+  runs[871] = sample(12_000, [(:minor_faults, 61)], cpu_time: 11_000)
+  var now = 0
+  for edit run in runs {
+    run.started = now
+    now += run.elapsed + 100
+  }
+
+  runs
+}

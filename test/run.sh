@@ -34,7 +34,7 @@ expect_text out usage
 
 # Every counter that belongs to the command itself is read from the real kernel.
 expect_exit 0 "$PROGRAM" -n 3 --csv runs.csv dd if=/dev/zero of=/dev/null bs=1M count=1
-[ "$(awk -F, 'NR > 1 && $7 != "" && $8 != "" && $10 > 256 && $11 != ""' runs.csv | wc -l)" = 3 ]
+[ "$(awk -F, 'NR > 1 && $9 != "" && $10 != "" && $12 > 256 && $13 != ""' runs.csv | wc -l)" = 3 ]
 
 "$PROGRAM" -n 3 --csv kept.csv true > /dev/full 2> err && exit 1
 [ "$(wc -l < kept.csv)" = 4 ]
