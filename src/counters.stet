@@ -10,8 +10,8 @@ pub table Counter    | title: Str                  | unit: Unit | column: Str {
   machine_cpu_stall  | "machine's processor stall" | :micros    | "machine_cpu_stall_us"
   minor_faults       | "minor page faults"         | :faults    | "minor_faults"
   major_faults       | "major page faults"         | :faults    | "major_faults"
-  disk_read          | "read from disk"            | :kib       | "disk_read_kib"
-  disk_written       | "written to disk"           | :kib       | "disk_written_kib"
+  disk_read          | "disk reads"                | :kib       | "disk_read_kib"
+  disk_written       | "disk writes"               | :kib       | "disk_written_kib"
   machine_disk_stall | "machine's disk stall"      | :micros    | "machine_disk_stall_us"
 }
 

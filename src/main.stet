@@ -14,13 +14,18 @@ type RunCount = Int where 1 <= it <= 1 << 56  // Any size but 0.
 // Repeats a command, and explains its slowest runs.
 data Options {
   runs: RunCount = 2000,  // how many times to run it
+  examples: Size = 3,     // how many runs to show from each group
   csv: cli.File?,         // also save every run's timing, counters and group here
   program: cli.Setting,
   arguments: cli.Rest,
 }
 
 Options is cli.Cli {
-  runs as "-n --runs N", csv as "--csv FILE", program as "PROGRAM", arguments as "ARGUMENT"
+  runs as "-n --runs N",
+  examples as "--examples N",
+  csv as "--csv FILE",
+  program as "PROGRAM",
+  arguments as "ARGUMENT"
 }
 
 const some_runs_failed: u8 = 1
@@ -80,7 +85,7 @@ fn investigate(options: Options, add_csv: fn([u8]) fails io.Error) -> u8 {
 
   command = command_text([copy options.program.text()] + arguments)
   analysis = Analysis.of(session.runs)
-  is_printed = print_report(report.text(command, session.runs, analysis))
+  is_printed = print_report(report.text(command, session.runs, analysis, options.examples))
   if options.csv is not none { export.write(session.runs, analysis, add_csv) }
 
   if is_printed { conclude(session) } else { output_lost }

@@ -20,6 +20,7 @@ test "the first run and failed runs stay in the timings" with scenarios {
     expect result.stdout.starts_with("""
       10 runs of: quote -n EUR
       1 run failed, starting with run 2 (exit code 7). Failed runs count like any other.
+      That's too few to show the one run in a hundred.
 
       Elapsed time
              min       p50       p90         p99       p99.9         max

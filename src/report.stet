@@ -1,7 +1,9 @@
 // Words the report.
 import unicode
-import ./analysis { Analysis }
+import ./analysis { Analysis, Group, SlowRun }
 import ./baseline { Baseline }
+import ./beat { Beat }
+import ./blame { Estimate }
 import ./counters { Counter }
 import ./ranks { Permille }
 import ./run { Ending, Micros, Run }
@@ -62,6 +64,7 @@ fn heading(command: Str, runs: [Run]) -> Text {
     text += "({ending_text(runs[first].ending)}). Failed runs count like any other.\n"
   }
 
+  if runs.size < 100 { text += "That's too few to show the one run in a hundred.\n" }
   text
 }
 
@@ -91,8 +94,108 @@ fn typical_runs(runs: [Run], baseline: Baseline) -> Text {
     + table_text(rows, labels: 1)
 }
 
-pub fn text(command: Str, runs: [Run], analysis: Analysis) -> Text {
+fn period_text(beat: Beat) -> Text {
+  match beat.scale {
+    :time => "every {(beat.period / 1000).to_fixed(1)} ms"
+    :runs => "every {beat.period.to_fixed(0)} runs"
+  }
+}
+
+fn lost_time(slow: [SlowRun], runs: [Run], baseline: Baseline) -> Micros {
+  slow.sum(each => baseline.excess(runs[each.index]))
+}
+
+// Returns the groups that have runs, starting with the one that lost the most time.
+fn groups_by_loss(runs: [Run], analysis: Analysis) -> List<Group> {
+  Group.all
+    .filter(group => not analysis.members(group).is_empty())
+    .sorted_by(group => -lost_time(analysis.members(group), runs, analysis.baseline))
+}
+
+fn summary(runs: [Run], analysis: Analysis) -> Text {
+  limit = time_text(analysis.baseline.slow_above)
+  if analysis.slow.is_empty() { return "Slow: no run took over {limit}\n" }
+
+  total = lost_time(analysis.slow, runs, analysis.baseline)
+  var rows: List<List<Text>> = [["likely cause", "runs", "total excess", "share"]]
+  for group in groups_by_loss(runs, analysis) {
+    members = analysis.members(group)
+    lost = lost_time(members, runs, analysis.baseline)
+    share = (100 * F64(lost) / F64(total)).to_fixed(0)
+    rows.push([group.title, members.size.with_commas(), time_text(lost), "{share}%"])
+  }
+
+  "Slow: {runs_text(analysis.slow.size)} took over {limit}\n" + table_text(rows, labels: 1)
+}
+
+fn beat_line(index: Size, analysis: Analysis) -> Text {
+  members = analysis.slow.filter(each => each.beat == index)
+  shares = Group.all.filter_map(group => {
+    count = members.count(each => each.group == group)
+    if count == 0 { return none }
+    "{count.with_commas()} {if group is :beat { "with no counter to blame" } else { group.title }}"
+  })
+
+  "Beat {index + 1}, {period_text(analysis.beats[index])}: {runs_text(members.size)} "
+    + "({shares.join(", ")})\n"
+}
+
+fn beats(analysis: Analysis) -> Text {
+  if analysis.beats.is_empty() { return "No beat was found.\n" }
+  List.filled_by(analysis.beats.size, index => beat_line(index, analysis)).join("")
+}
+
+fn estimate_line(estimate: Estimate, run: Run, baseline: Baseline) -> Text {
+  counter = estimate.counter
+  reading = run.readings.of(counter) else panic("only a counter that was read has an estimate")
+  usual = baseline.usual_for(counter) else panic("an estimate needs a usual range")
+  "    about {time_text(estimate.time)} from {counter.title}: {reading_text(counter, reading)}, "
+    + "usually up to {reading_text(counter, usual.high)}\n"
+}
+
+fn example(slow: SlowRun, run: Run, baseline: Baseline) -> Text {
+  var text = "  run {slow.index + 1}, at {(F64(run.started) / 1e6).to_fixed(3)} s, "
+  text += "took {time_text(run.elapsed)} ({time_text(baseline.excess(run))} excess)"
+  if slow.beat is some(index) { text += ", on beat {index + 1}" }
+  if run.has_failed() { text += ", and failed with {ending_text(run.ending)}" }
+  text += "\n"
+  for estimate in slow.estimates.sorted_by(each => -each.time) {
+    text += estimate_line(estimate, run, baseline)
+  }
+
+  // With no counter to blame, this is the best clue to whether the command computed or slept.
+  if slow.group is :beat | :unexplained {
+    text += "    spent {time_text(run.cpu_time)} on a processor, typically {time_text(baseline.cpu_time)}\n"
+  }
+
+  text
+}
+
+fn group_examples(group: Group, runs: [Run], analysis: Analysis, count: Size) -> Text {
+  members = analysis.members(group).sorted_by(each => -runs[each.index].elapsed)
+  shown = members.first_items(count)
+  extent = if shown.size < members.size { "the slowest {shown.size} of " } else { "" }
+  title = group.title[..1].upper_ascii() + group.title[1..]
+  "{title}: {extent}{runs_text(members.size)}\n"
+    + shown.map(each => example(each, runs[each.index], analysis.baseline)).join("")
+}
+
+// Shows up to `examples` runs of each group.
+pub fn text(command: Str, runs: [Run], analysis: Analysis, examples: Size) -> Text {
   require not runs.is_empty()
 
-  [heading(command, runs), timings(runs), typical_runs(runs, analysis.baseline)].join("\n")
+  var sections: List<Text> = [
+    heading(command, runs),
+    timings(runs),
+    typical_runs(runs, analysis.baseline),
+    summary(runs, analysis),
+  ]
+  if not analysis.slow.is_empty() { sections.push(beats(analysis)) }
+  if examples > 0 {
+    for group in groups_by_loss(runs, analysis) {
+      sections.push(group_examples(group, runs, analysis, examples))
+    }
+  }
+
+  sections.join("\n")
 }
