@@ -3,7 +3,9 @@ import cli
 import exec
 import io
 import printf
+import sockets
 import system
+import unix { SignalKind }
 import ./analysis { Analysis }
 import ./export
 import ./measure { Halt, Session }
@@ -51,7 +53,7 @@ fn halt_text(halt: Halt) -> Text {
     :not_runnable => "didn't start: the program is neither a binary nor a script with a #! line"
     :not_started(cause) => "didn't start: {cause}"
     :needs_terminal => "was given up, because it stopped to use the terminal"
-    :interrupted(after) => "was interrupted after {report.time_text(after)}"
+    :interrupted(after) => "was interrupted after {report.time_text(after)}, so it has no timing"
   }
 }
 
@@ -78,9 +80,15 @@ fn print_report(text: Str) -> Bool {
 }
 
 // Measures the command and prints the report. If a CSV file was asked for, passes it to `add_csv`.
-fn investigate(options: Options, add_csv: fn([u8]) fails io.Error) -> u8 {
+// Sets `signal` if one ended the session.
+fn investigate(options: Options, edit signal: SignalKind?, add_csv: fn([u8]) fails io.Error) -> u8 {
   arguments = options.arguments.texts()
-  session = measure.repeat(exec.any_program(options.program.setting(), arguments), options.runs)
+  program = exec.any_program(options.program.setting(), arguments)
+
+  // A signal ends the session early, and the runs that were finished still get their report.
+  (session, received) =
+    sockets.until_signal([:int, :term, :hup], 5s, () => measure.repeat(program, options.runs))
+  signal = received
   if session.runs.is_empty() { fail NothingMeasured { exit_code: conclude(session) } }
 
   command = command_text([copy options.program.text()] + arguments)
@@ -91,21 +99,26 @@ fn investigate(options: Options, add_csv: fn([u8]) fails io.Error) -> u8 {
   if is_printed { conclude(session) } else { output_lost }
 }
 
-fn investigate_and_save(options: Options) -> u8 {
-  file = options.csv else return investigate(options, _ => {})
+fn investigate_and_save(options: Options, edit signal: SignalKind?) -> u8 {
+  file = options.csv else return investigate(options, edit signal, _ => {})
 
   // The file is begun first, so that a mistake in its name doesn't cost a whole session.
   var exit_code: u8 = 0
-  io.save_or_print(file.path(), add => { exit_code = investigate(options, add) })
+  io.save_or_print(file.path(), add => { exit_code = investigate(options, edit signal, add) })
   exit_code
 }
 
 fn main() -> u8 {
   options = cli.read<Options>("slowruns") catch e { return cli.report(e) }
-  investigate_and_save(options) catch e {
+  var signal: SignalKind? = none
+  exit_code = investigate_and_save(options, edit signal) catch e {
     match e {
       NothingMeasured(failure) => failure.exit_code
       io.Error(reason) => complain(output_lost, "{reason}")
     }
   }
+
+  // Shells expect a program to end by the signal that it received.
+  if signal is some(received) { Signals.exit_with_signal(received) }
+  exit_code
 }

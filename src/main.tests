@@ -1,7 +1,7 @@
 // These tests run the real main on a simulated machine, whose clock is exact.
 import exec { Script }
 import sim
-import server/scenarios { CommandResult, read_file, run_command, write_file }
+import server/scenarios { CommandResult, read_file, run_command, start_command, write_file }
 
 fn with_tool(scene: fn()) {
   sim.set_max_delay(0ms)
@@ -28,6 +28,22 @@ test "the first run and failed runs stay in the timings" with scenarios {
 
       """)
     expect Exec.calls == List.filled(10, ["quote", "-n", "EUR"])
+  })
+}
+
+test "a signal gets a report of the finished runs, and names the one that was cut short"
+    with scenarios {
+  with_tool(() => {
+    Exec.register("quote", taking(1h))
+    for _ in 0..3 { Exec.register_once("quote", taking(2ms)) }
+    process = start_command("--csv runs.csv quote")
+    scenarios.wait(1s)
+    process.signal(:int)
+    expect process.wait_for_exit(1m) == 130
+    expect process.stdout().starts_with("3 runs of: quote\n")
+    expect process.stderr()
+      == "slowruns: run 4 was interrupted after 994.000 ms, so it has no timing\n"
+    expect read_file("runs.csv")?.lines().size == 4
   })
 }
 

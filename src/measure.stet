@@ -1,8 +1,12 @@
 // Runs the command again and again, one run at a time, and records each run.
 import exec
 import system
+import tasks
 import ./kernel
 import ./run { Ending, Micros, Run }
+
+// How long an interrupted command has to clean up before it's killed.
+const stop_grace = 2s
 
 // Why a session ended before its last run.
 pub type Halt =
@@ -40,7 +44,10 @@ fn measure_run(command: exec.Command, origin: Int) -> Run {
     :exited(code) => :exited(code)
     :killed(signal) => :killed(signal)
     :stopped(_) => fail Halt.needs_terminal
-    :canceled | :timed_out => fail Halt.interrupted(elapsed)
+    :canceled | :timed_out => {
+      _ = exec.stop(child, :term, stop_grace)
+      fail Halt.interrupted(elapsed)
+    }
     :closed | :malformed => panic("only this function waits for the child")
   }
 
@@ -68,11 +75,16 @@ fn start_child(command: exec.Command) -> exec.Child {
       child
     }
     :not_runnable => fail Halt.not_runnable
-    :failed(cause) => fail Halt.not_started(cause)
+    :failed(cause) => fail if tasks.is_canceled() {
+      Halt.interrupted(0)
+    } else {
+      Halt.not_started(cause)
+    }
   }
 }
 
+// The faults and disk traffic of a child only show once it's reaped, so a signal mustn't skip this.
 fn reap(child: exec.Child) {
   Exec.defer_reaping(child, false)
-  _ = exec.wait_for_end(child)
+  _ = tasks.uncanceled(forever, () => exec.wait_for_end(child))
 }

@@ -38,3 +38,23 @@ expect_exit 0 "$PROGRAM" -n 3 --csv runs.csv dd if=/dev/zero of=/dev/null bs=1M 
 
 "$PROGRAM" -n 3 --csv kept.csv true > /dev/full 2> err && exit 1
 [ "$(wc -l < kept.csv)" = 4 ]
+
+# A signal stops the command along with what it started, and the finished runs are still reported.
+"$PROGRAM" sh -c '[ -e once ] && { sleep 60 & echo $! > sleeper; wait; }; touch once' > out 2> err &
+session=$!
+for _ in $(seq 300); do [ -s sleeper ] || sleep 0.1; done
+kill -TERM "$session"
+code=0
+wait "$session" || code=$?
+[ "$code" = 143 ]
+expect_text out '1 run of: sh -c'
+expect_text err 'run 2 was interrupted after'
+is_sleeping() { grep -qs '(sleep) [RS]' "/proc/$(cat sleeper)/stat"; }
+for _ in $(seq 100); do if is_sleeping; then sleep 0.1; fi; done
+if is_sleeping; then echo 'the command was left running'; exit 1; fi
+
+# A command that stops for the terminal would otherwise hang the session.
+expect_exit 2 "$PROGRAM" python3 -c 'import os, signal
+signal.signal(signal.SIGTTIN, signal.SIG_DFL)
+os.kill(os.getpid(), signal.SIGTTIN)'
+expect_text err 'stopped to use the terminal'
