@@ -1,0 +1,134 @@
+#!/usr/bin/env python3
+"""Plants real slowdowns, and checks that the built program, $PROGRAM, finds each.
+
+Every session is also checked against the rules in NOTES.md, from its report and CSV file alone.
+The machine adds slow runs of its own, so a test asks only about the runs that it planted.
+"""
+import collections
+import csv
+import os
+import re
+import subprocess
+import sys
+
+COUNTERS = {
+    "processor": ["command_wait_us", "launcher_wait_us", "machine_cpu_stall_us"],
+    "page_faults": ["minor_faults", "major_faults"],
+    "disk": ["disk_read_kib", "disk_written_kib", "machine_disk_stall_us"],
+}
+
+
+def percentile(values, permille):
+    return sorted(values)[max(-(-permille * len(values) // 1000), 1) - 1]
+
+
+def times_in(text):
+    return [int(re.sub("[,.]", "", time)) for time in re.findall(r"([\d,.]+) ms", text)]
+
+
+def check_rules(report, runs, count):
+    assert [int(run["run"]) for run in runs] == list(range(1, count + 1))
+    times = [int(run["elapsed_us"]) for run in runs]
+    shown = times_in(re.search(r"p99.9 +max\n(.*)", report)[1])
+    assert shown == [percentile(times, share) for share in (0, 500, 900, 990, 999, 1000)]
+
+    [limit] = times_in(re.search("Slow: .*", report)[0])
+    typical = [run for run in runs if run["group"] == "typical"]
+    assert typical == [run for run in runs if int(run["elapsed_us"]) <= limit]
+    group_sizes = re.findall(r"^  [a-z ]+ ([\d,]+) .*%$", report, re.MULTILINE)
+    assert sum(int(size.replace(",", "")) for size in group_sizes) == count - len(typical)
+
+    usual = {}
+    for column in sum(COUNTERS.values(), []):
+        if readings := [int(run[column]) for run in typical if run[column]]:
+            usual[column] = percentile(readings, 990)
+    for run in runs:
+        if columns := COUNTERS.get(run["group"]):
+            assert any(run[c] and c in usual and int(run[c]) > usual[c] for c in columns), run
+
+
+def session(count, *command):
+    arguments = [os.environ["PROGRAM"], "-n", str(count), "--csv", "runs.csv", *command]
+    report = subprocess.run(arguments, check=True, stdout=subprocess.PIPE, text=True).stdout
+    print(report)
+    with open("runs.csv") as file:
+        runs = list(csv.DictReader(file))
+    check_rules(report, runs, count)
+    return report, runs
+
+
+def planted_session(numbers, action):
+    """Runs a script 400 times, which does `action` only in the runs with those numbers."""
+    with open("count", "w") as file:
+        file.write("1\n")
+    cases = "|".join(map(str, numbers))
+    script = f"read n < count; echo $((n + 1)) 1<> count; case $n in {cases}) {action};; esac"
+    report, runs = session(400, "sh", "-c", script)
+    return report, [runs[number - 1] for number in numbers]
+
+
+def commonest_group(runs):
+    assert all(run["group"] != "typical" for run in runs), runs
+    return collections.Counter(run["group"] for run in runs).most_common(1)[0][0]
+
+
+IRREGULAR = [17, 40, 111, 130, 222, 307, 388]
+
+
+def test_page_faults():
+    touch_pages = "import mmap; m = mmap.mmap(-1, 1 << 27); m[::4096] = bytes(1 << 15)"
+    _, planted = planted_session(IRREGULAR, f"{sys.executable} -IS -c '{touch_pages}'")
+    assert commonest_group(planted) == "page_faults", planted
+
+
+def test_disk():
+    write = "dd if=/dev/zero of=data bs=64k count=512 conv=fsync"
+    _, planted = planted_session(IRREGULAR, write)
+    if all(run["disk_written_kib"] in ("", "0") for run in planted):
+        print("This folder isn't on a disk that the kernel counts, so nothing can be blamed.")
+        assert commonest_group(planted) != "disk", planted
+    else:
+        assert commonest_group(planted) == "disk", planted
+
+
+def test_sleep_is_unexplained():
+    _, planted = planted_session(IRREGULAR, "sleep 0.1")
+    assert commonest_group(planted) == "unexplained", planted
+
+
+def test_beat_in_runs():
+    report, planted = planted_session(range(25, 401, 25), "sleep 0.1")
+    assert "every 25 runs" in report
+    assert commonest_group(planted) == "beat", planted
+
+
+def test_neighbor_on_a_timer():
+    """A process on the same processor computes for 30 ms, five times a second."""
+    hog = """
+import time
+start = time.monotonic()
+for tick in range(300):
+    time.sleep(max(start + tick * 0.2 - time.monotonic(), 0))
+    while time.monotonic() < start + tick * 0.2 + 0.03: pass
+"""
+    processors = os.sched_getaffinity(0)
+    os.sched_setaffinity(0, {max(processors)})
+    neighbor = subprocess.Popen([sys.executable, "-c", hog])
+    try:
+        report, runs = session(10_000, "true")
+    finally:
+        neighbor.kill()
+        neighbor.wait()
+        os.sched_setaffinity(0, processors)
+
+    beats = re.findall(r"Beat (\d+), every ([\d.]+) ms", report)
+    [number] = [number for number, period in beats if 196 <= float(period) <= 204]
+    assert commonest_group([run for run in runs if run["beat"] == number]) == "processor"
+
+
+if __name__ == "__main__":
+    test_page_faults()
+    test_disk()
+    test_sleep_is_unexplained()
+    test_beat_in_runs()
+    test_neighbor_on_a_timer()
