@@ -43,7 +43,7 @@ pub fn Analysis.of(runs: [Run]) -> Analysis {
   baseline = Baseline.of(runs)
   prices = Prices.fit(runs, baseline)
   indexes = List.filled_by(runs.size, i => Size(i)).filter(index => baseline.is_slow(runs[index]))
-  beats = beat.find(runs, indexes)
+  beats = beat.find(runs, runs.map(run => baseline.excess(run)), indexes)
   slow = indexes.map(index => explain(index, runs[index], baseline, prices, beats))
   Analysis { baseline, beats, slow }
 }

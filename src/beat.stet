@@ -1,7 +1,7 @@
 // Looks for slowdowns that recur at a fixed period.
 import ./chains { Track }
 import ./ranks
-import ./run { Run }
+import ./run { Micros, Run }
 
 // A beat keeps time, as a timer does, or counts runs, as a log does that's rotated when it's full.
 pub type Scale = time | runs
@@ -11,6 +11,9 @@ pub data Beat { scale: Scale, period: F64, members: Set<Size> }
 
 // The chance that a session of random slowdowns is said to have a beat is at most about this.
 const false_alarm_rate = 0.01
+
+// A beat doesn't explain a run that lost over this many times what its ticks usually cost.
+const heaviest_share = 5
 
 // - `slack` is in runs. A slowdown is only seen from the start of the run that it falls in, so the
 //   gap between two is uncertain by a run or so.
@@ -106,13 +109,13 @@ fn Beat.covers(self, runs: [Run], index: Size) -> Bool {
   false
 }
 
-// Returns the beats, strongest first. `slow` has the indexes of the slow runs, and no run is a
-// member of two beats.
-pub fn find(runs: [Run], slow: [Size]) -> List<Beat> {
-  lists = tiers(runs, slow)
-  if lists.is_empty() { return [] }
-  found = Search.all.flat_map(search => candidates(search, runs, lists))
+// Returns the median, over the bursts, of the most that one run lost.
+fn usual_cost(bursts: [Burst], excess: [Micros]) -> Micros {
+  ranks.median(bursts.map(burst => ranks.percentile(excess[burst.first..burst.last + 1], 1000)))
+}
 
+// Shares out the slow runs among the candidates, starting with the strongest.
+fn choose(found: [Candidate], runs: [Run], excess: [Micros], slow: [Size]) -> List<Beat> {
   var unclaimed = Set.of(slow)
   var beats = List<Beat>()
   for candidate in found.sorted_by(each => -each.rank) {
@@ -127,14 +130,53 @@ pub fn find(runs: [Run], slow: [Size]) -> List<Beat> {
     }
 
     edit beat = beats.first_where(each => each.has_period(scale, period)) else continue
+    most = heaviest_share * usual_cost(candidate.bursts, excess)
     for burst in candidate.bursts {
       // An echo with more slack can still fill in a tick that came late.
       if is_echo and (scale is :runs or beat.covers(runs, burst.first)) { continue }
       for index in burst.first..=burst.last {
-        if unclaimed.swap_remove(index) { _ = beat.members.add(index) }
+        if excess[index] <= most and unclaimed.swap_remove(index) { _ = beat.members.add(index) }
       }
     }
   }
 
   beats
+}
+
+// Where a beat is faint, only every second or third tick may show. Such a stretch is no heavier
+// than the beat, and has its ticks to itself, which tells it from a second job with a longer
+// period.
+fn Beat.is_faint_part_of(self, whole: Beat, runs: [Run], excess: [Micros]) -> Bool {
+  multiple = (@period / whole.period).round()
+  @scale is :time
+    and 2 <= multiple <= 8
+    and whole.has_period(@scale, @period / multiple)
+    and @usual_excess(excess) <= 2 * whole.usual_excess(excess)
+    and 2 * @members.count(index => whole.covers(runs, index)) < @members.size
+}
+
+fn Beat.usual_excess(self, excess: [Micros]) -> Micros {
+  ranks.median(@members.map(index => excess[index]))
+}
+
+// Returns the beats, starting with the one that lost the most time. `slow` has the indexes of the
+// slow runs, and `excess` has how much longer than typical each run took. No run is on two beats.
+pub fn find(runs: [Run], excess: [Micros], slow: [Size]) -> List<Beat> {
+  require excess.size == runs.size
+
+  lists = tiers(runs, slow)
+  if lists.is_empty() { return [] }
+  found = Search.all.flat_map(search => candidates(search, runs, lists))
+  chosen = choose(found, runs, excess, slow).filter(beat => not beat.members.is_empty())
+
+  var beats = List<Beat>()
+  for part in chosen.sorted_by(beat => beat.period) {
+    if edit beats.first_where(beat => part.is_faint_part_of(beat, runs, excess)) is some(whole) {
+      whole.members.add_all(part.members)
+    } else {
+      beats.push(part)
+    }
+  }
+
+  beats.sorted_by(beat => -beat.members.keys().sum(index => F64(excess[index])))
 }

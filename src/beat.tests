@@ -44,7 +44,7 @@ fn trial(plan: Plan, seed: Int) -> Trial {
     now += elapsed + 100
   }
 
-  Trial { beats: find(runs, slow), planted }
+  Trial { beats: find(runs, runs.map(run => Size(max(run.elapsed - 1000, 0))), slow), planted }
 }
 
 // Returns each beat's period, to the nearest millisecond or run.
@@ -84,6 +84,35 @@ test "two beats are told apart" {
 test "a beat in time is told from one in runs" {
   result = trial(Plan { timers: [130_000], every: 170, noise: 0.005 }, each(0..5))
   expect result.periods() == ["130 ms", "170 runs"]
+}
+
+// Finds the beats among 2,000 runs that start about 1 ms apart, given the excess at each moment.
+fn beats_for(excess_at: fn(Int) -> Micros) -> List<(F64, Int)> {
+  var runs = List<Run>(), excess = List<Micros>(), rng = random.new(1)
+  for ms in 0..2000 {
+    // Uneven runs keep the count of runs from showing the beat.
+    if excess_at(ms) == 0 and rng.below(5) == 0 { continue }
+    runs.push(Run { started: ms * 1000, elapsed: 100 + excess_at(ms) })
+    excess.push(excess_at(ms))
+  }
+
+  slow = List.filled_by(runs.size, i => Size(i)).filter(index => excess[index] > 0)
+  find(runs, excess, slow).map(beat => (beat.period / 1000, beat.members.size))
+}
+
+test "a light, quick beat doesn't swallow a heavy one that falls on its ticks" {
+  expect beats_for(ms => if ms % 200 == 0 { 800 } else if ms % 20 == 0 { 50 } else { 0 })
+    == [(200.0, 10), (20.0, 90)]
+}
+
+test "a stretch in which only every third tick shows is the same beat" {
+  expect beats_for(ms => if ms % (if ms < 600 { 20 } else { 60 }) == 0 { 50 } else { 0 })
+    == [(20.0, 54)]
+}
+
+test "a second job at twice the period is another beat" {
+  expect beats_for(ms => if ms % 50 == 0 or ms % 100 == 17 { 50 } else { 0 })
+    == [(50.0, 40), (100.0, 20)]
 }
 
 // Long delays of one length space the slow runs almost evenly, though each comes by chance.
