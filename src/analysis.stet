@@ -1,7 +1,9 @@
 // Puts each slow run in a group, by its likely cause.
-import ./baseline { Baseline }
+import ./baseline { Baseline, bounds_nearly_all, typical_readings }
 import ./beat { Beat }
 import ./blame { Cause, Estimate, Prices }
+import ./counters { Counter }
+import ./ranks
 import ./run { Run }
 
 pub table Group | title: Str {
@@ -30,7 +32,41 @@ pub data SlowRun {
 
 pub data Analysis { baseline: Baseline, beats: List<Beat>, slow: List<SlowRun> }
 
+spec fn is_unusual(counter: Counter, run: Run, runs: [Run], baseline: Baseline) -> Bool {
+  run.readings.of(counter) is some(reading)
+    and baseline.usual_for(counter) is some(usual)
+    and reading > usual.high
+    and bounds_nearly_all(usual.high, typical_readings(runs, baseline.slow_above, counter))
+}
+
+spec fn is_supported(slow: SlowRun) -> Bool {
+  match slow.group {
+    :processor => slow.estimates.any(
+      each => each.counter is :command_wait | :launcher_wait | :machine_cpu_stall
+    )
+    :page_faults => slow.estimates.any(each => each.counter is :minor_faults | :major_faults)
+    :disk =>
+      slow.estimates.any(each => each.counter is :disk_read | :disk_written | :machine_disk_stall)
+    :beat => slow.beat is not none
+    :unexplained => slow.beat is none
+  }
+}
+
+fn slow_indexes(runs: [Run], baseline: Baseline) -> List<Size> {
+  claim result
+    == range_list(0, runs.size).filter(index => runs[index].elapsed > baseline.slow_above)
+
+  var indexes = List<Size>()
+  for index, run in runs {
+    if baseline.is_slow(run) { indexes.push(index) }
+  }
+
+  indexes
+}
+
 fn explain(index: Size, run: Run, baseline: Baseline, prices: Prices, beats: [Beat]) -> SlowRun {
+  claim result.index == index
+
   estimates = blame.estimates(run, baseline, prices)
   on_beat = beats.find_where(each => each.members.has(index))
   cause = blame.likely_cause(estimates, baseline.excess(run))
@@ -40,14 +76,40 @@ fn explain(index: Size, run: Run, baseline: Baseline, prices: Prices, beats: [Be
 pub fn Analysis.of(runs: [Run]) -> Analysis {
   require not runs.is_empty()
 
+  // Every run above the 99th percentile is slow, and none up to the median.
+  claim result.baseline.slow_above <= ranks.percentile(runs.map(run => run.elapsed), 990)
+  claim result.baseline.slow_above >= ranks.median(runs.map(run => run.elapsed))
+
+  // Each slow run is listed once, in order, and no other run is.
+  claim result.slow.map(each => each.index)
+    == range_list(0, runs.size).filter(index => runs[index].elapsed > result.baseline.slow_above)
+
+  // A counter is only blamed for a reading that's above its usual range, which takes in at least 99
+  // in 100 of the typical runs' readings.
+  claim every each in result.slow {
+    every estimate in each.estimates {
+      is_unusual(estimate.counter, runs[each.index], runs, result.baseline)
+    }
+  }
+
+  // A group that blames counters has one to show for each of its runs.
+  claim every each in result.slow { is_supported(each) }
+
   baseline = Baseline.of(runs)
   prices = Prices.fit(runs, baseline)
-  indexes = List.filled_by(runs.size, i => Size(i)).filter(index => baseline.is_slow(runs[index]))
+  indexes = slow_indexes(runs, baseline)
   beats = beat.find(runs, runs.map(run => baseline.excess(run)), indexes)
   slow = indexes.map(index => explain(index, runs[index], baseline, prices, beats))
   Analysis { baseline, beats, slow }
 }
 
 pub fn Analysis.members(self, group: Group) -> List<SlowRun> {
+  claim every each in @slow { result.has(each) == (each.group == group) }
+  claim result.size == @slow.count(each => each.group == group)
+
   @slow.filter(each => each.group == group)
+}
+
+pub proof fn groups_add_up(analysis: Analysis) {
+  claim Group.all.sum(group => analysis.members(group).size) == analysis.slow.size
 }

@@ -1,4 +1,3 @@
-import ./counters { Counter }
 import ./samples { mixed_session, sample }
 
 test "each slow run goes to its group, and a counter comes before a beat" {

@@ -112,8 +112,17 @@ fn estimate(counter: Counter, run: Run, baseline: Baseline, prices: Prices) -> E
   if time == 0 { none } else { Estimate { counter, time } }
 }
 
+pub spec fn is_above_usual(counter: Counter, run: Run, baseline: Baseline) -> Bool {
+  run.readings.of(counter) is some(reading)
+    and baseline.usual_for(counter) is some(usual)
+    and reading > usual.high
+}
+
 // Returns the counters that account for some of the run's excess. Their times may overlap.
 pub fn estimates(run: Run, baseline: Baseline, prices: Prices) -> List<Estimate> {
+  claim every each in result { is_above_usual(each.counter, run, baseline) }
+  claim every each in result { 0 < each.time <= baseline.excess(run) }
+
   Counter.all.filter_map(counter => estimate(counter, run, baseline, prices))
 }
 
@@ -127,6 +136,10 @@ fn time_for(cause: Cause, found: [Estimate], is_machine: Bool) -> Int {
 
 // Returns the cause that accounts for most of the excess, or none if none accounts for half of it.
 pub fn likely_cause(found: [Estimate], excess: Micros) -> Cause? {
+  claim if result is some(cause) {
+    any each in found { cause_of(each.counter) == cause }
+  }
+
   var likeliest: Cause? = none, most = 0
   for cause in Cause.all {
     time = min(max(time_for(cause, found, false), time_for(cause, found, true)), excess)
