@@ -143,13 +143,14 @@ fn choose(found: [Candidate], runs: [Run], excess: [Micros], slow: [Size]) -> Li
   beats
 }
 
-// Where a beat is faint, only every second or third tick may show. Such a stretch is no heavier
+// Where a beat is faint, only every second or third tick may show, and where it keeps breaking up,
+// a chain at a multiple of its period may outlast it. Such a stretch is no heavier
 // than the beat, and has its ticks to itself, which tells it from a second job with a longer
 // period.
 fn Beat.is_faint_part_of(self, whole: Beat, runs: [Run], excess: [Micros]) -> Bool {
   multiple = (@period / whole.period).round()
   @scale is :time
-    and 2 <= multiple <= 8
+    and 2 <= multiple <= F64(chains.partners)
     and whole.has_period(@scale, @period / multiple)
     and @usual_excess(excess) <= 2 * whole.usual_excess(excess)
     and 2 * @members.count(index => whole.covers(runs, index)) < @members.size

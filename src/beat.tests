@@ -110,6 +110,11 @@ test "a stretch in which only every third tick shows is the same beat" {
     == [(20.0, 54)]
 }
 
+test "a stretch in which only every ninth tick shows is the same beat" {
+  expect beats_for(ms => if ms % (if ms < 300 { 20 } else { 180 }) == 0 { 50 } else { 0 })
+    == [(20.0, 25)]
+}
+
 test "a second job at twice the period is another beat" {
   expect beats_for(ms => if ms % 50 == 0 or ms % 100 == 17 { 50 } else { 0 })
     == [(50.0, 40), (100.0, 20)]

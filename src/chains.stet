@@ -22,7 +22,11 @@ pub data Track {
 
 fn Track.tolerance(self, period: F64) -> F64 { @slack + @drift * period }
 
-pub data Link { event: Size, evidence: F64 = 0 }
+// Two events that follow each other in a chain, the earlier first, and the ticks between them.
+pub type Hop = (Size, Size, Int)
+
+// `hop` is how the chain got to the event, and is none for the event that it started from.
+pub data Link { event: Size, hop: Hop? = none, evidence: F64 = 0 }
 
 // `ticks` is how many periods there are from the first link to the last.
 pub data Chain { links: List<Link>, period: F64, ticks: Int = 1, evidence: F64 = 0 }
@@ -53,9 +57,12 @@ fn Track.hit_evidence(self, tick: F64, period: F64) -> F64 {
 
 // Carries a chain on past its last link, forward or backward, as far as makes it strongest. Each
 // tick is predicted from the latest hit, since a job that sleeps between bursts keeps to no grid.
-fn Track.extend(self, edit chain: Chain) {
+// It stops at a hop that's already `known`, or every stray event that's near a long chain would
+// have it followed again.
+fn Track.extend(self, edit chain: Chain, known: Set<Hop>) {
   origin = @events[chain.links[0].event]
-  var tick = @events[chain.links[chain.links.size - 1].event]
+  var latest = chain.links[chain.links.size - 1].event, misses = 0
+  var tick = @events[latest]
   direction = if tick < origin { -1.0 } else { 1.0 }
   var period = chain.period, ticks = chain.ticks, evidence = chain.evidence
   var best_size = chain.links.size
@@ -66,10 +73,16 @@ fn Track.extend(self, edit chain: Chain) {
     ticks += 1
     event = @event_at(tick, period) else {
       evidence += (1 - hit_rate).ln()
+      misses += 1
       continue
     }
 
-    link = Link { event, evidence: @hit_evidence(tick, period) }
+    hop = (min(latest, event), max(latest, event), misses + 1)
+    if known.has(hop) { break }
+    latest = event
+    misses = 0
+
+    link = Link { event, hop, evidence: @hit_evidence(tick, period) }
     chain.links.push(link)
     evidence += link.evidence
     tick = @events[event]
@@ -89,23 +102,21 @@ fn Track.extend(self, edit chain: Chain) {
 // at multiples of its period.
 pub fn find(track: Track, least_evidence: F64) -> List<Chain> {
   var chains = List<Chain>()
-  var followed = Set<(Size, Size)>()  // Starting from one of these pairs would only find a tail.
+  var known = Set<Hop>()
   for first in 0..track.events.size {
     for second in first + 1..min(first + 1 + partners, track.events.size) {
-      if followed.has((first, second)) { continue }
+      hop = (Size(first), Size(second), 1)
+      if known.has(hop) { continue }
       period = track.events[second] - track.events[first]
-      var chain = Chain { links: [Link { event: first }, Link { event: second }], period }
-      track.extend(edit chain)
+      var chain = Chain { links: [Link { event: first }, Link { event: second, hop }], period }
+      track.extend(edit chain, known)
       if chain.evidence < least_evidence { continue }
 
       // One gap is a rough guess at the period, so earlier ticks may have failed to start a chain.
       chain.links.reverse()
-      track.extend(edit chain)
+      track.extend(edit chain, known)
       chain.links.reverse()
-      for at in 1..chain.links.size {
-        _ = followed.add((chain.links[at - 1].event, chain.links[at].event))
-      }
-
+      known.extend(chain.links.filter_map(link => link.hop))
       chains.push(chain)
     }
   }

@@ -36,3 +36,16 @@ test "an unbroken stretch of events has no period" {
 test "events at the same position have no period" {
   expect strongest(List.filled(20, 7), slack: each(0.0, 0.5)) is none
 }
+
+test "a long chain isn't followed again from each stray event beside it" {
+  var events = List<F64>()
+  for tick in 0..400 {
+    events.push(F64(100 * tick))
+    if tick % 7 == 3 { events.push(F64(100 * tick + 1)) }
+  }
+
+  chances = List.filled_by(40_000, i => F64(i))
+  chains = find(Track { events, chances, step: 1, slack: 2, drift: 0 }, 10)
+  at_period = chains.filter(chain => (chain.period - 100).abs() < 2)
+  expect at_period.map(chain => chain.links.size) == [400]
+}
