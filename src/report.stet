@@ -136,8 +136,9 @@ fn beat_line(index: Size, analysis: Analysis) -> Text {
     "{count.with_commas()} {if group is :beat { "with no counter to blame" } else { group.title }}"
   })
 
-  "Beat {index + 1}, {period_text(analysis.beats[index])}: {runs_text(members.size)} "
-    + "({shares.join(", ")})\n"
+  extent = "from run {members[0].index + 1} to run {members[members.size - 1].index + 1}"
+  "Beat {index + 1}, {period_text(analysis.beats[index])}, {extent}\n"
+    + "  {runs_text(members.size)}: {shares.join(", ")}\n"
 }
 
 fn beats(analysis: Analysis) -> Text {

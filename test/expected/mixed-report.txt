@@ -25,7 +25,8 @@ Slow: 14 runs took over 1.100 ms
   unexplained                 1     11.000 ms    15%
   disk activity               1      6.000 ms     8%
 
-Beat 1, every 100 runs: 10 runs (1 waiting for a processor, 9 with no counter to blame)
+Beat 1, every 100 runs, from run 100 to run 1000
+  10 runs: 1 waiting for a processor, 9 with no counter to blame
 
 A recurring beat: the slowest 3 of 9 runs
   run 1000, at 1.168 s, took 3.999 ms (2.999 ms excess), on beat 1
