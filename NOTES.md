@@ -16,3 +16,20 @@
 4. A counter is never blamed for a run in which it stayed within its usual range.
 5. A counter that the kernel didn't give is shown as missing. It's never taken for zero, or blamed.
 6. Slow runs that come at random aren't reported as a beat.
+
+## Other rules
+- There's no warm-up, and runs follow each other with no pause.
+- A timing runs from just before the command is started until it's seen to end, in microseconds.
+- The command's input, output and errors are /dev/null.
+- A run has no time limit. A signal stops the current one with SIGTERM to its process group, and
+  SIGKILL after 2 s. That run has no timing, so standard error says how long it had gone on, and
+  after the report the program ends by the same signal.
+- If a run can't start, or stops to use the terminal, the session ends and the earlier runs are
+  reported.
+- Nothing is printed or saved during a session, since that could itself make a beat.
+- The CSV file is replaced whole, and is left alone if no run finished. A missing counter is an empty
+  cell.
+- If two causes account for as much, the order is processor, page faults, disk.
+- Minor faults only explain extra time on a processor, and waits and stalls only time off it.
+- A beat doesn't take a run whose excess is over five times that of its usual tick.
+- Groups and beats are listed by the time that they lost, and a group's examples are its slowest runs.
