@@ -43,7 +43,7 @@ wrong option or a command that couldn't be run, and 3 if the report or the file 
   all the session's runs in which they rose, up to what's physically plausible. Estimates can overlap.
 - A run goes to the cause with the largest estimate, if that's at least half of its excess.
   Otherwise it goes to a **beat** if it's on one, and is unexplained if not. A beat's period is a time
-  or a number of runs, and it has to be too regular for chance, which takes five ticks or more.
+  or a number of runs, and it has to be too regular for chance, which usually takes five ticks.
 
 | Counter | From /proc | Covers |
 |-|-|-|
