@@ -1,10 +1,10 @@
 // Puts each slow run in a group, by its likely cause.
-import ./baseline { Baseline, bounds_nearly_all, typical_readings }
+import ./baseline { Baseline, bounds_nearly_all, is_slow_among, is_usual_range, typical_readings }
 import ./beat { Beat }
 import ./blame { Cause, Estimate, Prices }
 import ./counters { Counter }
 import ./ranks
-import ./run { Run }
+import ./run { Micros, Run }
 
 pub table Group | title: Str {
   processor     | "waiting for a processor"
@@ -79,6 +79,17 @@ pub fn Analysis.of(runs: [Run]) -> Analysis {
   // Every run above the 99th percentile is slow, and none up to the median.
   claim result.baseline.slow_above <= ranks.percentile(runs.map(run => run.elapsed), 990)
   claim result.baseline.slow_above >= ranks.median(runs.map(run => run.elapsed))
+  claim every time: Micros {
+    (time > result.baseline.slow_above) == is_slow_among(time, runs.map(run => run.elapsed))
+  }
+
+  // A usual range is no wider than the typical runs make it, and no narrower.
+  claim every counter: Counter {
+    is_usual_range(
+      result.baseline.usual_for(counter),
+      typical_readings(runs, result.baseline.slow_above, counter),
+    )
+  }
 
   // Each slow run is listed once, in order, and no other run is.
   claim result.slow.map(each => each.index)

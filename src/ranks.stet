@@ -3,15 +3,20 @@
 // A share in thousandths, so the median is 500 and p99.9 is 999.
 pub type Permille = Int where 0 <= it <= 1000
 
+// Whether `value` is one of the values, at least that share of them are at or below it, and less
+// than that share are below it. For a share above 0, only one value fits.
+pub spec fn is_percentile(value: Int, values: [Size], share: Permille) -> Bool {
+  values.any(each => each == value)
+    and values.count(each => each <= value) * 1000 >= share * values.size
+    and values.count(each => each < value) * 1000 < share * values.size
+}
+
 // Returns the smallest of the values that at least that share of them are at or below.
 pub fn percentile(values: [Size], share: Permille) -> Size {
   require not values.is_empty()
   claim values.has(result)
   claim values.count(value => value <= result) * 1000 >= share * values.size
-  claim if share > 0 {
-    values.count(value => value < result) * 1000 < share * values.size
-  }
-
+  claim if share > 0 { is_percentile(result, values, share) }
   claim if share == 0 {
     every value in values { result <= value }
   }
@@ -26,6 +31,7 @@ pub fn percentile(values: [Size], share: Permille) -> Size {
 
 pub fn median(values: [Size]) -> Size {
   require not values.is_empty()
+  claim is_percentile(result, values, 500)
 
   percentile(values, 500)
 }
