@@ -1,7 +1,7 @@
 // Puts each slow run in a group, by its likely cause.
 import ./baseline { Baseline, bounds_nearly_all, is_slow_among, is_usual_range, typical_readings }
 import ./beat { Beat }
-import ./blame { Cause, Estimate, Prices }
+import ./blame { Cause, Estimate, Prices, is_likeliest }
 import ./counters { Counter }
 import ./ranks
 import ./run { Micros, Run }
@@ -49,6 +49,15 @@ spec fn is_supported(slow: SlowRun) -> Bool {
       slow.estimates.any(each => each.counter is :disk_read | :disk_written | :machine_disk_stall)
     :beat => slow.beat is not none
     :unexplained => slow.beat is none
+  }
+}
+
+spec fn cause_named(group: Group) -> Cause? {
+  match group {
+    :processor => :processor
+    :page_faults => :page_faults
+    :disk => :disk
+    :beat | :unexplained => none
   }
 }
 
@@ -105,6 +114,13 @@ pub fn Analysis.of(runs: [Run]) -> Analysis {
 
   // A group that blames counters has one to show for each of its runs.
   claim every each in result.slow { is_supported(each) }
+
+  // A run is in a cause's group just if that cause accounts for the most of its excess, and for at
+  // least half.
+  claim every each in result.slow {
+    excess = runs[each.index].elapsed - result.baseline.elapsed
+    is_likeliest(cause_named(each.group), each.estimates, excess)
+  }
 
   baseline = Baseline.of(runs)
   prices = Prices.fit(runs, baseline)

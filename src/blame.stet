@@ -134,15 +134,61 @@ fn time_for(cause: Cause, found: [Estimate], is_machine: Bool) -> Int {
     .sum(each => each.time)
 }
 
+pub spec fn time_from(counter: Counter, found: [Estimate]) -> Int {
+  found.sum(each => if each.counter == counter { each.time } else { 0 })
+}
+
+// How much of the excess a cause accounts for. This names the counters itself, so that it doesn't
+// depend on the table of rules.
+pub spec fn share_of(cause: Cause, found: [Estimate], excess: Int) -> Int {
+  time = match cause {
+    :processor => max(
+      time_from(:command_wait, found) + time_from(:launcher_wait, found),
+      time_from(:machine_cpu_stall, found),
+    )
+    :page_faults => time_from(:minor_faults, found) + time_from(:major_faults, found)
+    :disk => max(
+      time_from(:disk_read, found) + time_from(:disk_written, found),
+      time_from(:machine_disk_stall, found),
+    )
+  }
+
+  min(time, excess)
+}
+
+fn share(cause: Cause, found: [Estimate], excess: Micros) -> Int {
+  claim result == share_of(cause, found, excess)
+  claim if result > 0 {
+    any each in found { cause_of(each.counter) == cause }
+  }
+
+  min(max(time_for(cause, found, false), time_for(cause, found, true)), excess)
+}
+
+// Whether `verdict` is the cause with the largest share, if that's at least half of the excess, and
+// none otherwise. A tie goes to the processor, and then to page faults.
+pub spec fn is_likeliest(verdict: Cause?, found: [Estimate], excess: Int) -> Bool {
+  processor = share_of(:processor, found, excess)
+  faults = share_of(:page_faults, found, excess)
+  disk = share_of(:disk, found, excess)
+  match verdict {
+    some(:processor) => 2 * processor >= excess and processor >= faults and processor >= disk
+    some(:page_faults) => 2 * faults >= excess and faults > processor and faults >= disk
+    some(:disk) => 2 * disk >= excess and disk > processor and disk > faults
+    none => 2 * max(processor, max(faults, disk)) < excess
+  }
+}
+
 // Returns the cause that accounts for most of the excess, or none if none accounts for half of it.
 pub fn likely_cause(found: [Estimate], excess: Micros) -> Cause? {
+  claim if excess > 0 { is_likeliest(result, found, excess) }
   claim if result is some(cause) {
     any each in found { cause_of(each.counter) == cause }
   }
 
   var likeliest: Cause? = none, most = 0
   for cause in Cause.all {
-    time = min(max(time_for(cause, found, false), time_for(cause, found, true)), excess)
+    time = share(cause, found, excess)
     if time > most {
       likeliest = cause
       most = time
