@@ -1,7 +1,7 @@
 // Puts each slow run in a group, by its likely cause.
 import ./baseline { Baseline, bounds_nearly_all, is_slow_among, is_usual_range, typical_readings }
 import ./beat { Beat }
-import ./blame { Cause, Estimate, Prices, is_likeliest }
+import ./blame { Cause, Estimate, Prices, is_fair, is_likeliest }
 import ./counters { Counter }
 import ./ranks
 import ./run { Micros, Run }
@@ -61,6 +61,16 @@ spec fn cause_named(group: Group) -> Cause? {
   }
 }
 
+// Whether the command waited unusually long for a processor, by at least half of the run's excess,
+// and computed no more than usual.
+spec fn lost_half_in_line(run: Run, baseline: Baseline) -> Bool {
+  run.readings.of(:command_wait) is some(wait)
+    and baseline.usual_for(:command_wait) is some(usual)
+    and wait > usual.high
+    and 2 * (wait - usual.median) >= run.elapsed - baseline.elapsed
+    and run.cpu_time <= baseline.cpu_time
+}
+
 fn slow_indexes(runs: [Run], baseline: Baseline) -> List<Size> {
   claim result
     == range_list(0, runs.size).filter(index => runs[index].elapsed > baseline.slow_above)
@@ -74,9 +84,18 @@ fn slow_indexes(runs: [Run], baseline: Baseline) -> List<Size> {
 }
 
 fn explain(index: Size, run: Run, baseline: Baseline, prices: Prices, beats: [Beat]) -> SlowRun {
+  require run.elapsed > baseline.slow_above
   claim result.index == index
+  claim is_fair(result.estimates, run, baseline)
+  claim is_likeliest(cause_named(result.group), result.estimates, run.elapsed - baseline.elapsed)
+  claim if lost_half_in_line(run, baseline) { cause_named(result.group) is not none }
 
   estimates = blame.estimates(run, baseline, prices)
+  prove if lost_half_in_line(run, baseline) {
+    2 * blame.time_from(:command_wait, estimates) >= baseline.excess(run)
+  }
+
+  prove blame.time_from(:launcher_wait, estimates) >= 0
   on_beat = beats.find_where(each => each.members.has(index))
   cause = blame.likely_cause(estimates, baseline.excess(run))
   SlowRun { index, group: group_for(cause, on_beat is not none), estimates, beat: on_beat }
@@ -115,11 +134,20 @@ pub fn Analysis.of(runs: [Run]) -> Analysis {
   // A group that blames counters has one to show for each of its runs.
   claim every each in result.slow { is_supported(each) }
 
+  claim every each in result.slow { is_fair(each.estimates, runs[each.index], result.baseline) }
+
   // A run is in a cause's group just if that cause accounts for the most of its excess, and for at
   // least half.
   claim every each in result.slow {
     excess = runs[each.index].elapsed - result.baseline.elapsed
     is_likeliest(cause_named(each.group), each.estimates, excess)
+  }
+
+  // A run that plainly waited for a processor is never left unexplained, or put down to a beat.
+  claim every each in result.slow {
+    if lost_half_in_line(runs[each.index], result.baseline) {
+      each.group is :processor | :page_faults | :disk
+    }
   }
 
   baseline = Baseline.of(runs)

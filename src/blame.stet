@@ -56,16 +56,49 @@ fn time_spoken_for(counter: Counter, run: Run, baseline: Baseline) -> Int {
   }
 }
 
-fn cost(units: Size, price: F64, at_most: Micros) -> Micros {
-  claim result <= at_most
+fn cost(units: Size, price: Size, at_most: Micros) -> Micros {
+  claim result == min(units * price, at_most)
 
-  (F64(units) * price).round().to_int_clamped(0, at_most)
+  Size(min(i128(units) * price, at_most))
+}
+
+spec fn rise_of(counter: Counter, run: Run, baseline: Baseline) -> Int {
+  reading = run.readings.of(counter) else return 0
+  usual = baseline.usual_for(counter) else return 0
+  if reading > usual.high { reading - usual.median } else { 0 }
+}
+
+// The most of a slow run's excess that a counter may be blamed for. This spells out each counter's
+// rule, so that it doesn't depend on the table of rules.
+pub spec fn most_blame(counter: Counter, run: Run, baseline: Baseline) -> Int {
+  opaque
+  excess = max(run.elapsed - baseline.elapsed, 0)
+  on_processor = min(max(run.cpu_time - baseline.cpu_time, 0), excess)
+  off_processor = excess - on_processor
+  after_command = max(off_processor - rise_of(:command_wait, run, baseline), 0)
+  asleep = max(after_command - rise_of(:launcher_wait, run, baseline), 0)
+  used_disk = (run.readings.of(:major_faults) else 0) > 0
+    or (run.readings.of(:disk_read) else 0) > 0
+    or (run.readings.of(:disk_written) else 0) > 0
+
+  units = rise_of(counter, run, baseline)
+  match counter {
+    :command_wait => min(units, off_processor)
+    :launcher_wait => min(units, after_command)
+    :machine_cpu_stall => if run.is_one_thread { 0 } else { min(units, off_processor) }
+    :minor_faults => min(25 * units, on_processor)
+    :major_faults => min(200 * units, on_processor) + min(10_000 * units, asleep)
+    :disk_read | :disk_written => min(10 * units, on_processor) + min(250 * units, asleep)
+    :machine_disk_stall => if used_disk { min(units, asleep) } else { 0 }
+  }
 }
 
 // A counter that rose in a run, and the most time that the rise could have cost it.
 data Suspect { rise: Size, room: Micros }
 
 fn suspect(counter: Counter, run: Run, baseline: Baseline) -> Suspect? {
+  claim (result?.room else 0) == most_blame(counter, run, baseline)
+
   units = try rise(counter, run, baseline)
   if not could_affect(counter, run) { return none }
 
@@ -73,7 +106,7 @@ fn suspect(counter: Counter, run: Run, baseline: Baseline) -> Suspect? {
   working = (run.cpu_time - baseline.cpu_time).clamp(0, excess)
   waiting = max(excess - working - time_spoken_for(counter, run, baseline), 0)
   limits = rule(counter)
-  room = cost(units, F64(limits.working), working) + cost(units, F64(limits.waiting), waiting)
+  room = cost(units, limits.working, working) + cost(units, limits.waiting, waiting)
   Suspect { rise: units, room }
 }
 
@@ -91,13 +124,14 @@ fn fitted_price(suspects: [Suspect]) -> F64? {
 }
 
 // The microseconds that one unit of each counter cost in this session, or none if it never rose.
+// A wait or a stall is measured in time, so it has no price.
 pub type Prices { per_unit: List<F64?> }
   claim @per_unit.size == Counter.all.size
 
 // Typical runs are in the fit too, so a rise that usually does no harm is priced at nothing.
 pub fn Prices.fit(runs: [Run], baseline: Baseline) -> Prices {
   per_unit = Counter.all.map(counter => {
-    if counter.unit is :micros { return some(1.0) }
+    if counter.unit is :micros { return none }
     fitted_price(runs.filter_map(run => suspect(counter, run, baseline)))
   })
 
@@ -106,9 +140,24 @@ pub fn Prices.fit(runs: [Run], baseline: Baseline) -> Prices {
 
 pub data Estimate { counter: Counter, time: Micros }
 
+// No counter is blamed for more than it may be, and a wait or a stall is blamed for just that much.
+spec fn is_fair_to(counter: Counter, time: Int, run: Run, baseline: Baseline) -> Bool {
+  most = most_blame(counter, run, baseline)
+  if counter.unit is :micros { time == most } else { time <= most }
+}
+
 fn estimate(counter: Counter, run: Run, baseline: Baseline, prices: Prices) -> Estimate? {
+  claim if result is some(each) { each.counter == counter }
+  claim is_fair_to(counter, result?.time else 0, run, baseline)
+
   found = try suspect(counter, run, baseline)
-  time = cost(found.rise, try prices.per_unit[Int(counter)], found.room)
+  time = if counter.unit is :micros {
+    found.room
+  } else {
+    price = try prices.per_unit[Int(counter)]
+    (F64(found.rise) * price).round().to_int_clamped(0, found.room)
+  }
+
   if time == 0 { none } else { Estimate { counter, time } }
 }
 
@@ -118,12 +167,32 @@ pub spec fn is_above_usual(counter: Counter, run: Run, baseline: Baseline) -> Bo
     and reading > usual.high
 }
 
+pub spec fn is_fair(found: [Estimate], run: Run, baseline: Baseline) -> Bool {
+  every counter: Counter {
+    is_fair_to(counter, time_from(counter, found), run, baseline)
+  }
+}
+
 // Returns the counters that account for some of the run's excess. Their times may overlap.
 pub fn estimates(run: Run, baseline: Baseline, prices: Prices) -> List<Estimate> {
   claim every each in result { is_above_usual(each.counter, run, baseline) }
   claim every each in result { 0 < each.time <= baseline.excess(run) }
+  claim is_fair(result, run, baseline)
 
-  Counter.all.filter_map(counter => estimate(counter, run, baseline, prices))
+  var found = List<Estimate>()
+  for at, counter in Counter.all {
+    invariant every other: Counter {
+      if Int(other) < at {
+        is_fair_to(other, time_from(other, found), run, baseline)
+      } else {
+        time_from(other, found) == 0
+      }
+    }
+
+    if estimate(counter, run, baseline, prices) is some(each) { found.push(each) }
+  }
+
+  found
 }
 
 // A stall of the machine's includes the run's own waits, so it's an alternative and not an

@@ -73,3 +73,27 @@ test "large rises set the price" {
   expect fitted_price(small + [Suspect { rise: 100, room: 200 }]) == 2.0
   expect fitted_price([]) is none
 }
+
+type Rises = List<(u8, u16)> where 1 <= it.size <= 12
+
+test "no other price fits the rises better" (rises: Rises) {
+  suspects = rises.map(((rise, room)) => Suspect { rise: Int(rise) + 1, room })
+  price = fitted_price(suspects) else panic("there's something to fit")
+  error = suspects.sum(each => (F64(each.room) - price * F64(each.rise)).abs())
+
+  // The least total error is always on a line through one of the points.
+  for through in suspects {
+    scaled = suspects.sum(each => (each.room * through.rise - through.room * each.rise).abs())
+    expect error <= F64(scaled) / F64(through.rise) + 1e-6
+  }
+}
+
+test "faults and disk traffic are charged at the price that they had in other runs" {
+  counter = each(Counter.minor_faults, :major_faults, :disk_read, :disk_written)
+  median = if counter is :minor_faults { 51 } else { 0 }
+  others = List.filled(3, sample(3000, [(counter, median + 1000)], cpu_time: 2800))
+  run = sample(9000, [(counter, median + 1500)], cpu_time: 8800)
+  runs = ordinary(500) + others + [run]
+  baseline = Baseline.of(runs)
+  expect estimates(run, baseline, Prices.fit(runs, baseline)) == [Estimate { counter, time: 3000 }]
+}
