@@ -65,10 +65,14 @@ test "a timer is found with its period, and all its runs" {
 }
 
 test "a count of runs is found with its period, and all its runs" {
-  period = each(3, 5, 50, 400)
+  period = each(2, 3, 5, 50, 400)
   result = trial(Plan { count: 2400, every: period }, 1)
   expect result.periods() == ["{period} runs"]
   expect result.beats[0].members.keys().sorted() == result.planted
+}
+
+test "a slowdown in every other run isn't taken for a longer beat, among random slow runs" {
+  expect trial(Plan { count: 600, every: 2, noise: 0.02 }, each(0..3)).periods() == ["2 runs"]
 }
 
 test "a timer is found among several times as many random slow runs" {

@@ -22,6 +22,9 @@ pub data Track {
 
 fn Track.tolerance(self, period: F64) -> F64 { @slack + @drift * period }
 
+// Ticks need room between them, or any event would be near one. Every other run leaves just enough.
+fn Track.can_show(self, period: F64) -> Bool { period > 0 and period >= 4 * @tolerance(period) }
+
 // Two events that follow each other in a chain, the earlier first, and the ticks between them.
 pub type Hop = (Size, Size, Int)
 
@@ -68,7 +71,7 @@ fn Track.extend(self, edit chain: Chain, known: Set<Hop>) {
   var best_size = chain.links.size
 
   // It gives up after two misses at first, and after eight in a row once the chain is strong.
-  while period > 4 * @tolerance(period) and evidence > max(-3.0, chain.evidence - 12) {
+  while @can_show(period) and evidence > max(-3.0, chain.evidence - 12) {
     tick += direction * period
     ticks += 1
     event = @event_at(tick, period) else {
