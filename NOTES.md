@@ -31,5 +31,6 @@
   cell.
 - If two causes account for as much, the order is processor, page faults, disk.
 - Minor faults only explain extra time on a processor, and waits and stalls only time off it.
-- A beat doesn't take a run whose excess is over five times that of its usual tick.
+- A beat doesn't take a run whose excess is over five times that of its usual tick. A job that's
+  that much heavier and has the same period is another beat, unless it falls on the same ticks.
 - Groups and beats are listed by the time that they lost, and a group's examples are its slowest runs.

@@ -6,14 +6,21 @@ import ./run { Micros, Run }
 // A beat keeps time, as a timer does, or counts runs, as a log does that's rotated when it's full.
 pub type Scale = time | runs
 
-// `period` is in microseconds or in runs. `members` are the indexes of its slow runs.
-pub data Beat { scale: Scale, period: F64, members: Set<Size> }
+pub data Beat {
+  scale: Scale,
+  period: F64,         // in microseconds or in runs
+  usual_cost: Micros,  // what the slowest run of a tick usually lost
+  members: Set<Size>,  // the indexes of its slow runs
+}
 
 // The chance that a session of random slowdowns is said to have a beat is at most about this.
 const false_alarm_rate = 0.01
 
 // A beat doesn't explain a run that lost over this many times what its ticks usually cost.
 const heaviest_share = 5
+
+// One job may slow several runs, up to this far apart.
+const burst_reach = 4
 
 // - `slack` is in runs. A slowdown is only seen from the start of the run that it falls in, so the
 //   gap between two is uncertain by a run or so.
@@ -23,8 +30,8 @@ const heaviest_share = 5
 table Search   | scale: Scale | slack: F64 | drift: F64 | reach: Size | handicap: F64 {
   counted      | :runs        | 0.5        | 0.0        | 0           | 0.0
   timer        | :time        | 1.5        | 0.002      | 0           | 0.9
-  timer_bursts | :time        | 1.5        | 0.002      | 4           | 0.9
-  loose_bursts | :time        | 1.5        | 0.04       | 4           | 0.9
+  timer_bursts | :time        | 1.5        | 0.002      | burst_reach | 0.9
+  loose_bursts | :time        | 1.5        | 0.04       | burst_reach | 0.9
 }
 
 // A chain, in terms of runs. Each of its bursts has the evidence that it added.
@@ -114,6 +121,23 @@ fn usual_cost(bursts: [Burst], excess: [Micros]) -> Micros {
   ranks.median(bursts.map(burst => ranks.percentile(excess[burst.first..burst.last + 1], 1000)))
 }
 
+// Returns whether most of the beat's runs are in these bursts, or beside them.
+fn Beat.falls_with(self, bursts: [Burst]) -> Bool {
+  var near = Set<Size>()
+  for burst in bursts {
+    for index in max(burst.first - burst_reach, 0)..=burst.last + burst_reach { near.add(index) }
+  }
+
+  2 * @members.count(index => near.has(index)) > @members.size
+}
+
+// A beat that pauses, or hits several runs in a row, is found in pieces that share a period. A much
+// heavier piece that has ticks of its own is another job.
+fn Beat.has_piece(self, piece: Candidate, cost: Micros) -> Bool {
+  @has_period(piece.search.scale, piece.period)
+    and (cost <= heaviest_share * @usual_cost or @falls_with(piece.bursts))
+}
+
 // Shares out the slow runs among the candidates, starting with the strongest.
 fn choose(found: [Candidate], runs: [Run], excess: [Micros], slow: [Size]) -> List<Beat> {
   var unclaimed = Set.of(slow)
@@ -123,14 +147,15 @@ fn choose(found: [Candidate], runs: [Run], excess: [Micros], slow: [Size]) -> Li
     borrowed = candidate.bursts.filter(burst => not unclaimed.has(burst.first))
     is_echo = borrowed.sum(burst => max(burst.evidence, 0.0)) > candidate.spare_evidence
 
-    // A beat that pauses, or hits several runs in a row, is found in pieces that share a period.
-    (scale, period) = (candidate.search.scale, candidate.period)
-    if not is_echo and not beats.any(beat => beat.has_period(scale, period)) {
-      beats.push(Beat { scale, period, members: Set() })
+    scale = candidate.search.scale
+    cost = usual_cost(candidate.bursts, excess)
+    if not is_echo and not beats.any(beat => beat.has_piece(candidate, cost)) {
+      beats.push(Beat { scale, period: candidate.period, usual_cost: cost, members: Set() })
     }
 
-    edit beat = beats.first_where(each => each.has_period(scale, period)) else continue
-    most = heaviest_share * usual_cost(candidate.bursts, excess)
+    edit beat = beats.first_where(each => each.has_piece(candidate, cost)) else continue
+    if cost > beat.usual_cost and beat.falls_with(candidate.bursts) { beat.usual_cost = cost }
+    most = heaviest_share * min(cost, beat.usual_cost)
     for burst in candidate.bursts {
       // An echo with more slack can still fill in a tick that came late.
       if is_echo and (scale is :runs or beat.covers(runs, burst.first)) { continue }
@@ -173,7 +198,8 @@ pub fn find(runs: [Run], excess: [Micros], slow: [Size]) -> List<Beat> {
   var beats = List<Beat>()
   for part in chosen.sorted_by(beat => beat.period) {
     if edit beats.first_where(beat => part.is_faint_part_of(beat, runs, excess)) is some(whole) {
-      whole.members.add_all(part.members)
+      most = heaviest_share * whole.usual_cost
+      whole.members.add_all(part.members.filter(index => excess[index] <= most))
     } else {
       beats.push(part)
     }

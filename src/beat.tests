@@ -109,6 +109,48 @@ test "a light, quick beat doesn't swallow a heavy one that falls on its ticks" {
     == [(200.0, 10), (20.0, 90)]
 }
 
+test "a light beat doesn't take the runs of a heavy job that has the same period" {
+  expect beats_for(ms => match ms % 50 {
+    0 => 50
+    20 if ms > 1200 => 5000
+    else => 0
+  }) == [(50.0, 16), (50.0, 40)]
+}
+
+test "a job that slows one run a little and a nearby one a lot is one beat" {
+  (light, heavy, start, members) = each(
+    (0, 1, 0, 80),
+    (0, 1, 300, 74),
+    (0, 3, 0, 80),
+    (0, 3, 300, 74),
+    (1, 0, 300, 74),
+    (1, 0, 0, 79),  // The light runs' chain starts at the heavy run beside its first tick.
+  )
+
+  beats = beats_for(ms => match ms % 50 {
+    phase if phase == light => 50
+    phase if phase == heavy and ms >= start => 5000
+    else => 0
+  })
+
+  expect beats.map(((period, size)) => (period.to_fixed(1), size)) == [("50.0", members)]
+}
+
+test "a beat takes a run that lost five times its usual tick, and no more" {
+  (heavy, members) = each((Size(250), 40), (251, 39))
+  expect beats_for(ms => if ms == 1000 { heavy } else if ms % 50 == 0 { 50 } else { 0 })
+    == [(50.0, members)]
+}
+
+test "a faint stretch doesn't bring in a run that's too heavy for the whole beat" {
+  expect beats_for(ms => match ms {
+    0..=599 if ms % 20 == 0 => 50
+    1200 => 400
+    _ if ms % 60 == 0 => 100
+    else => 0
+  }) == [(20.0, 53)]
+}
+
 test "a stretch in which only every third tick shows is the same beat" {
   expect beats_for(ms => if ms % (if ms < 600 { 20 } else { 60 }) == 0 { 50 } else { 0 })
     == [(20.0, 54)]
