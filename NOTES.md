@@ -33,4 +33,6 @@
 - Minor faults only explain extra time on a processor, and waits and stalls only time off it.
 - A beat doesn't take a run whose excess is over five times that of its usual tick. A job that's
   that much heavier and has the same period is another beat, unless it falls on the same ticks.
+- Of a slow stretch that begins at a tick, a beat takes only the runs that start within three times
+  the usual length of the ticks found with it.
 - Groups and beats are listed by the time that they lost, and a group's examples are its slowest runs.

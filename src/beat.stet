@@ -19,6 +19,10 @@ const false_alarm_rate = 0.01
 // A beat doesn't explain a run that lost over this many times what its ticks usually cost.
 const heaviest_share = 5
 
+// Nor does it explain a run that starts after a tick has gone on for this many times its usual
+// length. Otherwise any slow stretch that began at a tick would be put down to the beat.
+const longest_share = 3
+
 // One job may slow several runs, up to this far apart.
 const burst_reach = 4
 
@@ -121,6 +125,13 @@ fn usual_cost(bursts: [Burst], excess: [Micros]) -> Micros {
   ranks.median(bursts.map(burst => ranks.percentile(excess[burst.first..burst.last + 1], 1000)))
 }
 
+// Returns the median time from the start of a burst's first run to the end of its last.
+fn usual_length(bursts: [Burst], runs: [Run]) -> Micros {
+  ranks.median(bursts.map(burst => {
+    Size(runs[burst.last].started + runs[burst.last].elapsed - runs[burst.first].started)
+  }))
+}
+
 // Returns whether most of the beat's runs are in these bursts, or beside them.
 fn Beat.falls_with(self, bursts: [Burst]) -> Bool {
   var near = Set<Size>()
@@ -156,10 +167,12 @@ fn choose(found: [Candidate], runs: [Run], excess: [Micros], slow: [Size]) -> Li
     edit beat = beats.first_where(each => each.has_piece(candidate, cost)) else continue
     if cost > beat.usual_cost and beat.falls_with(candidate.bursts) { beat.usual_cost = cost }
     most = heaviest_share * min(cost, beat.usual_cost)
+    longest = longest_share * usual_length(candidate.bursts, runs)
     for burst in candidate.bursts {
       // An echo with more slack can still fill in a tick that came late.
       if is_echo and (scale is :runs or beat.covers(runs, burst.first)) { continue }
       for index in burst.first..=burst.last {
+        if runs[index].started - runs[burst.first].started > longest { break }
         if excess[index] <= most and unclaimed.swap_remove(index) { _ = beat.members.add(index) }
       }
     }

@@ -151,6 +151,13 @@ test "a faint stretch doesn't bring in a run that's too heavy for the whole beat
   }) == [(20.0, 53)]
 }
 
+test "a long slow stretch that begins at a tick isn't put down to the beat" {
+  // The stretch covers three ticks, which get one run each. The other 17 have three runs and last
+  // 2.6 ms, so the tick that it begins at gets five more, which start within 7.8 ms.
+  expect beats_for(ms => if ms % 100 < 3 or 1000 <= ms < 1350 { 500 } else { 0 })
+    == [(100.0, 3 + 17 * 3 + 5)]
+}
+
 test "a stretch in which only every third tick shows is the same beat" {
   expect beats_for(ms => if ms % (if ms < 600 { 20 } else { 60 }) == 0 { 50 } else { 0 })
     == [(20.0, 54)]
