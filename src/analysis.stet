@@ -1,6 +1,6 @@
 // Puts each slow run in a group, by its likely cause.
 import ./baseline { Baseline, bounds_nearly_all, is_slow_among, is_usual_range, typical_readings }
-import ./beat { Beat }
+import ./beat { Beat, beats_with }
 import ./blame { Cause, Estimate, Prices, is_fair, is_likeliest }
 import ./counters { Counter }
 import ./ranks
@@ -52,6 +52,13 @@ spec fn is_supported(slow: SlowRun) -> Bool {
   }
 }
 
+// Whether the run is given the beat that it's on, and is on no other.
+spec fn names_its_beat(slow: SlowRun, beats: [Beat]) -> Bool {
+  (slow.beat is not some(number) or number < beats.size) and every at, beat in beats {
+    beat.members.has(slow.index) == (slow.beat is some(given) and given == at)
+  }
+}
+
 spec fn cause_named(group: Group) -> Cause? {
   match group {
     :processor => :processor
@@ -84,8 +91,9 @@ fn slow_indexes(runs: [Run], baseline: Baseline) -> List<Size> {
 }
 
 fn explain(index: Size, run: Run, baseline: Baseline, prices: Prices, beats: [Beat]) -> SlowRun {
-  require run.elapsed > baseline.slow_above
+  proved require run.elapsed > baseline.slow_above and beats_with(index, beats) <= 1
   claim result.index == index
+  claim names_its_beat(result, beats)
   claim is_fair(result.estimates, run, baseline)
   claim is_likeliest(cause_named(result.group), result.estimates, run.elapsed - baseline.elapsed)
   claim if lost_half_in_line(run, baseline) { cause_named(result.group) is not none }
@@ -150,10 +158,28 @@ pub fn Analysis.of(runs: [Run]) -> Analysis {
     }
   }
 
+  // A run is given the one beat that it's on. Every beat has runs, and they're all slow.
+  claim every each in result.slow { names_its_beat(each, result.beats) }
+  claim every found in result.beats {
+    not found.members.is_empty() and every index in found.members {
+      index < runs.size and runs[index].elapsed > result.baseline.slow_above
+    }
+  }
+
+  claim every found in result.beats {
+    every index in found.members {
+      runs[index].elapsed - result.baseline.elapsed <= 5 * found.usual_cost
+    }
+  }
+
   baseline = Baseline.of(runs)
   prices = Prices.fit(runs, baseline)
   indexes = slow_indexes(runs, baseline)
   beats = beat.find(runs, runs.map(run => baseline.excess(run)), indexes)
+  prove every index in indexes {
+    index < runs.size and runs[index].elapsed > baseline.slow_above
+  }
+
   slow = indexes.map(index => explain(index, runs[index], baseline, prices, beats))
   Analysis { baseline, beats, slow }
 }

@@ -13,6 +13,22 @@ pub data Beat {
   members: Set<Size>,  // the indexes of its slow runs
 }
 
+pub spec fn beats_with(index: Size, beats: [Beat]) -> Int {
+  beats.count(beat => beat.members.has(index))
+}
+
+// Whether only slow runs are on the beats, and none is on two.
+pub spec fn shares_out(beats: [Beat], slow: [Size]) -> Bool {
+  every index: Size {
+    beats_with(index, beats) <= if slow.has(index) { 1 } else { 0 }
+  }
+}
+
+// Whether none of the beat's runs lost over five times its usual cost.
+pub spec fn is_light_enough(beat: Beat, excess: [Micros]) -> Bool {
+  every index in beat.members { (excess.get(index) else 0) <= 5 * beat.usual_cost }
+}
+
 // The chance that a session of random slowdowns is said to have a beat is at most about this.
 const false_alarm_rate = 0.01
 
@@ -103,9 +119,13 @@ fn candidates(search: Search, runs: [Run], lists: [List<Size>]) -> List<Candidat
   found
 }
 
+fn is_near(period: F64, target: F64, scale: Scale) -> Bool {
+  margin = if scale is :time { 0.02 * target } else { 0.0 }
+  (target - period).abs() <= margin
+}
+
 fn Beat.has_period(self, scale: Scale, period: F64) -> Bool {
-  margin = if scale is :time { 0.02 * @period } else { 0.0 }
-  @scale == scale and (@period - period).abs() <= margin
+  @scale == scale and is_near(period, @period, scale)
 }
 
 // Returns whether a beat in time already has a run for the tick that's nearest to this run.
@@ -149,33 +169,90 @@ fn Beat.has_piece(self, piece: Candidate, cost: Micros) -> Bool {
     and (cost <= heaviest_share * @usual_cost or @falls_with(piece.bursts))
 }
 
+// Whether the run is in one of the piece's bursts.
+spec fn is_in_piece(index: Size, piece: Candidate) -> Bool {
+  any burst in piece.bursts { burst.first <= index <= burst.last }
+}
+
+// Whether each run is where it was, or has gone from the unclaimed ones to the members.
+spec fn is_moved(had: Set<Size>, was_free: Set<Size>, members: Set<Size>, free: Set<Size>) -> Bool {
+  every index: Size {
+    (members.has(index) == had.has(index) and free.has(index) == was_free.has(index))
+      or (was_free.has(index) and not free.has(index) and members.has(index))
+  }
+}
+
+// Moves the runs that the piece explains from `unclaimed` to the beat.
+fn Beat.add_piece(
+  edit self,
+  piece: Candidate,
+  is_echo: Bool,
+  edit unclaimed: Set<Size>,
+  runs: [Run],
+  excess: [Micros],
+) {
+  claim @scale == old @scale and identical(@period, old @period)
+  claim is_moved(old @members, old unclaimed, @members, unclaimed)
+  claim every index in @members { (old @members).has(index) or is_in_piece(index, piece) }
+  claim if is_light_enough(old self, excess) { is_light_enough(self, excess) }
+
+  cost = usual_cost(piece.bursts, excess)
+  if cost > @usual_cost and @falls_with(piece.bursts) { @usual_cost = cost }
+  most = heaviest_share * min(cost, @usual_cost)
+  longest = longest_share * usual_length(piece.bursts, runs)
+  for burst in piece.bursts {
+    // An echo with more slack can still fill in a tick that came late.
+    if is_echo and (@scale is :runs or @covers(runs, burst.first)) { continue }
+    for index in burst.first..=burst.last {
+      if runs[index].started - runs[burst.first].started > longest { break }
+      if excess[index] <= most and unclaimed.swap_remove(index) { _ = @members.add(index) }
+    }
+  }
+}
+
+// Whether the run is on a tick of one of the chains that have the beat's period.
+spec fn is_on_tick(index: Size, scale: Scale, period: F64, found: [Candidate]) -> Bool {
+  any piece in found {
+    piece.search.scale == scale
+      and is_near(piece.period, period, scale)
+      and is_in_piece(index, piece)
+  }
+}
+
 // Shares out the slow runs among the candidates, starting with the strongest.
 fn choose(found: [Candidate], runs: [Run], excess: [Micros], slow: [Size]) -> List<Beat> {
+  claim shares_out(result, slow)
+  claim every beat in result { is_light_enough(beat, excess) }
+  claim every beat in result {
+    every index in beat.members { is_on_tick(index, beat.scale, beat.period, found) }
+  }
+
   var unclaimed = Set.of(slow)
   var beats = List<Beat>()
   for candidate in found.sorted_by(each => -each.rank) {
+    invariant shares_out(beats, slow)
+    invariant every index in unclaimed { slow.has(index) and beats_with(index, beats) == 0 }
+    invariant every beat in beats { is_light_enough(beat, excess) }
+    invariant every beat in beats {
+      every index in beat.members { is_on_tick(index, beat.scale, beat.period, found) }
+    }
+
     // An echo of a stronger beat, as at twice its period, has little evidence of its own.
     borrowed = candidate.bursts.filter(burst => not unclaimed.has(burst.first))
     is_echo = borrowed.sum(burst => max(burst.evidence, 0.0)) > candidate.spare_evidence
 
-    scale = candidate.search.scale
     cost = usual_cost(candidate.bursts, excess)
     if not is_echo and not beats.any(beat => beat.has_piece(candidate, cost)) {
-      beats.push(Beat { scale, period: candidate.period, usual_cost: cost, members: Set() })
+      beats.push(Beat {
+        scale: candidate.search.scale,
+        period: candidate.period,
+        usual_cost: cost,
+        members: Set(),
+      })
     }
 
     edit beat = beats.first_where(each => each.has_piece(candidate, cost)) else continue
-    if cost > beat.usual_cost and beat.falls_with(candidate.bursts) { beat.usual_cost = cost }
-    most = heaviest_share * min(cost, beat.usual_cost)
-    longest = longest_share * usual_length(candidate.bursts, runs)
-    for burst in candidate.bursts {
-      // An echo with more slack can still fill in a tick that came late.
-      if is_echo and (scale is :runs or beat.covers(runs, burst.first)) { continue }
-      for index in burst.first..=burst.last {
-        if runs[index].started - runs[burst.first].started > longest { break }
-        if excess[index] <= most and unclaimed.swap_remove(index) { _ = beat.members.add(index) }
-      }
-    }
+    beat.add_piece(candidate, is_echo, edit unclaimed, runs, excess)
   }
 
   beats
@@ -198,25 +275,64 @@ fn Beat.usual_excess(self, excess: [Micros]) -> Micros {
   ranks.median(@members.map(index => excess[index]))
 }
 
-// Returns the beats, starting with the one that lost the most time. `slow` has the indexes of the
-// slow runs, and `excess` has how much longer than typical each run took. No run is on two beats.
-pub fn find(runs: [Run], excess: [Micros], slow: [Size]) -> List<Beat> {
-  require excess.size == runs.size
+fn Beat.absorb(edit self, part: Beat, excess: [Micros]) {
+  claim @usual_cost == old @usual_cost
+  claim every index: Size {
+    @members.has(index)
+      == ((old @members).has(index)
+        or (part.members.has(index) and (excess.get(index) else 0) <= 5 * @usual_cost))
+  }
 
-  lists = tiers(runs, slow)
-  if lists.is_empty() { return [] }
-  found = Search.all.flat_map(search => candidates(search, runs, lists))
-  chosen = choose(found, runs, excess, slow).filter(beat => not beat.members.is_empty())
+  for index in part.members {
+    if excess[index] <= heaviest_share * @usual_cost { _ = @members.add(index) }
+  }
+}
+
+// `parts` are in order of their periods, so that a whole beat comes before its faint stretches.
+fn join_faint_parts(parts: [Beat], runs: [Run], excess: [Micros]) -> List<Beat> {
+  proved require every part in parts {
+    not part.members.is_empty() and is_light_enough(part, excess)
+  }
+
+  claim every index: Size { beats_with(index, result) <= beats_with(index, parts) }
+  claim every beat in result {
+    not beat.members.is_empty() and is_light_enough(beat, excess)
+  }
 
   var beats = List<Beat>()
-  for part in chosen.sorted_by(beat => beat.period) {
+  for at, part in parts {
+    invariant every index: Size { beats_with(index, beats) <= beats_with(index, parts[..at]) }
+    invariant every beat in beats {
+      not beat.members.is_empty() and is_light_enough(beat, excess)
+    }
+
     if edit beats.first_where(beat => part.is_faint_part_of(beat, runs, excess)) is some(whole) {
-      most = heaviest_share * whole.usual_cost
-      whole.members.add_all(part.members.filter(index => excess[index] <= most))
+      whole.absorb(part, excess)
     } else {
       beats.push(part)
     }
   }
 
+  beats
+}
+
+// Returns the beats, starting with the one that lost the most time. `slow` has the indexes of the
+// slow runs, and `excess` has how much longer than typical each run took.
+pub fn find(runs: [Run], excess: [Micros], slow: [Size]) -> List<Beat> {
+  require excess.size == runs.size
+  claim shares_out(result, slow)
+  claim every beat in result {
+    every index in beat.members { slow.has(index) }
+  }
+
+  claim every beat in result {
+    not beat.members.is_empty() and is_light_enough(beat, excess)
+  }
+
+  lists = tiers(runs, slow)
+  if lists.is_empty() { return [] }
+  found = Search.all.flat_map(search => candidates(search, runs, lists))
+  chosen = choose(found, runs, excess, slow).filter(beat => not beat.members.is_empty())
+  beats = join_faint_parts(chosen.sorted_by(beat => beat.period), runs, excess)
   beats.sorted_by(beat => -beat.members.keys().sum(index => F64(excess[index])))
 }
