@@ -26,6 +26,14 @@ pub fn Readings.set(edit self, counter: Counter, value: Size?) { @values[Int(cou
 
 // Returns how much each running total has grown. One that went backward can't be trusted.
 pub fn Readings.since(self, before: Readings) -> Readings {
+  claim every counter: Counter {
+    match (before.of(counter), @of(counter)) {
+      (some(then), some(now)) if now >= then =>
+        result.of(counter) is some(grown) and then + grown == now
+      else => result.of(counter) is none
+    }
+  }
+
   var growth = Readings {}
   for counter in Counter.all {
     if @of(counter) is some(now) and before.of(counter) is some(then) {

@@ -82,6 +82,19 @@ fn print_report(text: Str) -> Bool {
 // Measures the command and prints the report. If a CSV file was asked for, passes it to `add_csv`.
 // Sets `signal` if one ended the session.
 fn investigate(options: Options, edit signal: SignalKind?, add_csv: fn([u8]) fails io.Error) -> u8 {
+  // What's analyzed, reported and saved is every run of the session.
+  claim before Analysis.of(runs) {
+    last measure.repeat returned session and identical(runs, session.runs)
+  }
+
+  claim before report.text(_, runs, analysis, _) {
+    last Analysis.of(all) returned made and identical(all, runs) and identical(made, analysis)
+  }
+
+  claim before export.write(runs, analysis, _) {
+    last Analysis.of(all) returned made and identical(all, runs) and identical(made, analysis)
+  }
+
   arguments = options.arguments.texts()
   program = exec.any_program(options.program.setting(), arguments)
 

@@ -20,6 +20,14 @@ pub data Session { runs: List<Run>, halt: Halt? = none }
 pub fn repeat(command: exec.Command, count: Size) -> Session {
   claim (result.halt is none) == (result.runs.size == count)
 
+  // Every run that finished is kept, in order.
+  claim result.runs == measure_run.calls.filter_map(call => call.result)
+
+  // Printing or saving during a session could itself make a beat.
+  claim never uses files except [files.read, exec.start]
+  claim never uses Stdout
+  claim never uses Log
+
   origin = Clock.monotonic_micros()
   var runs = List<Run>()
   while runs.size < count {
