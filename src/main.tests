@@ -38,11 +38,50 @@ test "a signal gets a report of the finished runs, and names the one that was cu
     for _ in 0..3 { Exec.register_once("quote", taking(2ms)) }
     process = start_command("--csv runs.csv quote")
     scenarios.wait(1s)
-    process.signal(:int)
-    expect process.wait_for_exit(1m) == 130
+    (signal, exit_code) = each((SignalKind.int, 130), (:term, 143), (:hup, 129))
+    process.signal(signal)
+    expect process.wait_for_exit(1m) == exit_code
     expect process.stdout().starts_with("3 runs of: quote\n")
     expect process.stderr()
       == "slowruns: run 4 was interrupted after 994.000 ms, so it has no timing\n"
+    expect read_file("runs.csv")?.lines().size == 4
+  })
+}
+
+test "a command that ignores SIGTERM is killed after two seconds" with scenarios {
+  with_tool(() => {
+    Exec.register_once("quote", taking(2ms))
+    Exec.register("quote", Script { ..taking(1h), ignores_signals: true })
+    process = start_command("quote")
+    scenarios.wait(1s)
+    process.signal(:int)
+    scenarios.wait(1990ms)
+    expect Exec.signals == [:term, :cont]  // A stopped command has to be woken to act on it.
+    expect process.wait_for_exit(20ms) == 130
+    expect Exec.signals == [:term, :cont, :kill]
+    expect process.stdout().starts_with("1 run of: quote\n")
+  })
+}
+
+test "a run that can't start ends the session, and the earlier runs are kept" with scenarios {
+  with_tool(() => {
+    Exec.only_scripts = true
+    for _ in 0..3 { Exec.register_once("quote", taking(2ms)) }
+    result = run_command("--csv runs.csv quote")
+    expect result.exit_code == 2
+    expect result.stdout.starts_with("3 runs of: quote\n")
+    expect result.stderr == "slowruns: run 4 didn't start: no such file or folder\n"
+    expect read_file("runs.csv")?.lines().size == 4
+  })
+}
+
+test "the runs are saved even if nobody reads the report" with scenarios {
+  with_tool(() => {
+    Exec.register("quote", taking(2ms))
+    process = start_command("-n 3 --csv runs.csv quote", has_piped_output: true)
+    process.close_output()
+    expect process.wait_for_exit(1m) == 3
+    expect process.stderr() == ""
     expect read_file("runs.csv")?.lines().size == 4
   })
 }

@@ -23,6 +23,10 @@ expect_exit 0 "$PROGRAM" -n 50 sh -c 'echo noise; echo ran >> count'
 expect_text out '50 runs of: sh -c'
 [ "$(grep -cx noise out)" = 0 ]
 
+# All three of the command's streams are /dev/null, whatever the program's own are.
+echo unread | expect_exit 0 "$PROGRAM" -n 1 sh -c \
+  'for fd in 0 1 2; do [ /proc/$$/fd/$fd -ef /dev/null ] || exit 1; done'
+
 expect_exit 1 "$PROGRAM" -n 3 sh -c 'kill -9 $$'
 expect_text out '3 runs failed, starting with run 1 (signal 9)'
 
