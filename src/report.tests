@@ -1,4 +1,6 @@
-import ./samples { mixed_session, ordinary }
+import ./samples {
+  Batches, mixed_session, ordinary, plain_percentile, session_of, two_beat_session,
+}
 
 const mixed_report: [u8] = embed "../test/expected/mixed-report.txt"
 
@@ -23,4 +25,65 @@ test "a counter that's sometimes missing is marked" {
   var runs = ordinary(200)
   runs[7].readings.set(:command_wait, none)
   expect report_on(runs).contains("0.020 ms  missing in 1 run\n")
+}
+
+// A tick is only seen from the start of its run, so the period is a little off 170 ms.
+test "each beat is shown with its own period and runs" {
+  report = report_on(two_beat_session(), 99)
+  expect report.contains("""
+
+    Beat 1, every 169.9 ms, from run 40 to run 977
+      8 runs: 8 with no counter to blame
+    Beat 2, every 70 runs, from run 70 to run 980
+      14 runs: 14 with no counter to blame
+
+    """)
+  expect report.count("took 6.000 ms (5.000 ms excess), on beat 1\n") == 8
+  expect report.count("took 3.000 ms (2.000 ms excess), on beat 2\n") == 14
+  expect report.contains("took 4.000 ms (3.000 ms excess), and failed with signal 9\n")
+}
+
+// Reads the numbers in a line, and takes one such as 1,234.567 ms as microseconds.
+fn numbers_in(line: Str) -> List<Int> {
+  line.words().filter_map(word => word.replace(",", "").replace(".", "").to_int())
+}
+
+fn line_starting(report: Str, start: Str) -> Str {
+  report.lines().first_where(line => line.starts_with(start)) else panic("a line is missing")
+}
+
+test "the report shows any session's real percentiles and counts" (batches: Batches) {
+  // Runs of up to four years. Longer ones could add up to over 2,000 years, the limit of a Micros.
+  runs = session_of(batches).map(run => Run { ..run, elapsed: run.elapsed % (1 << 47) })
+  report = report_on(runs, runs.size)
+  lines = report.lines()
+  times = runs.map(run => run.elapsed)
+  title = lines.find_where(line => line == "Elapsed time") else panic("every report has timings")
+  expect numbers_in(lines[title + 2])
+    == [0, 500, 900, 990, 999, 1000].map(share => Int(plain_percentile(times, share)))
+
+  [typical_count, limit] = numbers_in(line_starting(report, "Typical:")) else panic("two numbers")
+  typical = runs.filter(run => run.elapsed <= limit)
+  expect typical_count == typical.size
+  expect lines.filter(line => line.ends_with("%")).sum(line => numbers_in(line)[0])
+    == runs.size - typical.size
+
+  // With room for them all, each slow run is an example just once.
+  examples = lines.filter(line => line.starts_with("  run ")).map(line => numbers_in(line))
+  expect examples.size == runs.size - typical.size
+  for index, run in runs {
+    expect examples.filter(shown => shown[0] == index + 1).map(shown => shown[2])
+      == if run.elapsed > limit { [Int(run.elapsed)] } else { List<Int>() }
+  }
+
+  for counter in Counter.all {
+    row = line_starting(report, "  {counter.title}")
+    readings = typical.filter_map(run => run.readings.of(counter))
+    if readings.is_empty() {
+      expect row.ends_with("missing") and numbers_in(row).is_empty()
+    } else {
+      expect numbers_in(row)[..3]
+        == [500, 10, 990].map(share => Int(plain_percentile(readings, share)))
+    }
+  }
 }

@@ -33,3 +33,47 @@ pub fn mixed_session() -> List<Run> {
 
   runs
 }
+
+// A session of 1,000 runs in which a timer makes one take 6 ms every 170 ms, and every 70th takes
+// 3 ms. No run is on both beats' ticks. Run 500 is slow by itself, and is killed.
+pub fn two_beat_session() -> List<Run> {
+  var runs = ordinary(1000), now = 0, tick = 45_000
+  for index, edit run in runs {
+    if index % 70 == 69 { run.elapsed = 3000 }
+    if index == 499 { run = Run { ..run, elapsed: 4000, ending: :killed(9) } }
+    if tick < now + run.elapsed {
+      run.elapsed = 6000
+      tick += 170_000
+    }
+
+    run.started = now
+    now += run.elapsed + index * index % 401  // Uneven gaps keep time and runs out of step.
+  }
+
+  runs
+}
+
+// Several runs that are alike, so that a few of these make a session with ties and a real tail.
+pub data Batch { copies: u8, elapsed: Size, cpu_time: Size, counter: Counter, reading: Size? }
+pub type Batches = List<Batch> where 1 <= it.size <= 6
+
+pub fn session_of(batches: Batches) -> List<Run> {
+  var runs = List<Run>()
+  for batch in batches {
+    for _ in 0..=batch.copies % 64 {
+      var run = Run { ..sample(batch.elapsed, cpu_time: batch.cpu_time), started: runs.size * 1000 }
+      run.readings.set(batch.counter, batch.reading)
+      runs.push(run)
+    }
+  }
+
+  runs
+}
+
+// Sorts the values and counts along them, with none of the program's code.
+pub fn plain_percentile(values: [Size], permille: Int) -> Size {
+  ordered = values.sorted()
+  var count = 1
+  while count * 1000 < permille * ordered.size { count += 1 }
+  ordered[count - 1]
+}
