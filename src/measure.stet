@@ -1,5 +1,6 @@
 // Runs the command again and again, one run at a time, and records each run.
 import exec
+import io
 import system
 import tasks
 import ./kernel
@@ -38,8 +39,20 @@ pub fn repeat(command: exec.Command, count: Size) -> Session {
   Session { runs }
 }
 
-// Nothing is read or printed while the clock runs, so that it times only the command.
 fn measure_run(command: exec.Command, origin: Int) -> Run {
+  // A timing runs from just before the command is started until it's seen to end.
+  claim before start_child(_) { Clock.monotonic_micros.calls.size == 1 }
+  claim before Clock.monotonic_micros() { Clock.monotonic_micros never called or Exec.wait called }
+  claim if succeeds {
+    Clock.monotonic_micros.calls is [first, last]
+      and first.result is some(start)
+      and last.result is some(end)
+      and result.elapsed == end - start
+  }
+
+  // No counter is read while the clock runs, so that it times only the command.
+  claim before io.read_text(_, _) { Clock.monotonic_micros.calls.size != 1 }
+
   var before = kernel.totals()
   before.set(:launcher_wait, kernel.own_wait())
   start = Clock.monotonic_micros()
