@@ -20,6 +20,12 @@ test "each run is given its own beat, and the beat that lost more time is first"
   }
 }
 
+test "a run is too heavy for a beat by its excess, and not by its whole time" {
+  var runs = mixed_session()
+  runs[699].elapsed = 15_000  // The beat's runs usually take 3.5 ms, which is 2.5 ms of excess.
+  expect Analysis.of(runs).members(:unexplained).map(each => each.index) == [699, 871]
+}
+
 test "the rules hold in any session" (batches: Batches) {
   runs = session_of(batches)
   analysis = Analysis.of(runs)

@@ -104,6 +104,31 @@ fn beats_for(excess_at: fn(Int) -> Micros) -> List<(F64, Int)> {
   find(runs, excess, slow).map(beat => (beat.period / 1000, beat.members.size))
 }
 
+test "timers whose periods are a tenth apart are two beats" {
+  expect beats_for(ms => if ms % 100 == 0 or ms % 110 == 55 { 50 } else { 0 })
+    == [(100.0, 20), (110.0, 18)]
+}
+
+test "a job that sleeps for an uneven time between ticks is one beat" {
+  var ticks = List<Int>(), at = 10
+  for gap in [100, 103, 100, 97, 100, 103, 97, 103, 100, 97, 103, 97, 100, 103, 97, 100, 100] {
+    ticks.push(at)
+    at += gap
+  }
+
+  expect beats_for(ms => if ticks.has(ms) { 50 } else { 0 }) == [(100.0, 17)]
+}
+
+test "a job that slows a few scattered runs at each tick gets them all, light and heavy" {
+  expect beats_for(ms => match ms % 100 {
+    0 => 50
+    phase if phase == 3 + ms / 100 % 2 => 50
+    phase if phase == 6 + ms / 100 % 2 => 50
+    phase if phase == 8 + ms / 100 % 3 and ms / 100 % 4 > 0 => 900
+    else => 0
+  }) == [(100.0, 75)]
+}
+
 test "a light, quick beat doesn't swallow a heavy one that falls on its ticks" {
   expect beats_for(ms => if ms % 200 == 0 { 800 } else if ms % 20 == 0 { 50 } else { 0 })
     == [(200.0, 10), (20.0, 90)]

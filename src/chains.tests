@@ -12,6 +12,10 @@ test "a chain passes over other events, and a missing tick" {
     == (100.0, [100, 200, 300, 500, 600, 700])
 }
 
+test "a chain doesn't pick up a stray event on a tick long after it has ended" {
+  expect strongest([100, 200, 300, 400, 500, 600, 1200]) == (100.0, [100, 200, 300, 400, 500, 600])
+}
+
 test "an event may be off its tick by the slack, and no more" {
   positions = [0, 201, 399, 600, 802, 1000, 1200]
   expect strongest(positions, slack: 3) == (200.0, copy positions[..])

@@ -96,6 +96,14 @@ test "a command that can't start gets no report" with scenarios {
   })
 }
 
+test "a session has 2,000 runs unless it's told otherwise" with scenarios {
+  with_tool(() => {
+    Exec.register("quote", taking(1ms))
+    expect run_command("quote").stdout.starts_with("2,000 runs of: quote\n")
+    expect Exec.calls.size == 2000
+  })
+}
+
 test "a wrong command line runs nothing" with scenarios {
   with_tool(() => {
     expect run_command(each("", "-n 0 quote", "-n many quote", "--fast quote")).exit_code == 2
