@@ -16,6 +16,7 @@
 4. A counter is never blamed for a run in which it stayed within its usual range.
 5. A counter that the kernel didn't give is shown as missing. It's never taken for zero, or blamed.
 6. Slow runs that come at random aren't reported as a beat.
+7. A run is only said to be on a beat if it falls at one of that beat's ticks, and never on two.
 
 ## Other rules
 - There's no warm-up, and runs follow each other with no pause.

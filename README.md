@@ -56,22 +56,43 @@ The machine's stalls are weaker evidence, since they may be another program's. T
 a run that used other threads or processes, or the disk. The kernel drops stalls between two
 readings that are less than a clock tick apart, so a very short run shows none, and other monitors of
 /proc/pressure may read low during a session. Time that a hypervisor takes is unexplained, and a
-short stretch of a faint beat is sometimes listed as a beat of its own.
+short stretch of a faint beat is sometimes listed as a beat of its own. A timer whose period is under
+about ten times a typical run's time may be missed, or listed as a longer beat in runs.
 
 ## What's proved, and what's tested
-Proved, for any list of runs:
+Proved of the analysis, for any list of runs:
 - Each percentile is one of the timings that it's taken from, at exactly the nearest rank.
-- Every run above the 99th percentile is slow, and none up to the median.
-- Each slow run is in exactly one group, and no other run is in any.
-- A counter is blamed for a run only if it was read, and was above the top of its usual range, which
-  at least 99 in 100 of the typical runs' readings are at or below.
-- A run in the processor, page fault or disk group has a counter of that kind that's blamed.
+- A run is slow just when the rule above says so. Each slow run is in exactly one group, and no
+  other run is in any.
+- A counter's usual range is exactly the 1st to the 99th percentile of its readings in the typical
+  runs, and it has none only if none of them has a reading.
+- A counter is blamed for a run only if it was read, and was above that range.
+- A wait or a stall is blamed for exactly its rise over its median, up to the excess time off a
+  processor that's left for it to explain. Faults and disk traffic are blamed for no more than
+  their ceilings in src/blame.stet. Their prices are only tested, and so is that they're ever blamed.
+- A run is in a cause's group just when that cause's estimates are the largest, and cover at least
+  half of its excess. So a run always gets a cause if it computed no more than usual, and the
+  command's processor wait was unusual and rose by half of the excess.
+- Any other slow run is in the beat group if it's on a beat, and is unexplained if not.
+- A slow run is given the beat that lists it, and no run is on two. Every beat has runs, all of them
+  slow, and none lost over five times the cost that was worked out for the beat's usual tick.
+- Until faint stretches are joined to it, a beat's runs all come from the ticks of chains that were
+  found at its period. That those ticks are evenly spaced is only tested, as is that cost.
 
-It's also proved that a session has as many records as were asked for, unless it has a reason for
-ending early.
+Proved of a session:
+- It has as many records as were asked for, unless it has a reason for ending early. Every run that
+  was recorded is passed to the analysis, the report and the CSV writer.
+- The clock is read before the command is started and after it's waited for, a timing is the
+  difference, and no counter is read in between. Nothing is printed or saved while runs are repeated.
+- The growth of a running total is missing, and not zero, if either end of it is missing.
 
-Only tested: reading the clock and the counters, wording the report and the CSV file, the sizes of
-the estimates, that a real cause is named and not left unexplained, finding beats, and not finding
-them in noise. test/causes.py plants real slowdowns of each kind, and checks the printed report
-against the CSV file. slow/large.py makes that check on 150,000 runs. Overflows and indexes that
-aren't proved safe are checked at run time.
+Only tested:
+- Which file and field each counter comes from, on a fake /proc. test/counters.py also compares a
+  real command's own counters with its account of itself.
+- Finding beats, joining their faint stretches, and not finding them in noise.
+- The report and the CSV file, which tests read back and compare with the runs.
+- Signals, exit codes and the command's streams.
+
+test/causes.py plants real slowdowns of each kind, and checks the printed report against the CSV
+file. slow/large.py makes that check on 150,000 runs. Overflows and indexes that aren't proved safe
+are checked at run time, and the proofs cover the calls that return.
