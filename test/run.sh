@@ -57,6 +57,25 @@ is_sleeping() { grep -qs '(sleep) [RS]' "/proc/$(cat sleeper)/stat"; }
 for _ in $(seq 100); do if is_sleeping; then sleep 0.1; fi; done
 if is_sleeping; then echo 'the command was left running'; exit 1; fi
 
+# A shell ends as soon as it's signaled, but what it was running still gets its time to clean up.
+cat > worker.py <<'END'
+import pathlib, signal, sys, time
+def clean_up(*_):
+    time.sleep(0.2)
+    pathlib.Path("lock").unlink()
+    sys.exit()
+signal.signal(signal.SIGTERM, clean_up)
+pathlib.Path("lock").touch()
+time.sleep(60)
+END
+"$PROGRAM" sh -c 'python3 worker.py; true' > out 2> err &
+session=$!
+for _ in $(seq 300); do [ -e lock ] || sleep 0.1; done
+[ -e lock ]
+kill -TERM "$session"
+wait "$session" || true
+if [ -e lock ]; then echo 'the command was killed as it cleaned up'; exit 1; fi
+
 # A command that stops for the terminal would otherwise hang the session.
 expect_exit 2 "$PROGRAM" python3 -c 'import os, signal
 signal.signal(signal.SIGTTIN, signal.SIG_DFL)
