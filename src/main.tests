@@ -63,6 +63,41 @@ test "a command that ignores SIGTERM is killed after two seconds" with scenarios
   })
 }
 
+type CleanupMs = Int where 0 <= it <= 3000
+
+// The fake numbers its children from this one.
+const first_pid = 4_000_000
+
+fn put_process(pid: Int, state: Str, group: Int) {
+  write_file("/proc/{pid}/stat", "{pid} (a) Z (b) {state} 1 {group} 2 0 -1\n")
+}
+
+test "every process of an interrupted run has until it ends, or two seconds" (
+  first: CleanupMs,
+  second: CleanupMs,
+) with scenarios {
+  with_tool(() => {
+    Exec.register("quote", taking(1h))
+    process = start_command("quote")
+    scenarios.wait(1s)
+    put_process(70, "S", first_pid + 9)  // This one isn't the command's.
+    put_process(71, "S", first_pid)
+    put_process(72, "D", first_pid)
+    process.signal(:int)
+
+    var now = 0
+    for (time, pid) in [(first, 71), (second, 72)].sorted() {
+      scenarios.wait(Duration.from_ms(min(time, 1990) - now))
+      now = min(time, 1990)
+      expect not Exec.signals.has(:kill) and process.stderr() == ""
+      if time < 2000 { put_process(pid, "Z", first_pid) }
+    }
+
+    expect process.wait_for_exit(30ms) == 130
+    expect Exec.signals.has(:kill) or max(first, second) < 2000
+  })
+}
+
 test "a run that can't start ends the session, and the earlier runs are kept" with scenarios {
   with_tool(() => {
     Exec.only_scripts = true
