@@ -23,8 +23,8 @@
 - A timing runs from just before the command is started until it's seen to end, in microseconds.
 - The command's input, output and errors are /dev/null.
 - A run has no time limit. A signal stops the current one with SIGTERM to its process group, and
-  SIGKILL after 2 s. That run has no timing, so standard error says how long it had gone on, and
-  after the report the program ends by the same signal.
+  SIGKILL after 2 s to any of the group that's left. That run has no timing, so standard error says
+  how long it had gone on, and after the report the program ends by the same signal.
 - If a run can't start, or stops to use the terminal, the session ends and the earlier runs are
   reported.
 - Nothing is printed or saved during a session, since that could itself make a beat.

@@ -21,10 +21,12 @@ fn parse_scheduling(text: Str) -> Scheduling? {
 
 // Returns a field of stat, by its number in proc(5). The second field is the program's name, which
 // can hold spaces and parentheses.
-fn stat_field(text: Str, field: Size) -> Size? {
+fn stat_word(text: Str, field: Size) -> Str? {
   after_name = try text.cut_last(')').1
-  number(after_name.words().get(field - 3))
+  after_name.words().get(field - 3)
 }
+
+fn stat_field(text: Str, field: Size) -> Size? { number(stat_word(text, field)) }
 
 // Returns a total of bytes from the file io, in KiB.
 fn io_kib(text: Str, name: Str) -> Size? {
@@ -45,6 +47,16 @@ fn contents(path: Path) -> Text? {
 // Covers the first thread of a process, which may have ended but mustn't have been reaped.
 pub fn scheduling_of(pid: Int) -> Scheduling? {
   parse_scheduling(try contents("/proc/{pid}/schedstat"))
+}
+
+// A process that has ended doesn't count, even if it hasn't been reaped.
+pub fn has_live_process(group: Int) -> Bool {
+  names = io.list_names("/proc") catch _ { return false }
+  names.filter_map(name => name.to_int()).any(pid => {
+    contents("/proc/{pid}/stat") is some(text)
+      and stat_field(text, 5) == Size.of(group)
+      and stat_word(text, 3) != "Z"
+  })
 }
 
 // Returns how long this program has waited for a processor.

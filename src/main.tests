@@ -65,8 +65,8 @@ test "a command that ignores SIGTERM is killed after two seconds" with scenarios
 
 type CleanupMs = Int where 0 <= it <= 3000
 
-// The fake numbers its children from this one.
-const first_pid = 4_000_000
+// The simulated machine gives the first run this id.
+const first_pid = 4_000_001
 
 fn put_process(pid: Int, state: Str, group: Int) {
   write_file("/proc/{pid}/stat", "{pid} (a) Z (b) {state} 1 {group} 2 0 -1\n")

@@ -66,7 +66,7 @@ fn measure_run(command: exec.Command, origin: Int) -> Run {
     :killed(signal) => :killed(signal)
     :stopped(_) => fail Halt.needs_terminal
     :canceled | :timed_out => {
-      _ = exec.stop(child, :term, stop_grace)
+      stop_group(child)
       fail Halt.interrupted(elapsed)
     }
     :closed | :malformed => panic("only this function waits for the child")
@@ -102,6 +102,19 @@ fn start_child(command: exec.Command) -> exec.Child {
       Halt.not_started(cause)
     }
   }
+}
+
+// `exec.stop` alone would kill the group as soon as its leader ended, which a shell does at once.
+fn stop_group(child: exec.Child) {
+  _ = Exec.signal(child, :term, true)
+  _ = Exec.signal(child, :cont, true)  // A stopped process has to be woken to act on that.
+  tasks.uncanceled(stop_grace, () => {
+    while not Exec.has_ended(child) or kernel.has_live_process(Exec.pid(child)) {
+      if tasks.sleep(10ms) is not :woke { break }
+    }
+  })
+
+  _ = Exec.signal(child, :kill, true)
 }
 
 // The faults and disk traffic of a child only show once it's reaped, so a signal mustn't skip this.
