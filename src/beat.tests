@@ -119,6 +119,11 @@ test "a job that sleeps for an uneven time between ticks is one beat" {
   expect beats_for(ms => if ticks.has(ms) { 50 } else { 0 }) == [(100.0, 17)]
 }
 
+test "a stray run doesn't stand in for a tick that an exact timer skipped" {
+  expect beats_for(ms => if ms == 1007 or (ms % 200 == 0 and ms != 1000) { 50 } else { 0 })
+    == [(200.0, 9)]
+}
+
 test "a job that slows a few scattered runs at each tick gets them all, light and heavy" {
   expect beats_for(ms => match ms % 100 {
     0 => 50
