@@ -90,10 +90,11 @@ test "a beat in time is told from one in runs" {
   expect result.periods() == ["130 ms", "170 runs"]
 }
 
-// Finds the beats among 2,000 runs that start about 1 ms apart, given the excess at each moment.
-fn beats_for(excess_at: fn(Int) -> Micros) -> List<(F64, Int)> {
+// Finds the beats among runs that start about 1 ms apart, given the excess at each moment. Returns
+// each one's period and when its runs started, in milliseconds.
+fn beats_over(length_ms: Int, excess_at: fn(Int) -> Micros) -> List<(F64, List<Int>)> {
   var runs = List<Run>(), excess = List<Micros>(), rng = random.new(1)
-  for ms in 0..2000 {
+  for ms in 0..length_ms {
     // Uneven runs keep the count of runs from showing the beat.
     if excess_at(ms) == 0 and rng.below(5) == 0 { continue }
     runs.push(Run { started: ms * 1000, elapsed: 100 + excess_at(ms) })
@@ -101,7 +102,14 @@ fn beats_for(excess_at: fn(Int) -> Micros) -> List<(F64, Int)> {
   }
 
   slow = List.filled_by(runs.size, i => Size(i)).filter(index => excess[index] > 0)
-  find(runs, excess, slow).map(beat => (beat.period / 1000, beat.members.size))
+  find(runs, excess, slow).map(beat => {
+    (beat.period / 1000, beat.members.map(index => runs[index].started / 1000).sorted())
+  })
+}
+
+// Returns each beat's period and how many runs it has, in a session of two seconds.
+fn beats_for(excess_at: fn(Int) -> Micros) -> List<(F64, Int)> {
+  beats_over(2000, excess_at).map(((period, starts)) => (period, starts.size))
 }
 
 test "timers whose periods are a tenth apart are two beats" {
@@ -122,6 +130,27 @@ test "a job that sleeps for an uneven time between ticks is one beat" {
 test "a stray run doesn't stand in for a tick that an exact timer skipped" {
   expect beats_for(ms => if ms == 1007 or (ms % 200 == 0 and ms != 1000) { 50 } else { 0 })
     == [(200.0, 9)]
+}
+
+type TimerMs = Int where 60 <= it <= 300
+type StrayMs = Int where -20 <= it <= 20 and it.abs() >= 3
+
+test "an exact timer's beat has the runs at its ticks, and no run near a tick that it skipped" (
+  period: TimerMs,
+  strays: [StrayMs?; 4],
+) {
+  var ticks = List<Int>(), slow = Set<Int>()
+  for tick in 0..16 {
+    time = 30 + tick * period
+    if tick % 5 == 0 and strays[tick / 5] is some(offset) {
+      _ = slow.add(time + offset)
+    } else {
+      ticks.push(time)
+      _ = slow.add(time)
+    }
+  }
+
+  expect beats_over(16 * period, ms => if slow.has(ms) { 50 } else { 0 }) == [(F64(period), ticks)]
 }
 
 test "a job that slows a few scattered runs at each tick gets them all, light and heavy" {
