@@ -34,6 +34,8 @@
 - Minor faults only explain extra time on a processor, and waits and stalls only time off it.
 - A beat doesn't take a run whose excess is over five times that of its usual tick. A job that's
   that much heavier and has the same period is another beat, unless it falls on the same ticks.
+- A tick may come early or late by a run and a half, plus three times the usual error in its
+  beat's gaps. So a steady timer's odd late tick isn't counted, unless two nearby are as late.
 - Of a slow stretch that begins at a tick, a beat takes only the runs that start within three times
   the usual length of the ticks found with it.
 - Groups and beats are listed by the time that they lost, and a group's examples are its slowest runs.

@@ -132,6 +132,12 @@ test "a stray run doesn't stand in for a tick that an exact timer skipped" {
     == [(200.0, 9)]
 }
 
+test "two stray runs don't vouch for each other" {
+  ticks = List.filled_by(16, i => 30 + i * 236).filter(ms => ms != 1210 and ms != 2390)
+  expect beats_over(3776, ms => if ticks.has(ms) or ms == 1220 or ms == 2399 { 50 } else { 0 })
+    == [(236.0, ticks)]
+}
+
 type TimerMs = Int where 60 <= it <= 300
 type StrayMs = Int where -20 <= it <= 20 and it.abs() >= 3
 

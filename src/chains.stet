@@ -31,7 +31,7 @@ pub type Hop = (Size, Size, Int)
 // `hop` is how the chain got to the event, and is none for the event that it started from.
 pub data Link { event: Size, hop: Hop? = none, evidence: F64 = 0 }
 
-// `ticks` is how many periods there are from the first link to the last.
+// `ticks` is how many periods the chain was followed for, from one end to the other.
 pub data Chain { links: List<Link>, period: F64, ticks: Int = 1, evidence: F64 = 0 }
 
 fn count_within(positions: [F64], middle: F64, reach: F64) -> F64 {
@@ -101,6 +101,34 @@ fn Track.extend(self, edit chain: Chain, known: Set<Hop>) {
   chain.links.truncate(best_size)
 }
 
+fn middle_of(values: [F64]) -> F64 { values.sorted_by(value => value)[values.size / 2] }
+
+fn ticks_in(gap: F64, period: F64) -> F64 { max((gap / period).round(), 1.0) }
+
+// Returns how far `gap` is from a whole number of periods.
+fn off_step(gap: F64, period: F64) -> F64 { (gap - (gap / period).round() * period).abs() }
+
+// The drift lets a chain follow a job that keeps poor time, but it also lets a stray event stand in
+// for a tick that didn't show. So this keeps only the links that are in step with two others
+// nearby, about as closely as the chain's links usually are. Returns none if no chain is left.
+fn Track.without_strays(self, chain: Chain) -> Chain? {
+  places = chain.links.map(link => @events[link.event])
+  gaps = List.filled_by(places.size - 1, i => places[i + 1] - places[i])
+  usual_gap = middle_of(gaps.map(gap => gap / ticks_in(gap, chain.period)))
+  limit = @slack + 3 * middle_of(gaps.map(gap => off_step(gap, usual_gap)))
+
+  var links = List<Link>()
+  for at, link in chain.links {
+    nearby = places[max(at - 3, 0)..min(at + 4, places.size)]  // This includes its own place.
+    in_step = nearby.count(other => off_step(other - places[at], usual_gap) <= limit)
+    if in_step >= 3 { links.push(link) }
+  }
+
+  [first, .., last] = links else return none
+  span = @events[last.event] - @events[first.event]
+  Chain { ..chain, period: span / ticks_in(span, chain.period), links }
+}
+
 // Returns the chains with at least that much evidence. They overlap, since a beat also gives chains
 // at multiples of its period.
 pub fn find(track: Track, least_evidence: F64) -> List<Chain> {
@@ -120,7 +148,7 @@ pub fn find(track: Track, least_evidence: F64) -> List<Chain> {
       track.extend(edit chain, known)
       chain.links.reverse()
       known.extend(chain.links.filter_map(link => link.hop))
-      chains.push(chain)
+      if track.without_strays(chain) is some(steady) { chains.push(steady) }
     }
   }
 
