@@ -233,6 +233,11 @@ test "a stretch in which only every ninth tick shows is the same beat" {
     == [(20.0, 25)]
 }
 
+test "a timer isn't hidden in a quicker beat that ended before it began" {
+  expect beats_for(ms => if ms % (if ms < 600 { 20 } else { 142 }) == 0 { 50 } else { 0 })
+    == [(20.0, 30), (142.0, 10)]
+}
+
 test "a second job at twice the period is another beat" {
   expect beats_for(ms => if ms % 50 == 0 or ms % 100 == 17 { 50 } else { 0 })
     == [(50.0, 40), (100.0, 20)]
