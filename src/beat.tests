@@ -238,6 +238,20 @@ test "a timer isn't hidden in a quicker beat that ended before it began" {
     == [(20.0, 30), (142.0, 10)]
 }
 
+type LaterMs = Int where 30 <= it <= 320
+
+test "a later stretch is only put on a beat if its runs are whole periods apart" (later: LaterMs) {
+  // The pause is too long for a chain to cross, since one can't tell gaps that differ by a run.
+  ticks = List.filled_by(12, i => 4000 + i * later)
+  early = List.filled_by(30, i => 20 * i)
+  beats = beats_over(4000 + 12 * later, ms => if early.has(ms) or ticks.has(ms) { 50 } else { 0 })
+  if later % 20 == 0 {
+    expect beats == [(20.0, early + ticks)]
+  } else {
+    expect beats == [(20.0, early), (F64(later), ticks)]
+  }
+}
+
 test "a second job at twice the period is another beat" {
   expect beats_for(ms => if ms % 50 == 0 or ms % 100 == 17 { 50 } else { 0 })
     == [(50.0, 40), (100.0, 20)]
