@@ -39,6 +39,10 @@ const heaviest_share = 5
 // length. Otherwise any slow stretch that began at a tick would be put down to the beat.
 const longest_share = 3
 
+// A faint stretch's period is a multiple of its beat's, to within this share of the shorter one. A
+// share of the longer one would let almost any long period pass for a multiple.
+const faint_margin = 0.04
+
 // One job may slow several runs, up to this far apart.
 const burst_reach = 4
 
@@ -266,7 +270,8 @@ fn Beat.is_faint_part_of(self, whole: Beat, runs: [Run], excess: [Micros]) -> Bo
   multiple = (@period / whole.period).round()
   @scale is :time
     and 2 <= multiple <= F64(chains.partners)
-    and whole.has_period(@scale, @period / multiple)
+    and whole.scale is :time
+    and (@period - multiple * whole.period).abs() <= faint_margin * whole.period
     and @usual_excess(excess) <= 2 * whole.usual_excess(excess)
     and 2 * @members.count(index => whole.covers(runs, index)) < @members.size
 }
