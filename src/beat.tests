@@ -174,6 +174,28 @@ test "a light, quick beat doesn't swallow a heavy one that falls on its ticks" {
     == [(200.0, 10), (20.0, 90)]
 }
 
+// Returns the beats' periods, in a session whose every `light`th run loses about 3 ms, and every
+// `heavy`th about 30 ms. One run in fifty loses 5 ms more, at random.
+fn nested_periods(light: Int, heavy: Int, seed: Int) -> List<Text> {
+  var runs = List<Run>(), excess = List<Micros>(), slow = List<Size>()
+  var rng = random.new(seed), now = 0
+  for index in 0..20 * heavy {
+    var lost = if index % heavy == 0 { 30_000 } else if index % light == 0 { 3000 } else { 0 }
+    if rng.below(50) == 0 { lost += 5000 }
+    if lost > 0 { slow.push(index) }
+    elapsed = 1000 + lost + rng.below(200)
+    excess.push(elapsed - 1000)
+    runs.push(Run { started: now, elapsed })
+    now += elapsed + 100
+  }
+
+  Trial { beats: find(runs, excess, slow), planted: [] }.periods()
+}
+
+test "a heavy beat on every tenth tick of a light one isn't listed at half its period" {
+  expect nested_periods(10, 100, each(0..10)) == ["10 runs", "100 runs"]
+}
+
 test "a light beat doesn't take the runs of a heavy job that has the same period" {
   expect beats_for(ms => match ms % 50 {
     0 => 50
