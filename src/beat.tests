@@ -196,6 +196,16 @@ test "a heavy beat on every tenth tick of a light one isn't listed at half its p
   expect nested_periods(10, 100, each(0..10)) == ["10 runs", "100 runs"]
 }
 
+// The seeds are fixed, because noise is allowed to make a false beat now and then.
+test "nested beats are each listed at the period of their own runs" {
+  set_time_limit(120s)
+  light = each(5, 10, 16, 25)
+  heavy = light * each(3..=10)
+  for seed in 0..5 {
+    expect nested_periods(light, heavy, seed) == ["{light} runs", "{heavy} runs"].sorted()
+  }
+}
+
 test "a light beat doesn't take the runs of a heavy job that has the same period" {
   expect beats_for(ms => match ms % 50 {
     0 => 50
@@ -272,6 +282,11 @@ test "a later stretch is only put on a beat if its runs are whole periods apart"
   } else {
     expect beats == [(20.0, early), (F64(later), ticks)]
   }
+}
+
+test "a beat keeps its period when a chain at twice that is stronger" {
+  expect beats_for(ms => if ms % (if ms < 600 { 20 } else { 40 }) == 0 { 50 } else { 0 })
+    == [(20.0, 65)]
 }
 
 test "a second job at twice the period is another beat" {
