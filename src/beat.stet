@@ -223,6 +223,26 @@ spec fn is_on_tick(index: Size, scale: Scale, period: F64, found: [Candidate]) -
   }
 }
 
+// Whether most of its own bursts are two periods apart, with a quicker beat's runs or nothing in
+// between. The runs of a slower beat count as its own, since that may be a faint stretch of it.
+fn Candidate.is_half_period(self, beats: [Beat], runs: [Run]) -> Bool {
+  own = @bursts.filter(burst => beats.all(beat => {
+    not beat.members.has(burst.first) or (beat.scale == @search.scale and beat.period > @period)
+  }))
+
+  places = own.map(burst => match @search.scale {
+    :time => F64(runs[burst.first].started)
+    :runs => F64(burst.first)
+  })
+
+  var double_gaps = 0
+  for at in 1..places.size {
+    if ((places[at] - places[at - 1]) / @period).round() == 2 { double_gaps += 1 }
+  }
+
+  2 * double_gaps > places.size
+}
+
 // Shares out the slow runs among the candidates, starting with the strongest.
 fn choose(found: [Candidate], runs: [Run], excess: [Micros], slow: [Size]) -> List<Beat> {
   claim shares_out(result, slow)
@@ -246,7 +266,10 @@ fn choose(found: [Candidate], runs: [Run], excess: [Micros], slow: [Size]) -> Li
     is_echo = borrowed.sum(burst => max(burst.evidence, 0.0)) > candidate.spare_evidence
 
     cost = usual_cost(candidate.bursts, excess)
-    if not is_echo and not beats.any(beat => beat.has_piece(candidate, cost)) {
+    is_new = not is_echo
+      and not beats.any(beat => beat.has_piece(candidate, cost))
+      and not candidate.is_half_period(beats, runs)
+    if is_new {
       beats.push(Beat {
         scale: candidate.search.scale,
         period: candidate.period,
