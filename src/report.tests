@@ -1,5 +1,5 @@
 import ./samples {
-  Batches, mixed_session, ordinary, plain_percentile, session_of, two_beat_session,
+  Batches, mixed_session, ordinary, plain_percentile, sample, session_of, two_beat_session,
 }
 
 const mixed_report: [u8] = embed "../test/expected/mixed-report.txt"
@@ -25,6 +25,17 @@ test "a counter that's sometimes missing is marked" {
   var runs = ordinary(200)
   runs[7].readings.set(:command_wait, none)
   expect report_on(runs).contains("0.020 ms  missing in 1 run\n")
+}
+
+// The script slept for 50 ms, while other programs kept each other waiting on other processors.
+test "a cause that comes only from the machine's stalls is marked as uncertain" {
+  slept = Run { ..sample(51_000, [(:machine_cpu_stall, 51_000)]), is_one_thread: false }
+  expect report_on(ordinary(200) + [slept], 0).contains("""
+      waiting for a processor     1     50.000 ms   100%
+      Uncertain: "waiting for a processor" has 1 run on the evidence of the machine's stalls alone.
+      Those may be another program's, while the command slept or waited for something else.
+
+    """)
 }
 
 // A tick is only seen from the start of its run, so the period is a little off 170 ms.
