@@ -32,10 +32,44 @@ test "a cause that comes only from the machine's stalls is marked as uncertain" 
   slept = Run { ..sample(51_000, [(:machine_cpu_stall, 51_000)]), is_one_thread: false }
   expect report_on(ordinary(200) + [slept], 0).contains("""
       waiting for a processor     1     50.000 ms   100%
-      Uncertain: "waiting for a processor" has 1 run on the evidence of the machine's stalls alone.
+      Uncertain: "waiting for a processor" has 1 run only because of the machine's stalls.
       Those may be another program's, while the command slept or waited for something else.
 
     """)
+}
+
+// A slow run that lost 10 ms, and its readings in milliseconds or KiB.
+type Few = Int where 0 <= it <= 12
+data Stalled { wait: Few, cpu_stall: Few, written: Few, disk_stall: Few, is_one_thread: Bool }
+type StalledRuns = List<Stalled> where 1 <= it.size <= 8
+
+test "the uncertain runs are those that would be in another group without the machine's stalls" (
+  slow: StalledRuns,
+) {
+  runs = ordinary(100) + slow.map(each => {
+    readings: List<(Counter, Size)> = [
+      (:command_wait, 1000 * each.wait),
+      (:machine_cpu_stall, 1000 * each.cpu_stall),
+      (:disk_written, each.written),
+      (:machine_disk_stall, 1000 * each.disk_stall),
+    ]
+
+    Run { ..sample(11_000, readings), is_one_thread: each.is_one_thread }
+  })
+
+  var unstalled = copy runs
+  for edit run in unstalled {
+    run.readings.set(:machine_cpu_stall, none)
+    run.readings.set(:machine_disk_stall, none)
+  }
+
+  lines = report_on(runs).lines().map(line => copy line)
+  for group in Group.all {
+    certain = Analysis.of(unstalled).members(group).map(each => each.index)
+    moved = Analysis.of(runs).members(group).count(each => not certain.has(each.index))
+    shown = lines.filter(line => line.starts_with("  Uncertain: \"{group.title}\""))
+    expect shown.map(line => numbers_in(line)) == if moved > 0 { [[moved]] } else { [] }
+  }
 }
 
 // A tick is only seen from the start of its run, so the period is a little off 170 ms.
