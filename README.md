@@ -21,6 +21,8 @@ excerpt of [a made-up session](test/expected/mixed-report.txt):
       waiting for a processor     2     12.000 ms    17%
       unexplained                 1     11.000 ms    15%
       disk activity               1      6.000 ms     8%
+      Uncertain: "disk activity" has 1 run only because of the machine's stalls.
+      Those may be another program's, while the command slept or waited for something else.
 
     Beat 1, every 100 runs, from run 100 to run 1000
       10 runs: 1 waiting for a processor, 9 with no counter to blame
@@ -53,7 +55,8 @@ wrong option or a command that couldn't be run, and 3 if the report or the file 
 | machine's processor and disk stalls | pressure/cpu, pressure/io | the whole machine |
 
 The machine's stalls are weaker evidence, since they may be another program's. They count only for
-a run that used other threads or processes, or the disk. The kernel drops stalls between two
+a run that used other threads or processes, or the disk, and the report says how many runs owe their
+group to them. On a busy machine, those runs may only have slept. The kernel drops stalls between two
 readings that are less than a clock tick apart, so a very short run shows none, and other monitors of
 /proc/pressure may read low during a session. Time that a hypervisor takes is unexplained, and a
 short stretch of a faint beat is sometimes listed as a beat of its own. A timer whose period is under

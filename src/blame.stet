@@ -266,3 +266,9 @@ pub fn likely_cause(found: [Estimate], excess: Micros) -> Cause? {
 
   if 2 * most >= excess { likeliest } else { none }
 }
+
+// Whether the run's own counters would give another answer, without the machine's stalls.
+pub fn rests_on_stalls(found: [Estimate], excess: Micros) -> Bool {
+  own = found.filter(each => not is_machine_wide(each.counter))
+  likely_cause(own, excess) != likely_cause(found, excess)
+}

@@ -112,6 +112,21 @@ fn groups_by_loss(runs: [Run], analysis: Analysis) -> List<Group> {
     .sorted_by(group => -lost_time(analysis.members(group), runs, analysis.baseline))
 }
 
+fn caveats(runs: [Run], analysis: Analysis) -> Text {
+  lines = groups_by_loss(runs, analysis).filter_map(group => {
+    count = analysis.members(group).count(each => {
+      blame.rests_on_stalls(each.estimates, analysis.baseline.excess(runs[each.index]))
+    })
+
+    if count == 0 { return none }
+    "  Uncertain: \"{group.title}\" has {runs_text(count)} only because of the machine's stalls.\n"
+  })
+
+  if lines.is_empty() { return "" }
+  lines.join("")
+    + "  Those may be another program's, while the command slept or waited for something else.\n"
+}
+
 fn summary(runs: [Run], analysis: Analysis) -> Text {
   limit = time_text(analysis.baseline.slow_above)
   if analysis.slow.is_empty() { return "Slow: no run took over {limit}\n" }
@@ -125,7 +140,9 @@ fn summary(runs: [Run], analysis: Analysis) -> Text {
     rows.push([group.title, members.size.with_commas(), time_text(lost), "{share}%"])
   }
 
-  "Slow: {runs_text(analysis.slow.size)} took over {limit}\n" + table_text(rows, labels: 1)
+  "Slow: {runs_text(analysis.slow.size)} took over {limit}\n"
+    + table_text(rows, labels: 1)
+    + caveats(runs, analysis)
 }
 
 fn beat_line(index: Size, analysis: Analysis) -> Text {

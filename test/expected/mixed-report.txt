@@ -24,6 +24,8 @@ Slow: 14 runs took over 1.100 ms
   waiting for a processor     2     12.000 ms    17%
   unexplained                 1     11.000 ms    15%
   disk activity               1      6.000 ms     8%
+  Uncertain: "disk activity" has 1 run only because of the machine's stalls.
+  Those may be another program's, while the command slept or waited for something else.
 
 Beat 1, every 100 runs, from run 100 to run 1000
   10 runs: 1 waiting for a processor, 9 with no counter to blame
