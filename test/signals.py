@@ -1,0 +1,38 @@
+#!/usr/bin/env python3
+"""Signals the built program, $PROGRAM, after its last run, and checks that no run is lost."""
+import fcntl
+import os
+import pathlib
+import signal
+import subprocess
+import time
+
+for number in (signal.SIGINT, signal.SIGTERM, signal.SIGHUP):
+    ran, saved = pathlib.Path(f"ran-{number}"), pathlib.Path(f"runs-{number}.csv")
+    ran.touch()
+
+    # A full pipe holds the program at its report, as a long analysis would just before that.
+    reader, writer = os.pipe()
+    os.write(writer, bytes(fcntl.fcntl(writer, fcntl.F_GETPIPE_SZ)))
+    session = subprocess.Popen(
+        [os.environ["PROGRAM"], "-n", "3", "--csv", saved, "sh", "-c", f"echo >> {ran}"],
+        stdout=writer,
+        preexec_fn=lambda: signal.signal(number, signal.SIG_DFL),
+    )
+    os.close(writer)
+
+    children = pathlib.Path(f"/proc/{session.pid}/task/{session.pid}/children")
+    while ran.stat().st_size < 3 or (children.exists() and children.read_text()):
+        assert session.poll() is None
+        time.sleep(0.05)
+    time.sleep(0.5)
+    session.send_signal(number)
+    time.sleep(0.1)
+
+    with open(reader, "rb") as pipe:
+        report = pipe.read().lstrip(b"\0")
+    assert report.startswith(b"3 runs of: sh"), report
+    assert session.wait() == -number
+    assert len(saved.read_text().splitlines()) == 4
+
+assert not [name for name in os.listdir() if name.startswith(".runs")]
