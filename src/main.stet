@@ -37,6 +37,11 @@ const output_lost: u8 = 3
 // This is a failure so that an earlier CSV file isn't replaced by an empty one.
 type NothingMeasured { exit_code: u8 }
 
+// A signal can't end the program while the runs are analyzed, reported or written out.
+claim before Analysis.of(_) inside sockets.until_signal { true }
+claim before print_report(_) inside sockets.until_signal { true }
+claim before export.write(_, _, _) inside sockets.until_signal { true }
+
 // Writes the command as it could be typed in a shell.
 fn command_text(words: [Text]) -> Text {
   is_plain = ascii_set_where(c => c.is_letter() or c.is_digit() or "%+,-./:=@_".has(c))
