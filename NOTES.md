@@ -25,6 +25,8 @@
 - A run has no time limit. A signal stops the current one with SIGTERM to its process group, and
   SIGKILL after 2 s to any of the group that's left. That run has no timing, so standard error says
   how long it had gone on, and after the report the program ends by the same signal.
+- A signal after the last run waits up to 5 minutes for the report and the CSV rows, or until a second
+  Ctrl-C. One that comes in the moment when the file is being put in place can still lose the file.
 - If a run can't start, or stops to use the terminal, the session ends and the earlier runs are
   reported.
 - Nothing is printed or saved during a session, since that could itself make a beat.

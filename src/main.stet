@@ -5,6 +5,7 @@ import io
 import printf
 import sockets
 import system
+import tasks
 import unix { SignalKind }
 import ./analysis { Analysis }
 import ./export
@@ -34,10 +35,16 @@ const some_runs_failed: u8 = 1
 const ended_early: u8 = 2
 const output_lost: u8 = 3
 
+const stop_signals: List<SignalKind> = [:int, :term, :hup]
+
+// How long a signal waits for the report, if it comes after the last run. A million runs take half
+// a minute to analyze.
+const report_grace = 5m
+
 // This is a failure so that an earlier CSV file isn't replaced by an empty one.
 type NothingMeasured { exit_code: u8 }
 
-// A signal can't end the program while the runs are analyzed, reported or written out.
+// Signals are caught while the runs are analyzed, reported or written out.
 claim before Analysis.of(_) inside sockets.until_signal { true }
 claim before print_report(_) inside sockets.until_signal { true }
 claim before export.write(_, _, _) inside sockets.until_signal { true }
@@ -105,15 +112,21 @@ fn investigate(options: Options, edit signal: SignalKind?, add_csv: fn([u8]) fai
 
   // A signal ends the session early, and the runs that were finished still get their report.
   (session, received) =
-    sockets.until_signal([:int, :term, :hup], 5s, () => measure.repeat(program, options.runs))
+    sockets.until_signal(stop_signals, 5s, () => measure.repeat(program, options.runs))
   signal = received
   if session.runs.is_empty() { fail NothingMeasured { exit_code: conclude(session) } }
 
   command = command_text([copy options.program.text()] + arguments)
-  analysis = Analysis.of(session.runs)
-  is_printed = print_report(report.text(command, session.runs, analysis, options.examples))
-  if options.csv is not none { export.write(session.runs, analysis, add_csv) }
+  (is_printed, late) = sockets.until_signal(stop_signals, report_grace, () => {
+    tasks.uncanceled(forever, () => {
+      analysis = Analysis.of(session.runs)
+      is_written = print_report(report.text(command, session.runs, analysis, options.examples))
+      if options.csv is not none { export.write(session.runs, analysis, add_csv) }
+      is_written
+    })
+  })
 
+  signal = received else late
   if is_printed { conclude(session) } else { output_lost }
 }
 
