@@ -239,6 +239,14 @@ test "a beat takes a run that lost five times its usual tick, and no more" {
     == [(50.0, members)]
 }
 
+test "a heavy beat's light ticks don't take a run that's too heavy for them" {
+  expect beats_for(ms => match ms % 50 {
+    0 => 5000
+    20 => if ms == 1020 { 1000 } else { 50 }
+    else => 0
+  }) == [(50.0, 79)]
+}
+
 test "a faint stretch doesn't bring in a run that's too heavy for the whole beat" {
   expect beats_for(ms => match ms {
     0..=599 if ms % 20 == 0 => 50

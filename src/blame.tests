@@ -97,3 +97,13 @@ test "faults and disk traffic are charged at the price that they had in other ru
   baseline = Baseline.of(runs)
   expect estimates(run, baseline, Prices.fit(runs, baseline)) == [Estimate { counter, time: 3000 }]
 }
+
+test "an estimate is rounded to the nearest microsecond" {
+  others = List.filled(3, sample(3250, [(:disk_read, 1000)], cpu_time: 3050))  // 2.25 us for each.
+  (amount, time) = each((Size(1001), Size(2252)), (1003, 2257))
+  run = sample(9000, [(:disk_read, amount)], cpu_time: 8800)
+  runs = ordinary(500) + others + [run]
+  baseline = Baseline.of(runs)
+  expect estimates(run, baseline, Prices.fit(runs, baseline))
+    == [Estimate { counter: :disk_read, time }]
+}
