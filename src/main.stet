@@ -107,6 +107,11 @@ fn investigate(options: Options, edit signal: SignalKind?, add_csv: fn([u8]) fai
     last Analysis.of(all) returned made and identical(all, runs) and identical(made, analysis)
   }
 
+  // Neither output is skipped.
+  claim if succeeds {
+    report.text called and print_report called and (options.csv is none or export.write called)
+  }
+
   arguments = options.arguments.texts()
   program = exec.any_program(options.program.setting(), arguments)
 

@@ -52,6 +52,8 @@ fn measure_run(command: exec.Command, origin: Int) -> Run {
 
   // No counter is read while the clock runs, so that it times only the command.
   claim before io.read_text(_, _) { Clock.monotonic_micros.calls.size != 1 }
+  claim before stop_group(_) { Clock.monotonic_micros.calls.size != 1 }
+  claim never uses files except [io.read_text, exec.start, stop_group]
 
   var before = kernel.totals()
   before.set(:launcher_wait, kernel.own_wait())
