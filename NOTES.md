@@ -8,6 +8,17 @@
   the typical runs of the same session, which are all the runs that aren't slow.
 - **Which group gets a run that's on a beat and also has a counter to blame?** The counter's, since
   that says more. The report still says that the run was on the beat.
+- **Should the machine's stalls alone give a run its cause?** They do, and the report calls it
+  uncertain. On a busy machine, a script that slept is then "waiting for a processor". Without them,
+  a script whose children really waited, or an fsync behind a neighbor's writes, would be unexplained.
+- **May a session blind other monitors of /proc/pressure?** It does: with a very short command, a
+  machine that was stalled 99% of the time read 0%. The alternative is to leave the stalls out.
+- **Should timers that are only a few runs long be found?** A 100 ms timer is missed when the command
+  takes 20 ms. Finding it needs a second kind of search.
+- **How much may a minor fault cost?** 25 microseconds, but one on a huge page took about 400. A
+  higher ceiling would also let a few ordinary faults explain milliseconds of computing.
+- **What about a run during which slowruns was suspended?** Its timing includes the pause, which
+  strains rule 1, but dropping it would break rule 2.
 
 ## Rules that must always hold
 1. Every percentile that I'm shown is the time that one of my runs really took.
@@ -15,7 +26,7 @@
 3. Each slow run is in exactly one group, which may be "unexplained", and no other run is in any.
 4. A counter is never blamed for a run in which it stayed within its usual range.
 5. A counter that the kernel didn't give is shown as missing. It's never taken for zero, or blamed.
-6. Slow runs that come at random aren't reported as a beat.
+6. Slow runs that come at random aren't reported as a beat, in at least 99 sessions of 100.
 7. A run is only said to be on a beat if it falls at one of that beat's ticks, and never on two.
 
 ## Other rules
@@ -36,8 +47,8 @@
 - Minor faults only explain extra time on a processor, and waits and stalls only time off it.
 - A beat doesn't take a run whose excess is over five times that of its usual tick. A job that's
   that much heavier and has the same period is another beat, unless it falls on the same ticks.
-- A tick may come early or late by a run and a half, plus three times the usual error in its
-  beat's gaps. So a steady timer's odd late tick isn't counted, unless two nearby are as late.
+- A timer's tick has to be in step with two others nearby, to within a run and a half plus three
+  times the usual error in its gaps. So a steady timer's odd late tick isn't counted.
 - Of a slow stretch that begins at a tick, a beat takes only the runs that start within three times
   the usual length of the ticks found with it.
 - Groups and beats are listed by the time that they lost, and a group's examples are its slowest runs.

@@ -54,13 +54,20 @@ wrong option or a command that couldn't be run, and 3 if the report or the file 
 | page faults, disk reads and writes | self/stat, self/io | all the command's threads, and the processes that it waits for |
 | machine's processor and disk stalls | pressure/cpu, pressure/io | the whole machine |
 
-The machine's stalls are weaker evidence, since they may be another program's. They count only for
-a run that used other threads or processes, or the disk, and the report says how many runs owe their
-group to them. On a busy machine, those runs may only have slept. The kernel drops stalls between two
-readings that are less than a clock tick apart, so a very short run shows none, and other monitors of
-/proc/pressure may read low during a session. Time that a hypervisor takes is unexplained, and a
-short stretch of a faint beat is sometimes listed as a beat of its own. A timer whose period is under
-about ten times a typical run's time may be missed, or listed as a longer beat in runs.
+## What it can get wrong
+- The machine's stalls may be another program's. They count only for a run that used other threads
+  or processes, or the disk, and the report says how many runs owe their group to them. On a busy
+  machine, those runs may only have slept.
+- The kernel drops stalls between two readings that are less than a clock tick apart. So a very short
+  run shows none, and **other monitors of /proc/pressure can read zero** during a session.
+- Faults on huge pages cost more than the ceiling for a fault, so their runs are unexplained. So is
+  time that a hypervisor takes. Time for which slowruns is suspended, as by Ctrl-Z, is added to a run.
+- A slowdown that hits half of the runs or more may be taken for typical.
+- A timer whose period is under about ten times a typical run's time may be missed, or listed with a
+  longer period. Now and then so is a timer that often skips a tick.
+- Two timers whose periods are within 2% may be listed as one. A timer at a multiple of a quicker
+  beat's period is joined to it, if it's no more than twice as heavy and mostly shows when that beat
+  doesn't. A short stretch of a faint beat is sometimes listed as a beat of its own.
 
 ## What's proved, and what's tested
 Proved of the analysis, for any list of runs:
@@ -80,20 +87,24 @@ Proved of the analysis, for any list of runs:
 - A slow run is given the beat that lists it, and no run is on two. Every beat has runs, all of them
   slow, and none lost over five times the cost that was worked out for the beat's usual tick.
 - Until faint stretches are joined to it, a beat's runs all come from the ticks of chains that were
-  found at its period. That those ticks are evenly spaced is only tested, as is that cost.
+  found at its period, or within 2% for a timer. That those ticks are evenly spaced is only tested,
+  as is that cost, and that the period shown is the right one.
 
 Proved of a session:
 - It has as many records as were asked for, unless it has a reason for ending early. Every run that
   was recorded is passed to the analysis, the report and the CSV writer.
 - The clock is read before the command is started and after it's waited for, a timing is the
   difference, and no counter is read in between. Nothing is printed or saved while runs are repeated.
+- The runs are only analyzed, reported and written out while signals are caught. That this work then
+  finishes is only tested.
 - The growth of a running total is missing, and not zero, if either end of it is missing.
 
 Only tested:
 - Which file and field each counter comes from, on a fake /proc. test/counters.py also compares a
   real command's own counters with its account of itself.
 - Finding beats, joining their faint stretches, and not finding them in noise.
-- The report and the CSV file, which tests read back and compare with the runs.
+- The report and the CSV file, which tests read back and compare with the runs, and which runs the
+  report calls uncertain.
 - Signals, exit codes and the command's streams.
 
 test/causes.py plants real slowdowns of each kind, and checks the printed report against the CSV
