@@ -162,6 +162,26 @@ test "counters that the kernel doesn't give are left blank" with scenarios {
   })
 }
 
+fn put_stalls() {
+  for name in ["cpu", "io"] {
+    write_file("/proc/pressure/{name}", "some avg10=0.10 total=7\n")
+  }
+}
+
+test "a session doesn't touch /proc/pressure unless it's asked to" with scenarios {
+  with_tool(() => {
+    put_stalls()
+
+    // A call there would hang.
+    scenarios.set_disk_fault(:stalled("/proc/pressure"), optional: true)
+    Exec.register("quote", taking(2ms))
+    process = start_command("-n 2 --csv runs.csv quote")
+    expect process.wait_for_exit(1s) == 0
+    expect read_file("runs.csv") is some(saved)
+      and saved.ends_with("\n2,typical,,2000,2000,0,0,,,,,,,,,\n")
+  })
+}
+
 test "the CSV file names each slow run's group and beat" with scenarios {
   with_tool(() => {
     for number in 1..=120 {
