@@ -8,11 +8,6 @@
   the typical runs of the same session, which are all the runs that aren't slow.
 - **Which group gets a run that's on a beat and also has a counter to blame?** The counter's, since
   that says more. The report still says that the run was on the beat.
-- **Should the machine's stalls alone give a run its cause?** They do, and the report calls it
-  uncertain. On a busy machine, a script that slept is then "waiting for a processor". Without them,
-  a script whose children really waited, or an fsync behind a neighbor's writes, would be unexplained.
-- **May a session blind other monitors of /proc/pressure?** It does: with a very short command, a
-  machine that was stalled 99% of the time read 0%. The alternative is to leave the stalls out.
 - **Should timers that are only a few runs long be found?** A 100 ms timer is missed when the command
   takes 20 ms. Finding it needs a second kind of search.
 - **How much may a minor fault cost?** 25 microseconds, but one on a huge page took about 400. A
@@ -28,6 +23,7 @@
 5. A counter that the kernel didn't give is shown as missing. It's never taken for zero, or blamed.
 6. Slow runs that come at random aren't reported as a beat, in at least 99 sessions of 100.
 7. A run is only said to be on a beat if it falls at one of that beat's ticks, and never on two.
+8. Without `--stalls`, a session never reads the machine's stalls.
 
 ## Other rules
 - There's no warm-up, and runs follow each other with no pause.
@@ -41,8 +37,13 @@
 - If a run can't start, or stops to use the terminal, the session ends and the earlier runs are
   reported.
 - Nothing is printed or saved during a session, since that could itself make a beat.
-- The CSV file is replaced whole, and is left alone if no run finished. A missing counter is an empty
-  cell.
+- The CSV file is replaced whole, and is left alone if no run finished. A counter that's missing
+  or wasn't read is an empty cell.
+- The report says `not read` for the stalls without `--stalls`, and `missing` only for a counter that
+  the kernel didn't give.
+- Without `--stalls`, a line after the table of causes counts the runs that the stalls might explain.
+  Those are in the beat group or unexplained, spent at least half of their excess off a processor,
+  and used the disk or other threads or processes. There's no line if there are none.
 - If two causes account for as much, the order is processor, page faults, disk.
 - Minor faults only explain extra time on a processor, and waits and stalls only time off it.
 - A beat doesn't take a run whose excess is over five times that of its usual tick. A job that's

@@ -10,9 +10,10 @@ Build it with `stet build -o slowruns`. Options go before the command, which run
     ./slowruns ls /usr                              # 2,000 runs
     ./slowruns -n 5000 --examples 1 date -u         # one example from each group
     ./slowruns --csv runs.csv sh -c 'date | cksum'  # also saves every run, with its group
+    ./slowruns --stalls ./script.sh                 # also reads /proc/pressure: see the warning below
 
 The report has the percentiles and each counter's usual range, and then the groups, as in this
-excerpt of [a made-up session](test/expected/mixed-report.txt):
+excerpt of [a made-up session](test/expected/mixed-report.txt) with `--stalls`:
 
     Slow: 14 runs took over 1.100 ms
       likely cause             runs  total excess  share
@@ -52,14 +53,16 @@ wrong option or a command that couldn't be run, and 3 if the report or the file 
 | command's processor wait | PID/schedstat | the command's first thread |
 | launcher's processor wait | self/schedstat | slowruns, as it starts the command and sees it end |
 | page faults, disk reads and writes | self/stat, self/io | all the command's threads, and the processes that it waits for |
-| machine's processor and disk stalls | pressure/cpu, pressure/io | the whole machine |
+| machine's processor and disk stalls | pressure/cpu, pressure/io | the whole machine, and only with `--stalls` |
 
 ## What it can get wrong
+- Without `--stalls`, no counter shows the waits of a command's other threads and processes, or its
+  wait behind another program's disk traffic. The report says how many runs the option might explain.
+- With `--stalls`, **other monitors of /proc/pressure can read zero** during a session, and a very
+  short run shows no stall. The kernel drops those between two readings less than a clock tick apart.
 - The machine's stalls may be another program's. They count only for a run that used other threads
   or processes, or the disk, and the report says how many runs owe their group to them. On a busy
   machine, those runs may only have slept.
-- The kernel drops stalls between two readings that are less than a clock tick apart. So a very short
-  run shows none, and **other monitors of /proc/pressure can read zero** during a session.
 - Faults on huge pages cost more than the ceiling for a fault, so their runs are unexplained. So is
   time that a hypervisor takes. Time for which slowruns is suspended, as by Ctrl-Z, is added to a run.
 - A slowdown that hits half of the runs or more may be taken for typical.
@@ -97,6 +100,8 @@ Proved of a session:
   difference, and no counter is read in between. Nothing is printed or saved while runs are repeated.
 - The runs are only analyzed, reported and written out while signals are caught. That this work then
   finishes is only tested.
+- Without `--stalls`, no file is read by a name that begins with /proc/pressure. That leaves out the
+  files in /proc/PID, the CSV file and whatever the command itself reads.
 - The growth of a running total is missing, and not zero, if either end of it is missing.
 
 Only tested:
@@ -104,7 +109,7 @@ Only tested:
   real command's own counters with its account of itself.
 - Finding beats, joining their faint stretches, and not finding them in noise.
 - The report and the CSV file, which tests read back and compare with the runs, and which runs the
-  report calls uncertain.
+  report calls uncertain or says that the stalls might explain.
 - Signals, exit codes and the command's streams.
 
 test/causes.py plants real slowdowns of each kind, and checks the printed report against the CSV

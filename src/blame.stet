@@ -56,6 +56,11 @@ fn time_spoken_for(counter: Counter, run: Run, baseline: Baseline) -> Int {
   }
 }
 
+// Returns how much of the run's excess it spent on a processor.
+fn extra_work(run: Run, baseline: Baseline) -> Micros {
+  (run.cpu_time - baseline.cpu_time).clamp(0, baseline.excess(run))
+}
+
 fn cost(units: Size, price: Size, at_most: Micros) -> Micros {
   claim result == min(units * price, at_most)
 
@@ -102,9 +107,8 @@ fn suspect(counter: Counter, run: Run, baseline: Baseline) -> Suspect? {
   units = try rise(counter, run, baseline)
   if not could_affect(counter, run) { return none }
 
-  excess = baseline.excess(run)
-  working = (run.cpu_time - baseline.cpu_time).clamp(0, excess)
-  waiting = max(excess - working - time_spoken_for(counter, run, baseline), 0)
+  working = extra_work(run, baseline)
+  waiting = max(baseline.excess(run) - working - time_spoken_for(counter, run, baseline), 0)
   limits = rule(counter)
   room = cost(units, limits.working, working) + cost(units, limits.waiting, waiting)
   Suspect { rise: units, room }
@@ -271,4 +275,10 @@ pub fn likely_cause(found: [Estimate], excess: Micros) -> Cause? {
 pub fn rests_on_stalls(found: [Estimate], excess: Micros) -> Bool {
   own = found.filter(each => not is_machine_wide(each.counter))
   likely_cause(own, excess) != likely_cause(found, excess)
+}
+
+// Whether a stall of the machine's, if it had been read, could have given this slow run a cause.
+pub fn stalls_might_explain(run: Run, baseline: Baseline) -> Bool {
+  2 * extra_work(run, baseline) <= baseline.excess(run)
+    and Counter.all.any(counter => is_machine_wide(counter) and could_affect(counter, run))
 }

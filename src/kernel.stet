@@ -44,16 +44,24 @@ fn contents(path: Path) -> Text? {
   io.read_text(path) catch _ { none }
 }
 
+fn process_file(pid: Int, name: Str) -> Text? {
+  io.read_text("/proc/{pid}/{name}") catch _ { none }
+}
+
+fn pids() -> List<Int> {
+  names = io.list_names("/proc") catch _ { return [] }
+  names.filter_map(name => name.to_int())
+}
+
 // Covers the first thread of a process, which may have ended but mustn't have been reaped.
 pub fn scheduling_of(pid: Int) -> Scheduling? {
-  parse_scheduling(try contents("/proc/{pid}/schedstat"))
+  parse_scheduling(try process_file(pid, "schedstat"))
 }
 
 // A process that has ended doesn't count, even if it hasn't been reaped.
 pub fn has_live_process(group: Int) -> Bool {
-  names = io.list_names("/proc") catch _ { return false }
-  names.filter_map(name => name.to_int()).any(pid => {
-    contents("/proc/{pid}/stat") is some(text)
+  pids().any(pid => {
+    process_file(pid, "stat") is some(text)
       and stat_field(text, 5) == Size.of(group)
       and stat_word(text, 3) != "Z"
   })
@@ -64,16 +72,19 @@ pub fn own_wait() -> Micros? {
   parse_scheduling(try contents("/proc/self/schedstat"))?.waiting
 }
 
-// Returns the running totals for the machine, and for this program's children. The kernel adds a
-// child's faults and disk traffic to its parent's when it's reaped, so those totals cover every
-// thread of the command and every process that it waited for.
-pub fn totals() -> Readings {
+// Returns the running totals for this program's children. The kernel adds a child's faults and disk
+// traffic to its parent's when it's reaped, so those totals cover every thread of the command and
+// every process that it waited for.
+//
+// The machine's stalls are optional, since the kernel drops any between two readings that are less
+// than a clock tick apart, and drops them for every other reader too.
+pub fn totals(with_stalls: Bool) -> Readings {
   var readings = Readings {}
-  if contents("/proc/pressure/cpu") is some(text) {
+  if with_stalls and contents("/proc/pressure/cpu") is some(text) {
     readings.set(:machine_cpu_stall, stall_time(text))
   }
 
-  if contents("/proc/pressure/io") is some(text) {
+  if with_stalls and contents("/proc/pressure/io") is some(text) {
     readings.set(:machine_disk_stall, stall_time(text))
   }
 

@@ -19,6 +19,7 @@ data Options {
   runs: RunCount = 2000,  // how many times to run it
   examples: Size = 3,     // how many runs to show from each group
   csv: cli.File?,         // also save every run's timing, counters and group here
+  stalls: Bool,           // also read /proc/pressure, which can blind its other monitors
   program: cli.Setting,
   arguments: cli.Rest,
 }
@@ -48,6 +49,13 @@ type NothingMeasured { exit_code: u8 }
 claim before Analysis.of(_) inside sockets.until_signal { true }
 claim before print_report(_) inside sockets.until_signal { true }
 claim before export.write(_, _, _) inside sockets.until_signal { true }
+
+// Nothing in /proc/pressure is read unless the command line asks for it.
+claim never uses files except [measure.repeat, io.save_or_print]
+
+claim before measure.repeat(_, _, with_stalls) {
+  any cli.read<Options>(_, _, _, _, _) returned options { with_stalls == options.stalls }
+}
 
 // Writes the command as it could be typed in a shell.
 fn command_text(words: [Text]) -> Text {
@@ -99,7 +107,7 @@ fn investigate(options: Options, edit signal: SignalKind?, add_csv: fn([u8]) fai
     last measure.repeat returned session and identical(runs, session.runs)
   }
 
-  claim before report.text(_, runs, analysis, _) {
+  claim before report.text(_, runs, analysis, _, _) {
     last Analysis.of(all) returned made and identical(all, runs) and identical(made, analysis)
   }
 
@@ -116,8 +124,10 @@ fn investigate(options: Options, edit signal: SignalKind?, add_csv: fn([u8]) fai
   program = exec.any_program(options.program.setting(), arguments)
 
   // A signal ends the session early, and the runs that were finished still get their report.
-  (session, received) =
-    sockets.until_signal(stop_signals, 5s, () => measure.repeat(program, options.runs))
+  (session, received) = sockets.until_signal(stop_signals, 5s, () => {
+    measure.repeat(program, options.runs, options.stalls)
+  })
+
   signal = received
   if session.runs.is_empty() { fail NothingMeasured { exit_code: conclude(session) } }
 
@@ -125,7 +135,8 @@ fn investigate(options: Options, edit signal: SignalKind?, add_csv: fn([u8]) fai
   (is_printed, late) = sockets.until_signal(stop_signals, report_grace, () => {
     tasks.uncanceled(forever, () => {
       analysis = Analysis.of(session.runs)
-      is_written = print_report(report.text(command, session.runs, analysis, options.examples))
+      text = report.text(command, session.runs, analysis, options.examples, options.stalls)
+      is_written = print_report(text)
       if options.csv is not none { export.write(session.runs, analysis, add_csv) }
       is_written
     })

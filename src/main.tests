@@ -182,6 +182,61 @@ test "a session doesn't touch /proc/pressure unless it's asked to" with scenario
   })
 }
 
+test "the stalls are shown as read, not read or missing" with scenarios {
+  with_tool(() => {
+    (option, is_given, shown, cells) = each(
+      ("", true, "not read", ",,,,,,\n"),
+      ("", false, "not read", ",,,,,,\n"),
+      ("--stalls", true, "0.000 ms", ",0,,,,,0\n"),
+      ("--stalls", false, "missing", ",,,,,,\n"),
+    )
+
+    if is_given { put_stalls() }
+    Exec.register("quote", taking(2ms))
+    result = run_command("-n 2 --csv runs.csv {option} quote")
+    rows = result.stdout.lines().filter(line => line.starts_with("  machine's"))
+    expect rows.size == 2 and rows.all(row => row.ends_with(shown))
+    expect result.stdout.count("not read") == if option == "" { 2 } else { 0 }
+    expect read_file("runs.csv") is some(saved) and saved.ends_with(cells)
+  })
+}
+
+test "the help lists every option" with scenarios {
+  with_tool(() => {
+    expect run_command("--help") == CommandResult {
+      stdout: """
+        usage: slowruns [options] PROGRAM [ARGUMENT...]
+        Repeats a command, and explains its slowest runs.
+          -n, --runs N  how many times to run it (at least 1) (2000 by default)
+          --examples N  how many runs to show from each group (at least 0) (3 by default)
+          --csv FILE    also save every run's timing, counters and group here
+          --stalls      also read /proc/pressure, which can blind its other monitors
+          -h, --help
+
+        """,
+    }
+  })
+}
+
+test "a session with --stalls that can't begin says why, and changes no file" with scenarios {
+  with_tool(() => {
+    (arguments, exit_code, complaint) = each(
+      ("--stalls", 2, "PROGRAM"),
+      ("--stalls ./missing", 2, "start"),
+      ("--stalls -n 0 true", 2, "--runs"),
+      ("--stalls --csv nowhere/runs.csv true", 3, "nowhere/runs.csv"),
+      ("--csv runs.csv --stalls ./missing", 2, "start"),
+    )
+
+    Exec.only_scripts = true
+    write_file("runs.csv", "an earlier session\n")
+    result = run_command(arguments)
+    expect result.exit_code == exit_code and result.stdout == ""
+    expect result.stderr.contains(complaint)
+    expect read_file("runs.csv") == "an earlier session\n"
+  })
+}
+
 test "the CSV file names each slow run's group and beat" with scenarios {
   with_tool(() => {
     for number in 1..=120 {

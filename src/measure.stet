@@ -18,11 +18,15 @@ pub type Halt =
 
 pub data Session { runs: List<Run>, halt: Halt? = none }
 
-pub fn repeat(command: exec.Command, count: Size) -> Session {
+pub fn repeat(command: exec.Command, count: Size, with_stalls: Bool) -> Session {
   claim (result.halt is none) == (result.runs.size == count)
 
   // Every run that finished is kept, in order.
   claim result.runs == measure_run.calls.filter_map(call => call.result)
+
+  // Nothing in /proc/pressure is opened unasked.
+  claim before kernel.contents(path) { with_stalls or not path.bytes.starts_with("/proc/pressure") }
+  claim never uses files except [kernel.contents, kernel.process_file, kernel.pids, exec.start]
 
   // Printing or saving during a session could itself make a beat.
   claim never uses files except [files.read, exec.start]
@@ -32,14 +36,14 @@ pub fn repeat(command: exec.Command, count: Size) -> Session {
   origin = Clock.monotonic_micros()
   var runs = List<Run>()
   while runs.size < count {
-    run = measure_run(command, origin) catch halt { return Session { runs, halt } }
+    run = measure_run(command, origin, with_stalls) catch halt { return Session { runs, halt } }
     runs.push(run)
   }
 
   Session { runs }
 }
 
-fn measure_run(command: exec.Command, origin: Int) -> Run {
+fn measure_run(command: exec.Command, origin: Int, with_stalls: Bool) -> Run {
   // A timing runs from just before the command is started until it's seen to end.
   claim before start_child(_) { Clock.monotonic_micros.calls.size == 1 }
   claim before Clock.monotonic_micros() { Clock.monotonic_micros never called or Exec.wait called }
@@ -55,7 +59,7 @@ fn measure_run(command: exec.Command, origin: Int) -> Run {
   claim before stop_group(_) { Clock.monotonic_micros.calls.size != 1 }
   claim never uses files except [io.read_text, exec.start, stop_group]
 
-  var before = kernel.totals()
+  var before = kernel.totals(with_stalls)
   before.set(:launcher_wait, kernel.own_wait())
   start = Clock.monotonic_micros()
   child = start_child(command)
@@ -81,7 +85,7 @@ fn measure_run(command: exec.Command, origin: Int) -> Run {
   first_thread = kernel.scheduling_of(Exec.pid(child))
   reap(child)
 
-  var after = kernel.totals()
+  var after = kernel.totals(with_stalls)
   after.set(:launcher_wait, launcher_wait)
   var readings = after.since(before)
   readings.set(:command_wait, first_thread?.waiting)

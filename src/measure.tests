@@ -34,7 +34,7 @@ fn set_totals(scale: Int) {
 }
 
 // Measures `count` runs, and calls `meanwhile` halfway through each, with its index.
-fn measured(count: Size, meanwhile: fn(Int)) -> List<Run> {
+fn measured(count: Size, with_stalls: Bool = true, meanwhile: fn(Int)) -> List<Run> {
   sim.set_max_delay(0ms)
   script = Script { steps: [:sleep(run_time)], resource_usage: (700, 50, none) }
   Exec.register("quote", script)
@@ -46,7 +46,7 @@ fn measured(count: Size, meanwhile: fn(Int)) -> List<Run> {
         _ = tasks.sleep(run_time / 2)
       }
     },
-    () => repeat("quote", count),
+    () => repeat("quote", count, with_stalls),
   )
 
   session.runs
@@ -81,6 +81,19 @@ test "each counter is read from its own place, and covers just its own run" {
   for counter in Counter.all {
     (first, second) = expected(counter)
     expect runs.map(run => run.readings.of(counter)) == [first, second]
+  }
+}
+
+test "leaving out the stalls changes no other counter" {
+  set_totals(5)
+  runs = measured(1, with_stalls: false, index => run_once_more(index))
+  for counter in Counter.all {
+    expect runs[0].readings.of(counter)
+      == if counter is :machine_cpu_stall | :machine_disk_stall {
+        none
+      } else {
+        expected(counter).0
+      }
   }
 }
 

@@ -75,7 +75,8 @@ fn timings(runs: [Run]) -> Text {
   "Elapsed time\n" + table_text([titles, values], labels: 0)
 }
 
-fn counter_row(counter: Counter, runs: [Run], baseline: Baseline) -> List<Text> {
+fn counter_row(counter: Counter, runs: [Run], baseline: Baseline, with_stalls: Bool) -> List<Text> {
+  if blame.is_machine_wide(counter) and not with_stalls { return [counter.title, "not read"] }
   usual = baseline.usual_for(counter) else return [counter.title, "missing"]
   var row: List<Text> = [counter.title]
   for value in [usual.median, usual.low, usual.high] { row.push(reading_text(counter, value)) }
@@ -84,12 +85,12 @@ fn counter_row(counter: Counter, runs: [Run], baseline: Baseline) -> List<Text> 
   row
 }
 
-fn typical_runs(runs: [Run], baseline: Baseline) -> Text {
+fn typical_runs(runs: [Run], baseline: Baseline, with_stalls: Bool) -> Text {
   count = runs.count(run => not baseline.is_slow(run))
   var rows: List<List<Text>> = [["", "median", "usual from", "to"]]
   rows.push(["elapsed time", time_text(baseline.elapsed)])
   rows.push(["time on a processor", time_text(baseline.cpu_time)])
-  for counter in Counter.all { rows.push(counter_row(counter, runs, baseline)) }
+  for counter in Counter.all { rows.push(counter_row(counter, runs, baseline, with_stalls)) }
   "Typical: {runs_text(count)} took up to {time_text(baseline.slow_above)}\n"
     + table_text(rows, labels: 1)
 }
@@ -127,7 +128,17 @@ fn caveats(runs: [Run], analysis: Analysis) -> Text {
     + "  Those may be another program's, while the command slept or waited for something else.\n"
 }
 
-fn summary(runs: [Run], analysis: Analysis) -> Text {
+fn stalls_hint(runs: [Run], analysis: Analysis) -> Text {
+  count = analysis.slow.count(each => {
+    each.group is :beat | :unexplained
+      and blame.stalls_might_explain(runs[each.index], analysis.baseline)
+  })
+
+  if count == 0 { return "" }
+  "  The machine's stalls might explain {runs_text(count)}: try --stalls.\n"
+}
+
+fn summary(runs: [Run], analysis: Analysis, with_stalls: Bool) -> Text {
   limit = time_text(analysis.baseline.slow_above)
   if analysis.slow.is_empty() { return "Slow: no run took over {limit}\n" }
 
@@ -142,7 +153,7 @@ fn summary(runs: [Run], analysis: Analysis) -> Text {
 
   "Slow: {runs_text(analysis.slow.size)} took over {limit}\n"
     + table_text(rows, labels: 1)
-    + caveats(runs, analysis)
+    + if with_stalls { caveats(runs, analysis) } else { stalls_hint(runs, analysis) }
 }
 
 fn beat_line(index: Size, analysis: Analysis) -> Text {
@@ -198,15 +209,22 @@ fn group_examples(group: Group, runs: [Run], analysis: Analysis, count: Size) ->
     + shown.map(each => example(each, runs[each.index], analysis.baseline)).join("")
 }
 
-// Shows up to `examples` runs of each group.
-pub fn text(command: Str, runs: [Run], analysis: Analysis, examples: Size) -> Text {
+// Shows up to `examples` runs of each group. `with_stalls` is whether the session tried to read the
+// machine's stalls.
+pub fn text(
+  command: Str,
+  runs: [Run],
+  analysis: Analysis,
+  examples: Size,
+  with_stalls: Bool,
+) -> Text {
   require not runs.is_empty()
 
   var sections: List<Text> = [
     heading(command, runs),
     timings(runs),
-    typical_runs(runs, analysis.baseline),
-    summary(runs, analysis),
+    typical_runs(runs, analysis.baseline, with_stalls),
+    summary(runs, analysis, with_stalls),
   ]
   if not analysis.slow.is_empty() { sections.push(beats(analysis)) }
   if examples > 0 {

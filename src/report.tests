@@ -4,8 +4,8 @@ import ./samples {
 
 const mixed_report: [u8] = embed "../test/expected/mixed-report.txt"
 
-fn report_on(runs: [Run], examples: Size = 3) -> Text {
-  text("quote EUR", runs, Analysis.of(runs), examples)
+fn report_on(runs: [Run], examples: Size = 3, with_stalls: Bool = true) -> Text {
+  text("quote EUR", runs, Analysis.of(runs), examples, with_stalls)
 }
 
 test "a report with every group" {
@@ -38,6 +38,15 @@ test "a cause that comes only from the machine's stalls is marked as uncertain" 
     """)
 }
 
+fn without_stalls(take runs: List<Run>) -> List<Run> {
+  for edit run in runs {
+    run.readings.set(:machine_cpu_stall, none)
+    run.readings.set(:machine_disk_stall, none)
+  }
+
+  runs
+}
+
 // A slow run that lost 10 ms, and its readings in milliseconds or KiB.
 type Few = Int where 0 <= it <= 12
 data Stalled { wait: Few, cpu_stall: Few, written: Few, disk_stall: Few, is_one_thread: Bool }
@@ -57,12 +66,7 @@ test "the uncertain runs are those that would be in another group without the ma
     Run { ..sample(11_000, readings), is_one_thread: each.is_one_thread }
   })
 
-  var unstalled = copy runs
-  for edit run in unstalled {
-    run.readings.set(:machine_cpu_stall, none)
-    run.readings.set(:machine_disk_stall, none)
-  }
-
+  unstalled = without_stalls(runs)
   lines = report_on(runs).lines().map(line => copy line)
   for group in Group.all {
     certain = Analysis.of(unstalled).members(group).map(each => each.index)
@@ -70,6 +74,59 @@ test "the uncertain runs are those that would be in another group without the ma
     shown = lines.filter(line => line.starts_with("  Uncertain: \"{group.title}\""))
     expect shown.map(line => numbers_in(line)) == if moved > 0 { [[moved]] } else { [] }
   }
+}
+
+test "the hint follows the table of causes, and only if the stalls weren't read" {
+  slept = Run { ..sample(51_000), is_one_thread: false }
+  runs = without_stalls(ordinary(200) + [slept])
+  expect report_on(runs, with_stalls: false).contains("""
+      unexplained      1     50.000 ms   100%
+      The machine's stalls might explain 1 run: try --stalls.
+
+    No beat
+    """)
+  expect not report_on(runs, with_stalls: true).contains("--stalls")
+}
+
+// Returns the number of runs in each hint.
+fn hints(runs: [Run]) -> List<Int> {
+  report = report_on(without_stalls(runs), with_stalls: false)
+  report.lines().filter(line => line.contains("--stalls")).flat_map(line => numbers_in(line))
+}
+
+test "the hint counts a run that spent at least half of its excess off a processor" {
+  (cpu_time, counts): (Size, List<Int>) = each((0, [1]), (5800, [1]), (5801, []), (40_000, []))
+  run = Run { ..sample(11_000, cpu_time: cpu_time), is_one_thread: false }
+  expect hints(ordinary(200) + [run]) == counts
+}
+
+test "the hint counts a run of one thread only if it used the disk" {
+  counter = each(Counter.all)
+  expect hints(ordinary(200) + [sample(51_000, [(counter, 1)])])
+    == if counter is :major_faults | :disk_read | :disk_written { [1] } else { List<Int>() }
+}
+
+test "the hint counts runs in the beat group, and none that has a cause" {
+  // Nine are in the beat group, and run 518 has no cause without its disk stall. The other
+  // unexplained run computed for most of its excess.
+  expect hints(mixed_session().map(run => Run { ..run, is_one_thread: false })) == [9 + 1]
+}
+
+test "the hint counts just the runs that long enough stalls would give a cause" (
+  slow: StalledRuns,
+  work: Few,
+) {
+  runs = ordinary(100) + slow.map(each => {
+    readings: List<(Counter, Size)> = [
+      (:machine_cpu_stall, 11_000),
+      (:machine_disk_stall, 11_000),
+      (:disk_written, each.written),
+    ]
+    Run { ..sample(11_000, readings, 800 + 1000 * work), is_one_thread: each.is_one_thread }
+  })
+
+  explained = Analysis.of(runs).slow.count(each => each.group is :processor | :disk)
+  expect hints(runs).sum() == explained
 }
 
 // A tick is only seen from the start of its run, so the period is a little off 170 ms.

@@ -47,8 +47,8 @@ def check_rules(report, runs, count):
             assert any(run[c] and c in usual and int(run[c]) > usual[c] for c in columns), run
 
 
-def session(count, *command):
-    arguments = [os.environ["PROGRAM"], "-n", str(count), "--csv", "runs.csv", *command]
+def session(count, *command, options=()):
+    arguments = [os.environ["PROGRAM"], "-n", str(count), "--csv", "runs.csv", *options, *command]
     report = subprocess.run(arguments, check=True, stdout=subprocess.PIPE, text=True).stdout
     print(report)
     with open("runs.csv") as file:
@@ -57,13 +57,13 @@ def session(count, *command):
     return report, runs
 
 
-def planted_session(numbers, action):
+def planted_session(numbers, action, options=()):
     """Runs a script 400 times, which does `action` only in the runs with those numbers."""
     with open("count", "w") as file:
         file.write("1\n")
     cases = "|".join(map(str, numbers))
     script = f"read n < count; echo $((n + 1)) 1<> count; case $n in {cases}) {action};; esac"
-    report, runs = session(400, "sh", "-c", script)
+    report, runs = session(400, "sh", "-c", script, options=options)
     return report, [runs[number - 1] for number in numbers]
 
 
@@ -75,15 +75,15 @@ def commonest_group(runs):
 IRREGULAR = [17, 40, 111, 130, 222, 307, 388]
 
 
-def test_page_faults():
+def test_page_faults(*options):
     touch_pages = "import mmap; m = mmap.mmap(-1, 1 << 27); m[::4096] = bytes(1 << 15)"
-    _, planted = planted_session(IRREGULAR, f"{sys.executable} -IS -c '{touch_pages}'")
+    _, planted = planted_session(IRREGULAR, f"{sys.executable} -IS -c '{touch_pages}'", options)
     assert commonest_group(planted) == "page_faults", planted
 
 
-def test_disk():
+def test_disk(*options):
     write = "dd if=/dev/zero of=data bs=64k count=512 conv=fsync"
-    _, planted = planted_session(IRREGULAR, write)
+    _, planted = planted_session(IRREGULAR, write, options)
     if all(run["disk_written_kib"] in ("", "0") for run in planted):
         print("This folder isn't on a disk that the kernel counts, so nothing can be blamed.")
         assert commonest_group(planted) != "disk", planted
@@ -91,8 +91,9 @@ def test_disk():
         assert commonest_group(planted) == "disk", planted
 
 
-def test_sleep_is_unexplained():
-    _, planted = planted_session(IRREGULAR, "sleep 0.1")
+def test_sleep_is_unexplained(*options):
+    report, planted = planted_session(IRREGULAR, "sleep 0.1", options)
+    assert ("try --stalls" in report) == ("--stalls" not in options)
     assert commonest_group(planted) == "unexplained", planted
 
 
@@ -127,8 +128,8 @@ for tick in range(300):
 
 
 if __name__ == "__main__":
-    test_page_faults()
-    test_disk()
-    test_sleep_is_unexplained()
+    for test in (test_page_faults, test_disk, test_sleep_is_unexplained):
+        test()
+        test("--stalls")
     test_beat_in_runs()
     test_neighbor_on_a_timer()
