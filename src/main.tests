@@ -48,6 +48,22 @@ test "a signal gets a report of the finished runs, and names the one that was cu
   })
 }
 
+fn file_names() -> List<Text> { scenarios.main_host().edit_disk(disk => disk.files.keys()) }
+
+test "a signal just after the report doesn't cost the CSV file" with scenarios {
+  with_tool(() => {
+    Exec.register("quote", taking(2ms))
+    scenarios.set_disk_fault(:slow(10ms))
+    process = start_command("-n 3 --csv runs.csv quote")
+    while process.stdout() == "" { scenarios.wait(1ms) }
+    scenarios.wait(1ms)
+    process.signal(:term)
+    expect process.wait_for_exit(1m) == 143
+    expect file_names() == ["runs.csv"]
+    expect read_file("runs.csv")?.lines().size == 4
+  })
+}
+
 test "a command that ignores SIGTERM is killed after two seconds" with scenarios {
   with_tool(() => {
     Exec.register_once("quote", taking(2ms))
