@@ -50,6 +50,11 @@ claim before Analysis.of(_) inside sockets.until_signal { true }
 claim before print_report(_) inside sockets.until_signal { true }
 claim before export.write(_, _, _) inside sockets.until_signal { true }
 
+// Once signals are caught, they stay caught until the CSV file is in place or has been given up.
+claim before Signals.release(_, _) {
+  investigate_and_save returned _ or investigate_and_save failed
+}
+
 // Nothing in /proc/pressure is read unless the command line asks for it.
 claim never uses files except [measure.repeat, io.save_or_print]
 

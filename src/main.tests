@@ -64,6 +64,30 @@ test "a signal just after the report doesn't cost the CSV file" with scenarios {
   })
 }
 
+// The runs take 6 ms, and the save 8 ms more. The signal comes in each millisecond of that.
+test "whenever a signal comes, every finished run is reported and saved" with scenarios {
+  with_tool(() => {
+    Exec.register("quote", taking(2ms))
+    write_file("runs.csv", "earlier")
+    scenarios.set_disk_fault(:slow(4ms), optional: true)
+    process = start_command("-n 3 --csv runs.csv quote")
+    ms = each(0..14)
+    scenarios.wait(Duration.from_ms(ms) + 500us)
+    signal = each(SignalKind.int, :term, :hup, :quit, :xcpu)
+    process.signal(signal)
+    expect process.wait_for_exit(1m) == signal.exit_code()
+    expect file_names() == ["runs.csv"]
+
+    finished = min(ms / 2, 3)
+    if finished == 0 {
+      expect read_file("runs.csv") == "earlier"
+    } else {
+      expect process.stdout().starts_with("{finished} run")
+      expect read_file("runs.csv")?.lines().size == 1 + finished
+    }
+  })
+}
+
 test "a command that ignores SIGTERM is killed after two seconds" with scenarios {
   with_tool(() => {
     Exec.register_once("quote", taking(2ms))
