@@ -1,6 +1,8 @@
 # Notes
 
 ## Open questions about the spec
+- **Which signals does rule 9 cover?** We take it for the five that ask a program to stop, which are
+  listed below. SIGKILL can't be caught, and any other, such as SIGUSR1, has its usual effect too.
 - **Which runs are slow?** The spec speaks of "the one run in a hundred". A fault that hits three
   runs in a hundred would be two thirds hidden by that, so a run is slow if it's above the 99th
   percentile, or if it's well clear of the ordinary scatter.
@@ -24,6 +26,7 @@
 6. Slow runs that come at random aren't reported as a beat, in at least 99 sessions of 100.
 7. A run is only said to be on a beat if it falls at one of that beat's ticks, and never on two.
 8. Without `--stalls`, a session never reads the machine's stalls.
+9. Once a run has finished, one signal never costs me the CSV file.
 
 ## Other rules
 - There's no warm-up, and runs follow each other with no pause.
@@ -32,8 +35,9 @@
 - A run has no time limit. A signal stops the current one with SIGTERM to its process group, and
   SIGKILL after 2 s to any of the group that's left. That run has no timing, so standard error says
   how long it had gone on, and after the report the program ends by the same signal.
-- A signal after the last run waits up to 5 minutes for the report and the CSV rows, or until a second
-  Ctrl-C. One that comes in the moment when the file is being put in place can still lose the file.
+- SIGINT, SIGTERM, SIGHUP, SIGQUIT and SIGXCPU wait for the report and the whole CSV file, however
+  long those take. But a report that nobody reads is given up after 5 more minutes, and the file is
+  then saved. A second Ctrl-C ends the program at once.
 - If a run can't start, or stops to use the terminal, the session ends and the earlier runs are
   reported.
 - Nothing is printed or saved during a session, since that could itself make a beat.

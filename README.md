@@ -33,8 +33,9 @@ excerpt of [a made-up session](test/expected/mixed-report.txt) with `--stalls`:
         about 4.000 ms from command's processor wait: 4.010 ms, usually up to 0.020 ms
         about 3.500 ms from launcher's processor wait: 3.500 ms, usually up to 0.000 ms
 
-Ctrl-C ends the session early, and still reports. The exit code is 1 if some runs failed, 2 for a
-wrong option or a command that couldn't be run, and 3 if the report or the file couldn't be written.
+Ctrl-C ends the session early, and still reports and saves. The exit code is 1 if some runs failed, 2
+for a wrong option or a command that couldn't be run, and 3 if the report or the file couldn't be
+written.
 
 ## How it decides
 - A run is **slow** if it's above the 99th percentile, or over both 10% and six median absolute
@@ -98,8 +99,9 @@ Proved of a session:
   was recorded is passed to the analysis, the report and the CSV writer.
 - The clock is read before the command is started and after it's waited for, a timing is the
   difference, and no counter is read in between. Nothing is printed or saved while runs are repeated.
-- The runs are only analyzed, reported and written out while signals are caught. That this work then
-  finishes is only tested.
+- Signals are asked to be caught before the first run, with no time limit, and aren't let through
+  until the report and the save have ended. Which signals those are, and that the file is then whole,
+  is only tested.
 - Without `--stalls`, no file is read by a name that begins with /proc/pressure. That leaves out the
   files in /proc/PID, the CSV file and whatever the command itself reads.
 - The growth of a running total is missing, and not zero, if either end of it is missing.

@@ -3,14 +3,12 @@ import cli
 import exec
 import io
 import printf
-import sockets
 import system
-import tasks
-import unix { SignalKind }
 import ./analysis { Analysis }
 import ./export
 import ./measure { Halt, Session }
 import ./report
+import ./signals { Catcher }
 
 type RunCount = Int where 1 <= it <= 1 << 56  // Any size but 0.
 
@@ -36,21 +34,17 @@ const some_runs_failed: u8 = 1
 const ended_early: u8 = 2
 const output_lost: u8 = 3
 
-const stop_signals: List<SignalKind> = [:int, :term, :hup]
-
-// How long a signal waits for the report, if it comes after the last run. A million runs take half
-// a minute to analyze.
+// How long a signal waits for somebody to read the report.
 const report_grace = 5m
 
 // This is a failure so that an earlier CSV file isn't replaced by an empty one.
 type NothingMeasured { exit_code: u8 }
 
-// Signals are caught while the runs are analyzed, reported or written out.
-claim before Analysis.of(_) inside sockets.until_signal { true }
-claim before print_report(_) inside sockets.until_signal { true }
-claim before export.write(_, _, _) inside sockets.until_signal { true }
+// Signals are caught before the first run, with no time limit. They stay caught until the runs are
+// analyzed and reported, and the CSV file is in place or has failed.
+claim before measure.repeat(_, _, _) { Signals.catch called }
+claim before Signals.catch(_, is_muted, ms) { not is_muted and ms == forever.ms() }
 
-// Once signals are caught, they stay caught until the CSV file is in place or has been given up.
 claim before Signals.release(_, _) {
   investigate_and_save returned _ or investigate_and_save failed
 }
@@ -97,7 +91,7 @@ fn conclude(session: Session) -> u8 {
 // This doesn't fail, so that the CSV file is saved even if nobody is reading the report.
 fn print_report(text: Str) -> Bool {
   io.write_stdout(text) catch e {
-    if e.reason is not :closed { _ = complain(output_lost, "{e}") }
+    if e.reason is not :closed | :canceled { _ = complain(output_lost, "{e}") }
     return false
   }
 
@@ -105,8 +99,7 @@ fn print_report(text: Str) -> Bool {
 }
 
 // Measures the command and prints the report. If a CSV file was asked for, passes it to `add_csv`.
-// Sets `signal` if one ended the session.
-fn investigate(options: Options, edit signal: SignalKind?, add_csv: fn([u8]) fails io.Error) -> u8 {
+fn investigate(options: Options, edit catcher: Catcher, add_csv: fn([u8]) fails io.Error) -> u8 {
   // What's analyzed, reported and saved is every run of the session.
   claim before Analysis.of(runs) {
     last measure.repeat returned session and identical(runs, session.runs)
@@ -129,41 +122,31 @@ fn investigate(options: Options, edit signal: SignalKind?, add_csv: fn([u8]) fai
   program = exec.any_program(options.program.setting(), arguments)
 
   // A signal ends the session early, and the runs that were finished still get their report.
-  (session, received) = sockets.until_signal(stop_signals, 5s, () => {
-    measure.repeat(program, options.runs, options.stalls)
-  })
-
-  signal = received
+  catcher.begin()
+  session = catcher.interruptible(0s, () => measure.repeat(program, options.runs, options.stalls))
   if session.runs.is_empty() { fail NothingMeasured { exit_code: conclude(session) } }
 
   command = command_text([copy options.program.text()] + arguments)
-  (is_printed, late) = sockets.until_signal(stop_signals, report_grace, () => {
-    tasks.uncanceled(forever, () => {
-      analysis = Analysis.of(session.runs)
-      text = report.text(command, session.runs, analysis, options.examples, options.stalls)
-      is_written = print_report(text)
-      if options.csv is not none { export.write(session.runs, analysis, add_csv) }
-      is_written
-    })
-  })
-
-  signal = received else late
+  analysis = Analysis.of(session.runs)
+  text = report.text(command, session.runs, analysis, options.examples, options.stalls)
+  is_printed = catcher.interruptible(report_grace, () => print_report(text))
+  if options.csv is not none { export.write(session.runs, analysis, add_csv) }
   if is_printed { conclude(session) } else { output_lost }
 }
 
-fn investigate_and_save(options: Options, edit signal: SignalKind?) -> u8 {
-  file = options.csv else return investigate(options, edit signal, _ => {})
+fn investigate_and_save(options: Options, edit catcher: Catcher) -> u8 {
+  file = options.csv else return investigate(options, edit catcher, _ => {})
 
   // The file is begun first, so that a mistake in its name doesn't cost a whole session.
   var exit_code: u8 = 0
-  io.save_or_print(file.path(), add => { exit_code = investigate(options, edit signal, add) })
+  io.save_or_print(file.path(), add => { exit_code = investigate(options, edit catcher, add) })
   exit_code
 }
 
 fn main() -> u8 {
   options = cli.read<Options>("slowruns") catch e { return cli.report(e) }
-  var signal: SignalKind? = none
-  exit_code = investigate_and_save(options, edit signal) catch e {
+  var catcher = Catcher.new()
+  exit_code = investigate_and_save(options, edit catcher) catch e {
     match e {
       NothingMeasured(failure) => failure.exit_code
       io.Error(reason) => complain(output_lost, "{reason}")
@@ -171,6 +154,6 @@ fn main() -> u8 {
   }
 
   // Shells expect a program to end by the signal that it received.
-  if signal is some(received) { Signals.exit_with_signal(received) }
+  if catcher.release() is some(signal) { Signals.exit_with_signal(signal) }
   exit_code
 }

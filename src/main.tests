@@ -1,6 +1,7 @@
 // These tests run the real main on a simulated machine, whose clock is exact.
 import exec { Script }
 import sim
+import unix { SignalKind }
 import server/scenarios { CommandResult, read_file, run_command, start_command, write_file }
 
 fn with_tool(scene: fn()) {

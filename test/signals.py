@@ -1,5 +1,5 @@
 #!/usr/bin/env python3
-"""Signals the built program, $PROGRAM, after its last run, and checks that no run is lost."""
+"""Signals the built program, $PROGRAM, at awkward moments, and checks that no run is lost."""
 import fcntl
 import os
 import pathlib
@@ -34,5 +34,33 @@ for number in (signal.SIGINT, signal.SIGTERM, signal.SIGHUP):
     assert report.startswith(b"3 runs of: sh"), report
     assert session.wait() == -number
     assert len(saved.read_text().splitlines()) == 4
+
+# The report's reader has it, and the file is being written, synced or put in place.
+for delay in (0, 0.0003, 0.001, 0.003, 0.01):
+    saved = pathlib.Path(f"runs-after-{delay}.csv")
+    session = subprocess.Popen(
+        [os.environ["PROGRAM"], "-n", "500", "--csv", saved, "true"], stdout=subprocess.PIPE
+    )
+    session.stdout.read(1)
+    time.sleep(delay)
+    session.terminate()
+    assert session.wait() in (-signal.SIGTERM, 0)  # It may have finished first.
+    assert len(saved.read_text().splitlines()) == 501
+
+# What sends the signal can also take away the program's output, as a closed terminal does.
+for name, (reader, writer) in {"pipe": os.pipe(), "terminal": os.openpty()}.items():
+    ran, saved = pathlib.Path(f"ran-{name}"), pathlib.Path(f"runs-{name}.csv")
+    script = f"[ -e {ran} ] && echo > {ran} && exec sleep 60; touch {ran}"
+    session = subprocess.Popen(
+        [os.environ["PROGRAM"], "--csv", saved, "sh", "-c", script], stdout=writer, stderr=writer
+    )
+    os.close(writer)
+    while not (ran.exists() and ran.read_text()):
+        assert session.poll() is None
+        time.sleep(0.05)
+    os.close(reader)
+    session.terminate()
+    assert session.wait() == -signal.SIGTERM
+    assert len(saved.read_text().splitlines()) == 2
 
 assert not [name for name in os.listdir() if name.startswith(".runs")]
