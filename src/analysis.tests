@@ -1,3 +1,4 @@
+import ./neighbors { Machine, Neighbor }
 import ./samples { Batches, mixed_session, plain_percentile, session_of, two_beat_session }
 
 test "each slow run goes to its group, and a counter comes before a beat" {
@@ -43,4 +44,33 @@ test "the rules hold in any session" (batches: Batches) {
       expect runs[slow.index].readings.of(estimate.counter) is some(reading) and reading > usual
     }
   }
+}
+
+// Says what's wrong with the beats of a session that has one neighbor, or returns none.
+fn timer_mistake(machine: Machine, seed: Int) -> Text? {
+  session = machine.session(seed)
+  analysis = Analysis.of(session.runs)
+  ticks = session.delayed[0].map(delayed => {
+    delayed.filter(index => analysis.baseline.is_slow(session.runs[index]))
+  })
+
+  period = F64(machine.neighbors[0].period)
+  listed = "{analysis.beats.map(each => (each.period.round(), each.scale, each.members.size))}"
+  [only] = analysis.beats else return "listed {listed}"
+  if only.scale is :runs or (only.period - period).abs() > 0.02 * period {
+    return "listed {listed}"
+  }
+
+  slowed = Set.of(ticks.flat_map(slow => slow))
+  taken = slowed.count(index => only.members.has(index))
+  if 10 * taken < 9 * slowed.size { "took {taken} of {slowed.size} runs" } else { none }
+}
+
+test "a timer that's only a few runs long is listed once, at its own period" {
+  (count, work_ms, period_ms, neighbor_ms) =
+    each((Size(600), 20, 100, 8), (1500, 5, 33, 3), (1500, 5, 30, 3), (1500, 5, 25, 3))
+
+  neighbor = Neighbor { period: 1000 * period_ms, work: 1000 * neighbor_ms }
+  machine = Machine { count, work: 1000 * work_ms + 300, noise: 0.005, neighbors: [neighbor] }
+  expect timer_mistake(machine, each(0..4)) is none
 }
