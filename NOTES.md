@@ -10,8 +10,6 @@
   the typical runs of the same session, which are all the runs that aren't slow.
 - **Which group gets a run that's on a beat and also has a counter to blame?** The counter's, since
   that says more. The report still says that the run was on the beat.
-- **Should timers that are only a few runs long be found?** A 100 ms timer is missed when the command
-  takes 20 ms. Finding it needs a second kind of search.
 - **How much may a minor fault cost?** 25 microseconds, but one on a huge page took about 400. A
   higher ceiling would also let a few ordinary faults explain milliseconds of computing.
 - **What about a run during which slowruns was suspended?** Its timing includes the pause, which
@@ -27,6 +25,10 @@
 7. A run is only said to be on a beat if it falls at one of that beat's ticks, and never on two.
 8. Without `--stalls`, a session never reads the machine's stalls.
 9. Once a run has finished, one signal never costs me the CSV file.
+10. A steady timer whose period is at least four times a typical run's time, which ticks fifty times
+    or more, and most of whose ticks slow a run, is listed once. Its period is right to within 2%, and
+    it has at least nine in ten of those runs.
+11. A slowdown that really comes every 4, 5 or 6 runs is listed in runs.
 
 ## Other rules
 - There's no warm-up, and runs follow each other with no pause.

@@ -1,4 +1,4 @@
-import ./neighbors { Machine, Neighbor }
+import ./neighbors { Machine, Neighbor, any_machine, with_any_timer }
 import ./samples { Batches, mixed_session, plain_percentile, session_of, two_beat_session }
 
 test "each slow run goes to its group, and a counter comes before a beat" {
@@ -46,8 +46,10 @@ test "the rules hold in any session" (batches: Batches) {
   }
 }
 
-// Says what's wrong with the beats of a session that has one neighbor, or returns none.
-fn timer_mistake(machine: Machine, seed: Int) -> Text? {
+type Verdict = right | wrong(Text) | not_promised
+
+// Judges the beats of a session that has one neighbor, by rule 10 in NOTES.md.
+fn timer_verdict(machine: Machine, seed: Int) -> Verdict {
   session = machine.session(seed)
   analysis = Analysis.of(session.runs)
   ticks = session.delayed[0].map(delayed => {
@@ -55,15 +57,16 @@ fn timer_mistake(machine: Machine, seed: Int) -> Text? {
   })
 
   period = F64(machine.neighbors[0].period)
+  if period < 4 * F64(analysis.baseline.elapsed) or ticks.size < 50 { return :not_promised }
+  if 2 * ticks.count(slow => not slow.is_empty()) <= ticks.size { return :not_promised }
+
   listed = "{analysis.beats.map(each => (each.period.round(), each.scale, each.members.size))}"
-  [only] = analysis.beats else return "listed {listed}"
-  if only.scale is :runs or (only.period - period).abs() > 0.02 * period {
-    return "listed {listed}"
-  }
+  [only] = analysis.beats else return :wrong(listed)
+  if only.scale is :runs or (only.period - period).abs() > 0.02 * period { return :wrong(listed) }
 
   slowed = Set.of(ticks.flat_map(slow => slow))
   taken = slowed.count(index => only.members.has(index))
-  if 10 * taken < 9 * slowed.size { "took {taken} of {slowed.size} runs" } else { none }
+  if 10 * taken < 9 * slowed.size { :wrong("took {taken} of {slowed.size} runs") } else { :right }
 }
 
 test "a timer that's only a few runs long is listed once, at its own period" {
@@ -72,5 +75,34 @@ test "a timer that's only a few runs long is listed once, at its own period" {
 
   neighbor = Neighbor { period: 1000 * period_ms, work: 1000 * neighbor_ms }
   machine = Machine { count, work: 1000 * work_ms + 300, noise: 0.005, neighbors: [neighbor] }
-  expect timer_mistake(machine, each(0..4)) is none
+  expect timer_verdict(machine, each(0..4)) == :right
+}
+
+// The seeds of these tests are fixed, because noise is allowed to make a false beat now and then.
+test "any steady timer is listed once, at its period, with nine in ten of its runs" {
+  set_time_limit(120s)
+  verdicts = List.filled_by(400, seed => (seed, timer_verdict(with_any_timer(seed), seed)))
+  expect verdicts.filter(((_, verdict)) => verdict is :wrong(_)).is_empty()
+  expect verdicts.count(((_, verdict)) => verdict is :right) >= 300
+}
+
+test "a slowdown that comes every few runs is listed in runs, however even the runs are" {
+  set_time_limit(120s)
+  every = each(Size(4), 5, 6)
+  for seed in 0..30 {
+    machine = Machine { ..any_machine(seed), spread: [0.0, 0.003, 0.03][seed % 3], every }
+    expect Analysis.of(machine.session(seed).runs).beats.map(each => (each.scale, each.period))
+      == [(:runs, F64(every))]
+  }
+}
+
+test "slow runs that come at random have no beat in 99 sessions of 100" {
+  set_time_limit(120s)
+  var false_alarms = 0
+  for seed in 0..400 {
+    machine = Machine { ..any_machine(seed), noise: [0.03, 0.1, 0.2, 0.35][seed % 4] }
+    if not Analysis.of(machine.session(seed).runs).beats.is_empty() { false_alarms += 1 }
+  }
+
+  expect false_alarms <= 4
 }

@@ -43,6 +43,8 @@ fn finish(start: Int, work: Int, turns: [Turn]) -> Int {
   now + left
 }
 
+fn part_of(time: Int, share: F64) -> Int { (F64(time) * share).to_int() else panic("it's small") }
+
 pub fn Machine.session(self, seed: Int) -> Shared {
   var rng = random.new(seed), turns = List<Turn>(), delayed = List<List<List<Size>>>()
   firsts = @neighbors.map(each => each.from + rng.below(each.period))
@@ -64,7 +66,7 @@ pub fn Machine.session(self, seed: Int) -> Shared {
     if rng.float() < @noise { share += rng.float() }
     if @every is some(every) and index % every == 0 { share += 0.5 }
     while past < turns.size and turns[past].to <= now { past += 1 }
-    end = finish(now, (F64(@work) * share).to_int() else panic("it's small"), turns[past..])
+    end = finish(now, part_of(@work, share), turns[past..])
     for turn in turns[past..] {
       if turn.from >= end { break }
       if turn.to > now { delayed[turn.neighbor][turn.tick].push(index) }
@@ -76,4 +78,30 @@ pub fn Machine.session(self, seed: Int) -> Shared {
 
   for at, each in @neighbors { delayed[at].truncate((now - firsts[at]).ceil_div(each.period)) }
   Shared { runs, delayed }
+}
+
+// Draws a machine with no neighbors.
+pub fn any_machine(seed: Int) -> Machine {
+  var rng = random.new(-1 - seed)
+  Machine {
+    count: 200 + rng.below(1000),
+    work: [400, 1000, 5000, 20_000][rng.below(4)],
+    spread: [0.002, 0.01, 0.05, 0.15][rng.below(4)],
+    noise: [0.0, 0.005, 0.02, 0.05][rng.below(4)],
+  }
+}
+
+// Draws a machine with a timer of 4 to 40 runs, which ticks 50 times or more. It may skip nearly
+// half of its ticks, and may only be there for a part of the session.
+pub fn with_any_timer(seed: Int) -> Machine {
+  var rng = random.new(seed + 1_000_000)
+  machine = any_machine(seed)
+  period = part_of(machine.work, 4 + [0.5, 3.0, 36.0][rng.below(3)] * rng.float())
+  work = part_of(machine.work, 0.15 + 4 * machine.spread + 0.5 * rng.float())
+  ticks = 50 + rng.below([5, 200][rng.below(2)])
+  (before, after) = if rng.below(3) == 0 { (rng.below(100), rng.below(100)) } else { (0, 0) }
+  skip_rate = [0.0, 0.1, 0.45][rng.below(3)]
+  neighbor = Neighbor { period, work, skip_rate, from: before * period, ticks }
+  length = (before + ticks + after) * period - part_of(ticks * work, 1 - skip_rate)
+  Machine { ..machine, count: length / (machine.work + machine.gap) + 4, neighbors: [neighbor] }
 }
