@@ -3,6 +3,12 @@
 ## Open questions about the spec
 - **Which signals does rule 9 cover?** We take it for the five that ask a program to stop, which are
   listed below. SIGKILL can't be caught, and any other, such as SIGUSR1, has its usual effect too.
+- **Is a timer that never slips from every fourth run, say, listed in time or in runs?** Its timings
+  are just those of a count of runs, so rules 10 and 11 clash. We list it in runs.
+- **May rule 10 give way when the evidence is thin?** Fifty ticks that barely half slow a run, among
+  other slow runs, can be too like chance for rule 6, and we keep rule 6. Of 2,301 made-up sessions
+  that rule 10 covers, it failed in 6. A job that's at work for most of its period also leaves no
+  quiet part to tell its runs by, and may get under nine in ten of them.
 - **Which runs are slow?** The spec speaks of "the one run in a hundred". A fault that hits three
   runs in a hundred would be two thirds hidden by that, so a run is slow if it's above the 99th
   percentile, or if it's well clear of the ordinary scatter.
@@ -54,8 +60,11 @@
 - Minor faults only explain extra time on a processor, and waits and stalls only time off it.
 - A beat doesn't take a run whose excess is over five times that of its usual tick. A job that's
   that much heavier and has the same period is another beat, unless it falls on the same ticks.
-- A timer's tick has to be in step with two others nearby, to within a run and a half plus three
-  times the usual error in its gaps. So a steady timer's odd late tick isn't counted.
+- A timer that has slowed a run at twenty ticks of one even grid takes the slow run that a tick fell
+  in, or the next, and those that follow unbroken. It also takes those in a part of its period, beside
+  the tick, that's much busier than the rest. If it skips ticks, that goes for a few past each end.
+- Any other timer's tick has to be in step with two others nearby, to within a run and a half plus
+  three times the usual error in its gaps. So an odd late tick isn't counted.
 - Of a slow stretch that begins at a tick, a beat takes only the runs that start within three times
   the usual length of the ticks found with it.
 - Groups and beats are listed by the time that they lost, and a group's examples are its slowest runs.

@@ -67,11 +67,17 @@ written.
 - Faults on huge pages cost more than the ceiling for a fault, so their runs are unexplained. So is
   time that a hypervisor takes. Time for which slowruns is suspended, as by Ctrl-Z, is added to a run.
 - A slowdown that hits half of the runs or more may be taken for typical.
-- A timer whose period is under about ten times a typical run's time may be missed, or listed with a
-  longer period. Now and then so is a timer that often skips a tick.
+- **A timer whose period is under four times a typical run's time may be missed, or listed at a
+  multiple of its period.** So may one under ten times, or one that often skips a tick, unless it
+  keeps steady time, ticks fifty times or more, and slows a run at most of its ticks.
+- Even then, a timer that stays on every fourth run, say, for the whole session is listed in runs. One
+  that barely has those ticks, among other slow runs, is now and then missed. And a job that's at work
+  for most of its period may get only some of the runs that it slowed.
 - Two timers whose periods are within 2% may be listed as one. A timer at a multiple of a quicker
   beat's period is joined to it, if it's no more than twice as heavy and mostly shows when that beat
   doesn't. A short stretch of a faint beat is sometimes listed as a beat of its own.
+- Two timers whose ticks keep falling together, or a few runs apart, may be listed as one, or the
+  slower at a multiple. Two jobs a third of their period apart look like one that skips a tick in three.
 
 ## What's proved, and what's tested
 Proved of the analysis, for any list of runs:
@@ -90,9 +96,9 @@ Proved of the analysis, for any list of runs:
 - Any other slow run is in the beat group if it's on a beat, and is unexplained if not.
 - A slow run is given the beat that lists it, and no run is on two. Every beat has runs, all of them
   slow, and none lost over five times the cost that was worked out for the beat's usual tick.
-- Until faint stretches are joined to it, a beat's runs all come from the ticks of chains that were
-  found at its period, or within 2% for a timer. That those ticks are evenly spaced is only tested,
-  as is that cost, and that the period shown is the right one.
+- Until faint stretches are joined to it, a beat's runs all come from ticks that were found at its
+  period, or within 2% for a timer. That those ticks are evenly spaced is only tested, as is that
+  cost, and that the period shown is the right one.
 
 Proved of a session:
 - It has as many records as were asked for, unless it has a reason for ending early. Every run that
@@ -109,11 +115,13 @@ Proved of a session:
 Only tested:
 - Which file and field each counter comes from, on a fake /proc. test/counters.py also compares a
   real command's own counters with its account of itself.
-- Finding beats, joining their faint stretches, and not finding them in noise.
+- Finding beats, joining their faint stretches, and not finding them in noise. Steady timers and
+  noise are each tried on hundreds of made-up sessions.
 - The report and the CSV file, which tests read back and compare with the runs, and which runs the
   report calls uncertain or says that the stalls might explain.
 - Signals, exit codes and the command's streams.
 
 test/causes.py plants real slowdowns of each kind, and checks the printed report against the CSV
-file. slow/large.py makes that check on 150,000 runs. Overflows and indexes that aren't proved safe
-are checked at run time, and the proofs cover the calls that return.
+file. slow/large.py makes that check on 150,000 runs, and slow/short_timers.py with real timers that
+are a few runs long. Overflows and indexes that aren't proved safe are checked at run time, and the
+proofs cover the calls that return.

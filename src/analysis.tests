@@ -60,6 +60,12 @@ fn timer_verdict(machine: Machine, seed: Int) -> Verdict {
   if period < 4 * F64(analysis.baseline.elapsed) or ticks.size < 50 { return :not_promised }
   if 2 * ticks.count(slow => not slow.is_empty()) <= ticks.size { return :not_promised }
 
+  // If it never slips from one count of runs, rule 11 comes first.
+  firsts = ticks.filter_map(slow => slow.first())
+  if firsts.all(index => (index - firsts[0]) % (firsts[1] - firsts[0]) == 0) {
+    return :not_promised
+  }
+
   listed = "{analysis.beats.map(each => (each.period.round(), each.scale, each.members.size))}"
   [only] = analysis.beats else return :wrong(listed)
   if only.scale is :runs or (only.period - period).abs() > 0.02 * period { return :wrong(listed) }
@@ -84,6 +90,21 @@ test "any steady timer is listed once, at its period, with nine in ten of its ru
   verdicts = List.filled_by(400, seed => (seed, timer_verdict(with_any_timer(seed), seed)))
   expect verdicts.filter(((_, verdict)) => verdict is :wrong(_)).is_empty()
   expect verdicts.count(((_, verdict)) => verdict is :right) >= 300
+}
+
+test "a timer that's on every fourth run is listed in time, if it slips just once" {
+  neighbor = Neighbor { period: 23_000 + each(-14, 14), work: 2400 }
+  machine = Machine { count: 1500, work: 5000, spread: 0, neighbors: [neighbor] }
+  expect timer_verdict(machine, each(0..5)) == :right
+}
+
+test "two short timers are told apart" {
+  (quick, slow) = each((25_102, 59_695), (27_577, 44_114), (33_359, 39_171), (39_974, 176_465))
+  neighbors = [Neighbor { period: quick, work: 1200 }, Neighbor { period: slow, work: 2000 }]
+  machine = Machine { count: 1500, work: 5000, noise: 0.005, neighbors }
+  beats = Analysis.of(machine.session(1).runs).beats
+  expect beats.map(each => (each.period / 1000).round()).sorted_by(ms => ms)
+    == [quick, slow].map(period => (F64(period) / 1000).round())
 }
 
 test "a slowdown that comes every few runs is listed in runs, however even the runs are" {

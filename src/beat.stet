@@ -2,6 +2,7 @@
 import ./chains { Track }
 import ./ranks
 import ./run { Micros, Run }
+import ./timers { Burst }
 
 // A beat keeps time, as a timer does, or counts runs, as a log does that's rotated when it's full.
 pub type Scale = time | runs
@@ -58,9 +59,15 @@ table Search   | scale: Scale | slack: F64 | drift: F64 | reach: Size | handicap
   loose_bursts | :time        | 1.5        | 0.04       | burst_reach | 0.9
 }
 
-// A chain, in terms of runs. Each of its bursts has the evidence that it added.
-data Burst { first: Size, last: Size, evidence: F64 = 0 }
-data Candidate { search: Search, period: F64, bursts: List<Burst>, spare_evidence: F64, rank: F64 }
+// A chain or a steady timer, in terms of runs.
+data Candidate {
+  scale: Scale,
+  period: F64,
+  bursts: List<Burst>,
+  spare_evidence: F64,
+  rank: F64,
+  is_steady: Bool = false,  // whether it's a steady timer, and not a chain
+}
 
 fn bursts_of(indexes: [Size], reach: Size) -> List<Burst> {
   var bursts = List<Burst>()
@@ -111,7 +118,7 @@ fn candidates(search: Search, runs: [Run], lists: [List<Size>]) -> List<Candidat
     needed = (F64(tries) / false_alarm_rate).ln()
     for chain in chains.find(track, needed) {
       found.push(Candidate {
-        search,
+        scale: search.scale,
         period: chain.period,
         bursts: chain.links.map(link => Burst { ..bursts[link.event], evidence: link.evidence }),
         spare_evidence: chain.evidence - needed,
@@ -121,6 +128,32 @@ fn candidates(search: Search, runs: [Run], lists: [List<Size>]) -> List<Candidat
   }
 
   found
+}
+
+// Each event stands for about this many of the grids that are tried.
+const grids_per_event = 100
+
+// A steady timer is an echo if stronger beats have over this share of its hits, however many it
+// has.
+const echo_share = 0.65
+
+fn steady_candidates(runs: [Run], lists: [List<Size>]) -> List<Candidate> {
+  starts = runs.map(run => F64(run.started))
+  step = usual_spacing(runs)
+  slow = Set.of(lists[0])
+  lists.flat_map(indexes => {
+    needed = (F64(grids_per_event * lists.size * indexes.size) / false_alarm_rate).ln()
+    timers.find(timers.Track(starts, step, indexes), slow, needed).map(timer => {
+      Candidate {
+        scale: :time,
+        period: timer.period,
+        bursts: timer.bursts,
+        spare_evidence: min(timer.evidence - needed, echo_share * timer.evidence),
+        rank: timer.strength,
+        is_steady: true,
+      }
+    })
+  })
 }
 
 fn is_near(period: F64, target: F64, scale: Scale) -> Bool {
@@ -169,7 +202,7 @@ fn Beat.falls_with(self, bursts: [Burst]) -> Bool {
 // A beat that pauses, or hits several runs in a row, is found in pieces that share a period. A much
 // heavier piece that has ticks of its own is another job.
 fn Beat.has_piece(self, piece: Candidate, cost: Micros) -> Bool {
-  @has_period(piece.search.scale, piece.period)
+  @has_period(piece.scale, piece.period)
     and (cost <= heaviest_share * @usual_cost or @falls_with(piece.bursts))
 }
 
@@ -205,8 +238,12 @@ fn Beat.add_piece(
   most = heaviest_share * min(cost, @usual_cost)
   longest = longest_share * usual_length(piece.bursts, runs)
   for burst in piece.bursts {
-    // An echo with more slack can still fill in a tick that came late.
-    if is_echo and (@scale is :runs or @covers(runs, burst.first)) { continue }
+    // An echo with more slack can still fill in a tick that came late. A steady timer can also add
+    // to a tick, since a chain may have only one of the runs that it slowed.
+    if is_echo and not piece.is_steady and (@scale is :runs or @covers(runs, burst.first)) {
+      continue
+    }
+
     for index in burst.first..=burst.last {
       if runs[index].started - runs[burst.first].started > longest { break }
       if excess[index] <= most and unclaimed.swap_remove(index) { _ = @members.add(index) }
@@ -214,33 +251,40 @@ fn Beat.add_piece(
   }
 }
 
-// Whether the run is on a tick of one of the chains that have the beat's period.
+// Whether the run is on a tick of one of the candidates that have the beat's period.
 spec fn is_on_tick(index: Size, scale: Scale, period: F64, found: [Candidate]) -> Bool {
   any piece in found {
-    piece.search.scale == scale
-      and is_near(piece.period, period, scale)
-      and is_in_piece(index, piece)
+    piece.scale == scale and is_near(piece.period, period, scale) and is_in_piece(index, piece)
   }
 }
 
-// Whether most of its own bursts are two periods apart, with a quicker beat's runs or nothing in
-// between. The runs of a slower beat count as its own, since that may be a faint stretch of it.
-fn Candidate.is_half_period(self, beats: [Beat], runs: [Run]) -> Bool {
+// Whether the beat may be a faint stretch of this one.
+fn Candidate.may_include(self, beat: Beat) -> Bool {
+  multiple = (beat.period / @period).round() * @period
+  beat.scale == @scale
+    and beat.period > @period
+    and (not @is_steady or is_near(multiple, beat.period, @scale))
+}
+
+// Whether most of its own bursts are two periods apart, with another beat's runs or nothing in
+// between.
+//
+// A steady timer has shown that it has the ticks in between too. So it only counts if nearly all of
+// its own bursts are two, three or four periods apart.
+fn Candidate.is_part_period(self, beats: [Beat], runs: [Run]) -> Bool {
   own = @bursts.filter(burst => beats.all(beat => {
-    not beat.members.has(burst.first) or (beat.scale == @search.scale and beat.period > @period)
+    not beat.members.has(burst.first) or @may_include(beat)
   }))
 
-  places = own.map(burst => match @search.scale {
+  places = own.map(burst => match @scale {
     :time => F64(runs[burst.first].started)
     :runs => F64(burst.first)
   })
 
-  var double_gaps = 0
-  for at in 1..places.size {
-    if ((places[at] - places[at - 1]) / @period).round() == 2 { double_gaps += 1 }
-  }
-
-  2 * double_gaps > places.size
+  var gaps = List<F64>()
+  for at in 1..places.size { gaps.push(((places[at] - places[at - 1]) / @period).round()) }
+  if not @is_steady { return 2 * gaps.count(gap => gap == 2) > places.size }
+  [2.0, 3.0, 4.0].any(multiple => 6 * gaps.count(gap => gap == multiple) > 5 * places.size)
 }
 
 // Shares out the slow runs among the candidates, starting with the strongest.
@@ -268,10 +312,10 @@ fn choose(found: [Candidate], runs: [Run], excess: [Micros], slow: [Size]) -> Li
     cost = usual_cost(candidate.bursts, excess)
     is_new = not is_echo
       and not beats.any(beat => beat.has_piece(candidate, cost))
-      and not candidate.is_half_period(beats, runs)
+      and not candidate.is_part_period(beats, runs)
     if is_new {
       beats.push(Beat {
-        scale: candidate.search.scale,
+        scale: candidate.scale,
         period: candidate.period,
         usual_cost: cost,
         members: Set(),
@@ -359,7 +403,8 @@ pub fn find(runs: [Run], excess: [Micros], slow: [Size]) -> List<Beat> {
 
   lists = tiers(runs, slow)
   if lists.is_empty() { return [] }
-  found = Search.all.flat_map(search => candidates(search, runs, lists))
+  found =
+    Search.all.flat_map(search => candidates(search, runs, lists)) + steady_candidates(runs, lists)
   chosen = choose(found, runs, excess, slow).filter(beat => not beat.members.is_empty())
   beats = join_faint_parts(chosen.sorted_by(beat => beat.period), runs, excess)
   beats.sorted_by(beat => -beat.members.keys().sum(index => F64(excess[index])))

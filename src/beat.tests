@@ -221,7 +221,7 @@ test "a job that slows one run a little and a nearby one a lot is one beat" {
     (0, 3, 0, 80),
     (0, 3, 300, 74),
     (1, 0, 300, 74),
-    (1, 0, 0, 79),  // The light runs' chain starts at the heavy run beside its first tick.
+    (1, 0, 0, 80),
   )
 
   beats = beats_for(ms => match ms % 50 {
@@ -300,6 +300,30 @@ test "a beat keeps its period when a chain at twice that is stronger" {
 test "a second job at twice the period is another beat" {
   expect beats_for(ms => if ms % 50 == 0 or ms % 100 == 17 { 50 } else { 0 })
     == [(50.0, 40), (100.0, 20)]
+}
+
+test "a timer that skips ticks in a pattern keeps its period, if most of them show" {
+  shown = each("xx.", "xxx.", "x.x.x", "xx.x.xx", "xxx..")
+  beats = beats_for(ms => if ms % 20 == 0 and shown[ms / 20 % shown.size] == 'x' { 50 } else { 0 })
+  expect beats.map(((period, _)) => period) == [20.0]
+}
+
+test "a short timer whose job takes turns with the command gets all of the runs that it slowed" {
+  period = each(16, 25)
+  var rng = random.new(2), slow = List<Int>()
+  for tick in 0..100 {
+    slow.push(tick * period)
+    if rng.below(4) > 0 { slow.push(tick * period + 3 + rng.below(6)) }
+  }
+
+  expect beats_over(100 * period, ms => if slow.has(ms) { 50 } else { 0 }) == [(F64(period), slow)]
+}
+
+test "two timers that began together aren't listed as one that divides them both" {
+  // The quicker one takes the runs that they share, which may be every second tick of the other.
+  (quick, slow, listed) = each((20, 30, 60.0), (20, 50, 100.0), (30, 40, 40.0), (30, 50, 50.0))
+  beats = beats_for(ms => if ms % quick == 0 or ms % slow == 0 { 50 } else { 0 })
+  expect beats.map(((period, _)) => period) == [F64(quick), listed]
 }
 
 // Long delays of one length space the slow runs almost evenly, though each comes by chance.

@@ -76,7 +76,10 @@ pub fn Machine.session(self, seed: Int) -> Shared {
     now = finish(end, @gap, turns[past..])
   }
 
-  for at, each in @neighbors { delayed[at].truncate((now - firsts[at]).ceil_div(each.period)) }
+  for at, each in @neighbors {
+    delayed[at].truncate((now - firsts[at]).ceil_div(each.period))
+  }
+
   Shared { runs, delayed }
 }
 

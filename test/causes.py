@@ -103,28 +103,30 @@ def test_beat_in_runs():
     assert commonest_group(planted) == "beat", planted
 
 
-def test_neighbor_on_a_timer():
-    """A process on the same processor computes for 30 ms, five times a second."""
-    hog = """
+def test_neighbor_on_a_timer(period_ms, work_ms, count, *command):
+    """A process on the same processor computes for `work_ms` in every `period_ms`."""
+    period, work = period_ms / 1000, work_ms / 1000
+    hog = f"""
 import time
 start = time.monotonic()
-for tick in range(300):
-    time.sleep(max(start + tick * 0.2 - time.monotonic(), 0))
-    while time.monotonic() < start + tick * 0.2 + 0.03: pass
+for tick in range(int(60 / {period})):
+    time.sleep(max(start + tick * {period} - time.monotonic(), 0))
+    while time.monotonic() < start + tick * {period} + {work}: pass
 """
     processors = os.sched_getaffinity(0)
     os.sched_setaffinity(0, {max(processors)})
     neighbor = subprocess.Popen([sys.executable, "-c", hog])
     try:
-        report, runs = session(10_000, "true")
+        report, runs = session(count, *command)
     finally:
         neighbor.kill()
         neighbor.wait()
         os.sched_setaffinity(0, processors)
 
     beats = re.findall(r"Beat (\d+), every ([\d.]+) ms", report)
-    [number] = [number for number, period in beats if 196 <= float(period) <= 204]
+    [number] = [number for number, ms in beats if abs(float(ms) - period_ms) <= 0.02 * period_ms]
     assert commonest_group([run for run in runs if run["beat"] == number]) == "processor"
+    return report
 
 
 if __name__ == "__main__":
@@ -132,4 +134,4 @@ if __name__ == "__main__":
         test()
         test("--stalls")
     test_beat_in_runs()
-    test_neighbor_on_a_timer()
+    test_neighbor_on_a_timer(200, 30, 10_000, "true")

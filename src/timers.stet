@@ -1,0 +1,467 @@
+// Finds steady timers, even ones that are only a few runs long or often skip a tick.
+//
+// A tick is only seen from the start of the run that it slows. If ticks are four runs apart, the
+// gap between two says too little for a chain to follow. But all of a steady timer's ticks lie on
+// one grid, which can be fitted to many of them at once.
+//
+// A peak in the spectrum of some nearby events proposes a grid, which is then fitted to more and
+// more of the session. It's a timer if the runs that start just before its ticks are slow far more
+// often than the others.
+import math { tau }
+
+// Fewer ticks than this are left to the chains.
+const fewest_hits = 20
+
+// How many of a timer's ticks have to show, of those that chance doesn't account for.
+const least_hit_rate = 0.35
+
+// The most ticks after which a grid's hits are checked for repeating.
+const longest_pattern = 16
+
+// In runs: how short a period may be, and how widely the runs that a tick slows may start. The
+// period leaves room for the time between runs.
+const shortest_period = 2.3
+const window = 1.3
+
+// An event is a slow run that follows one that isn't slow. So a slow stretch counts only once.
+pub type Track {
+  starts: [F64],        // of every run
+  step: F64,            // the usual distance between starts
+  chances: List<F64>,   // the starts of the runs that could have been events
+  events: List<F64>,    // the starts of those that were
+  indexes: List<Size>,  // the events' runs
+}
+
+pub fn Track.new(starts: [F64], step: F64, slow: [Size]) -> Track {
+  var track = Track { starts, step, chances: [], events: [], indexes: [] }
+  var is_slow = List.filled(starts.size, false)
+  for index in slow { is_slow[index] = true }
+  for index, start in starts {
+    if index > 0 and is_slow[index - 1] { continue }
+    track.chances.push(start)
+    if is_slow[index] {
+      track.events.push(start)
+      track.indexes.push(index)
+    }
+  }
+
+  track
+}
+
+data Span { from: F64, to: F64 }
+
+fn around(middle: F64, width: F64) -> Span {
+  Span { from: middle - width / 2, to: middle + width / 2 }
+}
+
+fn Span.length(self) -> F64 { @to - @from }
+
+fn Span.middle(self) -> F64 { (@from + @to) / 2 }
+
+fn count_before(positions: [F64], at: F64) -> Size { positions.partition_point(each => each < at) }
+
+fn within(positions: [F64], span: Span) -> [F64] {
+  positions[count_before(positions, span.from)..count_before(positions, span.to)]
+}
+
+// The middles of the windows in which a timer's events start.
+data Grid { origin: F64, period: F64 }
+
+fn Grid.nearest(self, at: F64) -> F64 { @origin + ((at - @origin) / @period).round() * @period }
+
+// Events at random have a power of 1 on average, and this much at one frequency in a hundred.
+const least_power = 4.5
+
+// Returns the grids that these events are bunched on, by Rayleigh's test. Each has from eight ticks
+// among them to three for every event.
+fn proposals(events: [F64], shortest: F64) -> List<Grid> {
+  span = Span { from: events[0], to: events[events.size - 1] }
+  count = F64(events.size)
+
+  // Each event is a point on the unit circle, which turns further as the frequency rises.
+  cycles_per_try = 0.25
+  turns = events.map(event => {
+    angle = tau * cycles_per_try * (event - span.middle()) / span.length()
+    (angle.cos(), angle.sin())
+  })
+
+  var points = List.filled(events.size, (1.0, 0.0)), cycles = 0.0
+  var grids = List<Grid>(), last_power = 0.0, is_rising = false, last_sum = (0.0, 0.0)
+  while cycles <= min(3 * count, span.length() / shortest) {
+    var sum = (0.0, 0.0)
+    for at, edit point in points {
+      (x, y) = point
+      point = (x * turns[at].0 - y * turns[at].1, x * turns[at].1 + y * turns[at].0)
+      sum = (sum.0 + point.0, sum.1 + point.1)
+    }
+
+    power = (sum.0 * sum.0 + sum.1 * sum.1) / count
+    if is_rising and power <= last_power and last_power >= least_power and cycles >= 8 {
+      period = span.length() / cycles
+      grids.push(Grid {
+        origin: span.middle() + period * last_sum.1.atan2(last_sum.0) / tau,
+        period,
+      })
+    }
+
+    is_rising = power > last_power
+    last_power = power
+    last_sum = sum
+    cycles += cycles_per_try
+  }
+
+  grids
+}
+
+// The weights of the events in each eighth of a window. They favor a grid that has them centered.
+const weights = [2, 3, 4, 4, 4, 4, 3, 2]
+
+// Shifts and stretches the grid by up to `width` or so, to get the most events into windows of that
+// width.
+fn Track.refit(self, grid: Grid, span: Span, width: F64) -> Grid {
+  events = within(@events, span)
+  origin = grid.nearest(span.middle())
+  eighth = width / 8
+  var best = grid, best_score = 0
+  for stretch in -10..=10 {
+    tried = Grid { origin, period: grid.period * (1 + 2 * F64(stretch) * eighth / span.length()) }
+    var counts = [0; 24]
+    for event in events {
+      if ((event - tried.nearest(event)) / eighth + 12).floor().to_int(0, 23) is some(bin) {
+        counts[bin] += 1
+      }
+    }
+
+    for first in 0..=16 {
+      var score = 0
+      for at, weight in weights { score += weight * counts[first + at] }
+      if score > best_score {
+        best_score = score
+        best = Grid { ..tried, origin: origin + F64(first - 8) * eighth }
+      }
+    }
+  }
+
+  best
+}
+
+// How many runs could have been events, and how many were.
+data Tally { chances: Int, events: Int }
+
+fn Track.tally(self, span: Span) -> Tally {
+  Tally { chances: within(@chances, span).size, events: within(@events, span).size }
+}
+
+fn Tally.without(self, part: Tally) -> Tally {
+  Tally { chances: @chances - part.chances, events: @events - part.events }
+}
+
+fn Tally.rate(self) -> F64 {
+  if @events == 0 { 0.0 } else { F64(@events) / F64(@chances) }
+}
+
+// The log of how likely the events were, at their own rate.
+fn Tally.likelihood(self) -> F64 {
+  if not (0 < @events < @chances) { return 0 }
+  F64(@events) * @rate().ln() + F64(@chances - @events) * (1 - @rate()).ln()
+}
+
+// `seen` is what's in the tick's window. That has no chances if a slow run hid the tick.
+data Tick { at: F64, seen: Tally }
+
+fn Tick.is_hit(self) -> Bool { @seen.events > 0 }
+
+fn tally_of(ticks: [Tick]) -> Tally {
+  Tally {
+    chances: ticks.sum(tick => tick.seen.chances),
+    events: ticks.sum(tick => tick.seen.events),
+  }
+}
+
+// A stretch of a grid. `between` is what's in its span, but in none of its windows.
+data Fit { grid: Grid, span: Span, ticks: List<Tick>, between: Tally }
+
+fn Track.fit_of(self, grid: Grid, take ticks: List<Tick>) -> Fit? {
+  span = Span {
+    from: (try ticks.first()).at - grid.period / 2,
+    to: (try ticks.last()).at + grid.period / 2,
+  }
+
+  between = @tally(span).without(tally_of(ticks))
+  Fit { grid, span, ticks, between }
+}
+
+fn Fit.hits(self) -> Int { @ticks.count(tick => tick.is_hit()) }
+
+// How likely a tick is to have an event by chance.
+fn Fit.chance(self) -> F64 { window * @between.rate() }
+
+// How many more events these ticks have than chance would give them.
+fn Fit.surplus(self, ticks: [Tick]) -> F64 {
+  seen = tally_of(ticks)
+  F64(seen.events) - F64(seen.chances) * @between.rate()
+}
+
+// The log of how much likelier the events are with a rate for the windows and another for the time
+// between them, than with one for both.
+fn Fit.evidence(self) -> F64 {
+  seen = tally_of(@ticks)
+  both = Tally { chances: seen.chances + @between.chances, events: seen.events + @between.events }
+  seen.likelihood() + @between.likelihood() - both.likelihood()
+}
+
+fn Fit.shows_often(self) -> Bool {
+  shown = F64(@ticks.count(tick => tick.seen.chances > 0))
+  @chance() < 1 and @surplus(@ticks) >= least_hit_rate * shown * (1 - @chance())
+}
+
+// Returns the ticks that are nearest to the span's ends, and those in between.
+fn Track.ticks(self, grid: Grid, span: Span) -> List<Tick> {
+  var ticks = List<Tick>(), at = grid.nearest(span.from)
+  while at <= span.to + grid.period / 2 {
+    ticks.push(Tick { at, seen: @tally(around(at, window * @step)) })
+    at += grid.period
+  }
+
+  ticks
+}
+
+// Returns the stretch of the grid that looks most like a timer, if it shows often enough there.
+fn Track.best_stretch(self, grid: Grid, span: Span) -> Fit? {
+  // A fit to a short span can shrink the period to nothing.
+  if grid.period < shortest_period * @step { return none }
+
+  ticks = @ticks(grid, span)
+  chance = (try @fit_of(grid, ticks)).chance().clamp(0.02, 0.25)
+  var first = 0, sum = 0.0, best = (0, 0), best_sum = 0.0
+  for index, tick in ticks {
+    if sum <= 0 {
+      first = index
+      sum = 0
+    }
+
+    odds = if tick.is_hit() { least_hit_rate / chance } else { (1 - least_hit_rate) / (1 - chance) }
+    if tick.seen.chances > 0 { sum += odds.ln() }
+    if sum > best_sum {
+      best = (first, index + 1)
+      best_sum = sum
+    }
+  }
+
+  fit = try @fit_of(grid, ticks[best.0..best.1])
+  if fit.shows_often() { fit } else { none }
+}
+
+// Sharpens a grid that was proposed for `span`, and doubles the span for as long as that adds hits.
+fn Track.follow(self, proposed: Grid, span: Span) -> Fit? {
+  var grid = proposed, width = proposed.period / 2
+  while width > window * @step {
+    width = max(width / 2, window * @step)
+    grid = @refit(grid, span, width)
+  }
+
+  var fit = try @best_stretch(grid, span)
+  loop {
+    wider = Span {
+      from: max(fit.span.from - fit.span.length() / 2, @starts[0]),
+      to: min(fit.span.to + fit.span.length() / 2, @starts[@starts.size - 1]),
+    }
+
+    next = @best_stretch(@refit(fit.grid, wider, window * @step), wider) else return fit
+    if next.hits() <= fit.hits() { return fit }
+    is_stronger = next.evidence() > fit.evidence()
+    fit = next
+    if not is_stronger { return fit }
+  }
+}
+
+// Whether the grid only takes in the ticks of slower timers. Its hits then repeat a pattern, which
+// has no more than half of its ticks, or has every second tick and a few of the others.
+fn Fit.is_overtone(self) -> Bool {
+  for length in 2..=longest_pattern {
+    var places = List.filled(length, List<Tick>())
+    for index, tick in @ticks { places[index % length].push(tick) }
+    evidence = places.sum(ticks => tally_of(ticks).likelihood()) - tally_of(@ticks).likelihood()
+    if evidence < F64(length + 5) { continue }
+
+    most = places.map(ticks => @surplus(ticks)).max_by(surplus => surplus) else panic("it has two")
+    var shown = [0, 0]  // at even places, and at odd ones
+    for at, ticks in places {
+      scatter = (F64(ticks.size) * @chance()).sqrt()
+      if @surplus(ticks) > 0.1 * most + 1.5 * scatter { shown[at % 2] += 1 }
+    }
+
+    has_every_second = length % 2 == 0 and shown.has(length / 2)
+    if 6 * shown.sum() <= length * if has_every_second { 4 } else { 3 } { return true }
+  }
+
+  false
+}
+
+// Returns the run that made a tick a hit.
+fn Track.run_at(self, tick: Tick) -> Size {
+  @indexes[count_before(@events, around(tick.at, window * @step).from)]
+}
+
+fn commonest(values: [Int]) -> Int {
+  var counts = Map<Int, Int>()
+  for value in values { counts.increment(value) }
+  counts.entry_list().max_by(entry => entry.value)?.key else panic("a fit has many hits")
+}
+
+// If runs are even, a slowdown every few of them also keeps time. But a timer sooner or later slips
+// from one run to the next, and then has hits where a count of runs has no slow run.
+fn Track.is_count(self, fit: Fit, slow: Set<Size>) -> Bool {
+  hits = fit.ticks.filter(tick => tick.is_hit()).map(tick => Int(@run_at(tick)))
+
+  every = commonest(List.filled_by(hits.size - 1, i => hits[i + 1] - hits[i]))
+  place = commonest(hits.map(index => index % every))
+
+  // It can be a long time in slipping, and slows both runs meanwhile.
+  var streak = 0
+  for tick in fit.ticks {
+    streak = if tick.is_hit() and @run_at(tick) % every != place { streak + 1 } else { 0 }
+    if streak == fewest_hits { return false }
+  }
+
+  slipped = hits.count(index => {
+    counted = index - (index - place + every / 2).floor_mod(every) + every / 2
+    not (Size.of(counted) is some(run) and slow.has(run))
+  })
+
+  F64(slipped) <= 2 + 2 * fit.chance() * F64(fit.ticks.size - hits.size + slipped)
+}
+
+// The slow runs at one tick, and the evidence that they added.
+pub data Burst { first: Size, last: Size, evidence: F64 = 0 }
+
+// A job's slow runs come up to this many runs apart. Any that come later are another job's.
+const longest_lull = 6
+
+// Returns how many of the first slices have far more slow runs than `quiet` of their runs.
+fn busy_count(slices: [Tally], quiet: F64) -> Size {
+  busy = max(3 * quiet, 0.1)
+  if busy >= 1 { return 0 }
+  var sum = 0.0, best_sum = 5.0, count = 0
+  for at, slice in slices {
+    if at > count + longest_lull { break }
+    sum += F64(slice.events) * (busy / quiet).ln()
+    sum += F64(slice.chances - slice.events) * ((1 - busy) / (1 - quiet)).ln()
+    if sum > best_sum {
+      best_sum = sum
+      count = at + 1
+    }
+  }
+
+  count
+}
+
+// Returns the part of the period that the timer is at work, from its tick. That has the run which
+// the tick fell in, and the next. A job that takes turns with the command slows other runs here and
+// there, so it also has the slices to either side that are much busier than the quietest third.
+fn Track.working_part(self, fit: Fit, slow: Set<Size>) -> Span {
+  core = Span { from: 0, to: window * @step }
+  rest = fit.grid.period - core.to - @step
+  count = (rest / @step).floor().to_int(3, Size.largest()) else return core
+  width = rest / F64(count)
+  var slices = List.filled(count, Tally { chances: 0, events: 0 })
+  for tick in fit.ticks {
+    from = tick.at + core.to
+    for index in count_before(@starts, from)..count_before(@starts, from + rest) {
+      edit slice = slices[((@starts[index] - from) / width).to_int_clamped(0, count - 1)]
+      slice.chances += 1
+      if slow.has(index) { slice.events += 1 }
+    }
+  }
+
+  // Two more slow runs are assumed, so that a short session isn't taken for a silent one.
+  var quiet = 1.0
+  for third in 0..3 {
+    part = slices[count * third / 3..count * (third + 1) / 3]
+    quiet =
+      min(quiet, F64(part.sum(each => each.events) + 2) / F64(part.sum(each => each.chances) + 2))
+  }
+
+  after = busy_count(slices, quiet)
+  before = busy_count(slices[after..].reversed(), quiet)
+  Span { from: -F64(before) * width, to: core.to + F64(after) * width }
+}
+
+// Returns the first and last slow run while the timer is at work, and goes on through any that
+// follow unbroken before `next`.
+fn Track.burst_in(self, working: Span, next: F64, slow: Set<Size>) -> (Size, Size)? {
+  var first = max(count_before(@starts, working.from) - 1, 0)
+  var last = count_before(@starts, working.to) - 1
+  while first <= last and not slow.has(first) { first += 1 }
+  if first > last { return none }
+
+  while not slow.has(last) { last -= 1 }
+  while slow.has(last + 1) and @starts[last + 1] < next { last += 1 }
+  (Size(first), Size(last))
+}
+
+// A stretch is cut at a few misses, so this looks on past its ends, for as many ticks in a row as
+// this timer would skip one time in a thousand.
+fn Track.bursts(self, fit: Fit, slow: Set<Size>) -> List<Burst> {
+  miss_rate = 1 - F64(fit.hits()) / F64(fit.ticks.size)
+  margin = if miss_rate > 0 { (0.001.ln() / miss_rate.ln()).floor() } else { 0.0 }
+  span = around(fit.span.middle(), fit.span.length() + (2 * margin - 1) * fit.grid.period)
+  part = @working_part(fit, slow)
+  hit_evidence = fit.evidence() / F64(fit.hits())
+  @ticks(fit.grid, span).filter_map(tick => {
+    working = Span { from: tick.at + part.from, to: tick.at + part.to }
+    next = working.from + fit.grid.period - window * @step / 2
+    (first, last) = try @burst_in(working, next, slow)
+    Burst { first, last, evidence: if tick.is_hit() { hit_evidence } else { 0 } }
+  })
+}
+
+// `strength` is for competing with chains. A hit is worth a little more than in a count of runs,
+// which `is_count` has ruled out, and a miss costs just enough to break a tie.
+pub data Timer { period: F64, bursts: List<Burst>, evidence: F64, strength: F64 }
+
+fn Track.timer(self, fit: Fit, slow: Set<Size>) -> Timer {
+  [first, .., last] = fit.ticks else panic("a stretch begins and ends with a hit")
+  ticks = F64(fit.ticks.size)
+  hits = F64(fit.hits())
+  runs_per_event = F64(within(@starts, fit.span).size) / (ticks + F64(fit.between.events))
+  Timer {
+    period: (@starts[@run_at(last)] - @starts[@run_at(first)]) / (ticks - 1),
+    bursts: @bursts(fit, slow),
+    evidence: fit.evidence(),
+    strength: hits * (0.9 * runs_per_event).ln() - 0.1 * (ticks - hits),
+  }
+}
+
+// Returns the timers with at least that much evidence. They overlap, since a timer also gives grids
+// at multiples of its period. `slow` has every slow run, even those too light for this track.
+pub fn find(track: Track, slow: Set<Size>, least_evidence: F64) -> List<Timer> {
+  var timers = List<Timer>(), followed = List<(Span, F64)>()
+
+  // A long block finds a timer among other events, and a short one finds a timer that doesn't last.
+  for size in [80, 20] {
+    for first in 0..track.events.size by size / 4 {
+      block = track.events[max(min(first, track.events.size - size), 0)..].first_items(size)
+      if block.size < fewest_hits { break }
+      span = Span { from: block[0], to: block[block.size - 1] }
+      for grid in proposals(block, shortest_period * track.step) {
+        is_known = followed.any(((known, period)) => {
+          known.from <= span.middle() <= known.to
+            and (span.length() / period - span.length() / grid.period).abs() < 0.5
+        })
+
+        if is_known { continue }
+        fit = track.follow(grid, span) else continue
+        if fit.hits() < fewest_hits or fit.evidence() < least_evidence { continue }
+        followed.push((fit.span, fit.grid.period))
+        if not fit.is_overtone() and not track.is_count(fit, slow) {
+          timers.push(track.timer(fit, slow))
+        }
+      }
+
+      if first + size >= track.events.size { break }
+    }
+  }
+
+  timers
+}
