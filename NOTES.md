@@ -9,17 +9,6 @@
   other slow runs, can be too like chance for rule 6, and we keep rule 6. Of 2,301 made-up sessions
   that rule 10 covers, it failed in 6. A job that's at work for most of its period also leaves no
   quiet part to tell its runs by, and may get under nine in ten of them.
-- **Which runs are slow?** The spec speaks of "the one run in a hundred". A fault that hits three
-  runs in a hundred would be two thirds hidden by that, so a run is slow if it's above the 99th
-  percentile, or if it's well clear of the ordinary scatter.
-- **What is a counter's "usual range"?** We take the 1st to the 99th percentile of its readings in
-  the typical runs of the same session, which are all the runs that aren't slow.
-- **Which group gets a run that's on a beat and also has a counter to blame?** The counter's, since
-  that says more. The report still says that the run was on the beat.
-- **How much may a minor fault cost?** 25 microseconds, but one on a huge page took about 400. A
-  higher ceiling would also let a few ordinary faults explain milliseconds of computing.
-- **What about a run during which slowruns was suspended?** Its timing includes the pause, which
-  strains rule 1, but dropping it would break rule 2.
 
 ## Rules that must always hold
 1. Every percentile that I'm shown is the time that one of my runs really took.
@@ -37,6 +26,14 @@
 11. A slowdown that really comes every 4, 5 or 6 runs is listed in runs.
 
 ## Other rules
+- A run is slow if it's above the 99th percentile, or over both 10% and six median absolute
+  deviations above the median. All the others are typical.
+- A counter's usual range is the 1st to the 99th percentile of its readings in the session's typical
+  runs.
+- A run that's on a beat and has a counter to blame goes to the counter's group. The report still says
+  that it was on the beat.
+- A minor fault is blamed for 25 microseconds at most, even on a huge page.
+- A run during which slowruns was suspended keeps its timing, pause included.
 - There's no warm-up, and runs follow each other with no pause.
 - A timing runs from just before the command is started until it's seen to end, in microseconds.
 - The command's input, output and errors are /dev/null.
