@@ -106,10 +106,10 @@ Proved of a session:
 - The clock is read before the command is started and after it's waited for, a timing is the
   difference, and no counter is read in between. Nothing is printed or saved while runs are repeated.
 - Signals are asked to be caught before the first run, with no time limit, and aren't let through
-  until the report and the save have ended. Which signals those are, and that the file is then whole,
-  is only tested.
-- Without `--stalls`, no file is read by a name that begins with /proc/pressure. That leaves out the
-  files in /proc/PID, the CSV file and whatever the command itself reads.
+  until the report and the save have ended. A second Ctrl-C is the exception. Which signals are
+  caught, and that the file is then whole, is only tested.
+- Without `--stalls`, no file is read by a name that begins with /proc/pressure. That leaves out
+  PID/stat and PID/schedstat, the CSV file and whatever the command itself reads.
 - The growth of a running total is missing, and not zero, if either end of it is missing.
 
 Only tested:

@@ -44,8 +44,13 @@ fn contents(path: Path) -> Text? {
   io.read_text(path) catch _ { none }
 }
 
-fn process_file(pid: Int, name: Str) -> Text? {
-  io.read_text("/proc/{pid}/{name}") catch _ { none }
+// These don't go through `contents`, since a claim on that can't see into a path with an id in it.
+fn schedstat_of(pid: Int) -> Text? {
+  io.read_text("/proc/{pid}/schedstat") catch _ { none }
+}
+
+fn stat_of(pid: Int) -> Text? {
+  io.read_text("/proc/{pid}/stat") catch _ { none }
 }
 
 fn pids() -> List<Int> {
@@ -54,14 +59,12 @@ fn pids() -> List<Int> {
 }
 
 // Covers the first thread of a process, which may have ended but mustn't have been reaped.
-pub fn scheduling_of(pid: Int) -> Scheduling? {
-  parse_scheduling(try process_file(pid, "schedstat"))
-}
+pub fn scheduling_of(pid: Int) -> Scheduling? { parse_scheduling(try schedstat_of(pid)) }
 
 // A process that has ended doesn't count, even if it hasn't been reaped.
 pub fn has_live_process(group: Int) -> Bool {
   pids().any(pid => {
-    process_file(pid, "stat") is some(text)
+    stat_of(pid) is some(text)
       and stat_field(text, 5) == Size.of(group)
       and stat_word(text, 3) != "Z"
   })

@@ -26,7 +26,13 @@ pub fn repeat(command: exec.Command, count: Size, with_stalls: Bool) -> Session 
 
   // Nothing in /proc/pressure is opened unasked.
   claim before kernel.contents(path) { with_stalls or not path.bytes.starts_with("/proc/pressure") }
-  claim never uses files except [kernel.contents, kernel.process_file, kernel.pids, exec.start]
+  claim never uses files except [
+    kernel.contents,
+    kernel.schedstat_of,
+    kernel.stat_of,
+    kernel.pids,
+    exec.start,
+  ]
 
   // Printing or saving during a session could itself make a beat.
   claim never uses files except [files.read, exec.start]
