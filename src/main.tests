@@ -224,6 +224,7 @@ test "a session doesn't touch /proc/pressure unless it's asked to" with scenario
 }
 
 test "the stalls are shown as read, not read or missing" with scenarios {
+  set_time_limit(120s)
   with_tool(() => {
     (option, is_given, shown, cells) = each(
       ("", true, "not read", ",,,,,,\n"),
