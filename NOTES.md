@@ -1,14 +1,7 @@
 # Notes
 
 ## Open questions about the spec
-- **Which signals does rule 9 cover?** We take it for the five that ask a program to stop, which are
-  listed below. SIGKILL can't be caught, and any other, such as SIGUSR1, has its usual effect too.
-- **Is a timer that never slips from every fourth run, say, listed in time or in runs?** Its timings
-  are just those of a count of runs, so rules 10 and 11 clash. We list it in runs.
-- **May rule 10 give way when the evidence is thin?** Fifty ticks that barely half slow a run, among
-  other slow runs, can be too like chance for rule 6, and we keep rule 6. Of 2,301 made-up sessions
-  that rule 10 covers, it failed in 6. A job that's at work for most of its period also leaves no
-  quiet part to tell its runs by, and may get under nine in ten of them.
+None.
 
 ## Rules that must always hold
 1. Every percentile that I'm shown is the time that one of my runs really took.
@@ -19,11 +12,19 @@
 6. Slow runs that come at random aren't reported as a beat, in at least 99 sessions of 100.
 7. A run is only said to be on a beat if it falls at one of that beat's ticks, and never on two.
 8. Without `--stalls`, a session never reads the machine's stalls.
-9. Once a run has finished, one signal never costs me the CSV file.
+9. Once a run has finished, one SIGINT, SIGTERM, SIGHUP, SIGQUIT or SIGXCPU never costs me the CSV
+   file. Any other signal, such as SIGKILL or SIGUSR1, has its usual effect.
 10. A steady timer whose period is at least four times a typical run's time, which ticks fifty times
     or more, and most of whose ticks slow a run, is listed once. Its period is right to within 2%, and
-    it has at least nine in ten of those runs.
-11. A slowdown that really comes every 4, 5 or 6 runs is listed in runs.
+    it has at least nine in ten of those runs. Rule 6 comes first where the evidence is thin, as with
+    fifty ticks that barely half slow a run, among other slow runs. And a job that's at work for most
+    of its period may get under nine in ten of its runs.
+11. A slowdown that really comes every 4, 5 or 6 runs is listed in runs. So is a timer that never
+    slips from such a count of runs, since its timings are the same.
+12. A session that's saved with the columns `one_thread` and `stalls_read` gives the same report when
+    it's read back, but for its first line.
+13. A saved file is read whole or refused. No run is skipped.
+14. Swapping two sessions turns `fewer` into `more` and back, and changes no other verdict.
 
 ## Other rules
 - A run is slow if it's above the 99th percentile, or over both 10% and six median absolute
@@ -65,3 +66,32 @@
 - Of a slow stretch that begins at a tick, a beat takes only the runs that start within three times
   the usual length of the ticks found with it.
 - Groups and beats are listed by the time that they lost, and a group's examples are its slowest runs.
+
+### Reading a saved session
+- A file without the last two columns still opens. Every run then counts as one thread, and the stalls
+  as read if any stall cell is filled.
+- The cells for a run's group and beat may hold anything but a comma. Both are worked out afresh.
+- Lines end in LF or CR LF, and the last needs no ending. A blank line has the wrong number of cells.
+- A file that can't be read or has no runs is refused with exit code 2, its name and no report. So is
+  one with any of these, and the message then names the first bad line:
+  - An unknown header, or the wrong number of cells.
+  - A number that isn't 1 to 15 digits, though a counter may be empty.
+  - Both or neither of `exit_code` and `signal`.
+  - A `one_thread` or `stalls_read` that isn't just `1` or `0`.
+  - Runs that aren't numbered 1, 2, 3 and so on, or one that starts before the previous one ended.
+  - A `stalls_read` that changes, or is 0 beside a stall cell that's filled, even with 0.
+- Saved files are read before the `--csv` file is begun or anything is run, and `--against` first.
+- With `--saved`, `--runs` and `--stalls` have no effect, but a wrong value is still a usage error.
+
+### Comparing two sessions
+- A session's margin is its limit for slow, less its typical runs' median. The bar is twice the
+  larger of the two margins.
+- A spike is an unbroken stretch of runs whose excess, in their own session, is over the bar. It
+  counts once, in the group of its slowest run, the earliest on a tie.
+- Each group with a spike in either session has a row, in the order processor, page faults, disk,
+  beat, unexplained. The row `all` always follows. Rates have one decimal, with halves rounded up.
+- With a spikes in n runs before, and b in m now, the verdict is `fewer` or `more` if one exact rate
+  is at least twice the other, and (am − bn)² > 9(a + b)nm. Otherwise it's `unclear`.
+- If some counter has a usual range in only one session, every verdict but that of `all` is
+  `not comparable`.
+- Each session's beats are listed in the order of its own report. The exit code is this session's.
