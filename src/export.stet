@@ -5,10 +5,14 @@ import ./run { Run }
 
 fn header() -> Text {
   columns = Counter.all.map(counter => counter.column).join(",")
-  "run,group,beat,started_us,elapsed_us,cpu_us,exit_code,signal,{columns}\n"
+  "run,group,beat,started_us,elapsed_us,cpu_us,exit_code,signal,{columns},one_thread,stalls_read\n"
 }
 
-fn row(number: Int, group: Str, beat: Size?, run: Run) -> Text {
+fn flag(is_set: Bool) -> Str {
+  if is_set { "1" } else { "0" }
+}
+
+fn row(number: Int, group: Str, beat: Size?, run: Run, with_stalls: Bool) -> Text {
   ending = match run.ending {
     :exited(code) => "{code},"
     :killed(signal) => ",{signal}"
@@ -16,16 +20,18 @@ fn row(number: Int, group: Str, beat: Size?, run: Run) -> Text {
 
   cells = Counter.all.map(counter => run.readings.of(counter).map(value => "{value}") else "")
   beat_number = beat.map(index => "{index + 1}") else ""
-  "{number},{group},{beat_number},{run.started},{run.elapsed},{run.cpu_time},{ending},{cells.join(",")}\n"
+  "{number},{group},{beat_number},{run.started},{run.elapsed},{run.cpu_time},{ending},"
+    + "{cells.join(",")},{flag(run.is_one_thread)},{flag(with_stalls)}\n"
 }
 
-pub fn write<E>(runs: [Run], analysis: Analysis, add: fn([u8]) fails E) {
+// `with_stalls` is whether the session tried to read the machine's stalls.
+pub fn write<E>(runs: [Run], analysis: Analysis, with_stalls: Bool, add: fn([u8]) fails E) {
   add(header())
   verdicts = Map.of(analysis.slow, each => (each.index, (each.group, each.beat)))
   for index, run in runs {
     match verdicts.get(index) {
-      some((group, beat)) => add(row(index + 1, group.name, beat, run))
-      none => add(row(index + 1, "typical", none, run))
+      some((group, beat)) => add(row(index + 1, group.name, beat, run, with_stalls))
+      none => add(row(index + 1, "typical", none, run, with_stalls))
     }
   }
 }

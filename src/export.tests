@@ -2,9 +2,9 @@ import ./counters { Readings }
 import ./samples { sample, two_beat_session }
 
 // Reads the file back, as a map from its columns' names to the cells of each run.
-fn saved(runs: [Run]) -> List<Map<Text, Text>> {
+fn saved(runs: [Run], with_stalls: Bool = true) -> List<Map<Text, Text>> {
   var bytes = List<u8>()
-  write(runs, Analysis.of(runs), piece => bytes.extend(piece))
+  write(runs, Analysis.of(runs), with_stalls, piece => bytes.extend(piece))
   text = bytes.utf8_lossy()
   rows = text.lines().map(line => line.split(',').map(cell => copy cell))
   expect rows.all(cells => cells.size == rows[0].size)
@@ -31,7 +31,16 @@ test "each value is under its own column's name" {
     ("disk_read_kib", "26"),
     ("disk_written_kib", "27"),
     ("machine_disk_stall_us", "28"),
+    ("one_thread", "1"),
+    ("stalls_read", "1"),
   ])
+}
+
+test "each run says whether it was of one thread, and whether the stalls were read" {
+  (with_stalls, cell) = each((true, "1"), (false, "0"))
+  rows = saved([sample(1000), Run { ..sample(1000), is_one_thread: false }], with_stalls)
+  expect rows.map(cells => cells["one_thread"]) == ["1", "0"]
+  expect rows.all(cells => cells["stalls_read"] == cell)
 }
 
 test "every run is saved in order, with its own group, beat and ending" {

@@ -109,7 +109,7 @@ fn investigate(options: Options, edit catcher: Catcher, add_csv: fn([u8]) fails 
     last Analysis.of(all) returned made and identical(all, runs) and identical(made, analysis)
   }
 
-  claim before export.write(runs, analysis, _) {
+  claim before export.write(runs, analysis, _, _) {
     last Analysis.of(all) returned made and identical(all, runs) and identical(made, analysis)
   }
 
@@ -130,7 +130,10 @@ fn investigate(options: Options, edit catcher: Catcher, add_csv: fn([u8]) fails 
   analysis = Analysis.of(session.runs)
   text = report.text(command, session.runs, analysis, options.examples, options.stalls)
   is_printed = catcher.interruptible(report_grace, () => print_report(text))
-  if options.csv is not none { export.write(session.runs, analysis, add_csv) }
+  if options.csv is not none {
+    export.write(session.runs, analysis, options.stalls, add_csv)
+  }
+
   if is_printed { conclude(session) } else { output_lost }
 }
 

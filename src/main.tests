@@ -195,9 +195,9 @@ test "counters that the kernel doesn't give are left blank" with scenarios {
     expect result.exit_code == 0
     expect result.stdout.contains("  major page faults           missing\n")
     expect read_file("runs.csv") == """
-      run,group,beat,started_us,elapsed_us,cpu_us,exit_code,signal,command_wait_us,launcher_wait_us,machine_cpu_stall_us,minor_faults,major_faults,disk_read_kib,disk_written_kib,machine_disk_stall_us
-      1,typical,,0,2000,750,0,,,,,,,0,0,
-      2,typical,,2000,2000,750,0,,,,,,,0,0,
+      run,group,beat,started_us,elapsed_us,cpu_us,exit_code,signal,command_wait_us,launcher_wait_us,machine_cpu_stall_us,minor_faults,major_faults,disk_read_kib,disk_written_kib,machine_disk_stall_us,one_thread,stalls_read
+      1,typical,,0,2000,750,0,,,,,,,0,0,,0,0
+      2,typical,,2000,2000,750,0,,,,,,,0,0,,0,0
 
       """
   })
@@ -219,7 +219,7 @@ test "a session doesn't touch /proc/pressure unless it's asked to" with scenario
     process = start_command("-n 2 --csv runs.csv quote")
     expect process.wait_for_exit(1s) == 0
     expect read_file("runs.csv") is some(saved)
-      and saved.ends_with("\n2,typical,,2000,2000,0,0,,,,,,,,,\n")
+      and saved.ends_with("\n2,typical,,2000,2000,0,0,,,,,,,,,,0,0\n")
   })
 }
 
@@ -227,10 +227,10 @@ test "the stalls are shown as read, not read or missing" with scenarios {
   set_time_limit(120s)
   with_tool(() => {
     (option, is_given, shown, cells) = each(
-      ("", true, "not read", ",,,,,,\n"),
-      ("", false, "not read", ",,,,,,\n"),
-      ("--stalls", true, "0.000 ms", ",0,,,,,0\n"),
-      ("--stalls", false, "missing", ",,,,,,\n"),
+      ("", true, "not read", ",,,,,,,0,0\n"),
+      ("", false, "not read", ",,,,,,,0,0\n"),
+      ("--stalls", true, "0.000 ms", ",0,,,,,0,0,1\n"),
+      ("--stalls", false, "missing", ",,,,,,,0,1\n"),
     )
 
     if is_given { put_stalls() }
