@@ -3,10 +3,13 @@ import ./analysis { Analysis }
 import ./counters { Counter }
 import ./run { Run }
 
-fn header() -> Text {
+// The header of a file that was saved before there were `one_thread` and `stalls_read`.
+pub fn older_header() -> Text {
   columns = Counter.all.map(counter => counter.column).join(",")
-  "run,group,beat,started_us,elapsed_us,cpu_us,exit_code,signal,{columns},one_thread,stalls_read\n"
+  "run,group,beat,started_us,elapsed_us,cpu_us,exit_code,signal,{columns}"
 }
+
+pub fn header() -> Text { "{older_header()},one_thread,stalls_read" }
 
 fn flag(is_set: Bool) -> Str {
   if is_set { "1" } else { "0" }
@@ -26,7 +29,7 @@ fn row(number: Int, group: Str, beat: Size?, run: Run, with_stalls: Bool) -> Tex
 
 // `with_stalls` is whether the session tried to read the machine's stalls.
 pub fn write<E>(runs: [Run], analysis: Analysis, with_stalls: Bool, add: fn([u8]) fails E) {
-  add(header())
+  add("{header()}\n")
   verdicts = Map.of(analysis.slow, each => (each.index, (each.group, each.beat)))
   for index, run in runs {
     match verdicts.get(index) {

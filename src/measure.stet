@@ -16,7 +16,8 @@ pub type Halt =
   | needs_terminal
   | interrupted(after: Micros)
 
-pub data Session { runs: List<Run>, halt: Halt? = none }
+// `with_stalls` is whether it tried to read the machine's stalls.
+pub data Session { runs: List<Run>, with_stalls: Bool, halt: Halt? = none }
 
 pub fn repeat(command: exec.Command, count: Size, with_stalls: Bool) -> Session {
   claim (result.halt is none) == (result.runs.size == count)
@@ -42,11 +43,14 @@ pub fn repeat(command: exec.Command, count: Size, with_stalls: Bool) -> Session 
   origin = Clock.monotonic_micros()
   var runs = List<Run>()
   while runs.size < count {
-    run = measure_run(command, origin, with_stalls) catch halt { return Session { runs, halt } }
+    run = measure_run(command, origin, with_stalls) catch halt {
+      return Session { runs, with_stalls, halt }
+    }
+
     runs.push(run)
   }
 
-  Session { runs }
+  Session { runs, with_stalls }
 }
 
 fn measure_run(command: exec.Command, origin: Int, with_stalls: Bool) -> Run {

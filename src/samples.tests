@@ -1,5 +1,7 @@
 // Made-up runs, for the tests of several modules.
+import ./analysis { Analysis }
 import ./counters { Counter, Readings }
+import ./export
 import ./run { Micros, Run }
 
 // A run of one thread, which spends 0.8 ms on a processor unless told otherwise. Any counter that
@@ -76,4 +78,58 @@ pub fn plain_percentile(values: [Size], permille: Int) -> Size {
   var count = 1
   while count * 1000 < permille * ordered.size { count += 1 }
   ordered[count - 1]
+}
+
+// These are written out, since saved files have them whatever the program comes to write.
+pub const older_header = "run,group,beat,started_us,elapsed_us,cpu_us,exit_code,signal,command_wait_us,launcher_wait_us,machine_cpu_stall_us,minor_faults,major_faults,disk_read_kib,disk_written_kib,machine_disk_stall_us"
+pub const header = "{older_header},one_thread,stalls_read"
+
+pub fn file_of(runs: [Run], with_stalls: Bool) -> Text {
+  var bytes = List<u8>()
+  export.write(runs, Analysis.of(runs), with_stalls, piece => bytes.extend(piece))
+  bytes.utf8_lossy()
+}
+
+// Runs that are alike, with any values that a file can hold. A Span is short enough for all of a
+// session's starts to have 15 digits.
+pub type Cell = Int where 0 <= it <= 999_999_999_999_999
+pub type Span = Int where 0 <= it <= 3_000_000_000_000
+
+pub data Draw {
+  copies: u8,
+  gap: Span,
+  elapsed: Span,
+  cpu_time: Cell,
+  is_one_thread: Bool,
+  is_killed: Bool,
+  code: Cell,
+  readings: [Cell?; 8],
+}
+
+pub type Draws = List<Draw> where 1 <= it.size <= 10
+
+pub fn drawn_runs(draws: Draws, with_stalls: Bool) -> List<Run> {
+  var runs = List<Run>(), now = 0
+  for draw in draws {
+    var readings = Readings {}
+    for at, counter in Counter.all {
+      is_read = with_stalls or counter is not :machine_cpu_stall | :machine_disk_stall
+      if is_read and draw.readings[at] is some(value) { readings.set(counter, value) }
+    }
+
+    for _ in 0..=draw.copies % 16 {
+      runs.push(Run {
+        started: now + draw.gap,
+        elapsed: draw.elapsed,
+        cpu_time: draw.cpu_time,
+        is_one_thread: draw.is_one_thread,
+        ending: if draw.is_killed { :killed(draw.code) } else { :exited(draw.code) },
+        readings,
+      })
+
+      now += draw.gap + draw.elapsed
+    }
+  }
+
+  runs
 }
