@@ -1,4 +1,5 @@
 // slowruns [OPTIONS] PROGRAM [ARGUMENT...]
+// slowruns [OPTIONS] --saved FILE
 import cli
 import exec
 import io
@@ -7,7 +8,8 @@ import system
 import ./analysis { Analysis }
 import ./export
 import ./measure { Halt, Session }
-import ./report
+import ./report { Source }
+import ./saved
 import ./signals { Catcher }
 
 type RunCount = Int where 1 <= it <= 1 << 56  // Any size but 0.
@@ -18,9 +20,12 @@ data Options {
   examples: Size = 3,     // how many runs to show from each group
   csv: cli.File?,         // also save every run's timing, counters and group here
   stalls: Bool,           // also read /proc/pressure, which can blind its other monitors
+  saved: Bool,            // run nothing: read a saved CSV file, named in place of PROGRAM
   program: cli.Setting,
   arguments: cli.Rest,
 }
+  where not saved or arguments.texts().is_empty(),
+    "with --saved, nothing may follow the file's name"
 
 Options is cli.Cli {
   runs as "-n --runs N",
@@ -32,6 +37,7 @@ Options is cli.Cli {
 
 const some_runs_failed: u8 = 1
 const ended_early: u8 = 2
+const file_refused: u8 = 2
 const output_lost: u8 = 3
 
 // How long a signal waits for somebody to read the report.
@@ -39,6 +45,9 @@ const report_grace = 5m
 
 // This is a failure so that an earlier CSV file isn't replaced by an empty one.
 type NothingMeasured { exit_code: u8 }
+
+// A saved session that can't be used. The message names its file.
+type Refused { message: Text }
 
 // Signals are caught before the first run, with no time limit. They stay caught until the runs are
 // analyzed and reported, and the CSV file is in place or has failed.
@@ -50,7 +59,7 @@ claim before Signals.release(_, _) {
 }
 
 // Nothing in /proc/pressure is read unless the command line asks for it.
-claim never uses files except [measure.repeat, io.save_or_print]
+claim never uses files except [measure.repeat, io.save_or_print, load]
 
 claim before measure.repeat(_, _, with_stalls) {
   any cli.read<Options>(_, _, _, _, _) returned options { with_stalls == options.stalls }
@@ -98,11 +107,40 @@ fn print_report(text: Str) -> Bool {
   true
 }
 
-// Measures the command and prints the report. If a CSV file was asked for, passes it to `add_csv`.
-fn investigate(options: Options, edit catcher: Catcher, add_csv: fn([u8]) fails io.Error) -> u8 {
+fn load(path: Path, name: Str) -> Session {
+  file = io.read(path) catch e { fail Refused { message: e.unquoted() } }
+  saved.parse(file) catch refusal {
+    fail Refused {
+      message: match refusal {
+        :no_runs => "{name}: it has no runs"
+        :bad_line(number, fault) => "{name}: line {number}: {fault.message}"
+      },
+    }
+  }
+}
+
+fn source_of(options: Options) -> Source {
+  if options.saved {
+    return :file(printf.replace_control_chars(options.program.text()))
+  }
+
+  :command(command_text([copy options.program.text()] + options.arguments.texts()))
+}
+
+// Measures the command, unless a session was `reopened`, and prints the report. If a CSV file was
+// asked for, passes it to `add_csv`.
+fn investigate(
+  options: Options,
+  reopened: Session?,
+  edit catcher: Catcher,
+  add_csv: fn([u8]) fails io.Error,
+) -> u8 {
   // What's analyzed, reported and saved is every run of the session.
   claim before Analysis.of(runs) {
-    last measure.repeat returned session and identical(runs, session.runs)
+    match reopened {
+      some(session) => identical(runs, session.runs)
+      none => last measure.repeat returned session and identical(runs, session.runs)
+    }
   }
 
   claim before report.text(_, runs, analysis, _, _) {
@@ -118,31 +156,41 @@ fn investigate(options: Options, edit catcher: Catcher, add_csv: fn([u8]) fails 
     report.text called and print_report called and (options.csv is none or export.write called)
   }
 
-  arguments = options.arguments.texts()
-  program = exec.any_program(options.program.setting(), arguments)
-
   // A signal ends the session early, and the runs that were finished still get their report.
   catcher.begin()
-  session = catcher.interruptible(0s, () => measure.repeat(program, options.runs, options.stalls))
+  session = reopened else catcher.interruptible(0s, () => {
+    program = exec.any_program(options.program.setting(), options.arguments.texts())
+    measure.repeat(program, options.runs, options.stalls)
+  })
+
   if session.runs.is_empty() { fail NothingMeasured { exit_code: conclude(session) } }
 
-  command = command_text([copy options.program.text()] + arguments)
+  source = source_of(options)
   analysis = Analysis.of(session.runs)
-  text = report.text(command, session.runs, analysis, options.examples, options.stalls)
+  text = report.text(source, session.runs, analysis, options.examples, session.with_stalls)
   is_printed = catcher.interruptible(report_grace, () => print_report(text))
   if options.csv is not none {
-    export.write(session.runs, analysis, options.stalls, add_csv)
+    export.write(session.runs, analysis, session.with_stalls, add_csv)
   }
 
   if is_printed { conclude(session) } else { output_lost }
 }
 
 fn investigate_and_save(options: Options, edit catcher: Catcher) -> u8 {
-  file = options.csv else return investigate(options, edit catcher, _ => {})
+  reopened = if options.saved {
+    load("{options.program.setting()}", options.program.text())
+  } else {
+    none
+  }
+
+  file = options.csv else return investigate(options, reopened, edit catcher, _ => {})
 
   // The file is begun first, so that a mistake in its name doesn't cost a whole session.
   var exit_code: u8 = 0
-  io.save_or_print(file.path(), add => { exit_code = investigate(options, edit catcher, add) })
+  io.save_or_print(file.path(), add => {
+    exit_code = investigate(options, reopened, edit catcher, add)
+  })
+
   exit_code
 }
 
@@ -152,6 +200,7 @@ fn main() -> u8 {
   exit_code = investigate_and_save(options, edit catcher) catch e {
     match e {
       NothingMeasured(failure) => failure.exit_code
+      Refused(failure) => complain(file_refused, failure.message)
       io.Error(reason) => complain(output_lost, "{reason}")
     }
   }

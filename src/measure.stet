@@ -21,6 +21,7 @@ pub data Session { runs: List<Run>, with_stalls: Bool, halt: Halt? = none }
 
 pub fn repeat(command: exec.Command, count: Size, with_stalls: Bool) -> Session {
   claim (result.halt is none) == (result.runs.size == count)
+  claim result.with_stalls == with_stalls
 
   // Every run that finished is kept, in order.
   claim result.runs == measure_run.calls.filter_map(call => call.result)

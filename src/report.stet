@@ -56,8 +56,15 @@ fn table_text(rows: [List<Text>], labels: Size) -> Text {
   unicode.format_table(rows, alignments).lines().map(line => "  {line}\n").join("")
 }
 
-fn heading(command: Str, runs: [Run]) -> Text {
-  var text = "{runs_text(runs.size)} of: {command}\n"
+// Where the runs come from, as it's to be shown.
+pub type Source = command(Text) | file(Text)
+
+fn heading(source: Source, runs: [Run]) -> Text {
+  var text = match source {
+    :command(command) => "{runs_text(runs.size)} of: {command}\n"
+    :file(name) => "{runs_text(runs.size)} from: {name}\n"
+  }
+
   if runs.find_where(run => run.has_failed()) is some(first) {
     failures = runs.count(run => run.has_failed())
     text += "{runs_text(failures)} failed, starting with run {first + 1} "
@@ -212,7 +219,7 @@ fn group_examples(group: Group, runs: [Run], analysis: Analysis, count: Size) ->
 // Shows up to `examples` runs of each group. `with_stalls` is whether the session tried to read the
 // machine's stalls.
 pub fn text(
-  command: Str,
+  source: Source,
   runs: [Run],
   analysis: Analysis,
   examples: Size,
@@ -221,7 +228,7 @@ pub fn text(
   require not runs.is_empty()
 
   var sections: List<Text> = [
-    heading(command, runs),
+    heading(source, runs),
     timings(runs),
     typical_runs(runs, analysis.baseline, with_stalls),
     summary(runs, analysis, with_stalls),

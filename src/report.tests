@@ -1,11 +1,13 @@
+import ./saved
 import ./samples {
-  Batches, mixed_session, ordinary, plain_percentile, sample, session_of, two_beat_session,
+  Batches, Draws, drawn_runs, file_of, mixed_session, ordinary, plain_percentile, sample,
+  session_of, two_beat_session,
 }
 
 const mixed_report: [u8] = embed "../test/expected/mixed-report.txt"
 
 fn report_on(runs: [Run], examples: Size = 3, with_stalls: Bool = true) -> Text {
-  text("quote EUR", runs, Analysis.of(runs), examples, with_stalls)
+  text(:command("quote EUR"), runs, Analysis.of(runs), examples, with_stalls)
 }
 
 test "a report with every group" {
@@ -188,4 +190,15 @@ test "the report shows any session's real percentiles and counts" (batches: Batc
         == [500, 10, 990].map(share => Int(plain_percentile(readings, share)))
     }
   }
+}
+
+test "any session gives the same report when it's read back, but for the first line" (
+  draws: Draws,
+  with_stalls: Bool,
+) {
+  runs = drawn_runs(draws, with_stalls)
+  read_back = saved.parse(file_of(runs, with_stalls))
+  report =
+    text(:file("runs.csv"), read_back.runs, Analysis.of(read_back.runs), 99, read_back.with_stalls)
+  expect report == report_on(runs, 99, with_stalls).replace(" of: quote EUR\n", " from: runs.csv\n")
 }

@@ -1,4 +1,3 @@
-import ./analysis { Analysis }
 import ./samples { Draws, drawn_runs, file_of, header, mixed_session, older_header }
 
 fn file_with(rows: [Text], first_line: Str = header) -> Text {
