@@ -127,3 +127,18 @@ test "slow runs that come at random have no beat in 99 sessions of 100" {
 
   expect false_alarms <= 4
 }
+
+// A saved file can hold this, and it once took a tally for each run that would fit in the period.
+test "a timer is found even if its period has room for a trillion runs" {
+  period = 10_000_000_000_000
+  var runs = List<Run>()
+  for tick in 0..40 {
+    runs.push(Run { started: tick * period, elapsed: 9 })
+    for at in 1..10 + tick * tick % 7 {
+      runs.push(Run { started: tick * period + 10 * at, elapsed: 1 })
+    }
+  }
+
+  expect Analysis.of(runs).beats.map(each => (each.scale, each.period, each.members.size))
+    == [(:time, F64(period), 40)]
+}

@@ -338,13 +338,15 @@ pub data Burst { first: Size, last: Size, evidence: F64 = 0 }
 // A job's slow runs come up to this many runs apart. Any that come later are another job's.
 const longest_lull = 6
 
-// Returns how many of the first slices have far more slow runs than `quiet` of their runs.
-fn busy_count(slices: [Tally], quiet: F64) -> Size {
+// Returns how many of the first slices have far more slow runs than `quiet` of their runs. There
+// are `size` slices, and one that no run started in is none.
+fn busy_count(size: Size, quiet: F64, slice_at: fn(Int) -> Tally?) -> Size {
   busy = max(3 * quiet, 0.1)
   if busy >= 1 { return 0 }
   var sum = 0.0, best_sum = 5.0, count = 0
-  for at, slice in slices {
+  for at in 0..size {
     if at > count + longest_lull { break }
+    slice = slice_at(at) else continue
     sum += F64(slice.events) * (busy / quiet).ln()
     sum += F64(slice.chances - slice.events) * ((1 - busy) / (1 - quiet)).ln()
     if sum > best_sum {
@@ -364,11 +366,14 @@ fn Track.working_part(self, fit: Fit, slow: Set<Size>) -> Span {
   rest = fit.grid.period - core.to - @step
   count = (rest / @step).floor().to_int(3, Size.largest()) else return core
   width = rest / F64(count)
-  var slices = List.filled(count, Tally { chances: 0, events: 0 })
+
+  // If there are long gaps between runs, there can be far more slices than runs.
+  var slices = Map<Int, Tally>()
   for tick in fit.ticks {
     from = tick.at + core.to
     for index in count_before(@starts, from)..count_before(@starts, from + rest) {
-      edit slice = slices[((@starts[index] - from) / width).to_int_clamped(0, count - 1)]
+      at = ((@starts[index] - from) / width).to_int_clamped(0, count - 1)
+      edit slice = slices.get_or_insert(at, Tally { chances: 0, events: 0 })
       slice.chances += 1
       if slow.has(index) { slice.events += 1 }
     }
@@ -377,13 +382,16 @@ fn Track.working_part(self, fit: Fit, slow: Set<Size>) -> Span {
   // Two more slow runs are assumed, so that a short session isn't taken for a silent one.
   var quiet = 1.0
   for third in 0..3 {
-    part = slices[count * third / 3..count * (third + 1) / 3]
+    part = slices.filter_map((at, slice) => {
+      if count * third / 3 <= at < count * (third + 1) / 3 { slice } else { none }
+    })
+
     quiet =
       min(quiet, F64(part.sum(each => each.events) + 2) / F64(part.sum(each => each.chances) + 2))
   }
 
-  after = busy_count(slices, quiet)
-  before = busy_count(slices[after..].reversed(), quiet)
+  after = busy_count(count, quiet, at => slices.get(at))
+  before = busy_count(count - after, quiet, at => slices.get(count - 1 - at))
   Span { from: -F64(before) * width, to: core.to + F64(after) * width }
 }
 
