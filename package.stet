@@ -3,6 +3,6 @@ stet 55 sha384:26ddffcae810c9e652173bd82c143449b901fbec22662ef3d37be99e9c436ea6b
 // The user chooses the command to repeat, so it may be any program.
 limits src/main.stet
   may run anything
-  may read /proc, $1
+  may read /proc, $1, $--against
   may edit $--csv
   only src/main may use exec.any_program

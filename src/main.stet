@@ -6,9 +6,11 @@ import io
 import printf
 import system
 import ./analysis { Analysis }
+import ./compare { Side }
 import ./export
 import ./measure { Halt, Session }
 import ./report { Source }
+import ./run { Run }
 import ./saved
 import ./signals { Catcher }
 
@@ -20,6 +22,7 @@ data Options {
   examples: Size = 3,     // how many runs to show from each group
   csv: cli.File?,         // also save every run's timing, counters and group here
   stalls: Bool,           // also read /proc/pressure, which can blind its other monitors
+  against: cli.File?,     // also compare with the session that was saved here
   saved: Bool,            // run nothing: read a saved CSV file, named in place of PROGRAM
   program: cli.Setting,
   arguments: cli.Rest,
@@ -31,6 +34,7 @@ Options is cli.Cli {
   runs as "-n --runs N",
   examples as "--examples N",
   csv as "--csv FILE",
+  against as "--against FILE",
   program as "PROGRAM",
   arguments as "ARGUMENT"
 }
@@ -119,6 +123,16 @@ fn load(path: Path, name: Str) -> Session {
   }
 }
 
+// The session that this one is compared with.
+data Earlier { name: Text, runs: List<Run>, analysis: Analysis }
+
+// It's analyzed at once, so that this doesn't come between the runs and their CSV file.
+fn load_earlier(path: Path, name: Str) -> Earlier {
+  runs = load(path, name).runs
+  analysis = Analysis.of(runs)
+  Earlier { name: printf.replace_control_chars(name), runs, analysis }
+}
+
 fn source_of(options: Options) -> Source {
   if options.saved {
     return :file(printf.replace_control_chars(options.program.text()))
@@ -132,6 +146,7 @@ fn source_of(options: Options) -> Source {
 fn investigate(
   options: Options,
   reopened: Session?,
+  earlier: Earlier?,
   edit catcher: Catcher,
   add_csv: fn([u8]) fails io.Error,
 ) -> u8 {
@@ -167,7 +182,12 @@ fn investigate(
 
   source = source_of(options)
   analysis = Analysis.of(session.runs)
-  text = report.text(source, session.runs, analysis, options.examples, session.with_stalls)
+  var text = report.text(source, session.runs, analysis, options.examples, session.with_stalls)
+  if earlier is some(other) {
+    before = Side { runs: other.runs, analysis: other.analysis }
+    text += "\n" + report.against(other.name, before, Side { runs: session.runs, analysis })
+  }
+
   is_printed = catcher.interruptible(report_grace, () => print_report(text))
   if options.csv is not none {
     export.write(session.runs, analysis, session.with_stalls, add_csv)
@@ -177,18 +197,25 @@ fn investigate(
 }
 
 fn investigate_and_save(options: Options, edit catcher: Catcher) -> u8 {
+  // Saved files are read before anything is run or written, since one may also be the CSV file.
+  earlier = if options.against is some(other) {
+    load_earlier(other.path(), other.text())
+  } else {
+    none
+  }
+
   reopened = if options.saved {
     load("{options.program.setting()}", options.program.text())
   } else {
     none
   }
 
-  file = options.csv else return investigate(options, reopened, edit catcher, _ => {})
+  file = options.csv else return investigate(options, reopened, earlier, edit catcher, _ => {})
 
   // The file is begun first, so that a mistake in its name doesn't cost a whole session.
   var exit_code: u8 = 0
   io.save_or_print(file.path(), add => {
-    exit_code = investigate(options, reopened, edit catcher, add)
+    exit_code = investigate(options, reopened, earlier, edit catcher, add)
   })
 
   exit_code

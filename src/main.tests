@@ -250,11 +250,12 @@ test "the help lists every option" with scenarios {
       stdout: """
         usage: slowruns [options] PROGRAM [ARGUMENT...]
         Repeats a command, and explains its slowest runs.
-          -n, --runs N  how many times to run it (at least 1) (2000 by default)
-          --examples N  how many runs to show from each group (at least 0) (3 by default)
-          --csv FILE    also save every run's timing, counters and group here
-          --stalls      also read /proc/pressure, which can blind its other monitors
-          --saved       run nothing: read a saved CSV file, named in place of PROGRAM
+          -n, --runs N    how many times to run it (at least 1) (2000 by default)
+          --examples N    how many runs to show from each group (at least 0) (3 by default)
+          --csv FILE      also save every run's timing, counters and group here
+          --stalls        also read /proc/pressure, which can blind its other monitors
+          --against FILE  also compare with the session that was saved here
+          --saved         run nothing: read a saved CSV file, named in place of PROGRAM
           -h, --help
 
         """,
@@ -430,5 +431,111 @@ test "a signal just after a saved session's report doesn't cost the CSV file" wi
     process.signal(:term)
     expect process.wait_for_exit(1m) == 143
     expect read_file("runs.csv")?.lines().size == 13
+  })
+}
+
+const against_itself: [u8] = embed "../test/expected/against-itself.txt"
+const after_against_before: [u8] = embed "../test/expected/after-against-before.txt"
+const before_against_stalls: [u8] = embed "../test/expected/before-against-stalls.txt"
+
+test "a session that's compared with itself has no verdict" with scenarios {
+  with_tool(() => {
+    write_file("old.csv", older_csv)
+    expect run_command("--csv again.csv --saved old.csv").exit_code == 0
+    expect run_command("--examples 0 --against again.csv --saved again.csv")
+      == CommandResult { stdout: against_itself.utf8_lossy() }
+  })
+}
+
+// Writes a session with uneven gaps. `cells` gives a run's time and its cells after that, by
+// number.
+fn write_session(name: Str, count: Size, cells: fn(Int) -> (Int, Text)) {
+  var file = "{header}\n", now = 0
+  for number in 1..=count {
+    (elapsed, rest) = cells(number)
+    file += "{number},typical,,{now},{elapsed},{rest}\n"
+    now += elapsed + 100 + 3 * number * number % 1203
+  }
+
+  write_file(name, file)
+}
+
+const plain_cells = "800,0,,0,0,,50,0,0,0,,1,0"
+
+fn write_sessions() {
+  write_session("before.csv", 150, number => match number {
+    37 => (1240, plain_cells)
+    68 => (1300, "800,3,,0,0,,50,0,0,0,,1,0")
+    _ if number % 15 == 0 => (5000, "800,0,,4000,0,,50,0,0,0,,1,0")
+    else => (1000, plain_cells)
+  })
+
+  write_session("after.csv", 160, number => match number {
+    23 => (1440, plain_cells)
+    71 => (1441, plain_cells)
+    101 => (2000, plain_cells)
+    102 => (4200, "3800,0,,0,0,,250,0,0,0,,1,0")
+    103 => (4200, plain_cells)
+    else => (1200, plain_cells)
+  })
+
+  write_session("stalls.csv", 150, _ => (1000, "800,0,,0,0,0,50,0,0,0,0,1,1"))
+}
+
+test "a fix is shown beside the earlier session, whose failure doesn't set the exit code"
+    with scenarios {
+  with_tool(() => {
+    write_sessions()
+    expect run_command("--examples 0 --against before.csv --saved after.csv")
+      == CommandResult { stdout: after_against_before.utf8_lossy() }
+  })
+}
+
+test "the groups aren't comparable if only one session read the stalls" with scenarios {
+  with_tool(() => {
+    write_sessions()
+    expect run_command("--examples 1 --against stalls.csv --saved before.csv")
+      == CommandResult { exit_code: 1, stdout: before_against_stalls.utf8_lossy() }
+  })
+}
+
+test "a live session is compared with the file that it replaces, even after a signal"
+    with scenarios {
+  with_tool(() => {
+    write_file("runs.csv", one_csv)
+    Exec.register("quote", taking(1h))
+    for _ in 0..3 { Exec.register_once("quote", taking(2ms)) }
+    (count, exit_code) = each((3, 0), (4, 143))
+    process = start_command("-n {count} --against runs.csv --csv runs.csv quote")
+    scenarios.wait(1s)
+    if count == 4 { process.signal(:term) }
+    expect process.wait_for_exit(1m) == exit_code
+    expect process.stdout().contains("""
+
+      Against: runs.csv
+                  before       now
+        runs          12         3
+        failed         1         0
+        p50     1.000 ms  2.000 ms
+
+      """)
+    expect read_file("runs.csv")?.lines().size == 4
+  })
+}
+
+test "nothing is run or written if the file to compare with is refused" with scenarios {
+  with_tool(() => {
+    write_file("cut.csv", lines_of_one([1, 2, 3, 4, 5]) + "5,typical,,8490,1000,800,0,,0,0,,50")
+    write_file("runs.csv", "an earlier session\n")
+    (name, complaint) = each(
+      ("cut.csv", "line 6: it has the wrong number of cells"),
+      ("absent.csv", "no such file or folder"),
+    )
+
+    expect run_command("--against {name} --csv runs.csv touch ran")
+      == CommandResult { exit_code: 2, stderr: "slowruns: {name}: {complaint}\n" }
+    expect Exec.calls.is_empty()
+    expect read_file("runs.csv") == "an earlier session\n"
+    expect file_names().size == 2
   })
 }

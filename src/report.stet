@@ -4,6 +4,7 @@ import ./analysis { Analysis, Group, SlowRun }
 import ./baseline { Baseline }
 import ./beat { Beat }
 import ./blame { Estimate }
+import ./compare { Comparison, Rate, Side }
 import ./counters { Counter }
 import ./ranks { Permille }
 import ./run { Ending, Micros, Run }
@@ -239,6 +240,59 @@ pub fn text(
       sections.push(group_examples(group, runs, analysis, examples))
     }
   }
+
+  sections.join("\n")
+}
+
+fn side_by_side(before: [Run], now: [Run]) -> Text {
+  sessions = [before, now]
+  var rows: List<List<Text>> = [["", "before", "now"]]
+  rows.push(["runs"] + sessions.map(runs => runs.size.with_commas()))
+  rows.push(["failed"] + sessions.map(runs => runs.count(run => run.has_failed()).with_commas()))
+  for mark in Mark.all.filter(mark => mark is not :fastest) {
+    times = sessions.map(runs => ranks.percentile(runs.map(run => run.elapsed), mark.share))
+    rows.push([copy mark.title] + times.map(time => time_text(time)))
+  }
+
+  table_text(rows, labels: 1)
+}
+
+// Spikes per 1,000 runs, to one decimal. This isn't a float, so that a half is always rounded up.
+fn rate_text(rate: Rate) -> Text {
+  tenths = (20_000 * rate.spikes + rate.runs) / (2 * rate.runs)
+  "{tenths / 10}.{tenths % 10}"
+}
+
+fn spikes_table(comparison: Comparison) -> Text {
+  var rows: List<List<Text>> = [
+    ["likely cause", "before", "per 1,000", "now", "per 1,000", "verdict"],
+  ]
+  for row in comparison.rows {
+    rows.push([
+      row.group?.title else "all",
+      row.before.spikes.with_commas(),
+      rate_text(row.before),
+      row.now.spikes.with_commas(),
+      rate_text(row.now),
+      row.verdict.title,
+    ])
+  }
+
+  "Spikes: over {time_text(comparison.bar)} excess\n" + table_text(rows, labels: 1)
+}
+
+fn periods(analysis: Analysis) -> Text {
+  if analysis.beats.is_empty() { return "none" }
+  analysis.beats.map(beat => period_text(beat)).join(", ")
+}
+
+// Words the report's last part. `name` is that of the file that `before` was saved in.
+pub fn against(name: Str, before: Side, now: Side) -> Text {
+  sections = [
+    "Against: {name}\n" + side_by_side(before.runs, now.runs),
+    spikes_table(Comparison.of(before, now)),
+    "Beats before: {periods(before.analysis)}\nBeats now: {periods(now.analysis)}\n",
+  ]
 
   sections.join("\n")
 }

@@ -202,3 +202,40 @@ test "any session gives the same report when it's read back, but for the first l
     text(:file("runs.csv"), read_back.runs, Analysis.of(read_back.runs), 99, read_back.with_stalls)
   expect report == report_on(runs, 99, with_stalls).replace(" of: quote EUR\n", " from: runs.csv\n")
 }
+
+test rate_text {
+  Rate { spikes: 0, runs: 1 }      => "0.0"
+  Rate { spikes: 1, runs: 160 }    => "6.3"
+  Rate { spikes: 3, runs: 20_000 } => "0.2"
+  Rate { spikes: 1, runs: 20_001 } => "0.0"
+  Rate { spikes: 1, runs: 3 }      => "333.3"
+}
+
+fn against_text(before: [Run], now: [Run]) -> Text {
+  earlier = Analysis.of(before)
+  later = Analysis.of(now)
+  against("old.csv", Side { runs: before, analysis: earlier }, Side { runs: now, analysis: later })
+}
+
+test "each session's beats are listed in the order of its own report" {
+  expect against_text(two_beat_session(), mixed_session())
+    .ends_with("\n\nBeats before: every 169.9 ms, every 70 runs\nBeats now: every 100 runs\n")
+}
+
+test "sessions with no spikes still have the row for all" {
+  expect against_text(ordinary(2000), ordinary(1)).contains("""
+    Spikes: over 0.000 ms excess
+      likely cause  before  per 1,000  now  per 1,000  verdict
+      all                0        0.0    0        0.0  unclear
+
+    """)
+}
+
+test "any two sessions that can be saved can be compared" (before: Draws, now: Draws) {
+  (earlier, later) = (drawn_runs(before, true), drawn_runs(now, true))
+  report = against_text(earlier, later)
+  for (title, share) in [("p50", 500), ("p90", 900), ("p99", 990), ("p99.9", 999), ("max", 1000)] {
+    expect numbers_in(line_starting(report, "  {title} "))
+      == [earlier, later].map(runs => Int(plain_percentile(runs.map(run => run.elapsed), share)))
+  }
+}
