@@ -69,6 +69,24 @@ claim before measure.repeat(_, _, with_stalls) {
   any cli.read<Options>(_, _, _, _, _) returned options { with_stalls == options.stalls }
 }
 
+claim before load(path, _) {
+  any cli.read<Options>(_, _, _, _, _) returned options {
+    (options.saved and identical(path, saved_path(options)))
+      or (options.against is some(file) and identical(path, file.path()))
+  }
+}
+
+// Nothing is run with `--saved`, or until the file to compare with has been accepted.
+claim before measure.repeat(_, _, _) {
+  any cli.read<Options>(_, _, _, _, _) returned options {
+    not options.saved and (options.against is none or load returned _)
+  }
+}
+
+// The CSV file isn't begun if a saved file was refused, and none is read once it has been.
+claim before io.save_or_print(_, _) { load never failed }
+claim before load(_, _) { io.save_or_print never called }
+
 // Writes the command as it could be typed in a shell.
 fn command_text(words: [Text]) -> Text {
   is_plain = ascii_set_where(c => c.is_letter() or c.is_digit() or "%+,-./:=@_".has(c))
@@ -111,7 +129,17 @@ fn print_report(text: Str) -> Bool {
   true
 }
 
+fn saved_path(options: Options) -> Path { "{options.program.setting()}" }
+
 fn load(path: Path, name: Str) -> Session {
+  // It reads just that file, and gives all that was made of it.
+  claim never uses files except [io.read]
+  claim before io.read(opened, _) { identical(opened, path) }
+  claim before saved.parse(parsed) { last io.read returned file and identical(parsed, file) }
+  claim if succeeds {
+    last saved.parse returned session and identical(result, session)
+  }
+
   file = io.read(path) catch e { fail Refused { message: e.unquoted() } }
   saved.parse(file) catch refusal {
     fail Refused {
@@ -166,6 +194,15 @@ fn investigate(
     last Analysis.of(all) returned made and identical(all, runs) and identical(made, analysis)
   }
 
+  // The earlier session is "before", and this one is "now".
+  claim before report.against(_, before, now) {
+    earlier is some(other)
+      and identical(before.runs, other.runs)
+      and last Analysis.of(all) returned made
+      and identical(now.runs, all)
+      and identical(now.analysis, made)
+  }
+
   // Neither output is skipped.
   claim if succeeds {
     report.text called and print_report called and (options.csv is none or export.write called)
@@ -204,11 +241,7 @@ fn investigate_and_save(options: Options, edit catcher: Catcher) -> u8 {
     none
   }
 
-  reopened = if options.saved {
-    load("{options.program.setting()}", options.program.text())
-  } else {
-    none
-  }
+  reopened = if options.saved { load(saved_path(options), options.program.text()) } else { none }
 
   file = options.csv else return investigate(options, reopened, earlier, edit catcher, _ => {})
 
