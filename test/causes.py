@@ -1,7 +1,8 @@
 #!/usr/bin/env python3
 """Plants real slowdowns, and checks that the built program, $PROGRAM, finds each.
 
-Every session is also checked against the rules in NOTES.md, from its report and CSV file alone.
+Every session is also checked against the rules in NOTES.md, from its report and CSV file alone,
+and has to give the same report when it's read back.
 The machine adds slow runs of its own, so a test asks only about the runs that it planted.
 """
 import collections
@@ -54,6 +55,10 @@ def session(count, *command, options=()):
     with open("runs.csv") as file:
         runs = list(csv.DictReader(file))
     check_rules(report, runs, count)
+
+    arguments = [os.environ["PROGRAM"], "--saved", "runs.csv"]
+    again = subprocess.run(arguments, check=True, stdout=subprocess.PIPE, text=True).stdout
+    assert again == f"{count:,} runs from: runs.csv\n" + report.split("\n", 1)[1], again
     return report, runs
 
 
