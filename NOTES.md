@@ -80,6 +80,7 @@ None.
   - A `one_thread` or `stalls_read` that isn't just `1` or `0`.
   - Runs that aren't numbered 1, 2, 3 and so on, or one that starts before the previous one ended.
   - A `stalls_read` that changes, or is 0 beside a stall cell that's filled, even with 0.
+- A file whose name begins with /proc/pressure is refused unread, for the sake of rule 8.
 - Saved files are read before the `--csv` file is begun or anything is run, and `--against` first.
 - With `--saved`, `--runs` and `--stalls` have no effect, but a wrong value is still a usage error.
 

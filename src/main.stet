@@ -132,12 +132,17 @@ fn print_report(text: Str) -> Bool {
 fn saved_path(options: Options) -> Path { "{options.program.setting()}" }
 
 fn load(path: Path, name: Str) -> Session {
-  // It reads just that file, and gives all that was made of it.
+  // It reads just that file, and never the stalls. It gives all that was made of it.
   claim never uses files except [io.read]
   claim before io.read(opened, _) { identical(opened, path) }
+  claim before io.read(opened, _) { not opened.display().starts_with("/proc/pressure") }
   claim before saved.parse(parsed) { last io.read returned file and identical(parsed, file) }
   claim if succeeds {
     last saved.parse returned session and identical(result, session)
+  }
+
+  if path.display().starts_with("/proc/pressure") {
+    fail Refused { message: "{name}: the machine's stalls aren't a saved session" }
   }
 
   file = io.read(path) catch e { fail Refused { message: e.unquoted() } }

@@ -539,3 +539,14 @@ test "nothing is run or written if the file to compare with is refused" with sce
     expect file_names().size == 2
   })
 }
+
+test "the machine's stalls aren't read even as a saved session" with scenarios {
+  with_tool(() => {
+    put_stalls()
+    arguments = each("--saved /proc/pressure/io", "--against /proc/pressure/io quote")
+    expect run_command(arguments) == CommandResult {
+      exit_code: 2,
+      stderr: "slowruns: /proc/pressure/io: the machine's stalls aren't a saved session\n",
+    }
+  })
+}
