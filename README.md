@@ -11,6 +11,8 @@ Build it with `stet build -o slowruns`. Options go before the command, which run
     ./slowruns -n 5000 --examples 1 date -u         # one example from each group
     ./slowruns --csv runs.csv sh -c 'date | cksum'  # also saves every run, with its group
     ./slowruns --stalls ./script.sh                 # also reads /proc/pressure: see the warning below
+    ./slowruns --saved runs.csv                     # runs nothing: reports a saved session again
+    ./slowruns --against runs.csv ./script.sh       # also compares with a saved session
 
 The report has the percentiles and each counter's usual range, and then the groups, as in this
 excerpt of [a made-up session](test/expected/mixed-report.txt) with `--stalls`:
@@ -34,8 +36,56 @@ excerpt of [a made-up session](test/expected/mixed-report.txt) with `--stalls`:
         about 3.500 ms from launcher's processor wait: 3.500 ms, usually up to 0.000 ms
 
 Ctrl-C ends the session early, and still reports and saves. The exit code is 1 if some runs failed, 2
-for a wrong option or a command that couldn't be run, and 3 if the report or the file couldn't be
-written.
+for a wrong option, a command that couldn't be run or a saved file that was refused, and 3 if the
+report or the file couldn't be written.
+
+With `--saved`, the file's name goes last, in place of the command. A file is read whole, or refused
+with its first bad line. One from before there were the columns `one_thread` and `stalls_read` still
+opens, but its runs all count as one thread, so its groups may differ from its first report.
+
+## Did a fix help?
+Don't go by the number of slow runs. Each session sets its own limit, so a quieter one can have more.
+Save a session, make the change, and compare:
+
+    ./slowruns -n 4000 --csv before.csv ls /usr
+    # Move the noisy neighbor to another processor.
+    ./slowruns -n 4000 --csv after.csv --against before.csv ls /usr
+    ./slowruns --against before.csv --saved after.csv    # the same comparison, another day
+
+The report gains a last part. This one is from real sessions, with and without a neighbor that
+computed for 5 ms in every 50:
+
+    Against: before.csv
+                before       now
+      runs       4,000     4,000
+      failed         0         0
+      p50     1.060 ms  0.825 ms
+      p90     1.327 ms  1.243 ms
+      p99     4.850 ms  1.502 ms
+      p99.9   6.363 ms  1.861 ms
+      max     6.779 ms  2.276 ms
+
+    Spikes: over 1.316 ms excess
+      likely cause             before  per 1,000  now  per 1,000  verdict
+      waiting for a processor     119       29.8    0        0.0    fewer
+      unexplained                   0        0.0    1        0.3  unclear
+      all                         119       29.8    1        0.3    fewer
+
+    Beats before: every 50.0 ms
+    Beats now: none
+
+- A session's **margin** is its limit for slow, less its typical runs' median. Both sessions are held
+  to one **bar**, which is twice the larger margin.
+- A **spike** is an unbroken stretch of runs whose excess, in their own session, is over the bar. It
+  counts once, in the group of its slowest run.
+- With a spikes in n runs before, and b in m now, the verdict is `fewer` or `more` if one rate is at
+  least twice the other, and (am − bn)² > 9(a + b)nm. Otherwise it's `unclear`.
+- If only one session has a usual range for some counter, as when only one had `--stalls`, the groups
+  are `not comparable`. The row `all` still gets its verdict.
+
+**A machine that changes by itself gets a verdict too.** The verdict says that the sessions differ,
+and not that your change is why. To see how much yours drifts, compare two with no change between
+them. And a command that got slower in every run has no more spikes, so read the percentiles too.
 
 ## How it decides
 - A run is **slow** if it's above the 99th percentile, or over both 10% and six median absolute
@@ -75,7 +125,8 @@ written.
   for most of its period may get only some of the runs that it slowed.
 - Two timers whose periods are within 2% may be listed as one. A timer at a multiple of a quicker
   beat's period is joined to it, if it's no more than twice as heavy and mostly shows when that beat
-  doesn't. A short stretch of a faint beat is sometimes listed as a beat of its own.
+  doesn't. A short stretch of a faint beat is sometimes listed as a beat of its own. So, in a very
+  long session, are a few stray runs beside a timer's ticks.
 - Two timers whose ticks keep falling together, or a few runs apart, may be listed as one, or the
   slower at a multiple. Two jobs a third of their period apart look like one that skips a tick in three.
 
@@ -109,10 +160,30 @@ Proved of a session:
   until the report and the save have ended. A second Ctrl-C is the exception. Which signals are
   caught, and that the file is then whole, is only tested.
 - Without `--stalls`, no file is read by a name that begins with /proc/pressure. That leaves out
-  PID/stat and PID/schedstat, the CSV file and whatever the command itself reads.
+  PID/stat and PID/schedstat, the `--csv` file and whatever the command itself reads.
 - The growth of a running total is missing, and not zero, if either end of it is missing.
 
+Proved of a saved file:
+- If it's accepted, each line after the header is one run, in order, with that line's number, start
+  and timing. No run starts before the previous one ended, and none has a stall unless the stalls
+  count as read. Those runs are all passed to the analysis.
+- The only saved files that are read are those that the command line names. Nothing is run with
+  `--saved`, or until the `--against` file is accepted. The `--csv` file is begun only after both
+  are read, and not if either is refused.
+
+Proved of a comparison:
+- The bar is twice the larger margin, and no typical run of either session is over it.
+- Given each run's excess, each unbroken stretch over the bar is found once, with the earliest of its
+  slowest runs. Counting those into the rows is only tested.
+- A row's verdict is just what the rule above gives for its counts. So it's never `fewer` unless the
+  rate fell, or `more` unless it rose. It's `not comparable` just when the rule says, and the last
+  row, for all the spikes, never is.
+- Swapping the sessions turns `fewer` into `more` and back, and changes no other verdict.
+
 Only tested:
+- That a saved session is accepted and gives the same report, on generated sessions and on each real
+  one in test/causes.py. Also the reading of its other cells, older files, and each kind of refusal.
+- The rows of a comparison, against a plain model, and how they're printed.
 - Which file and field each counter comes from, on a fake /proc. test/counters.py also compares a
   real command's own counters with its account of itself.
 - Finding beats, joining their faint stretches, and not finding them in noise. Steady timers and
@@ -123,5 +194,5 @@ Only tested:
 
 test/causes.py plants real slowdowns of each kind, and checks the printed report against the CSV
 file. slow/large.py makes that check on 150,000 runs, and slow/short_timers.py with real timers that
-are a few runs long. Overflows and indexes that aren't proved safe are checked at run time, and the
-proofs cover the calls that return.
+are a few runs long. test/saved.py compares two files of a million runs. Overflows and indexes that
+aren't proved safe are checked at run time, and the proofs cover the calls that return.
