@@ -161,6 +161,13 @@ data Earlier { name: Text, runs: List<Run>, analysis: Analysis }
 
 // It's analyzed at once, so that this doesn't come between the runs and their CSV file.
 fn load_earlier(path: Path, name: Str) -> Earlier {
+  claim before Analysis.of(all) { last load returned session and identical(all, session.runs) }
+  claim if succeeds {
+    last Analysis.of(all) returned made
+      and identical(result.runs, all)
+      and identical(result.analysis, made)
+  }
+
   runs = load(path, name).runs
   analysis = Analysis.of(runs)
   Earlier { name: printf.replace_control_chars(name), runs, analysis }
@@ -239,6 +246,18 @@ fn investigate(
 }
 
 fn investigate_and_save(options: Options, edit catcher: Catcher) -> u8 {
+  claim before investigate(_, this, _, _, _) {
+    if options.saved {
+      last load returned session and identical(this, some(session))
+    } else {
+      this is none
+    }
+  }
+
+  claim before investigate(_, _, other, _, _) {
+    options.against is none or (last load_earlier returned made and identical(other, some(made)))
+  }
+
   // Saved files are read before anything is run or written, since one may also be the CSV file.
   earlier = if options.against is some(other) {
     load_earlier(other.path(), other.text())
