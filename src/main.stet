@@ -27,8 +27,6 @@ data Options {
   program: cli.Setting,
   arguments: cli.Rest,
 }
-  where not saved or arguments.texts().is_empty(),
-    "with --saved, nothing may follow the file's name"
 
 Options is cli.Cli {
   runs as "-n --runs N",
@@ -220,12 +218,12 @@ fn investigate(
     report.text called and print_report called and (options.csv is none or export.write called)
   }
 
+  program = exec.any_program(options.program.setting(), options.arguments.texts())
+
   // A signal ends the session early, and the runs that were finished still get their report.
   catcher.begin()
-  session = reopened else catcher.interruptible(0s, () => {
-    program = exec.any_program(options.program.setting(), options.arguments.texts())
-    measure.repeat(program, options.runs, options.stalls)
-  })
+  session = reopened
+    else catcher.interruptible(0s, () => { measure.repeat(program, options.runs, options.stalls) })
 
   if session.runs.is_empty() { fail NothingMeasured { exit_code: conclude(session) } }
 
@@ -280,6 +278,12 @@ fn investigate_and_save(options: Options, edit catcher: Catcher) -> u8 {
 
 fn main() -> u8 {
   options = cli.read<Options>("slowruns") catch e { return cli.report(e) }
+
+  // As a `where` on Options, this would keep `stet needs` from tracing the program and the files.
+  if options.saved and not options.arguments.texts().is_empty() {
+    return cli.report(cli.invalid("slowruns", "with --saved, nothing may follow the file's name"))
+  }
+
   var catcher = Catcher.new()
   exit_code = investigate_and_save(options, edit catcher) catch e {
     match e {
