@@ -1,7 +1,10 @@
 # Notes
 
 ## Open questions about the spec
-None.
+- Which row should a run be in if it missed the budget but isn't slow? That happens whenever the
+  budget is under the limit for slow. The ticket has only the five groups' rows, and wants every miss
+  counted (rule 15), but rule 3 keeps a typical run out of every group, even "unexplained". For now
+  those runs have a row of their own, `typical`, as in the CSV file.
 
 ## Rules that must always hold
 1. Every percentile that I'm shown is the time that one of my runs really took.
@@ -25,6 +28,9 @@ None.
     it's read back, but for its first line.
 13. A saved file is read whole or refused. No run is skipped.
 14. Swapping two sessions turns `fewer` into `more` and back, and changes no other verdict.
+15. Every run that took longer than the budget is counted once, no other run is, and the rows add up
+    to the count above them.
+16. A budget changes nothing else in the report, and nothing in the CSV file.
 
 ## Other rules
 - A run is slow if it's above the 99th percentile, or over both 10% and six median absolute
@@ -96,3 +102,16 @@ None.
 - If some counter has a usual range in only one session, every verdict but that of `all` is
   `not comparable`.
 - Each session's beats are listed in the order of its own report. The exit code is this session's.
+
+### A budget
+- `--budget` is a whole number of microseconds, at least 0, and isn't saved. A run misses it by taking
+  longer, whether or not the run failed. Exactly the budget isn't a miss.
+- The budget's part comes after all of the "Slow:" part, even if no run is slow. With no misses, it's
+  one line.
+- A slow run that missed is in its group's row, and any other is in the row `typical`. No row is
+  empty. "Total over" adds up how far each run went past the budget.
+- The row with the most runs is first. Ties go in the order processor, page faults, disk, beat,
+  unexplained, typical.
+- If p99 is over the budget, an exit code that would have been 0 is 4. Any other ending stays as it
+  was, and the report and the CSV file are still written.
+- With `--against`, only this session is held to the budget.
