@@ -6,6 +6,7 @@ import io
 import printf
 import system
 import ./analysis { Analysis }
+import ./budget { Budget }
 import ./compare { Side }
 import ./export
 import ./measure { Halt, Session }
@@ -24,6 +25,7 @@ data Options {
   stalls: Bool,           // also read /proc/pressure, which can blind its other monitors
   against: cli.File?,     // also compare with the session that was saved here
   saved: Bool,            // run nothing: read a saved CSV file, named in place of PROGRAM
+  budget: Budget?,        // also show the runs that took over this many microseconds
   program: cli.Setting,
   arguments: cli.Rest,
 }
@@ -33,6 +35,7 @@ Options is cli.Cli {
   examples as "--examples N",
   csv as "--csv FILE",
   against as "--against FILE",
+  budget as "--budget N",
   program as "PROGRAM",
   arguments as "ARGUMENT"
 }
@@ -196,7 +199,7 @@ fn investigate(
     }
   }
 
-  claim before report.text(_, runs, analysis, _, _) {
+  claim before report.text(_, runs, analysis, _, _, _) {
     last Analysis.of(all) returned made and identical(all, runs) and identical(made, analysis)
   }
 
@@ -229,7 +232,9 @@ fn investigate(
 
   source = source_of(options)
   analysis = Analysis.of(session.runs)
-  var text = report.text(source, session.runs, analysis, options.examples, session.with_stalls)
+  var text = report.text(
+    source, session.runs, analysis, options.examples, session.with_stalls, options.budget,
+  )
   if earlier is some(other) {
     before = Side { runs: other.runs, analysis: other.analysis }
     text += "\n" + report.against(other.name, before, Side { runs: session.runs, analysis })

@@ -256,6 +256,7 @@ test "the help lists every option" with scenarios {
           --stalls        also read /proc/pressure, which can blind its other monitors
           --against FILE  also compare with the session that was saved here
           --saved         run nothing: read a saved CSV file, named in place of PROGRAM
+          --budget N      also show the runs that took over this many microseconds (at least 0)
           -h, --help
 
         """,
@@ -548,5 +549,75 @@ test "the machine's stalls aren't read even as a saved session" with scenarios {
       exit_code: 2,
       stderr: "slowruns: /proc/pressure/io: the machine's stalls aren't a saved session\n",
     }
+  })
+}
+
+// Writes a session whose runs take about 1 ms, but for those that `odd` gives a time and cells.
+fn write_steady(name: Str, count: Size, odd: fn(Int) -> (Int, Text)?) {
+  var file = "{header}\n", now = 0
+  for number in 1..=count {
+    (elapsed, rest) = odd(number) else (1000 + 10 * (number % 3), waited(0))
+    file += "{number},,,{now},{elapsed},{rest}\n"
+    now += elapsed + 50
+  }
+
+  write_file(name, file)
+}
+
+fn waited(wait: Int) -> Text { "900,0,,{wait},0,,60,0,0,0,,1,0" }
+
+fn write_budget_sessions() {
+  write_steady("day.csv", 200, number => match number {
+    7 => (2001, waited(991))
+    24 => (2000, waited(990))
+    58 => (9000, "8890,0,,0,0,,2060,0,0,0,,1,0")
+    71 => (2500, waited(0))
+    96 => (3200, waited(2190))
+    109 => (1400, waited(0))
+    142 => (4000, "900,0,,0,0,,60,0,0,64,,1,0")
+    153 => (2700, waited(0))
+    191 => (6000, waited(0))
+    else => none
+  })
+
+  write_steady("failed.csv", 10, number => match number {
+    4 => (2_500_000, "900,3,,0,0,,60,0,0,0,,1,0")
+    else => none
+  })
+
+  write_steady("before.csv", 20, number => match number {
+    5 => (7000, waited(5990))
+    13 => (8000, waited(6990))
+    else => none
+  })
+
+  write_steady("after.csv", 20, number => if number == 9 { (1800, waited(790)) } else { none })
+}
+
+const budget_day_4000: [u8] = embed "../test/expected/budget-day-4000.txt"
+const budget_day_9000: [u8] = embed "../test/expected/budget-day-9000.txt"
+const budget_failed: [u8] = embed "../test/expected/budget-failed.txt"
+const budget_against: [u8] = embed "../test/expected/budget-against.txt"
+
+test "the report shows the runs that missed the budget, in this session alone" with scenarios {
+  with_tool(() => {
+    write_budget_sessions()
+    (arguments, exit_code, report) = each(
+      ("--budget 4000 --saved day.csv", 0, budget_day_4000),
+      ("--budget 9000 --saved day.csv", 0, budget_day_9000),
+      ("--budget 1500 --saved failed.csv", 1, budget_failed),
+      ("--against before.csv --budget 2000 --saved after.csv", 0, budget_against),
+    )
+
+    expect run_command("--examples 0 {arguments}")
+      == CommandResult { exit_code, stdout: report.utf8_lossy() }
+  })
+}
+
+test "a budget is a whole number, at least 0" with scenarios {
+  with_tool(() => {
+    result = run_command("--budget {each("2.5", "-1", "2ms", "''")} true")
+    expect result.exit_code == 2 and result.stdout == "" and result.stderr.contains("--budget")
+    expect Exec.calls.is_empty()
   })
 }

@@ -4,6 +4,7 @@ import ./analysis { Analysis, Group, SlowRun }
 import ./baseline { Baseline }
 import ./beat { Beat }
 import ./blame { Estimate }
+import ./budget { Budget, Misses }
 import ./compare { Comparison, Rate, Side }
 import ./counters { Counter }
 import ./ranks { Permille }
@@ -19,7 +20,9 @@ table Mark | title: Str | share: Permille {
 }
 
 // Keeps every microsecond, so that a timing in the report is exactly what was observed.
-pub fn time_text(time: Micros) -> Text {
+pub fn time_text(time: Int) -> Text {
+  require time >= 0
+
   "{(time / 1000).with_commas()}.{(time % 1000).zero_pad(3)} ms"
 }
 
@@ -164,6 +167,18 @@ fn summary(runs: [Run], analysis: Analysis, with_stalls: Bool) -> Text {
     + if with_stalls { caveats(runs, analysis) } else { stalls_hint(runs, analysis) }
 }
 
+fn budget_part(runs: [Run], analysis: Analysis, budget: Budget) -> Text {
+  misses = Misses.of(runs, analysis, budget)
+  if misses.count == 0 { return "Budget: no run took over {time_text(budget)}\n" }
+
+  var rows: List<List<Text>> = [["likely cause", "runs", "total over"]]
+  for row in misses.rows {
+    rows.push([row.group?.title else "typical", row.runs.with_commas(), time_text(row.total_over)])
+  }
+
+  "Budget: {runs_text(misses.count)} took over {time_text(budget)}\n" + table_text(rows, labels: 1)
+}
+
 fn beat_line(index: Size, analysis: Analysis) -> Text {
   members = analysis.slow.filter(each => each.beat == index)
   shares = Group.all.filter_map(group => {
@@ -225,6 +240,7 @@ pub fn text(
   analysis: Analysis,
   examples: Size,
   with_stalls: Bool,
+  budget: Budget? = none,
 ) -> Text {
   require not runs.is_empty()
 
@@ -234,6 +250,7 @@ pub fn text(
     typical_runs(runs, analysis.baseline, with_stalls),
     summary(runs, analysis, with_stalls),
   ]
+  if budget is some(limit) { sections.push(budget_part(runs, analysis, limit)) }
   if not analysis.slow.is_empty() { sections.push(beats(analysis)) }
   if examples > 0 {
     for group in groups_by_loss(runs, analysis) {

@@ -239,3 +239,57 @@ test "any two sessions that can be saved can be compared" (before: Draws, now: D
       == [earlier, later].map(runs => Int(plain_percentile(runs.map(run => run.elapsed), share)))
   }
 }
+
+fn budget_report(runs: [Run], budget: Budget, with_stalls: Bool = true) -> Text {
+  text(:command("quote EUR"), runs, Analysis.of(runs), 3, with_stalls, budget)
+}
+
+test "the budget's part follows the notes under the table of causes" {
+  slept = Run { ..sample(51_000), is_one_thread: false }
+  expect budget_report(without_stalls(ordinary(2000) + [slept]), 0, with_stalls: false).contains("""
+      The machine's stalls might explain 1 run: try --stalls.
+
+    Budget: 2,001 runs took over 0.000 ms
+      likely cause   runs    total over
+      typical       2,000  2,000.000 ms
+      unexplained       1     51.000 ms
+
+    No beat
+    """)
+}
+
+test "a steady command can miss its budget with no slow run" {
+  expect budget_report(ordinary(200), 999).ends_with("""
+    Slow: no run took over 1.000 ms
+
+    Budget: 200 runs took over 0.999 ms
+      likely cause  runs  total over
+      typical        200    0.200 ms
+
+    """)
+}
+
+test "a budget adds one part to any report, which counts each miss once" (
+  draws: Draws,
+  with_stalls: Bool,
+  drawn: Budget,
+) {
+  runs = drawn_runs(draws, with_stalls)
+  plain = report_on(runs, with_stalls: with_stalls)
+  for budget in [0, drawn, runs[drawn % runs.size].elapsed] {
+    report = budget_report(runs, budget, with_stalls)
+    parts = report.split_text("\n\n").list()
+    expect parts[3].starts_with("Slow: ") and parts[4].starts_with("Budget: ")
+    expect report.replace("\n{parts[4].trim_end()}\n", "") == plain
+
+    overs = runs.filter(run => run.elapsed > budget).map(run => run.elapsed - budget)
+    shown = parts[4].lines().map(line => numbers_in(line))
+    if overs.is_empty() {
+      expect shown == [[budget]]
+    } else {
+      expect shown[0] == [overs.size, budget]
+      expect shown[2..].sum(row => row[0]) == overs.size
+      expect shown[2..].sum(row => row[1]) == overs.sum()
+    }
+  }
+}
