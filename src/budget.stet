@@ -1,5 +1,6 @@
 // Holds a session to the user's budget, which may be above or below its own limit for slow.
 import ./analysis { Analysis, Group }
+import ./ranks
 import ./run { Micros, Run }
 
 pub type Budget = Int where it >= 0  // in microseconds
@@ -37,4 +38,11 @@ pub fn Misses.of(runs: [Run], analysis: Analysis, budget: Budget) -> Misses {
     .sorted_by(row => -row.runs)
 
   Misses { count: runs.count(run => run.elapsed > budget), rows }
+}
+
+// Whether the session as a whole is over the budget, which goes by its 99th percentile.
+pub fn is_exceeded(runs: [Run], budget: Budget) -> Bool {
+  require not runs.is_empty()
+
+  ranks.percentile(runs.map(run => run.elapsed), 990) > budget
 }

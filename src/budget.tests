@@ -61,3 +61,10 @@ test "the rows agree with a count of the CSV file, for a budget at or beside any
     })
   }
 }
+
+test "one run in a hundred may miss the budget, and no more" {
+  (within, over, expected) =
+    each((Size(99), Size(1), false), (98, 1, true), (198, 2, false), (197, 2, true), (1, 0, false))
+
+  expect is_exceeded(List.filled(over, sample(1001)) + ordinary(within), 1000) == expected
+}

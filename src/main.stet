@@ -44,6 +44,7 @@ const some_runs_failed: u8 = 1
 const ended_early: u8 = 2
 const file_refused: u8 = 2
 const output_lost: u8 = 3
+const over_budget: u8 = 4
 
 // How long a signal waits for somebody to read the report.
 const report_grace = 5m
@@ -112,12 +113,13 @@ fn complain(exit_code: u8, message: Str) -> u8 {
   io.report(exit_code, "slowruns: {system.unquoted_line(message)}")
 }
 
-fn conclude(session: Session) -> u8 {
+fn conclude(session: Session, allowed: Budget?) -> u8 {
   if session.halt is some(halt) {
     return complain(ended_early, "run {session.runs.size + 1} {halt_text(halt)}")
   }
 
-  if session.runs.any(run => run.has_failed()) { some_runs_failed } else { 0 }
+  if session.runs.any(run => run.has_failed()) { return some_runs_failed }
+  if allowed is some(limit) and budget.is_exceeded(session.runs, limit) { over_budget } else { 0 }
 }
 
 // This doesn't fail, so that the CSV file is saved even if nobody is reading the report.
@@ -228,7 +230,9 @@ fn investigate(
   session = reopened
     else catcher.interruptible(0s, () => { measure.repeat(program, options.runs, options.stalls) })
 
-  if session.runs.is_empty() { fail NothingMeasured { exit_code: conclude(session) } }
+  if session.runs.is_empty() {
+    fail NothingMeasured { exit_code: conclude(session, options.budget) }
+  }
 
   source = source_of(options)
   analysis = Analysis.of(session.runs)
@@ -245,7 +249,7 @@ fn investigate(
     export.write(session.runs, analysis, session.with_stalls, add_csv)
   }
 
-  if is_printed { conclude(session) } else { output_lost }
+  if is_printed { conclude(session, options.budget) } else { output_lost }
 }
 
 fn investigate_and_save(options: Options, edit catcher: Catcher) -> u8 {

@@ -580,6 +580,12 @@ fn write_budget_sessions() {
     else => none
   })
 
+  write_steady("beat.csv", 120, number => match number {
+    52 => (3100, waited(2090))
+    _ if number % 15 == 0 => (3000 + number, waited(0))
+    else => none
+  })
+
   write_steady("failed.csv", 10, number => match number {
     4 => (2_500_000, "900,3,,0,0,,60,0,0,0,,1,0")
     else => none
@@ -594,8 +600,10 @@ fn write_budget_sessions() {
   write_steady("after.csv", 20, number => if number == 9 { (1800, waited(790)) } else { none })
 }
 
+const budget_day_2000: [u8] = embed "../test/expected/budget-day-2000.txt"
 const budget_day_4000: [u8] = embed "../test/expected/budget-day-4000.txt"
 const budget_day_9000: [u8] = embed "../test/expected/budget-day-9000.txt"
+const budget_beat: [u8] = embed "../test/expected/budget-beat.txt"
 const budget_failed: [u8] = embed "../test/expected/budget-failed.txt"
 const budget_against: [u8] = embed "../test/expected/budget-against.txt"
 
@@ -603,14 +611,15 @@ test "the report shows the runs that missed the budget, in this session alone" w
   with_tool(() => {
     write_budget_sessions()
     (arguments, exit_code, report) = each(
-      ("--budget 4000 --saved day.csv", 0, budget_day_4000),
-      ("--budget 9000 --saved day.csv", 0, budget_day_9000),
-      ("--budget 1500 --saved failed.csv", 1, budget_failed),
-      ("--against before.csv --budget 2000 --saved after.csv", 0, budget_against),
+      ("--examples 1 --budget 2000 --saved day.csv", 4, budget_day_2000),
+      ("--examples 0 --budget 4000 --saved day.csv", 0, budget_day_4000),
+      ("--examples 0 --budget 9000 --saved day.csv", 0, budget_day_9000),
+      ("--examples 0 --budget 3060 --saved beat.csv", 4, budget_beat),
+      ("--examples 0 --budget 1500 --saved failed.csv", 1, budget_failed),
+      ("--examples 0 --against before.csv --budget 2000 --saved after.csv", 0, budget_against),
     )
 
-    expect run_command("--examples 0 {arguments}")
-      == CommandResult { exit_code, stdout: report.utf8_lossy() }
+    expect run_command(arguments) == CommandResult { exit_code, stdout: report.utf8_lossy() }
   })
 }
 
@@ -619,5 +628,58 @@ test "a budget is a whole number, at least 0" with scenarios {
     result = run_command("--budget {each("2.5", "-1", "2ms", "''")} true")
     expect result.exit_code == 2 and result.stdout == "" and result.stderr.contains("--budget")
     expect Exec.calls.is_empty()
+  })
+}
+
+test "a live session that's over its budget is reported and saved as it is without one"
+    with scenarios {
+  with_tool(() => {
+    Exec.register("quote", taking(2ms))
+    plain = run_command("-n 3 --csv plain.csv quote")
+    held = run_command("-n 3 --csv held.csv --budget 1999 quote")
+    expect plain.exit_code == 0
+      and held == CommandResult {
+        exit_code: 4,
+        stdout: plain.stdout + """
+
+          Budget: 3 runs took over 1.999 ms
+            likely cause  runs  total over
+            typical          3    0.003 ms
+
+          """,
+      }
+
+    expect read_file("held.csv") is some(saved) and read_file("plain.csv") == saved
+
+    // The budget isn't saved.
+    again = run_command("--saved held.csv")
+    expect again.exit_code == 0 and not again.stdout.contains("Budget")
+  })
+}
+
+type Trouble = not_started | unread | disk_full | signal
+
+test "a missed budget doesn't hide why a session went wrong" with scenarios {
+  with_tool(() => {
+    trouble = each(Trouble.all)
+    Exec.only_scripts = true
+    for _ in 0..3 { Exec.register_once("quote", taking(2ms)) }
+    if trouble is not :not_started { Exec.register("quote", taking(1s)) }
+
+    process =
+      start_command("-n 4 --budget 0 --csv runs.csv quote", has_piped_output: trouble is :unread)
+    scenarios.wait(500ms)
+    match trouble {
+      :not_started => {}
+      :unread => process.close_output()
+      :disk_full => scenarios.set_disk_fault(:full)
+      :signal => process.signal(:term)
+    }
+
+    expect process.wait_for_exit(1m) == match trouble {
+      :not_started => 2
+      :unread | :disk_full => 3
+      :signal => 143
+    }
   })
 }
