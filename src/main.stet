@@ -114,6 +114,15 @@ fn complain(exit_code: u8, message: Str) -> u8 {
 }
 
 fn conclude(session: Session, allowed: Budget?) -> u8 {
+  // A job never passes with over one run in a hundred past its budget, and a missed budget never
+  // hides a failed run or an early end.
+  spec went_well = session.halt is none and not session.runs.any(run => run.has_failed())
+  spec is_over = allowed is some(limit)
+    and 100 * session.runs.count(run => run.elapsed > limit) > session.runs.size
+
+  claim (result == 4) == (went_well and is_over)
+  claim (result == 0) == (went_well and not is_over)
+
   if session.halt is some(halt) {
     return complain(ended_early, "run {session.runs.size + 1} {halt_text(halt)}")
   }
@@ -207,6 +216,16 @@ fn investigate(
 
   claim before export.write(runs, analysis, _, _) {
     last Analysis.of(all) returned made and identical(all, runs) and identical(made, analysis)
+  }
+
+  // It's this session that's held to the budget, which is the one on the command line.
+  claim before report.text(_, _, _, _, _, allowed) { allowed == options.budget }
+  claim if succeeds and result != output_lost {
+    last conclude(session, allowed) returned exit_code
+      and result == exit_code
+      and allowed == options.budget
+      and last Analysis.of(all) returned _
+      and identical(session.runs, all)
   }
 
   // The earlier session is "before", and this one is "now".
