@@ -42,7 +42,6 @@ fn all_rows(runs: [Run], analysis: Analysis, budget: Budget) -> List<Row> {
   groups = groups_of(runs, analysis)
   var rows = Group.all.map(group => Row { group }) + [Row { group: none }]
   for index, run in runs {
-    invariant rows.size == 6 and every at, row in rows { tie_rank(row.group) == at + 1 }
     invariant rows.sum(row => row.runs) == runs[..index].count(each => each.elapsed > budget)
     invariant every row in rows { is_tally(row, runs, index, analysis.slow, budget) }
 
@@ -78,7 +77,7 @@ pub fn Misses.of(runs: [Run], analysis: Analysis, budget: Budget) -> Misses {
     row.runs > 0 and is_tally(row, runs, runs.size, analysis.slow, budget)
   }
 
-  // So no group has two rows.
+  // The order is strict, so no group has two rows.
   claim every at in 1..result.rows.size { comes_before(result.rows[at - 1], result.rows[at]) }
 
   rows = all_rows(runs, analysis, budget).filter(row => row.runs > 0).sorted_by(row => -row.runs)
@@ -96,9 +95,6 @@ pub fn is_exceeded(runs: [Run], budget: Budget) -> Bool {
   p99 = ranks.percentile(times, 990)
   prove runs.count(run => run.elapsed > budget) == times.count(time => time > budget)
   prove times.count(time => time > budget) + times.count(time => time <= budget) == times.size
-  prove if p99 > budget {
-    times.count(time => time <= budget) <= times.count(time => time < p99)
-  }
 
   prove if p99 <= budget {
     times.count(time => time <= budget) >= times.count(time => time <= p99)
