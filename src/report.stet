@@ -232,18 +232,14 @@ fn group_examples(group: Group, runs: [Run], analysis: Analysis, count: Size) ->
     + shown.map(each => example(each, runs[each.index], analysis.baseline)).join("")
 }
 
-// Shows up to `examples` runs of each group. `with_stalls` is whether the session tried to read the
-// machine's stalls.
-pub fn text(
+fn sections_of(
   source: Source,
   runs: [Run],
   analysis: Analysis,
   examples: Size,
   with_stalls: Bool,
-  budget: Budget? = none,
-) -> Text {
-  require not runs.is_empty()
-
+  budget: Budget?,
+) -> List<Text> {
   var sections: List<Text> = [
     heading(source, runs),
     timings(runs),
@@ -258,7 +254,38 @@ pub fn text(
     }
   }
 
-  sections.join("\n")
+  sections
+}
+
+// A budget adds its own section after the one on slow runs, and changes no other.
+pub proof fn budget_adds_one_section(
+  source: Source,
+  runs: [Run],
+  analysis: Analysis,
+  examples: Size,
+  with_stalls: Bool,
+  budget: Budget,
+) {
+  claim if sections_of(source, runs, analysis, examples, with_stalls, none) returns plain {
+    if sections_of(source, runs, analysis, examples, with_stalls, budget) returns held {
+      held == plain[..4] + [budget_part(runs, analysis, budget)] + plain[4..]
+    }
+  }
+}
+
+// Shows up to `examples` runs of each group. `with_stalls` is whether the session tried to read the
+// machine's stalls.
+pub fn text(
+  source: Source,
+  runs: [Run],
+  analysis: Analysis,
+  examples: Size,
+  with_stalls: Bool,
+  budget: Budget? = none,
+) -> Text {
+  require not runs.is_empty()
+
+  sections_of(source, runs, analysis, examples, with_stalls, budget).join("\n")
 }
 
 fn side_by_side(before: [Run], now: [Run]) -> Text {
