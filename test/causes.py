@@ -2,11 +2,12 @@
 """Plants real slowdowns, and checks that the built program, $PROGRAM, finds each.
 
 Every session is also checked against the rules in NOTES.md, from its report and CSV file alone,
-and has to give the same report when it's read back.
+and has to give the same report when it's read back, with a budget or without.
 The machine adds slow runs of its own, so a test asks only about the runs that it planted.
 """
 import collections
 import csv
+import filecmp
 import os
 import re
 import subprocess
@@ -48,6 +49,26 @@ def check_rules(report, runs, count):
             assert any(run[c] and c in usual and int(run[c]) > usual[c] for c in columns), run
 
 
+def check_budget(plain, runs):
+    """Holds runs.csv to its own median and p99, and counts the misses from the file."""
+    times = [int(run["elapsed_us"]) for run in runs]
+    for budget in (percentile(times, 500), percentile(times, 990)):
+        options = ["--budget", str(budget), "--csv", "held.csv", "--saved", "runs.csv"]
+        held = subprocess.run([os.environ["PROGRAM"], *options], stdout=subprocess.PIPE, text=True)
+        assert held.returncode == (4 if percentile(times, 990) > budget else 0), held
+        assert filecmp.cmp("held.csv", "runs.csv", shallow=False)
+
+        part = re.search(r"\nBudget: .*\n(  .*\n)*", held.stdout)[0]
+        assert held.stdout.replace(part, "") == plain
+        overs = collections.defaultdict(list)
+        for run, time in zip(runs, times):
+            if time > budget:
+                overs[run["group"]].append(time - budget)
+        rows = re.findall(r"^  [a-z ]+ ([\d,]+) +(.* ms)$", part, re.MULTILINE)
+        shown = [(int(size.replace(",", "")), *times_in(total)) for size, total in rows]
+        assert sorted(shown) == sorted((len(each), sum(each)) for each in overs.values()), part
+
+
 def session(count, *command, options=()):
     arguments = [os.environ["PROGRAM"], "-n", str(count), "--csv", "runs.csv", *options, *command]
     report = subprocess.run(arguments, check=True, stdout=subprocess.PIPE, text=True).stdout
@@ -59,6 +80,7 @@ def session(count, *command, options=()):
     arguments = [os.environ["PROGRAM"], "--saved", "runs.csv"]
     again = subprocess.run(arguments, check=True, stdout=subprocess.PIPE, text=True).stdout
     assert again == f"{count:,} runs from: runs.csv\n" + report.split("\n", 1)[1], again
+    check_budget(again, runs)
     return report, runs
 
 

@@ -51,6 +51,15 @@ write_million("after.csv", 1250)
 report = slowruns("--against", "before.csv", "--saved", "after.csv").stdout
 assert row_of_all(report) == ["6,000", "6.0", "1,250", "1.3", "fewer"], report
 
+# Every run of a million misses this budget, whether or not it's slow.
+report = slowruns("--budget", "999", "--saved", "after.csv", exit_code=4).stdout
+assert """
+Budget: 1,000,000 runs took over 0.999 ms
+  likely cause                runs    total over
+  typical                  998,750    998.750 ms
+  waiting for a processor    1,250  5,001.250 ms
+""" in report, report
+
 with open("after.csv", "a") as file:
     file.write("junk\n")
 refused = slowruns("--saved", "after.csv", exit_code=2)
