@@ -13,6 +13,7 @@ Build it with `stet build -o slowruns`. Options go before the command, which run
     ./slowruns --stalls ./script.sh                 # also reads /proc/pressure: see the warning below
     ./slowruns --saved runs.csv                     # runs nothing: reports a saved session again
     ./slowruns --against runs.csv ./script.sh       # also compares with a saved session
+    ./slowruns --budget 2000 ./script.sh            # also shows the runs that took over 2 ms
 
 The report has the percentiles and each counter's usual range, and then the groups, as in this
 excerpt of [a made-up session](test/expected/mixed-report.txt) with `--stalls`:
@@ -37,11 +38,30 @@ excerpt of [a made-up session](test/expected/mixed-report.txt) with `--stalls`:
 
 Ctrl-C ends the session early, and still reports and saves. The exit code is 1 if some runs failed, 2
 for a wrong option, a command that couldn't be run or a saved file that was refused, and 3 if the
-report or the file couldn't be written.
+report or the file couldn't be written. If it would have been 0, it's 4 when p99 is over the budget.
 
 With `--saved`, the file's name goes last, in place of the command. A file is read whole, or refused
 with its first bad line. One from before there were the columns `one_thread` and `stalls_read` still
 opens, but its runs all count as one thread, so its groups may differ from its first report.
+
+## Did it keep to its budget?
+`--budget N` holds the runs to a limit of your own, in whole microseconds. It isn't saved, so give it
+again with `--saved`. The report gains a part after "Slow:", and is otherwise the same:
+
+    Budget: 7 runs took over 2.000 ms
+      likely cause             runs  total over
+      unexplained                 3    5.200 ms
+      waiting for a processor     2    1.201 ms
+      page faults                 1    7.000 ms
+      disk activity               1    2.000 ms
+
+- A run misses the budget if it took longer than N, even if it failed. "Total over" adds up how far
+  each one went past it.
+- A slow run is counted in its group. If the budget is under the session's limit for slow, typical
+  runs can miss it too. They're in no group, so they have a row of their own, `typical`.
+- **The exit code is 4 if p99 is over the budget,** which is when more than one run in a hundred
+  missed it. The report is still printed, and the CSV file saved. Codes 1 to 3 come first.
+- With `--against`, only this session is held to the budget.
 
 ## Did a fix help?
 Don't go by the number of slow runs. Each session sets its own limit, so a quieter one can have more.
@@ -180,7 +200,18 @@ Proved of a comparison:
   row, for all the spikes, never is.
 - Swapping the sessions turns `fewer` into `more` and back, and changes no other verdict.
 
+Proved of a budget:
+- The count is of just the runs that took longer, and the rows add up to it. Each row has just the
+  misses of its group, or those in no group, and their exact total over.
+- No row is empty. The most runs come first, and ties go in the order processor, page faults, disk,
+  beat, unexplained, typical.
+- It adds one part to this session's report, and changes no other.
+- A session's exit code is 0 or 4 only if no run failed and it didn't end early. Then, unless it's 3,
+  it's 4 if over one run in a hundred missed the budget, and 0 if not.
+
 Only tested:
+- How the budget's rows are printed, that a budget leaves the CSV file and a comparison alone, and
+  that the program ends with the session's exit code, unless there's a signal or the save fails.
 - That a saved session is accepted and gives the same report, on generated sessions and on each real
   one in test/causes.py. Also the reading of its other cells, older files, and each kind of refusal.
 - The rows of a comparison, against a plain model, and how they're printed.
@@ -194,5 +225,6 @@ Only tested:
 
 test/causes.py plants real slowdowns of each kind, and checks the printed report against the CSV
 file. slow/large.py makes that check on 150,000 runs, and slow/short_timers.py with real timers that
-are a few runs long. test/saved.py compares two files of a million runs. Overflows and indexes that
-aren't proved safe are checked at run time, and the proofs cover the calls that return.
+are a few runs long. test/saved.py compares two files of a million runs, and holds one to a
+budget. Overflows and indexes that aren't proved safe are checked at run time, and the proofs cover
+the calls that return.
