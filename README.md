@@ -158,30 +158,31 @@ Proved of the analysis, for any list of runs:
 - A counter's usual range is exactly the 1st to the 99th percentile of its readings in the typical
   runs, and it has none only if none of them has a reading.
 - A counter is blamed for a run only if it was read, and was above that range.
-- A wait or a stall is blamed for exactly its rise over its median, up to the excess time off a
-  processor that's left for it to explain. Faults and disk traffic are blamed for no more than
-  their ceilings in src/blame.stet. Their prices are only tested, and so is that they're ever blamed.
-- A run is in a cause's group just when that cause's estimates are the largest, and cover at least
-  half of its excess. So a run always gets a cause if it computed no more than usual, and the
+- An unusual wait is blamed for exactly its rise over its median, up to the excess time off a
+  processor that's left to explain. So is an unusual stall, but only if the run used other threads or
+  processes (for a processor stall) or the disk (for a disk stall).
+- Faults and disk traffic are blamed for no more than their ceilings in src/blame.stet. Their prices
+  are only tested, and so is that they're ever blamed.
+- A slow run is in a cause's group just when that cause's estimates are the largest, and cover at
+  least half of its excess. So it always gets a cause if it computed no more than usual, and the
   command's processor wait was unusual and rose by half of the excess.
 - Any other slow run is in the beat group if it's on a beat, and is unexplained if not.
-- A slow run is given the beat that lists it, and no run is on two. Every beat has runs, all of them
-  slow, and none lost over five times the cost that was worked out for the beat's usual tick.
-- Until faint stretches are joined to it, a beat's runs all come from ticks that were found at its
-  period, or within 2% for a timer. That those ticks are evenly spaced is only tested, as is that
-  cost, and that the period shown is the right one.
+- Every beat has runs, all of them slow, and no run is on two. None lost over five times the program's
+  estimate of what that beat's ticks usually cost. **It isn't proved that a beat is real,** or that
+  its period, its runs or that estimate are right.
 
 Proved of a session:
-- It has as many records as were asked for, unless it has a reason for ending early. Every run that
-  was recorded is passed to the analysis, the report and the CSV writer.
+- It makes its full number of runs, unless it has a reason for ending early. Every run that was
+  recorded is passed to the analysis, the report and the CSV writer.
 - The clock is read before the command is started and after it's waited for, a timing is the
   difference, and no counter is read in between. Nothing is printed or saved while runs are repeated.
 - Signals are asked to be caught before the first run, with no time limit, and aren't let through
   until the report and the save have ended. A second Ctrl-C is the exception. Which signals are
   caught, and that the file is then whole, is only tested.
-- Without `--stalls`, no file is read by a name that begins with /proc/pressure. That leaves out
-  PID/stat and PID/schedstat, the `--csv` file and whatever the command itself reads.
-- The growth of a running total is missing, and not zero, if either end of it is missing.
+- Without `--stalls`, no file is read by a name that begins with /proc/pressure. The proof doesn't
+  cover another name for those files, such as a link given to `--saved`. Nor does it cover the files
+  in /proc/PID, the `--csv` file or whatever the command itself reads.
+- A counter that's read before and after a run is missing, and not zero, if either reading is missing.
 
 Proved of a saved file:
 - If it's accepted, each line after the header is one run, in order, with that line's number, start
@@ -206,10 +207,15 @@ Proved of a budget:
 - No row is empty. The most runs come first, and ties go in the order processor, page faults, disk,
   beat, unexplained, typical.
 - It adds one part to this session's report, and changes no other.
-- A session's exit code is 0 or 4 only if no run failed and it didn't end early. Then, unless it's 3,
-  it's 4 if over one run in a hundred missed the budget, and 0 if not.
+- If no run failed, the session didn't end early and its output was written, the exit code is 4 when
+  over one run in a hundred missed the budget, and 0 when not. After a failed run or an early end,
+  it's neither. But **a saved file doesn't record an early end,** so `--saved` can give 0 for a
+  session that was cut short.
 
 Only tested:
+- That the command and the number of runs are the ones that you gave, and that "before" is the
+  `--against` file and "now" the `--saved` one.
+- Which runs count as failed, and whether a run used other threads or processes.
 - How the budget's rows are printed, that a budget leaves the CSV file and a comparison alone, and
   that the program ends with the session's exit code, unless there's a signal or the save fails.
 - That a saved session is accepted and gives the same report, on generated sessions and on each real
@@ -217,8 +223,8 @@ Only tested:
 - The rows of a comparison, against a plain model, and how they're printed.
 - Which file and field each counter comes from, on a fake /proc. test/counters.py also compares a
   real command's own counters with its account of itself.
-- Finding beats, joining their faint stretches, and not finding them in noise. Steady timers and
-  noise are each tried on hundreds of made-up sessions.
+- Finding beats, with their periods and their runs, and not finding them in noise. Steady timers and
+  noise are each tried on hundreds of made-up sessions. REVIEWS.md has cases that go wrong.
 - The report and the CSV file, which tests read back and compare with the runs, and which runs the
   report calls uncertain or says that the stalls might explain.
 - Signals, exit codes and the command's streams.
