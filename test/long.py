@@ -16,8 +16,11 @@ HEADER = (
 )
 
 
-def write(count, typical=1000, spread=50, lost=500, period=0, every=0):
-    """Writes runs.csv. A run loses time at each tick of a timer, or of a count of runs."""
+def write(count, typical=1000, spread=50, lost=500, period=0, drift=0, skip=0, every=0, noise=0):
+    """Writes runs.csv. A run loses time at each tick of a timer or a count of runs, or at random.
+
+    A timer's gaps are off by up to `drift`. `skip` is a share of its ticks, and `noise` of the runs.
+    """
     rng, now, tick = random.Random(0), 0, period
     with open("runs.csv", "w") as file:
         file.write(HEADER)
@@ -25,9 +28,11 @@ def write(count, typical=1000, spread=50, lost=500, period=0, every=0):
             took = typical + rng.randrange(spread)
             if every and index % every == 0:
                 took += lost
-            if period and tick < now + took:
+            if noise and rng.random() < noise:
                 took += lost
-                tick += period
+            if period and tick < now + took:
+                took += 0 if skip and rng.random() < skip else lost
+                tick += period + (rng.randint(-drift, drift) if drift else 0)
             file.write(f"{index + 1},,,{now},{took},200,0,,0,0,,50,0,0,0,\n")
             now += took + 100
 
@@ -43,7 +48,28 @@ def report(count, **plan):
     return re.findall(r"^Beat \d+, every (.*?), .*\n  ([\d,]+) runs", text, re.MULTILINE), seconds
 
 
+PLANS = [
+    *({"every": every, "spread": spread} for every in (2, 3, 7) for spread in (1, 50)),
+    {"every": 5, "spread": 400, "lost": 2000},
+    *({"period": period} for period in (4500, 10_000, 50_000)),
+    {"period": 5750, "spread": 1},
+    {"period": 10_000, "skip": 0.4, "noise": 0.02},
+    {"period": 12_000, "drift": 300},
+    {"period": 7000, "every": 40},
+    *({"noise": noise} for noise in (0.05, 0.2)),
+]
+
+
+def check_growth(count):
+    """Eight times the runs take about nine times as long, or up to 64 if the work is quadratic."""
+    for plan in PLANS:
+        (_, short), (_, long) = report(count // 8, **plan), report(count, **plan)
+        assert long < 20 * short + 1, plan
+
+
 if __name__ == "__main__":
+    check_growth(100_000)
+
     beats, seconds = report(300_000, typical=600, spread=20, lost=300, period=4000)
     assert beats == [("4.0 ms", "57,526")] and seconds < 30, (beats, seconds)
 
