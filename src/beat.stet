@@ -1,5 +1,6 @@
 // Looks for slowdowns that recur at a fixed period.
 import ./chains { Track }
+import ./positions { Positions }
 import ./ranks
 import ./run { Micros, Run }
 import ./timers { Burst }
@@ -103,14 +104,14 @@ fn usual_spacing(runs: [Run]) -> F64 {
 
 fn candidates(search: Search, runs: [Run], lists: [List<Size>]) -> List<Candidate> {
   (chances, step) = match search.scale {
-    :time => (runs.map(run => F64(run.started)), usual_spacing(runs))
-    :runs => (List.filled_by(runs.size, i => F64(i)), 1.0)
+    :time => (Positions(runs.map(run => F64(run.started))), usual_spacing(runs))
+    :runs => (Positions(List.filled_by(runs.size, i => F64(i))), 1.0)
   }
 
   var found = List<Candidate>()
   for indexes in lists {
     bursts = bursts_of(indexes, search.reach)
-    events = bursts.map(burst => chances[burst.first])
+    events = Positions(bursts.map(burst => chances.all[burst.first]))
     track = Track { events, chances, step, slack: search.slack * step, drift: search.drift }
 
     // The more periods are tried, the more evidence each needs.
@@ -138,7 +139,7 @@ const grids_per_event = 100
 const echo_share = 0.65
 
 fn steady_candidates(runs: [Run], lists: [List<Size>]) -> List<Candidate> {
-  starts = runs.map(run => F64(run.started))
+  starts = Positions(runs.map(run => F64(run.started)))
   step = usual_spacing(runs)
   slow = Set.of(lists[0])
   lists.flat_map(indexes => {
@@ -196,7 +197,7 @@ fn Beat.falls_with(self, bursts: [Burst]) -> Bool {
     for index in max(burst.first - burst_reach, 0)..=burst.last + burst_reach { near.add(index) }
   }
 
-  2 * @members.count(index => near.has(index)) > @members.size
+  2 * near.count(index => @members.has(index)) > @members.size
 }
 
 // A beat that pauses, or hits several runs in a row, is found in pieces that share a period. A much

@@ -4,6 +4,7 @@
 // prediction that comes true is evidence, worth more the less likely it was by chance, and one that
 // doesn't is evidence against. This is a sequential likelihood ratio test, so chance alone takes a
 // chain's evidence up to e with a probability of about exp(-e) at most.
+import ./positions { Positions }
 
 // How often a real beat is expected to show on one of its ticks.
 const hit_rate = 0.8
@@ -11,13 +12,12 @@ const hit_rate = 0.8
 // How many of the events that follow an event are tried as the next tick.
 pub const partners = 16
 
-// Positions are times or run numbers, in rising order.
 pub data Track {
-  events: [F64],
-  chances: [F64],  // where an event could have been, which is at the start of any run
-  step: F64,       // the usual distance between chances
-  slack: F64,      // how far an event may be from its tick
-  drift: F64,      // further slack, as a share of the period
+  events: Positions,
+  chances: read Positions,  // where an event could have been, which is at the start of any run
+  step: F64,                // the usual distance between chances
+  slack: F64,               // how far an event may be from its tick
+  drift: F64,               // further slack, as a share of the period
 }
 
 fn Track.tolerance(self, period: F64) -> F64 { @slack + @drift * period }
@@ -34,18 +34,14 @@ pub data Link { event: Size, hop: Hop? = none, evidence: F64 = 0 }
 // `ticks` is how many periods the chain was followed for, from one end to the other.
 pub data Chain { links: List<Link>, period: F64, ticks: Int = 1, evidence: F64 = 0 }
 
-fn count_within(positions: [F64], middle: F64, reach: F64) -> F64 {
-  before = positions.partition_point(position => position < middle - reach)
-  F64(positions[before..].partition_point(position => position <= middle + reach))
+fn count_within(positions: Positions, middle: F64, reach: F64) -> F64 {
+  F64(positions.count_up_to(middle + reach) - positions.count_before(middle - reach))
 }
 
 // Returns the event that's nearest to a tick, if it's near enough.
 fn Track.event_at(self, tick: F64, period: F64) -> Size? {
-  next = @events.partition_point(position => position < tick)
-  is_earlier =
-    next == @events.size or (next > 0 and tick - @events[next - 1] < @events[next] - tick)
-  nearest = if is_earlier { next - 1 } else { next }
-  if (@events[nearest] - tick).abs() <= @tolerance(period) { nearest } else { none }
+  nearest = @events.nearest(tick)
+  if (@events.all[nearest] - tick).abs() <= @tolerance(period) { nearest } else { none }
 }
 
 // The odds come from the period around the tick, so a noisy stretch earns little. They're counted
@@ -63,9 +59,9 @@ fn Track.hit_evidence(self, tick: F64, period: F64) -> F64 {
 // It stops at a hop that's already `known`, or every stray event that's near a long chain would
 // have it followed again.
 fn Track.extend(self, edit chain: Chain, known: Set<Hop>) {
-  origin = @events[chain.links[0].event]
+  origin = @events.all[chain.links[0].event]
   var latest = chain.links[chain.links.size - 1].event, misses = 0
-  var tick = @events[latest]
+  var tick = @events.all[latest]
   direction = if tick < origin { -1.0 } else { 1.0 }
   var period = chain.period, ticks = chain.ticks, evidence = chain.evidence
   var best_size = chain.links.size
@@ -88,7 +84,7 @@ fn Track.extend(self, edit chain: Chain, known: Set<Hop>) {
     link = Link { event, hop, evidence: @hit_evidence(tick, period) }
     chain.links.push(link)
     evidence += link.evidence
-    tick = @events[event]
+    tick = @events.all[event]
     period = (tick - origin).abs() / F64(ticks)
     if evidence > chain.evidence {
       best_size = chain.links.size
@@ -112,7 +108,7 @@ fn off_step(gap: F64, period: F64) -> F64 { (gap - (gap / period).round() * peri
 // for a tick that didn't show. So this keeps only the links that are in step with two others
 // nearby, about as closely as the chain's links usually are. Returns none if no chain is left.
 fn Track.without_strays(self, chain: Chain) -> Chain? {
-  places = chain.links.map(link => @events[link.event])
+  places = chain.links.map(link => @events.all[link.event])
   gaps = List.filled_by(places.size - 1, i => places[i + 1] - places[i])
   usual_gap = middle_of(gaps.map(gap => gap / ticks_in(gap, chain.period)))
   limit = @slack + 3 * middle_of(gaps.map(gap => off_step(gap, usual_gap)))
@@ -125,7 +121,7 @@ fn Track.without_strays(self, chain: Chain) -> Chain? {
   }
 
   [first, .., last] = links else return none
-  span = @events[last.event] - @events[first.event]
+  span = @events.all[last.event] - @events.all[first.event]
   Chain { ..chain, period: span / ticks_in(span, chain.period), links }
 }
 
@@ -134,11 +130,11 @@ fn Track.without_strays(self, chain: Chain) -> Chain? {
 pub fn find(track: Track, least_evidence: F64) -> List<Chain> {
   var chains = List<Chain>()
   var known = Set<Hop>()
-  for first in 0..track.events.size {
-    for second in first + 1..min(first + 1 + partners, track.events.size) {
+  for first in 0..track.events.all.size {
+    for second in first + 1..min(first + 1 + partners, track.events.all.size) {
       hop = (Size(first), Size(second), 1)
       if known.has(hop) { continue }
-      period = track.events[second] - track.events[first]
+      period = track.events.all[second] - track.events.all[first]
       var chain = Chain { links: [Link { event: first }, Link { event: second, hop }], period }
       track.extend(edit chain, known)
       if chain.evidence < least_evidence { continue }

@@ -8,6 +8,7 @@
 // more of the session. It's a timer if the runs that start just before its ticks are slow far more
 // often than the others.
 import math { tau }
+import ./positions { Positions }
 
 // Fewer ticks than this are left to the chains.
 const fewest_hits = 20
@@ -25,27 +26,27 @@ const window = 1.3
 
 // An event is a slow run that follows one that isn't slow. So a slow stretch counts only once.
 pub type Track {
-  starts: [F64],        // of every run
-  step: F64,            // the usual distance between starts
-  chances: List<F64>,   // the starts of the runs that could have been events
-  events: List<F64>,    // the starts of those that were
-  indexes: List<Size>,  // the events' runs
+  starts: read Positions,  // of every run
+  step: F64,               // the usual distance between starts
+  chances: Positions,      // the starts of the runs that could have been events
+  events: Positions,       // the starts of those that were
+  indexes: List<Size>,     // the events' runs
 }
 
-pub fn Track.new(starts: [F64], step: F64, slow: [Size]) -> Track {
-  var track = Track { starts, step, chances: [], events: [], indexes: [] }
-  var is_slow = List.filled(starts.size, false)
+pub fn Track.new(starts: Positions, step: F64, slow: [Size]) -> Track {
+  var chances = List<F64>(), events = List<F64>(), indexes = List<Size>()
+  var is_slow = List.filled(starts.all.size, false)
   for index in slow { is_slow[index] = true }
-  for index, start in starts {
+  for index, start in starts.all {
     if index > 0 and is_slow[index - 1] { continue }
-    track.chances.push(start)
+    chances.push(start)
     if is_slow[index] {
-      track.events.push(start)
-      track.indexes.push(index)
+      events.push(start)
+      indexes.push(index)
     }
   }
 
-  track
+  Track { starts, step, chances: Positions(chances), events: Positions(events), indexes }
 }
 
 data Span { from: F64, to: F64 }
@@ -58,10 +59,8 @@ fn Span.length(self) -> F64 { @to - @from }
 
 fn Span.middle(self) -> F64 { (@from + @to) / 2 }
 
-fn count_before(positions: [F64], at: F64) -> Size { positions.partition_point(each => each < at) }
-
-fn within(positions: [F64], span: Span) -> [F64] {
-  positions[count_before(positions, span.from)..count_before(positions, span.to)]
+fn within(positions: Positions, span: Span) -> [F64] {
+  positions.all[positions.count_before(span.from)..positions.count_before(span.to)]
 }
 
 // The middles of the windows in which a timer's events start.
@@ -252,8 +251,39 @@ fn Track.best_stretch(self, grid: Grid, span: Span) -> Fit? {
   if fit.shows_often() { fit } else { none }
 }
 
+// A stretch of a grid that has been followed already.
+data Trail { grid: Grid, span: Span }
+
+// Whether the period would stay within half a tick of the trail's, for that long.
+fn Trail.keeps_pace(self, period: F64, length: F64) -> Bool {
+  (length / @grid.period - length / period).abs() < 0.5
+}
+
+// Each trail is listed under every page of events that it crosses, so that looking for those at one
+// moment takes no longer in a long session.
+type Trails { events: read Positions, pages: List<List<Trail>> }
+
+const events_per_page = 20
+
+fn Trails.new(events: Positions) -> Trails {
+  Trails { events, pages: List.filled(events.all.size / events_per_page + 1, List<Trail>()) }
+}
+
+fn Trails.page_of(self, at: F64) -> Size { @events.count_before(at) / events_per_page }
+
+fn Trails.add(edit self, trail: Trail) {
+  for page in @page_of(trail.span.from)..=@page_of(trail.span.to) { @pages[page].push(trail) }
+}
+
+fn Trails.through(self, at: F64) -> List<Trail> {
+  @pages[@page_of(at)].filter(trail => trail.span.from <= at <= trail.span.to)
+}
+
 // Sharpens a grid that was proposed for `span`, and doubles the span for as long as that adds hits.
-fn Track.follow(self, proposed: Grid, span: Span) -> Fit? {
+//
+// Returns none if it turns into one of the `known` trails. Nearly every block of a timer's events
+// proposes a grid that's a little off, and each would have the whole timer followed again.
+fn Track.follow(self, proposed: Grid, span: Span, known: [Trail]) -> Fit? {
   var grid = proposed, width = proposed.period / 2
   while width > window * @step {
     width = max(width / 2, window * @step)
@@ -262,9 +292,16 @@ fn Track.follow(self, proposed: Grid, span: Span) -> Fit? {
 
   var fit = try @best_stretch(grid, span)
   loop {
+    middle = fit.grid.nearest(fit.span.middle())
+    is_known = known.any(trail => {
+      trail.keeps_pace(fit.grid.period, fit.span.length())
+        and (trail.grid.nearest(middle) - middle).abs() < window * @step
+    })
+
+    if is_known { return none }
     wider = Span {
-      from: max(fit.span.from - fit.span.length() / 2, @starts[0]),
-      to: min(fit.span.to + fit.span.length() / 2, @starts[@starts.size - 1]),
+      from: max(fit.span.from - fit.span.length() / 2, @starts.all[0]),
+      to: min(fit.span.to + fit.span.length() / 2, @starts.all[@starts.all.size - 1]),
     }
 
     next = @best_stretch(@refit(fit.grid, wider, window * @step), wider) else return fit
@@ -300,7 +337,7 @@ fn Fit.is_overtone(self) -> Bool {
 
 // Returns the run that made a tick a hit.
 fn Track.run_at(self, tick: Tick) -> Size {
-  @indexes[count_before(@events, around(tick.at, window * @step).from)]
+  @indexes[@events.count_before(around(tick.at, window * @step).from)]
 }
 
 fn commonest(values: [Int]) -> Int {
@@ -371,8 +408,8 @@ fn Track.working_part(self, fit: Fit, slow: Set<Size>) -> Span {
   var slices = Map<Int, Tally>()
   for tick in fit.ticks {
     from = tick.at + core.to
-    for index in count_before(@starts, from)..count_before(@starts, from + rest) {
-      at = ((@starts[index] - from) / width).to_int_clamped(0, count - 1)
+    for index in @starts.count_before(from)..@starts.count_before(from + rest) {
+      at = ((@starts.all[index] - from) / width).to_int_clamped(0, count - 1)
       edit slice = slices.get_or_insert(at, Tally { chances: 0, events: 0 })
       slice.chances += 1
       if slow.has(index) { slice.events += 1 }
@@ -398,13 +435,13 @@ fn Track.working_part(self, fit: Fit, slow: Set<Size>) -> Span {
 // Returns the first and last slow run while the timer is at work, and goes on through any that
 // follow unbroken before `next`.
 fn Track.burst_in(self, working: Span, next: F64, slow: Set<Size>) -> (Size, Size)? {
-  var first = max(count_before(@starts, working.from) - 1, 0)
-  var last = count_before(@starts, working.to) - 1
+  var first = max(@starts.count_before(working.from) - 1, 0)
+  var last = @starts.count_before(working.to) - 1
   while first <= last and not slow.has(first) { first += 1 }
   if first > last { return none }
 
   while not slow.has(last) { last -= 1 }
-  while slow.has(last + 1) and @starts[last + 1] < next { last += 1 }
+  while slow.has(last + 1) and @starts.all[last + 1] < next { last += 1 }
   (Size(first), Size(last))
 }
 
@@ -434,7 +471,7 @@ fn Track.timer(self, fit: Fit, slow: Set<Size>) -> Timer {
   hits = F64(fit.hits())
   runs_per_event = F64(within(@starts, fit.span).size) / (ticks + F64(fit.between.events))
   Timer {
-    period: (@starts[@run_at(last)] - @starts[@run_at(first)]) / (ticks - 1),
+    period: (@starts.all[@run_at(last)] - @starts.all[@run_at(first)]) / (ticks - 1),
     bursts: @bursts(fit, slow),
     evidence: fit.evidence(),
     strength: hits * (0.9 * runs_per_event).ln() - 0.1 * (ticks - hits),
@@ -444,30 +481,26 @@ fn Track.timer(self, fit: Fit, slow: Set<Size>) -> Timer {
 // Returns the timers with at least that much evidence. They overlap, since a timer also gives grids
 // at multiples of its period. `slow` has every slow run, even those too light for this track.
 pub fn find(track: Track, slow: Set<Size>, least_evidence: F64) -> List<Timer> {
-  var timers = List<Timer>(), followed = List<(Span, F64)>()
+  var timers = List<Timer>(), trails = Trails(track.events)
 
   // A long block finds a timer among other events, and a short one finds a timer that doesn't last.
   for size in [80, 20] {
-    for first in 0..track.events.size by size / 4 {
-      block = track.events[max(min(first, track.events.size - size), 0)..].first_items(size)
+    for first in 0..track.events.all.size by size / 4 {
+      block = track.events.all[max(min(first, track.events.all.size - size), 0)..].first_items(size)
       if block.size < fewest_hits { break }
       span = Span { from: block[0], to: block[block.size - 1] }
       for grid in proposals(block, shortest_period * track.step) {
-        is_known = followed.any(((known, period)) => {
-          known.from <= span.middle() <= known.to
-            and (span.length() / period - span.length() / grid.period).abs() < 0.5
-        })
-
-        if is_known { continue }
-        fit = track.follow(grid, span) else continue
+        known = trails.through(span.middle())
+        if known.any(trail => trail.keeps_pace(grid.period, span.length())) { continue }
+        fit = track.follow(grid, span, known) else continue
         if fit.hits() < fewest_hits or fit.evidence() < least_evidence { continue }
-        followed.push((fit.span, fit.grid.period))
+        trails.add(Trail { grid: fit.grid, span: fit.span })
         if not fit.is_overtone() and not track.is_count(fit, slow) {
           timers.push(track.timer(fit, slow))
         }
       }
 
-      if first + size >= track.events.size { break }
+      if first + size >= track.events.all.size { break }
     }
   }
 
