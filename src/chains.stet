@@ -57,8 +57,8 @@ fn Track.hit_evidence(self, tick: F64, period: F64) -> F64 {
 // Carries a chain on past its last link, forward or backward, as far as makes it strongest. Each
 // tick is predicted from the latest hit, since a job that sleeps between bursts keeps to no grid.
 // It stops at a hop that's already `known`, or every stray event that's near a long chain would
-// have it followed again.
-fn Track.extend(self, edit chain: Chain, known: Set<Hop>) {
+// have it followed again. Returns the links that it went on to, but didn't keep.
+fn Track.extend(self, edit chain: Chain, known: Set<Hop>) -> List<Link> {
   origin = @events.all[chain.links[0].event]
   var latest = chain.links[chain.links.size - 1].event, misses = 0
   var tick = @events.all[latest]
@@ -94,7 +94,7 @@ fn Track.extend(self, edit chain: Chain, known: Set<Hop>) {
     }
   }
 
-  chain.links.truncate(best_size)
+  chain.links.split_off(best_size)
 }
 
 fn middle_of(values: [F64]) -> F64 { values.sorted_by(value => value)[values.size / 2] }
@@ -125,6 +125,10 @@ fn Track.without_strays(self, chain: Chain) -> Chain? {
   Chain { ..chain, period: span / ticks_in(span, chain.period), links }
 }
 
+// If events are about as common as a beat's hits, a chain can go a long way with its evidence
+// neither rising nor falling. One that got this many links isn't tried again from each of them.
+const long_walk = 20
+
 // Returns the chains with at least that much evidence. They overlap, since a beat also gives chains
 // at multiples of its period.
 pub fn find(track: Track, least_evidence: F64) -> List<Chain> {
@@ -136,12 +140,18 @@ pub fn find(track: Track, least_evidence: F64) -> List<Chain> {
       if known.has(hop) { continue }
       period = track.events.all[second] - track.events.all[first]
       var chain = Chain { links: [Link { event: first }, Link { event: second, hop }], period }
-      track.extend(edit chain, known)
-      if chain.evidence < least_evidence { continue }
+      beyond = track.extend(edit chain, known)
+      if chain.evidence < least_evidence {
+        if chain.links.size + beyond.size >= long_walk {
+          known.extend((chain.links + beyond).filter_map(link => link.hop))
+        }
+
+        continue
+      }
 
       // One gap is a rough guess at the period, so earlier ticks may have failed to start a chain.
       chain.links.reverse()
-      track.extend(edit chain, known)
+      _ = track.extend(edit chain, known)
       chain.links.reverse()
       known.extend(chain.links.filter_map(link => link.hop))
       if track.without_strays(chain) is some(steady) { chains.push(steady) }
