@@ -1,0 +1,13 @@
+#!/usr/bin/env python3
+"""Gives the built program, $PROGRAM, more and longer sessions than test/beats.py has time for.
+
+It takes about twenty minutes.
+"""
+import pathlib
+import sys
+
+sys.path.insert(0, str(pathlib.Path(__file__).resolve().parent.parent / "test"))
+import beats
+
+beats.test_noise(10_000, 1000)
+beats.test_noise(100_000, 100)
