@@ -165,6 +165,12 @@ fn Tally.likelihood(self) -> F64 {
   F64(@events) * @rate().ln() + F64(@chances - @events) * (1 - @rate()).ln()
 }
 
+// The log of how much likelier the events are with a rate for each tally, than with one for both.
+fn Tally.evidence_against(self, other: Tally) -> F64 {
+  both = Tally { chances: @chances + other.chances, events: @events + other.events }
+  @likelihood() + other.likelihood() - both.likelihood()
+}
+
 // `seen` is what's in the tick's window. That has no chances if a slow run hid the tick.
 data Tick { at: F64, seen: Tally }
 
@@ -201,12 +207,17 @@ fn Fit.surplus(self, ticks: [Tick]) -> F64 {
   F64(seen.events) - F64(seen.chances) * @between.rate()
 }
 
-// The log of how much likelier the events are with a rate for the windows and another for the time
-// between them, than with one for both.
-fn Fit.evidence(self) -> F64 {
-  seen = tally_of(@ticks)
-  both = Tally { chances: seen.chances + @between.chances, events: seen.events + @between.events }
-  seen.likelihood() + @between.likelihood() - both.likelihood()
+// The evidence that its windows have another rate than the time between them.
+fn Fit.evidence(self) -> F64 { tally_of(@ticks).evidence_against(@between) }
+
+// A stretch is picked for how well it stands out, so noise gives one now and then, mostly where the
+// time between its ticks happens to be quiet. It takes much more evidence to rule that out, unless
+// the ticks stand out from the runs around the stretch too. The margins come from made-up sessions.
+fn Track.is_convincing(self, fit: Fit, least_evidence: F64) -> Bool {
+  if fit.hits() < fewest_hits or fit.evidence() < least_evidence { return false }
+  seen = tally_of(fit.ticks)
+  others = @tally(around(fit.span.middle(), 5 * fit.span.length())).without(seen)
+  fit.evidence() >= least_evidence + 6 or seen.evidence_against(others) >= least_evidence + 4
 }
 
 fn Fit.shows_often(self) -> Bool {
@@ -493,7 +504,7 @@ pub fn find(track: Track, slow: Set<Size>, least_evidence: F64) -> List<Timer> {
         known = trails.through(span.middle())
         if known.any(trail => trail.keeps_pace(grid.period, span.length())) { continue }
         fit = track.follow(grid, span, known) else continue
-        if fit.hits() < fewest_hits or fit.evidence() < least_evidence { continue }
+        if not track.is_convincing(fit, least_evidence) { continue }
         trails.add(Trail { grid: fit.grid, span: fit.span })
         if not fit.is_overtone() and not track.is_count(fit, slow) {
           timers.push(track.timer(fit, slow))
