@@ -3,6 +3,45 @@
 from made import Plan, beats_in, report
 
 
+def ending(*options, exit_code=0):
+    return report(*options, exit_code=exit_code).split("\nSlow: ")[1]
+
+
+def sometimes(chance, heavy, light=500):
+    return lambda rng, tick: heavy if rng.random() < chance else light
+
+
+def test_heavy_ticks_are_on_their_beat():
+    Plan(period=30_000, cost=sometimes(0.3, 5000)).write(1600, seed=3)
+    slow = """64 runs took over 1.127 ms
+  likely cause      runs  total excess  share
+  a recurring beat    64    144.473 ms   100%
+"""
+    budget = """
+Budget: 25 runs took over 2.000 ms
+  likely cause      runs  total over
+  a recurring beat    25  100.553 ms
+"""
+    beat = """
+Beat 1, every 30.0 ms, from run 27 to run 1580
+  64 runs: 64 with no counter to blame
+"""
+    assert ending() == slow + beat, ending()
+    assert ending("--budget", "2000", exit_code=4) == slow + budget + beat
+
+
+def test_a_lone_heavy_tick_is_unexplained():
+    Plan(period=30_000, cost=lambda rng, tick: 9000 if tick == 32 else 500).write(1600, seed=1)
+    assert ending() == """61 runs took over 1.127 ms
+  likely cause      runs  total excess  share
+  a recurring beat    60     29.907 ms    77%
+  unexplained          1      9.014 ms    23%
+
+Beat 1, every 30.0 ms, from run 27 to run 1594
+  60 runs: 60 with no counter to blame
+""", ending()
+
+
 def test_a_random_fifth_has_no_beat():
     plan = Plan(600, 20, noise=0.2, noise_cost=lambda rng: 1400)
     for count, seed in ((1000, 0), (10_000, 16)):
@@ -31,5 +70,7 @@ def test_noise(count, sessions):
 
 
 if __name__ == "__main__":
+    test_a_lone_heavy_tick_is_unexplained()
+    test_heavy_ticks_are_on_their_beat()
     test_a_random_fifth_has_no_beat()
     test_noise(3000, 200)
