@@ -9,5 +9,7 @@ import sys
 sys.path.insert(0, str(pathlib.Path(__file__).resolve().parent.parent / "test"))
 import beats
 
+beats.check(beats.uneven_timer, 1000)
+beats.check(beats.timer_with_a_heavy_period, 300)
 beats.test_noise(10_000, 1000)
 beats.test_noise(100_000, 100)

@@ -1,6 +1,8 @@
 #!/usr/bin/env python3
 """Has the built program, $PROGRAM, look for beats in made-up sessions too long for `stet test`."""
-from made import Plan, beats_in, report
+import random
+
+from made import Plan, beats_and_members, beats_in, report
 
 
 def ending(*options, exit_code=0):
@@ -42,6 +44,39 @@ Beat 1, every 30.0 ms, from run 27 to run 1594
 """, ending()
 
 
+def check(draw, sessions):
+    """`draw` gives a plan, its number of runs, and the periods that should have 9 in 10 of its own."""
+    wrong = []
+    for seed in range(sessions):
+        plan, count, expected = draw(random.Random(seed))
+        planted = plan.write(count, seed)
+        periods, members = beats_and_members()
+        taken = len(members.intersection(planted))
+        if sorted(periods) != sorted(expected) or 10 * taken < 9 * len(planted):
+            wrong.append(f"seed {seed}: {periods} for {expected}, {taken} of {len(planted)} runs")
+    assert not wrong, f"{len(wrong)} of {sessions} were wrong:\n" + "\n".join(wrong)
+
+
+def uneven_timer(rng):
+    """Its heavy ticks come at random, or all in its last part. So may other heavy runs."""
+    ms, ticks = rng.choice([12, 30, 100]), rng.randrange(60, 200)
+    cost = rng.choice([
+        sometimes(rng.uniform(0.05, 0.7), rng.choice([3000, 5000])),
+        lambda rng, tick: 300 + min(int(500 * rng.lognormvariate(0, 1.2)), 200 * ms),
+        lambda rng, tick: 5000 if tick > 0.6 * ticks else 500,
+    ])
+    plan = Plan(period=1000 * ms, cost=cost, noise=rng.choice([0, 0.02, 0.1]))
+    if ms > 12 and rng.random() < 0.3:
+        plan.noise_cost = lambda rng: rng.randrange(3000, 6000)
+    return plan, ticks * ms, [f"{ms}.0 ms"]
+
+
+def timer_with_a_heavy_period(rng):
+    ms, every = rng.choice([30, 100]), rng.randrange(3, 11)
+    plan = Plan(period=1000 * ms, cost=lambda rng, tick: 5000 if tick % every == 0 else 500)
+    return plan, rng.randrange(12, 30) * every * ms, [f"{ms}.0 ms", f"{every * ms}.0 ms"]
+
+
 def test_a_random_fifth_has_no_beat():
     plan = Plan(600, 20, noise=0.2, noise_cost=lambda rng: 1400)
     for count, seed in ((1000, 0), (10_000, 16)):
@@ -72,5 +107,7 @@ def test_noise(count, sessions):
 if __name__ == "__main__":
     test_a_lone_heavy_tick_is_unexplained()
     test_heavy_ticks_are_on_their_beat()
+    check(uneven_timer, 100)
+    check(timer_with_a_heavy_period, 30)
     test_a_random_fifth_has_no_beat()
     test_noise(3000, 200)

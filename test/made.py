@@ -1,4 +1,5 @@
 """Makes up sessions, and has the built program, $PROGRAM, report them."""
+import csv
 import dataclasses
 import os
 import random
@@ -59,3 +60,10 @@ def beats_in(text):
     """Returns each beat's period, and how many runs it has."""
     beats = re.findall(r"^Beat \d+, every (.*?), from .*\n  ([\d,]+) run", text, re.MULTILINE)
     return [(period.replace(",", ""), int(runs.replace(",", ""))) for period, runs in beats]
+
+
+def beats_and_members():
+    """Returns the beats' periods, and the indexes of the runs that are on any of them."""
+    periods = [period for period, _ in beats_in(report("--csv", "grouped.csv"))]
+    with open("grouped.csv") as file:
+        return periods, {index for index, run in enumerate(csv.DictReader(file)) if run["beat"]}
