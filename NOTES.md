@@ -12,16 +12,18 @@
 3. Each slow run is in exactly one group, which may be "unexplained", and no other run is in any.
 4. A counter is never blamed for a run in which it stayed within its usual range.
 5. A counter that the kernel didn't give is shown as missing. It's never taken for zero, or blamed.
-6. Slow runs that come at random aren't reported as a beat, in at least 99 sessions of 100.
+6. Slow runs that come at random aren't reported as a beat, in at least 99 sessions of 100, however
+   long the sessions are.
 7. A run is only said to be on a beat if it falls at one of that beat's ticks, and never on two.
 8. Without `--stalls`, a session never reads the machine's stalls.
 9. Once a run has finished, one SIGINT, SIGTERM, SIGHUP, SIGQUIT or SIGXCPU never costs me the CSV
    file. Any other signal, such as SIGKILL or SIGUSR1, has its usual effect.
 10. A steady timer whose period is at least four times a typical run's time, which ticks fifty times
     or more, and most of whose ticks slow a run, is listed once. Its period is right to within 2%, and
-    it has at least nine in ten of those runs. Rule 6 comes first where the evidence is thin, as with
-    fifty ticks that barely half slow a run, among other slow runs. And a job that's at work for most
-    of its period may get under nine in ten of its runs.
+    it has at least nine in ten of those runs, even with uneven costs or among other slow runs. Rule 6
+    comes first where the evidence is thin, as with fifty ticks that barely half slow a run, among
+    other slow runs. And a job that's at work for most of its period may get under nine in ten of its
+    runs.
 11. A slowdown that really comes every 4, 5 or 6 runs is listed in runs. So is a timer that never
     slips from such a count of runs, since its timings are the same.
 12. A session that's saved with the columns `one_thread` and `stalls_read` gives the same report when
@@ -62,15 +64,20 @@
   and used the disk or other threads or processes. There's no line if there are none.
 - If two causes account for as much, the order is processor, page faults, disk.
 - Minor faults only explain extra time on a processor, and waits and stalls only time off it.
-- A beat doesn't take a run whose excess is over five times that of its usual tick. A job that's
-  that much heavier and has the same period is another beat, unless it falls on the same ticks.
+- A beat doesn't take a run whose excess is over five times that of its usual tick, unless such heavy
+  ticks keep coming. It takes at least three, and they have to be one tick in twelve, or far more than
+  the session's other heavy runs would put there by chance. The beat then takes runs of up to five
+  times its usual heavy tick.
+- Heavy ticks are a second beat if they fill most ticks of a period of their own, and stand out there
+  from the first beat's other ticks. A job that's over five times heavier and has the same period is
+  another beat, unless it falls on the same ticks.
 - A timer that has slowed a run at twenty ticks of one even grid takes the slow run that a tick fell
   in, or the next, and those that follow unbroken. It also takes those in a part of its period, beside
   the tick, that's much busier than the rest. If it skips ticks, that goes for a few past each end.
 - Any other timer's tick has to be in step with two others nearby, to within a run and a half plus
   three times the usual error in its gaps. So an odd late tick isn't counted.
 - Of a slow stretch that begins at a tick, a beat takes only the runs that start within three times
-  the usual length of the ticks found with it.
+  the usual length of the ticks found with it. Longer ticks that keep coming count as heavy ones.
 - Groups and beats are listed by the time that they lost, and a group's examples are its slowest runs.
 
 ### Reading a saved session

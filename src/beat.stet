@@ -1,18 +1,35 @@
 // Looks for slowdowns that recur at a fixed period.
+part heavy
+
 import ./chains { Track }
 import ./positions { Positions }
 import ./ranks
 import ./run { Micros, Run }
+import ./tally { Tally }
 import ./timers { Burst }
 
 // A beat keeps time, as a timer does, or counts runs, as a log does that's rotated when it's full.
 pub type Scale = time | runs
 
+fn Scale.place_of(self, index: Size, runs: [Run]) -> F64 {
+  match self {
+    :time => F64(runs[index].started)
+    :runs => F64(index)
+  }
+}
+
+// Counts the ticks from one run's to another's, including both.
+fn Scale.ticks_between(self, first: Size, last: Size, period: F64, runs: [Run]) -> Int {
+  gaps = ((@place_of(last, runs) - @place_of(first, runs)) / period).round()
+  1 + (gaps.to_int() else panic("a period is at least a microsecond or a run"))
+}
+
 pub data Beat {
   scale: Scale,
-  period: F64,         // in microseconds or in runs
-  usual_cost: Micros,  // what the slowest run of a tick usually lost
+  period: F64,  // in microseconds or in runs
+  usual_cost: Micros,  // what a tick's slowest run usually lost, or a heavy one's if those recur
   members: Set<Size>,  // the indexes of its slow runs
+  left_out: Map<Size, Burst> = Map(),  // runs that were too heavy or too late, with their bursts
 }
 
 pub spec fn beats_with(index: Size, beats: [Beat]) -> Int {
@@ -246,8 +263,11 @@ fn Beat.add_piece(
     }
 
     for index in burst.first..=burst.last {
-      if runs[index].started - runs[burst.first].started > longest { break }
-      if excess[index] <= most and unclaimed.swap_remove(index) { _ = @members.add(index) }
+      if excess[index] <= most and runs[index].started - runs[burst.first].started <= longest {
+        if unclaimed.swap_remove(index) { _ = @members.add(index) }
+      } else if unclaimed.has(index) {
+        @left_out[index] = burst
+      }
     }
   }
 }
@@ -277,11 +297,7 @@ fn Candidate.is_part_period(self, beats: [Beat], runs: [Run]) -> Bool {
     not beat.members.has(burst.first) or @may_include(beat)
   }))
 
-  places = own.map(burst => match @scale {
-    :time => F64(runs[burst.first].started)
-    :runs => F64(burst.first)
-  })
-
+  places = own.map(burst => @scale.place_of(burst.first, runs))
   var gaps = List<F64>()
   for at in 1..places.size { gaps.push(((places[at] - places[at - 1]) / @period).round()) }
   if not @is_steady { return 2 * gaps.count(gap => gap == 2) > places.size }
@@ -314,6 +330,10 @@ fn choose(found: [Candidate], runs: [Run], excess: [Micros], slow: [Size]) -> Li
     is_new = not is_echo
       and not beats.any(beat => beat.has_piece(candidate, cost))
       and not candidate.is_part_period(beats, runs)
+      and beats.all(beat => {
+        not candidate.is_mostly_left_by(beat, unclaimed) or candidate.is_heavy_period_of(beat, runs)
+      })
+
     if is_new {
       beats.push(Beat {
         scale: candidate.scale,
@@ -327,6 +347,8 @@ fn choose(found: [Candidate], runs: [Run], excess: [Micros], slow: [Size]) -> Li
     beat.add_piece(candidate, is_echo, edit unclaimed, runs, excess)
   }
 
+  // This comes last, since heavy runs that have a period of their own are another beat's.
+  for edit beat in beats { beat.take_heavy_ticks(edit unclaimed, runs, excess) }
   beats
 }
 

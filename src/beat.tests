@@ -239,6 +239,35 @@ test "a beat takes a run that lost five times its usual tick, and no more" {
     == [(50.0, members)]
 }
 
+test "heavy ticks are on their beat once there are three, but for one that's heavier still" {
+  (heavy, members) = each((Size(1), 38), (3, 39), (7, 39))
+  times = [250, 400, 1150, 100, 1350, 1400, 1850]
+  expect beats_for(ms => match ms {
+    700 => 90_000
+    _ if times[..heavy].has(ms) => 900
+    _ if ms % 50 == 0 => 50
+    else => 0
+  }) == [(50.0, members)]
+}
+
+test "long ticks that keep coming are on their beat, with all of their runs" {
+  long = [2, 3, 7, 12, 13, 19, 24, 31, 33, 38]
+  expect beats_for(ms => if ms % 50 < if long.has(ms / 50) { 12 } else { 1 } { 50 } else { 0 })
+    == [(50.0, 30 + 10 * 12)]
+}
+
+test "a few heavy runs at ticks aren't on the beat, if as many come by chance" {
+  var rng = random.new(1)
+  heavy = Set.of(List.filled_by(150, _ => rng.below(10_000)) + [1000, 3550, 8200])
+  beats = beats_over(10_000, ms => if heavy.has(ms) { 900 } else if ms % 50 == 0 { 50 } else { 0 })
+  expect beats == [(50.0, List.filled_by(200, i => 50 * i).filter(ms => not heavy.has(ms)))]
+}
+
+test "seven heavy ticks are enough for a period of their own" {
+  expect beats_for(ms => if ms % 300 == 0 { 800 } else if ms % 100 == 0 { 50 } else { 0 })
+    == [(300.0, 7), (100.0, 13)]
+}
+
 test "a heavy beat's light ticks don't take a run that's too heavy for them" {
   expect beats_for(ms => match ms % 50 {
     0 => 5000

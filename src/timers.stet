@@ -9,6 +9,7 @@
 // often than the others.
 import math { tau }
 import ./positions { Positions }
+import ./tally { Tally }
 
 // Fewer ticks than this are left to the chains.
 const fewest_hits = 20
@@ -144,31 +145,8 @@ fn Track.refit(self, grid: Grid, span: Span, width: F64) -> Grid {
   best
 }
 
-// How many runs could have been events, and how many were.
-data Tally { chances: Int, events: Int }
-
 fn Track.tally(self, span: Span) -> Tally {
   Tally { chances: within(@chances, span).size, events: within(@events, span).size }
-}
-
-fn Tally.without(self, part: Tally) -> Tally {
-  Tally { chances: @chances - part.chances, events: @events - part.events }
-}
-
-fn Tally.rate(self) -> F64 {
-  if @events == 0 { 0.0 } else { F64(@events) / F64(@chances) }
-}
-
-// The log of how likely the events were, at their own rate.
-fn Tally.likelihood(self) -> F64 {
-  if not (0 < @events < @chances) { return 0 }
-  F64(@events) * @rate().ln() + F64(@chances - @events) * (1 - @rate()).ln()
-}
-
-// The log of how much likelier the events are with a rate for each tally, than with one for both.
-fn Tally.evidence_against(self, other: Tally) -> F64 {
-  both = Tally { chances: @chances + other.chances, events: @events + other.events }
-  @likelihood() + other.likelihood() - both.likelihood()
 }
 
 // `seen` is what's in the tick's window. That has no chances if a slow run hid the tick.
@@ -382,6 +360,14 @@ fn Track.is_count(self, fit: Fit, slow: Set<Size>) -> Bool {
 
 // The slow runs at one tick, and the evidence that they added.
 pub data Burst { first: Size, last: Size, evidence: F64 = 0 }
+
+pub fn Burst.has_any(self, is_wanted: fn(Size) -> Bool) -> Bool {
+  for index in @first..=@last {
+    if is_wanted(index) { return true }
+  }
+
+  false
+}
 
 // A job's slow runs come up to this many runs apart. Any that come later are another job's.
 const longest_lull = 6

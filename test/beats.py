@@ -72,9 +72,9 @@ def uneven_timer(rng):
 
 
 def timer_with_a_heavy_period(rng):
-    ms, every = rng.choice([30, 100]), rng.randrange(3, 11)
+    ms, every = rng.choice([20, 30]), rng.randrange(3, 11)
     plan = Plan(period=1000 * ms, cost=lambda rng, tick: 5000 if tick % every == 0 else 500)
-    return plan, rng.randrange(12, 30) * every * ms, [f"{ms}.0 ms", f"{every * ms}.0 ms"]
+    return plan, rng.randrange(50, 70) * every * ms, [f"{ms}.0 ms", f"{every * ms}.0 ms"]
 
 
 def test_a_random_fifth_has_no_beat():

@@ -1,0 +1,116 @@
+// Decides what to make of the ticks that were too heavy or too long for their beat.
+part of beat
+
+// Fewer heavy ticks than this don't keep coming.
+const fewest_heavy = 3
+
+// Counts the beat's ticks that these runs fall at. They're in rising order.
+fn Beat.count_ticks(self, indexes: [Size], runs: [Run]) -> Int {
+  var count = 0, next = 0.0
+  for index in indexes {
+    place = @scale.place_of(index, runs)
+    if place >= next {
+      count += 1
+      next = place + @period / 2
+    }
+  }
+
+  count
+}
+
+fn Candidate.is_mostly_left_by(self, beat: Beat, unclaimed: Set<Size>) -> Bool {
+  own = @bursts.filter(burst => burst.has_any(index => unclaimed.has(index)))
+  2 * own.count(burst => burst.has_any(index => beat.left_out.has(index))) > own.size
+}
+
+// Whether a run was left out at the tick that the burst begins at. It may reach later ticks too.
+fn Beat.is_heavy_at(self, burst: Burst, runs: [Run]) -> Bool {
+  next = @scale.place_of(burst.first, runs) + @period / 2
+  burst.has_any(index => @left_out.has(index) and @scale.place_of(index, runs) < next)
+}
+
+// Whether the beat's heavy ticks keep to the candidate's period. They're all on the beat's grid, so
+// they have to stand out from its other ticks, and not just from the runs in between.
+fn Candidate.is_heavy_period_of(self, beat: Beat, runs: [Run]) -> Bool {
+  [first, .., last] = @bursts else return false
+  own = Tally {
+    chances: @scale.ticks_between(first.first, last.first, @period, runs),
+    events: @bursts.count(burst => beat.is_heavy_at(burst, runs)),
+  }
+
+  if 2 * own.events <= own.chances { return false }
+  var heavy = List<Size>()
+  for index in first.first..=last.last {
+    if beat.left_out.has(index) { heavy.push(index) }
+  }
+
+  all = Tally {
+    chances: beat.scale.ticks_between(first.first, last.first, beat.period, runs),
+    events: beat.count_ticks(heavy, runs),
+  }
+
+  // Any two of the heavy ticks could have set the period, and the series has ten or so ways to end.
+  needed = (10 * F64(beat.left_out.size).powi(2) / false_alarm_rate).ln()
+  others = all.without(own)
+  others.chances > 0 and own.rate() > others.rate() and own.evidence_against(others) >= needed
+}
+
+// Returns the bursts that the beat still has runs left out of, with those that touch joined.
+fn Beat.heavy_bursts(self, unclaimed: Set<Size>) -> List<Burst> {
+  left = @left_out.filter_map((index, burst) => if unclaimed.has(index) { burst } else { none })
+  var joined = List<Burst>()
+  for burst in left.sorted_by(each => each.first) {
+    if edit joined.last() is some(before) and burst.first <= before.last + 1 {
+      before.last = max(before.last, burst.last)
+      before.evidence = max(before.evidence, burst.evidence)
+    } else {
+      joined.push(burst)
+    }
+  }
+
+  joined
+}
+
+fn loss_in(burst: Burst, excess: [Micros]) -> Micros { excess[burst.first..burst.last + 1].sum() }
+
+// Heavy bursts keep coming if they'd cost the beat too many of its ticks, or if far more of them
+// begin at its ticks than chance would put there. A long run is bound to have a tick somewhere in
+// it, so only a burst with evidence counts as beginning at one.
+fn Beat.keeps_having(
+  self,
+  heavy: [Burst],
+  unclaimed: Set<Size>,
+  runs: [Run],
+  excess: [Micros],
+) -> Bool {
+  if heavy.size < fewest_heavy { return false }
+  ticks = @count_ticks(@members.keys().sorted(), runs)
+  lost = heavy.count(burst => not burst.has_any(index => @members.has(index)))
+  if lost >= fewest_heavy and 12 * lost > ticks { return true }
+
+  usual_loss = ranks.median(heavy.map(burst => loss_in(burst, excess)))
+  alike =
+    bursts_of(unclaimed.keys().sorted(), 1).count(each => 2 * loss_in(each, excess) >= usual_loss)
+  by_chance = F64(alike) * 2 * F64(ticks) / F64(runs.size)  // Two runs may begin near each tick.
+  begun = heavy.count(burst => burst.evidence > 0)
+  begun >= fewest_heavy and F64(begun) > 3 * by_chance + 1
+}
+
+// Takes the runs that were left out, by the limits of the heavy ticks, for as long as those keep
+// coming.
+fn Beat.take_heavy_ticks(edit self, edit unclaimed: Set<Size>, runs: [Run], excess: [Micros]) {
+  loop {
+    heavy = @heavy_bursts(unclaimed)
+    if not @keeps_having(heavy, unclaimed, runs, excess) { return }
+    @usual_cost = max(@usual_cost, usual_cost(heavy, excess))
+    longest = longest_share * usual_length(heavy, runs)
+    had = @members.size
+    for index, burst in @left_out {
+      is_within = excess[index] <= heaviest_share * @usual_cost
+        and runs[index].started - runs[burst.first].started <= longest
+      if is_within and unclaimed.swap_remove(index) { _ = @members.add(index) }
+    }
+
+    if @members.size == had { return }
+  }
+}
