@@ -77,6 +77,17 @@ def timer_with_a_heavy_period(rng):
     return plan, rng.randrange(50, 70) * every * ms, [f"{ms}.0 ms", f"{every * ms}.0 ms"]
 
 
+def test_a_slow_timer_is_found_among_other_slow_runs():
+    planted = Plan(period=1_000_000, noise=0.05, cost=sometimes(0, 5000)).write(60_000)
+    periods, members = beats_and_members()
+    assert periods == ["1000.0 ms"] and members.issuperset(planted), ending()
+
+
+def test_a_busy_session_has_just_its_ticks_on_the_beat():
+    planted = Plan(period=160_000, noise=0.2, calm=5000).write(7000, seed=22)
+    assert beats_and_members() == (["160.0 ms"], set(planted)), ending()
+
+
 def test_a_random_fifth_has_no_beat():
     plan = Plan(600, 20, noise=0.2, noise_cost=lambda rng: 1400)
     for count, seed in ((1000, 0), (10_000, 16)):
@@ -107,6 +118,8 @@ def test_noise(count, sessions):
 if __name__ == "__main__":
     test_a_lone_heavy_tick_is_unexplained()
     test_heavy_ticks_are_on_their_beat()
+    test_a_slow_timer_is_found_among_other_slow_runs()
+    test_a_busy_session_has_just_its_ticks_on_the_beat()
     check(uneven_timer, 100)
     check(timer_with_a_heavy_period, 30)
     test_a_random_fifth_has_no_beat()

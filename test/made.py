@@ -24,6 +24,7 @@ class Plan:
     noise_cost: typing.Callable = lambda rng: rng.randrange(300, 700)
     period: int = 0  # of a timer
     drift: int = 0  # how far each of its gaps may be off
+    calm: int = 0  # no run is slow at random if it starts this near to one of its ticks
     every: int = 0  # a period in runs
     cost: typing.Callable = lambda rng, tick: 500
 
@@ -34,7 +35,8 @@ class Plan:
             file.write(HEADER)
             for index in range(count):
                 took, lost = self.typical + rng.randrange(self.spread), 0
-                if rng.random() < self.noise:
+                is_calm = min(abs(due - now), abs(due - self.period - now)) < self.calm
+                if rng.random() < self.noise and not is_calm:
                     took += self.noise_cost(rng)
                 if self.every and index % self.every == 0:
                     lost += self.cost(rng, index // self.every)
