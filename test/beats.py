@@ -77,6 +77,14 @@ def timer_with_a_heavy_period(rng):
     return plan, rng.randrange(50, 70) * every * ms, [f"{ms}.0 ms", f"{every * ms}.0 ms"]
 
 
+def timer_among_slow_runs(rng, longest_ms=400):
+    """From a few to a few hundred other slow runs come between two of its ticks."""
+    ms = round(40 * (longest_ms / 40) ** rng.random())
+    noise, skipped = rng.choice([(0.01, 0.3), (0.05, 0.2), (0.05, 0), (0.1, 0), (0.2, 0)])
+    plan = Plan(period=1000 * ms, noise=noise, cost=sometimes(skipped, 0))
+    return plan, rng.randrange(55, 90) * ms, [f"{ms}.0 ms"]
+
+
 def test_a_slow_timer_is_found_among_other_slow_runs():
     planted = Plan(period=1_000_000, noise=0.05, cost=sometimes(0, 5000)).write(60_000)
     periods, members = beats_and_members()
@@ -120,6 +128,7 @@ if __name__ == "__main__":
     test_heavy_ticks_are_on_their_beat()
     test_a_slow_timer_is_found_among_other_slow_runs()
     test_a_busy_session_has_just_its_ticks_on_the_beat()
+    check(timer_among_slow_runs, 60)
     check(uneven_timer, 100)
     check(timer_with_a_heavy_period, 30)
     test_a_random_fifth_has_no_beat()
