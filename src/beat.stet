@@ -155,13 +155,23 @@ const grids_per_event = 100
 // has.
 const echo_share = 0.65
 
-fn steady_candidates(runs: [Run], lists: [List<Size>]) -> List<Candidate> {
+// A count of runs with this many ticks isn't a timer that has yet to slip.
+const long_count = 100
+
+fn steady_candidates(runs: [Run], lists: [List<Size>], chained: [Candidate]) -> List<Candidate> {
   starts = Positions(runs.map(run => F64(run.started)))
   step = usual_spacing(runs)
   slow = Set.of(lists[0])
+  var explained = Set<Size>()
+  for candidate in chained {
+    if candidate.scale is :runs and candidate.bursts.size >= long_count {
+      explained.extend(candidate.bursts.map(burst => burst.first))
+    }
+  }
+
   lists.flat_map(indexes => {
     needed = (F64(grids_per_event * lists.size * indexes.size) / false_alarm_rate).ln()
-    timers.find(timers.Track(starts, step, indexes), slow, needed).map(timer => {
+    timers.find(timers.Track(starts, step, indexes), slow, needed, edit explained).map(timer => {
       Candidate {
         scale: :time,
         period: timer.period,
@@ -426,8 +436,9 @@ pub fn find(runs: [Run], excess: [Micros], slow: [Size]) -> List<Beat> {
 
   lists = tiers(runs, slow)
   if lists.is_empty() { return [] }
-  found =
-    Search.all.flat_map(search => candidates(search, runs, lists)) + steady_candidates(runs, lists)
+  chained = Search.all.flat_map(search => candidates(search, runs, lists))
+  steady = steady_candidates(runs, lists, chained)
+  found = chained + steady
   chosen = choose(found, runs, excess, slow).filter(beat => not beat.members.is_empty())
   beats = join_faint_parts(chosen.sorted_by(beat => beat.period), runs, excess)
   beats.sorted_by(beat => -beat.members.keys().sum(index => F64(excess[index])))

@@ -81,6 +81,14 @@ test "a timer is found among several times as many random slow runs" {
   expect result.planted.count(index => not result.beats[0].members.has(index)) <= 1
 }
 
+test "a timer is found among twenty times as many random slow runs, which are just as slow" {
+  plan = Plan { count: 11_000, timers: [300_000], noise: 0.1, noise_delay: 4000 }
+  result = trial(plan, each(0..3))
+  expect result.periods() == ["300 ms"]
+  expect 10 * result.planted.count(index => result.beats[0].members.has(index))
+    >= 9 * result.planted.size
+}
+
 test "two beats are told apart" {
   expect trial(Plan { timers: [70_000, 190_000] }, each(0..5)).periods() == ["190 ms", "70 ms"]
 }

@@ -4,9 +4,11 @@
 // gap between two says too little for a chain to follow. But all of a steady timer's ticks lie on
 // one grid, which can be fitted to many of them at once.
 //
-// A peak in the spectrum of some nearby events proposes a grid, which is then fitted to more and
-// more of the session. It's a timer if the runs that start just before its ticks are slow far more
-// often than the others.
+// A peak in the spectrum of some nearby events proposes a grid, or else a pair of distant ones
+// does. It's then fitted to more and more of the session. It's a timer if the runs that start just
+// before its ticks are slow far more often than the others.
+part pairs
+
 import math { tau }
 import ./positions { Positions }
 import ./tally { Tally }
@@ -31,6 +33,7 @@ pub type Track {
   step: F64,               // the usual distance between starts
   chances: Positions,      // the starts of the runs that could have been events
   events: Positions,       // the starts of those that were
+  is_slow: List<Bool>,     // for each run
   indexes: List<Size>,     // the events' runs
 }
 
@@ -47,7 +50,7 @@ pub fn Track.new(starts: Positions, step: F64, slow: [Size]) -> Track {
     }
   }
 
-  Track { starts, step, chances: Positions(chances), events: Positions(events), indexes }
+  Track { starts, step, chances: Positions(chances), events: Positions(events), is_slow, indexes }
 }
 
 data Span { from: F64, to: F64 }
@@ -190,12 +193,14 @@ fn Fit.evidence(self) -> F64 { tally_of(@ticks).evidence_against(@between) }
 
 // A stretch is picked for how well it stands out, so noise gives one now and then, mostly where the
 // time between its ticks happens to be quiet. It takes much more evidence to rule that out, unless
-// the ticks stand out from the runs around the stretch too. The margins come from made-up sessions.
+// the ticks stand out from the runs around the stretch too. The more events, the more stretches
+// there are to pick from. The margins come from made-up sessions.
 fn Track.is_convincing(self, fit: Fit, least_evidence: F64) -> Bool {
-  if fit.hits() < fewest_hits or fit.evidence() < least_evidence { return false }
+  needed = least_evidence + F64(@indexes.size).ln()
+  if fit.hits() < fewest_hits or fit.evidence() < max(least_evidence, needed - 4) { return false }
   seen = tally_of(fit.ticks)
   others = @tally(around(fit.span.middle(), 5 * fit.span.length())).without(seen)
-  fit.evidence() >= least_evidence + 6 or seen.evidence_against(others) >= least_evidence + 4
+  seen.evidence_against(others) >= needed or fit.evidence() >= needed + 2
 }
 
 fn Fit.shows_often(self) -> Bool {
@@ -268,17 +273,22 @@ fn Trails.through(self, at: F64) -> List<Trail> {
   @pages[@page_of(at)].filter(trail => trail.span.from <= at <= trail.span.to)
 }
 
-// Sharpens a grid that was proposed for `span`, and doubles the span for as long as that adds hits.
-//
-// Returns none if it turns into one of the `known` trails. Nearly every block of a timer's events
-// proposes a grid that's a little off, and each would have the whole timer followed again.
-fn Track.follow(self, proposed: Grid, span: Span, known: [Trail]) -> Fit? {
-  var grid = proposed, width = proposed.period / 2
+// Fits a rough grid to ever narrower windows.
+fn Track.sharpen(self, rough: Grid, span: Span) -> Grid {
+  var grid = rough, width = rough.period / 2
   while width > window * @step {
     width = max(width / 2, window * @step)
     grid = @refit(grid, span, width)
   }
 
+  grid
+}
+
+// Takes a grid that was proposed for `span`, and doubles the span for as long as that adds hits.
+//
+// Returns none if it turns into one of the `known` trails. Nearly every block of a timer's events
+// proposes a grid that's a little off, and each would have the whole timer followed again.
+fn Track.follow(self, grid: Grid, span: Span, known: [Trail]) -> Fit? {
   var fit = try @best_stretch(grid, span)
   loop {
     middle = fit.grid.nearest(fit.span.middle())
@@ -314,7 +324,7 @@ fn Fit.is_overtone(self) -> Bool {
     var shown = [0, 0]  // at even places, and at odd ones
     for at, ticks in places {
       scatter = (F64(ticks.size) * @chance()).sqrt()
-      if @surplus(ticks) > 0.1 * most + 1.5 * scatter { shown[at % 2] += 1 }
+      if @surplus(ticks) > 0.1 * most + 3 * scatter { shown[at % 2] += 1 }
     }
 
     has_every_second = length % 2 == 0 and shown.has(length / 2)
@@ -329,6 +339,10 @@ fn Track.run_at(self, tick: Tick) -> Size {
   @indexes[@events.count_before(around(tick.at, window * @step).from)]
 }
 
+fn Track.hit_runs(self, fit: Fit) -> List<Size> {
+  fit.ticks.filter(tick => tick.is_hit()).map(tick => @run_at(tick))
+}
+
 fn commonest(values: [Int]) -> Int {
   var counts = Map<Int, Int>()
   for value in values { counts.increment(value) }
@@ -338,7 +352,7 @@ fn commonest(values: [Int]) -> Int {
 // If runs are even, a slowdown every few of them also keeps time. But a timer sooner or later slips
 // from one run to the next, and then has hits where a count of runs has no slow run.
 fn Track.is_count(self, fit: Fit, slow: Set<Size>) -> Bool {
-  hits = fit.ticks.filter(tick => tick.is_hit()).map(tick => Int(@run_at(tick)))
+  hits = @hit_runs(fit).map(index => Int(index))
 
   every = commonest(List.filled_by(hits.size - 1, i => hits[i + 1] - hits[i]))
   place = commonest(hits.map(index => index % every))
@@ -355,7 +369,9 @@ fn Track.is_count(self, fit: Fit, slow: Set<Size>) -> Bool {
     not (Size.of(counted) is some(run) and slow.has(run))
   })
 
-  F64(slipped) <= 2 + 2 * fit.chance() * F64(fit.ticks.size - hits.size + slipped)
+  // Among many slow runs, chance alone could excuse any number of slips.
+  by_chance = fit.chance() * F64(fit.ticks.size - hits.size + slipped)
+  F64(slipped) <= 2 + 2 * by_chance and 2 * slipped < hits.size
 }
 
 // The slow runs at one tick, and the evidence that they added.
@@ -475,31 +491,65 @@ fn Track.timer(self, fit: Fit, slow: Set<Size>) -> Timer {
   }
 }
 
+// The search of one track. `slow` has every slow run, even those too light for the track.
+type Finder {
+  track: read Track,
+  slow: read Set<Size>,
+  least_evidence: F64,
+  trails: Trails,
+  timers: List<Timer> = [],
+}
+
+fn Finder.is_known(self, grid: Grid, span: Span) -> Bool {
+  @trails.through(span.middle()).any(trail => trail.keeps_pace(grid.period, span.length()))
+}
+
+fn Finder.try_grid(
+  edit self,
+  grid: Grid,
+  span: Span,
+  least_evidence: F64,
+  edit explained: Set<Size>,
+) {
+  fit = @track.follow(grid, span, @trails.through(span.middle())) else return
+  if not @track.is_convincing(fit, least_evidence) { return }
+  @trails.add(Trail { grid: fit.grid, span: fit.span })
+  if fit.is_overtone() { return }
+  explained.extend(@track.hit_runs(fit))
+  if not @track.is_count(fit, @slow) { @timers.push(@track.timer(fit, @slow)) }
+}
+
+// Tries the peaks in the spectrum of each block of that many events.
+fn Finder.try_peaks(edit self, size: Size, edit explained: Set<Size>) {
+  events = @track.events.all
+  for first in 0..events.size by size / 4 {
+    block = events[max(min(first, events.size - size), 0)..].first_items(size)
+    if block.size < fewest_hits { break }
+    span = Span { from: block[0], to: block[block.size - 1] }
+    for grid in proposals(block, shortest_period * @track.step) {
+      if @is_known(grid, span) { continue }
+      @try_grid(@track.sharpen(grid, span), span, @least_evidence, edit explained)
+    }
+
+    if first + size >= events.size { break }
+  }
+}
+
 // Returns the timers with at least that much evidence. They overlap, since a timer also gives grids
 // at multiples of its period. `slow` has every slow run, even those too light for this track.
-pub fn find(track: Track, slow: Set<Size>, least_evidence: F64) -> List<Timer> {
-  var timers = List<Timer>(), trails = Trails(track.events)
+//
+// `explained` gains the runs at the grids' hits. Those in it aren't paired, which would only find
+// every multiple of their period.
+pub fn find(
+  track: Track,
+  slow: Set<Size>,
+  least_evidence: F64,
+  edit explained: Set<Size>,
+) -> List<Timer> {
+  var finder = Finder { track, slow, least_evidence, trails: Trails(track.events) }
 
   // A long block finds a timer among other events, and a short one finds a timer that doesn't last.
-  for size in [80, 20] {
-    for first in 0..track.events.all.size by size / 4 {
-      block = track.events.all[max(min(first, track.events.all.size - size), 0)..].first_items(size)
-      if block.size < fewest_hits { break }
-      span = Span { from: block[0], to: block[block.size - 1] }
-      for grid in proposals(block, shortest_period * track.step) {
-        known = trails.through(span.middle())
-        if known.any(trail => trail.keeps_pace(grid.period, span.length())) { continue }
-        fit = track.follow(grid, span, known) else continue
-        if not track.is_convincing(fit, least_evidence) { continue }
-        trails.add(Trail { grid: fit.grid, span: fit.span })
-        if not fit.is_overtone() and not track.is_count(fit, slow) {
-          timers.push(track.timer(fit, slow))
-        }
-      }
-
-      if first + size >= track.events.all.size { break }
-    }
-  }
-
-  timers
+  for size in [80, 20] { finder.try_peaks(size, edit explained) }
+  finder.try_pairs(edit explained)
+  finder.timers
 }

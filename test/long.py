@@ -20,6 +20,7 @@ PLANS = [
     *(Plan(period=period) for period in (4500, 10_000, 50_000)),
     Plan(period=5750, spread=1),
     Plan(period=10_000, noise=0.02, cost=lambda rng, tick: 0 if rng.random() < 0.4 else 500),
+    Plan(period=10_000, cost=lambda rng, tick: 0 if rng.random() < 0.7 else 500),
     Plan(period=12_000, drift=300),
     Plan(period=7000, every=40),
     *(Plan(noise=noise) for noise in (0.05, 0.2)),
