@@ -96,6 +96,17 @@ def test_a_busy_session_has_just_its_ticks_on_the_beat():
     assert beats_and_members() == (["160.0 ms"], set(planted)), ending()
 
 
+def test_a_stretch_is_one_beat_in_runs():
+    uneven = Plan(every=100, stretch=range(10), cost=lambda rng, tick: rng.randrange(9000, 20_000))
+    even = Plan(every=200, stretch=range(50, 70), cost=lambda rng, tick: 10_000)
+    for plan, count, beat in (
+        (uneven, 1000, "every 100 runs, from run 1 to run 910\n  100 runs: 100"),
+        (even, 1600, "every 200 runs, from run 51 to run 1470\n  160 runs: 160"),
+    ):
+        plan.write(count)
+        assert ending().endswith(f" 100%\n\nBeat 1, {beat} with no counter to blame\n"), ending()
+
+
 def test_a_random_fifth_has_no_beat():
     plan = Plan(600, 20, noise=0.2, noise_cost=lambda rng: 1400)
     for count, seed in ((1000, 0), (10_000, 16)):
@@ -128,6 +139,7 @@ if __name__ == "__main__":
     test_heavy_ticks_are_on_their_beat()
     test_a_slow_timer_is_found_among_other_slow_runs()
     test_a_busy_session_has_just_its_ticks_on_the_beat()
+    test_a_stretch_is_one_beat_in_runs()
     check(timer_among_slow_runs, 60)
     check(uneven_timer, 100)
     check(timer_with_a_heavy_period, 30)

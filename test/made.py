@@ -26,6 +26,7 @@ class Plan:
     drift: int = 0  # how far each of its gaps may be off
     calm: int = 0  # no run is slow at random if it starts this near to one of its ticks
     every: int = 0  # a period in runs
+    stretch: range = range(1)  # which runs of each such period are slowed
     cost: typing.Callable = lambda rng, tick: 500
 
     def write(self, count, seed=0):
@@ -38,7 +39,7 @@ class Plan:
                 is_calm = min(abs(due - now), abs(due - self.period - now)) < self.calm
                 if rng.random() < self.noise and not is_calm:
                     took += self.noise_cost(rng)
-                if self.every and index % self.every == 0:
+                if self.every and index % self.every in self.stretch:
                     lost += self.cost(rng, index // self.every)
                 if self.period and due < now + took:
                     ticks += 1
