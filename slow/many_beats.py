@@ -10,6 +10,7 @@ sys.path.insert(0, str(pathlib.Path(__file__).resolve().parent.parent / "test"))
 import beats
 
 beats.check(lambda rng: beats.timer_among_slow_runs(rng, longest_ms=3000), 300)
+beats.check(beats.stretch_in_runs, 3000)
 beats.check(beats.uneven_timer, 1000)
 beats.check(beats.timer_with_a_heavy_period, 300)
 beats.test_noise(10_000, 1000)

@@ -107,6 +107,18 @@ def test_a_stretch_is_one_beat_in_runs():
         assert ending().endswith(f" 100%\n\nBeat 1, {beat} with no counter to blame\n"), ending()
 
 
+def stretch_in_runs(rng):
+    """The same stretch is slow eight times or more. It may be a single run, or a fifth of them."""
+    every = round(5 * 120 ** rng.random())
+    size = rng.choice([1, rng.randint(1, every // 5), every // 5])
+    first = rng.randint(0, every - size)
+    low, high = rng.choice([(500, 501), (10_000, 10_001), (500, 20_000)])
+    plan = Plan(every=every, stretch=range(first, first + size), spread=rng.choice([1, 50]))
+    plan.cost = lambda rng, tick: rng.randrange(low, high)
+    plan.noise = rng.choice([0, 0.01, 0.05]) if every >= 50 and size > 1 else 0
+    return plan, rng.choice([8, 8, rng.randint(8, 40)]) * every, [f"{every} runs"]
+
+
 def test_a_random_fifth_has_no_beat():
     plan = Plan(600, 20, noise=0.2, noise_cost=lambda rng: 1400)
     for count, seed in ((1000, 0), (10_000, 16)):
@@ -140,6 +152,7 @@ if __name__ == "__main__":
     test_a_slow_timer_is_found_among_other_slow_runs()
     test_a_busy_session_has_just_its_ticks_on_the_beat()
     test_a_stretch_is_one_beat_in_runs()
+    check(stretch_in_runs, 200)
     check(timer_among_slow_runs, 60)
     check(uneven_timer, 100)
     check(timer_with_a_heavy_period, 30)
