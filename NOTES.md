@@ -33,6 +33,9 @@
 15. Every run that took longer than the budget is counted once, no other run is, and the rows add up
     to the count above them.
 16. A budget changes nothing else in the report, and nothing in the CSV file.
+17. A slowdown of the same stretch of runs in every N, eight times or more, is one beat, of N runs,
+    with at least nine in ten of those runs. The stretch may be up to a fifth of N. Rule 6 comes first
+    where the evidence is thin, as with eight short stretches among many other runs that are as slow.
 
 ## Other rules
 - A run is slow if it's above the 99th percentile, or over both 10% and six median absolute
@@ -74,6 +77,10 @@
 - A timer that has slowed a run at twenty ticks of one even grid takes the slow run that a tick fell
   in, or the next, and those that follow unbroken. It also takes those in a part of its period, beside
   the tick, that's much busier than the rest. If it skips ticks, that goes for a few past each end.
+- Where a count of runs fits every tick exactly, the period is given in runs, even if it's a timer's.
+  A tick fits if its slow runs begin at the count, or fill the usual stretch from there.
+- A count takes the slow runs of its usual stretch, and no stray run beside it. If most of its
+  stretches differ in length, it also takes those that follow unbroken.
 - Any other timer's tick has to be in step with two others nearby, to within a run and a half plus
   three times the usual error in its gaps. So an odd late tick isn't counted.
 - Of a slow stretch that begins at a tick, a beat takes only the runs that start within three times

@@ -1,5 +1,5 @@
 // Looks for slowdowns that recur at a fixed period.
-part heavy
+part counts, heavy
 
 import ./chains { Track }
 import ./positions { Positions }
@@ -16,12 +16,6 @@ fn Scale.place_of(self, index: Size, runs: [Run]) -> F64 {
     :time => F64(runs[index].started)
     :runs => F64(index)
   }
-}
-
-// Counts the ticks from one run's to another's, including both.
-fn Scale.ticks_between(self, first: Size, last: Size, period: F64, runs: [Run]) -> Int {
-  gaps = ((@place_of(last, runs) - @place_of(first, runs)) / period).round()
-  1 + (gaps.to_int() else panic("a period is at least a microsecond or a run"))
 }
 
 pub data Beat {
@@ -65,26 +59,34 @@ const faint_margin = 0.04
 // One job may slow several runs, up to this far apart.
 const burst_reach = 4
 
-// - `slack` is in runs. A slowdown is only seen from the start of the run that it falls in, so the
-//   gap between two is uncertain by a run or so.
-// - `reach` joins slow runs into one burst if they're at most that many runs apart. Joining finds a
-//   job that slows several runs, but lets a stray slow run hide the start of one that doesn't.
-// - `handicap` makes up for that slack when searches compete, as the count of runs needs none.
-table Search   | scale: Scale | slack: F64 | drift: F64 | reach: Size | handicap: F64 {
-  counted      | :runs        | 0.5        | 0.0        | 0           | 0.0
-  timer        | :time        | 1.5        | 0.002      | 0           | 0.9
-  timer_bursts | :time        | 1.5        | 0.002      | burst_reach | 0.9
-  loose_bursts | :time        | 1.5        | 0.04       | burst_reach | 0.9
+// A slowdown is only seen from the start of the run that it falls in, so the time between two is
+// uncertain by about this many runs.
+const slack = 1.5
+
+// What a link in time gains to make up for that slack, when it competes with a count of runs.
+const handicap = 0.9
+
+// The searches for chains in time. `reach` joins slow runs into one burst if they're at most that
+// many runs apart. Joining finds a job that slows several runs, but lets a stray slow run hide the
+// start of one that doesn't.
+table Search   | drift: F64 | reach: Size {
+  timer        | 0.002      | 0
+  timer_bursts | 0.002      | burst_reach
+  loose_bursts | 0.04       | burst_reach
 }
 
-// A chain or a steady timer, in terms of runs.
+// A chain may have only one of the runs that a tick slowed. A steady timer has them all, and so
+// does a count of whole stretches.
+type Kind = chain | steady | stretches
+
+// What one of the searches found, in terms of runs.
 data Candidate {
   scale: Scale,
   period: F64,
   bursts: List<Burst>,
   spare_evidence: F64,
   rank: F64,
-  is_steady: Bool = false,  // whether it's a steady timer, and not a chain
+  kind: Kind = :chain,
 }
 
 fn bursts_of(indexes: [Size], reach: Size) -> List<Burst> {
@@ -119,28 +121,28 @@ fn usual_spacing(runs: [Run]) -> F64 {
   F64(max(ranks.median(gaps), 1))  // The clock can't show less than a microsecond.
 }
 
-fn candidates(search: Search, runs: [Run], lists: [List<Size>]) -> List<Candidate> {
-  (chances, step) = match search.scale {
-    :time => (Positions(runs.map(run => F64(run.started))), usual_spacing(runs))
-    :runs => (Positions(List.filled_by(runs.size, i => F64(i))), 1.0)
-  }
+// The more periods are tried, the more evidence each needs. The search in runs is one more.
+fn chain_evidence_needed(tier_count: Size, events: Size) -> F64 {
+  tries = (Search.all.size + 1) * tier_count * events * min(chains.partners, events)
+  (F64(tries) / false_alarm_rate).ln()
+}
 
+fn chain_candidates(search: Search, runs: [Run], lists: [List<Size>]) -> List<Candidate> {
+  chances = Positions(runs.map(run => F64(run.started)))
+  step = usual_spacing(runs)
   var found = List<Candidate>()
   for indexes in lists {
     bursts = bursts_of(indexes, search.reach)
     events = Positions(bursts.map(burst => chances.all[burst.first]))
-    track = Track { events, chances, step, slack: search.slack * step, drift: search.drift }
-
-    // The more periods are tried, the more evidence each needs.
-    tries = Search.all.size * lists.size * bursts.size * min(chains.partners, bursts.size)
-    needed = (F64(tries) / false_alarm_rate).ln()
+    track = Track { events, chances, step, slack: slack * step, drift: search.drift }
+    needed = chain_evidence_needed(lists.size, bursts.size)
     for chain in chains.find(track, needed) {
       found.push(Candidate {
-        scale: search.scale,
+        scale: :time,
         period: chain.period,
         bursts: chain.links.map(link => Burst { ..bursts[link.event], evidence: link.evidence }),
         spare_evidence: chain.evidence - needed,
-        rank: chain.evidence + search.handicap * F64(chain.links.size),
+        rank: chain.evidence + handicap * F64(chain.links.size),
       })
     }
   }
@@ -158,15 +160,13 @@ const echo_share = 0.65
 // A count of runs with this many ticks isn't a timer that has yet to slip.
 const long_count = 100
 
-fn steady_candidates(runs: [Run], lists: [List<Size>], chained: [Candidate]) -> List<Candidate> {
+fn steady_candidates(runs: [Run], lists: [List<Size>], counts: [Candidate]) -> List<Candidate> {
   starts = Positions(runs.map(run => F64(run.started)))
   step = usual_spacing(runs)
   slow = Set.of(lists[0])
   var explained = Set<Size>()
-  for candidate in chained {
-    if candidate.scale is :runs and candidate.bursts.size >= long_count {
-      explained.extend(candidate.bursts.map(burst => burst.first))
-    }
+  for count in counts {
+    if count.bursts.size >= long_count { explained.extend(count.bursts.map(burst => burst.first)) }
   }
 
   lists.flat_map(indexes => {
@@ -178,10 +178,18 @@ fn steady_candidates(runs: [Run], lists: [List<Size>], chained: [Candidate]) -> 
         bursts: timer.bursts,
         spare_evidence: min(timer.evidence - needed, echo_share * timer.evidence),
         rank: timer.strength,
-        is_steady: true,
+        kind: :steady,
       }
     })
   })
+}
+
+fn candidates(runs: [Run], lists: [List<Size>]) -> List<Candidate> {
+  var counts = count_candidates(runs.size, lists)
+  chained = Search.all.flat_map(search => chain_candidates(search, runs, lists))
+  put_counts_first(edit counts, chained, marks(lists[0], runs.size))
+  steady = steady_candidates(runs, lists, counts)
+  counts + chained + steady
 }
 
 fn is_near(period: F64, target: F64, scale: Scale) -> Bool {
@@ -266,9 +274,9 @@ fn Beat.add_piece(
   most = heaviest_share * min(cost, @usual_cost)
   longest = longest_share * usual_length(piece.bursts, runs)
   for burst in piece.bursts {
-    // An echo with more slack can still fill in a tick that came late. A steady timer can also add
-    // to a tick, since a chain may have only one of the runs that it slowed.
-    if is_echo and not piece.is_steady and (@scale is :runs or @covers(runs, burst.first)) {
+    // An echo with more slack can still fill in a tick that came late. One that isn't a chain can
+    // also add runs to a tick.
+    if is_echo and piece.kind is :chain and (@scale is :runs or @covers(runs, burst.first)) {
       continue
     }
 
@@ -294,7 +302,7 @@ fn Candidate.may_include(self, beat: Beat) -> Bool {
   multiple = (beat.period / @period).round() * @period
   beat.scale == @scale
     and beat.period > @period
-    and (not @is_steady or is_near(multiple, beat.period, @scale))
+    and (@kind is not :steady or is_near(multiple, beat.period, @scale))
 }
 
 // Whether most of its own bursts are two periods apart, with another beat's runs or nothing in
@@ -310,8 +318,22 @@ fn Candidate.is_part_period(self, beats: [Beat], runs: [Run]) -> Bool {
   places = own.map(burst => @scale.place_of(burst.first, runs))
   var gaps = List<F64>()
   for at in 1..places.size { gaps.push(((places[at] - places[at - 1]) / @period).round()) }
-  if not @is_steady { return 2 * gaps.count(gap => gap == 2) > places.size }
+  if @kind is not :steady { return 2 * gaps.count(gap => gap == 2) > places.size }
   [2.0, 3.0, 4.0].any(multiple => 6 * gaps.count(gap => gap == multiple) > 5 * places.size)
+}
+
+// Whether the burst is a stronger beat's. It may begin with a stray run or two, just ahead of that
+// beat's. But a steady timer's burst has all the slow runs beside its tick, whoever slowed them.
+fn Candidate.borrows(self, burst: Burst, unclaimed: Set<Size>, beats: [Beat]) -> Bool {
+  if not unclaimed.has(burst.first) { return true }
+  last = if @kind is :steady { burst.last } else { min(burst.last, burst.first + 2) }
+  var taken = 0, free = 0
+  for index in burst.first..=last {
+    if unclaimed.has(index) { free += 1 }
+    if beats.any(beat => beat.members.has(index)) { taken += 1 }
+  }
+
+  taken > if @kind is :steady { free } else { 0 }
 }
 
 // Shares out the slow runs among the candidates, starting with the strongest.
@@ -333,7 +355,7 @@ fn choose(found: [Candidate], runs: [Run], excess: [Micros], slow: [Size]) -> Li
     }
 
     // An echo of a stronger beat, as at twice its period, has little evidence of its own.
-    borrowed = candidate.bursts.filter(burst => not unclaimed.has(burst.first))
+    borrowed = candidate.bursts.filter(burst => candidate.borrows(burst, unclaimed, beats))
     is_echo = borrowed.sum(burst => max(burst.evidence, 0.0)) > candidate.spare_evidence
 
     cost = usual_cost(candidate.bursts, excess)
@@ -436,10 +458,8 @@ pub fn find(runs: [Run], excess: [Micros], slow: [Size]) -> List<Beat> {
 
   lists = tiers(runs, slow)
   if lists.is_empty() { return [] }
-  chained = Search.all.flat_map(search => candidates(search, runs, lists))
-  steady = steady_candidates(runs, lists, chained)
-  found = chained + steady
-  chosen = choose(found, runs, excess, slow).filter(beat => not beat.members.is_empty())
+  chosen =
+    choose(candidates(runs, lists), runs, excess, slow).filter(beat => not beat.members.is_empty())
   beats = join_faint_parts(chosen.sorted_by(beat => beat.period), runs, excess)
   beats.sorted_by(beat => -beat.members.keys().sum(index => F64(excess[index])))
 }

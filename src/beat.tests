@@ -71,6 +71,45 @@ test "a count of runs is found with its period, and all its runs" {
   expect result.beats[0].members.keys().sorted() == result.planted
 }
 
+// Finds the beats among runs of about 1 ms, of which those that are picked take 10 ms more.
+fn trial_of(count: Size, is_slow: fn(Int) -> Bool) -> Trial {
+  var runs = List<Run>(), planted = List<Size>(), rng = random.new(1), now = 0
+  for index in 0..count {
+    if is_slow(index) { planted.push(index) }
+    elapsed = 1000 + rng.below(50) + if is_slow(index) { 10_000 } else { 0 }
+    runs.push(Run { started: now, elapsed })
+    now += elapsed + 100
+  }
+
+  Trial { beats: find(runs, runs.map(run => Size(run.elapsed - 1000)), planted), planted }
+}
+
+test "eight stretches are one beat in runs, with all of their runs" {
+  (period, size) = each((5, 1), (10, 2), (500, 1), (500, 10), (500, 30), (500, 100))
+  result = trial_of(8 * period, index => index % period < size)
+  expect result.periods() == ["{period} runs"]
+  expect result.beats[0].members.keys().sorted() == result.planted
+}
+
+test "a stretch keeps the ticks that a stray run touches, and doesn't take that run" {
+  strays = [119, 330, 519, 630]
+  result = trial_of(800, index => 20 <= index % 100 < 30 or strays.has(index))
+  expect result.periods() == ["100 runs"]
+  expect result.beats[0].members.keys().sorted()
+    == result.planted.filter(index => not strays.has(index))
+}
+
+test "stretches that begin on a count and end anywhere are taken whole" {
+  sizes = [5, 12, 9, 15, 7, 10, 14, 6]
+  result = trial_of(800, index => index % 100 < sizes[index / 100])
+  expect result.periods() == ["100 runs"]
+  expect result.beats[0].members.size == sizes.sum()
+}
+
+test "stretches that keep time, and slip from any count of runs, are listed in time" {
+  expect beats_for(ms => if ms % 200 < 20 { 50 } else { 0 }) == [(200.0, 200)]
+}
+
 test "a slowdown in every other run isn't taken for a longer beat, among random slow runs" {
   expect trial(Plan { count: 600, every: 2, noise: 0.02 }, each(0..3)).periods() == ["2 runs"]
 }

@@ -4,6 +4,12 @@ part of beat
 // Fewer heavy ticks than this don't keep coming.
 const fewest_heavy = 3
 
+// Counts the ticks from one run's to another's, including both.
+fn Scale.ticks_between(self, first: Size, last: Size, period: F64, runs: [Run]) -> Int {
+  gaps = ((@place_of(last, runs) - @place_of(first, runs)) / period).round()
+  1 + (gaps.to_int() else panic("a period is at least a microsecond or a run"))
+}
+
 // Counts the beat's ticks that these runs fall at. They're in rising order.
 fn Beat.count_ticks(self, indexes: [Size], runs: [Run]) -> Int {
   var count = 0, next = 0.0

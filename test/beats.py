@@ -112,11 +112,17 @@ def stretch_in_runs(rng):
     every = round(5 * 120 ** rng.random())
     size = rng.choice([1, rng.randint(1, every // 5), every // 5])
     first = rng.randint(0, every - size)
-    low, high = rng.choice([(500, 501), (10_000, 10_001), (500, 20_000)])
+    low, high = rng.choice([(500, 501), (10_000, 10_001), (4000, 20_000)])
     plan = Plan(every=every, stretch=range(first, first + size), spread=rng.choice([1, 50]))
     plan.cost = lambda rng, tick: rng.randrange(low, high)
     plan.noise = rng.choice([0, 0.01, 0.05]) if every >= 50 and size > 1 else 0
     return plan, rng.choice([8, 8, rng.randint(8, 40)]) * every, [f"{every} runs"]
+
+
+def test_a_long_count_has_no_echo_among_other_slow_runs():
+    for every, size in ((20, 1), (50, 3), (100, 20)):
+        Plan(every=every, stretch=range(size), noise=0.05).write(40_000)
+        assert beats_and_members()[0] == [f"{every} runs"], ending()
 
 
 def test_a_random_fifth_has_no_beat():
@@ -152,6 +158,7 @@ if __name__ == "__main__":
     test_a_slow_timer_is_found_among_other_slow_runs()
     test_a_busy_session_has_just_its_ticks_on_the_beat()
     test_a_stretch_is_one_beat_in_runs()
+    test_a_long_count_has_no_echo_among_other_slow_runs()
     check(stretch_in_runs, 200)
     check(timer_among_slow_runs, 60)
     check(uneven_timer, 100)

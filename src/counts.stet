@@ -1,0 +1,196 @@
+// Finds slowdowns that come every so many runs, whether of one run or of a stretch of them.
+//
+// A chain can pick its way through long stretches at almost any period near the true one. So
+// they're also followed by their first runs alone, and the chain that does that then takes them
+// whole.
+part of beat
+
+// A count that never misses in this many ticks may make up for having little evidence in each.
+const sure_ticks = 8
+
+// A chain with this much evidence is worth checking for that.
+const least_count_evidence = 5.0
+
+fn is_slow_at(index: Int, slow: [Bool]) -> Bool { slow.get(index) == true }
+
+// The runs of a period that are usually slow, counted from a tick. It `is_ragged` if most ticks
+// don't end just there.
+data Stretch { size: Size = 1, is_ragged: Bool = false }
+
+fn Stretch.at(ticks: [Size], period: Size, slow: [Bool]) -> Stretch {
+  // It goes as far as gives the slow runs their greatest lead, so a gap in a few ticks doesn't end
+  // it.
+  var size = 1, lead = 0
+  for at in 1..period - 1 {
+    lead += 2 * ticks.count(tick => is_slow_at(tick + at, slow)) - ticks.size
+    if lead <= -ticks.size { break }
+    if lead > 0 {
+      size = at + 1
+      lead = 0
+    }
+  }
+
+  even =
+    ticks.count(tick => is_slow_at(tick + size - 1, slow) and not is_slow_at(tick + size, slow))
+  Stretch { size, is_ragged: 2 * even <= ticks.size }
+}
+
+// Returns the part of the stretch at that tick that the session has room for, and where it starts.
+fn Stretch.part_at(self, tick: Int, slow: [Bool]) -> (Size, [Bool]) {
+  from = tick.clamp(0, slow.size)
+  (from, slow[from..(tick + @size).clamp(from, slow.size)])
+}
+
+// Whether the stretch is just at that tick. A stray slow run can hide where it begins, and then all
+// of its runs have to be slow.
+fn Stretch.fits_at(self, tick: Int, slow: [Bool]) -> Bool {
+  (_, part) = @part_at(tick, slow)
+  if part.first() != true { return false }
+  count = part.count(is_slow => is_slow)
+  count == part.size or (2 * count >= part.size and not is_slow_at(tick - 1, slow))
+}
+
+fn Stretch.shows_at(self, tick: Int, slow: [Bool]) -> Bool {
+  (_, part) = @part_at(tick, slow)
+  2 * part.count(is_slow => is_slow) > part.size
+}
+
+// Returns the tick's slow runs, if they begin there or are most of the stretch.
+fn Stretch.burst_at(self, tick: Int, period: Size, slow: [Bool]) -> Burst? {
+  begins = is_slow_at(tick, slow) and not is_slow_at(tick - 1, slow)
+  if not begins and not @shows_at(tick, slow) { return none }
+
+  (from, part) = @part_at(tick, slow)
+  first = from + try part.find(true)
+  var last = from + try part.find_last_where(is_slow => is_slow)
+  while @is_ragged and last + 1 < tick + period and is_slow_at(last + 1, slow) { last += 1 }
+  Burst { first, last }
+}
+
+// Returns the bursts at all of a chain's ticks, and past its ends for as long as the stretch shows.
+// Each has that evidence if it fits. One that shows without fitting is a sign of a timer that has
+// slipped from the count, and has twice as much against.
+fn Stretch.bursts(self, ticks: [Size], period: Size, evidence: F64, slow: [Bool]) -> List<Burst> {
+  var from = Int(ticks[0]), to = Int(ticks[ticks.size - 1]), bursts = List<Burst>()
+  while @shows_at(from - period, slow) { from -= period }
+  while @shows_at(to + period, slow) { to += period }
+  for tick in from..=to by period {
+    burst = @burst_at(tick, period, slow) else continue
+    weight = if @fits_at(tick, slow) { 1.0 } else if @shows_at(tick, slow) { -2.0 } else { 0.0 }
+    bursts.push(Burst { ..burst, evidence: weight * evidence })
+  }
+
+  bursts
+}
+
+// Returns the evidence that the stretch fits these ticks and few other runs, if it fits enough of
+// them in a row. A chain only weighs its hits, but with a short period the runs in between say as
+// much.
+fn Stretch.unbroken_evidence(self, bursts: [Burst], period: Size, slow: [Bool]) -> F64 {
+  [first, .., last] = bursts else return 0
+  if bursts.size < sure_ticks or last.first - first.first > (bursts.size - 1) * period { return 0 }
+  if not bursts.all(burst => @fits_at(burst.first, slow)) { return 0 }
+
+  var all = Tally { chances: last.first - first.first + 1, events: 0 }
+  for index in first.first..=last.first {
+    if @fits_at(index, slow) { all.events += 1 }
+  }
+
+  own = Tally { chances: bursts.size, events: bursts.size }
+  own.evidence_against(all.without(own))
+}
+
+// Returns the first runs of the stretches of two runs or more, of four or more, and so on.
+fn stretch_starts(indexes: [Size]) -> List<List<Size>> {
+  var lists = List<List<Size>>(), stretches = bursts_of(indexes, 1), shortest = 2
+  loop {
+    stretches.retain(each => each.last - each.first + 1 >= shortest)
+    if stretches.size < 4 { return lists }
+    _ = lists.push_unique(stretches.map(each => each.first))
+    shortest *= 2
+  }
+}
+
+// `firsts` are single runs for a `:chain`, and otherwise the first runs of stretches.
+fn counts_among(
+  firsts: [Size],
+  kind: Kind,
+  slow: [Bool],
+  chances: Positions,
+  needed: F64,
+) -> List<Candidate> {
+  events = Positions(firsts.map(index => F64(index)))
+  track = Track { events, chances, step: 1, slack: 0.5, drift: 0 }
+  chains.find(track, least_count_evidence).filter_map(chain => {
+    period = chain.period.to_int(1, Size.largest()) else panic("a chain's events are apart")
+    ticks = chain.links.map(link => firsts[link.event])
+    stretch = if kind is :chain { Stretch {} } else { Stretch.at(ticks, period, slow) }
+    bursts = if kind is :chain {
+      chain.links.map(link => {
+        Burst { first: firsts[link.event], last: firsts[link.event], evidence: link.evidence }
+      })
+    } else {
+      stretch.bursts(ticks, period, chain.evidence / F64(ticks.size), slow)
+    }
+
+    // As with a steady timer, more events give chance more stretches of the session to pick from.
+    is_found = chain.evidence >= needed
+      or stretch.unbroken_evidence(bursts, period, slow) >= needed + F64(firsts.size).ln()
+    if not is_found { return none }
+    Candidate {
+      scale: :runs,
+      period: chain.period,
+      bursts,
+      spare_evidence: max(chain.evidence - needed, 0.0),
+      rank: if kind is :chain { chain.evidence } else { bursts.sum(burst => burst.evidence) },
+      kind,
+    }
+  })
+}
+
+fn marks(indexes: [Size], run_count: Size) -> List<Bool> {
+  var marked = List.filled(run_count, false)
+  for index in indexes { marked[index] = true }
+  marked
+}
+
+fn count_candidates(run_count: Size, lists: [List<Size>]) -> List<Candidate> {
+  chances = Positions(List.filled_by(run_count, i => F64(i)))
+  lists.flat_map(indexes => {
+    slow = marks(indexes, run_count)
+    starts = stretch_starts(indexes)
+    counts_among(indexes, :chain, slow, chances, chain_evidence_needed(lists.size, indexes.size))
+      + starts.flat_map(firsts => {
+        needed = chain_evidence_needed(lists.size * starts.size, firsts.size)
+        counts_among(firsts, :stretches, slow, chances, needed)
+      })
+  })
+}
+
+// Returns the bursts that the count fits exactly. A chain through longer stretches fits none.
+fn Candidate.exact_bursts(self, slow: [Bool]) -> List<Burst> {
+  if @kind is :stretches { return @bursts.filter(burst => burst.evidence > 0) }
+  inside =
+    @bursts.count(burst => is_slow_at(burst.first - 1, slow) or is_slow_at(burst.last + 1, slow))
+  if 2 * inside > @bursts.size { [] } else { @bursts }
+}
+
+// If runs are even, a count of them keeps time too, and a long stretch has room for many a chain.
+// So a count that fits every link of a chain in time is ranked just ahead of it.
+fn put_counts_first(edit counts: [Candidate], chained: [Candidate], slow: [Bool]) {
+  counts.sort_by(count => -count.rank)
+  var strongest = List<Size?>.filled(slow.size, none)  // of the counts that fit each run
+  for at, count in reverse counts {
+    for burst in count.exact_bursts(slow) {
+      for index in burst.first..=burst.last { strongest[index] = at }
+    }
+  }
+
+  for chain in chained {
+    opening = chain.bursts[0]
+    for at in Set.of(strongest[opening.first..opening.last + 1].filter_map(owner => owner)) {
+      fits = chain.bursts.all(burst => burst.has_any(index => strongest[index] == at))
+      if fits and counts[at].rank <= chain.rank { counts[at].rank = chain.rank + 1 }
+    }
+  }
+}
