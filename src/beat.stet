@@ -267,6 +267,10 @@ fn Beat.add_piece(
   claim @scale == old @scale and identical(@period, old @period)
   claim is_moved(old @members, old unclaimed, @members, unclaimed)
   claim every index in @members { (old @members).has(index) or is_in_piece(index, piece) }
+  claim every index: Size {
+    if @left_out.has(index) { (old @left_out).has(index) or is_in_piece(index, piece) }
+  }
+
   claim if is_light_enough(old self, excess) { is_light_enough(self, excess) }
 
   cost = usual_cost(piece.bursts, excess)
@@ -294,6 +298,15 @@ fn Beat.add_piece(
 spec fn is_on_tick(index: Size, scale: Scale, period: F64, found: [Candidate]) -> Bool {
   any piece in found {
     piece.scale == scale and is_near(piece.period, period, scale) and is_in_piece(index, piece)
+  }
+}
+
+// Whether that's so of all the beat's runs, and of those that it may yet take.
+spec fn keeps_to_ticks(beat: Beat, found: [Candidate]) -> Bool {
+  every index: Size {
+    if beat.members.has(index) or beat.left_out.has(index) {
+      is_on_tick(index, beat.scale, beat.period, found)
+    }
   }
 }
 
@@ -350,9 +363,7 @@ fn choose(found: [Candidate], runs: [Run], excess: [Micros], slow: [Size]) -> Li
     invariant shares_out(beats, slow)
     invariant every index in unclaimed { slow.has(index) and beats_with(index, beats) == 0 }
     invariant every beat in beats { is_light_enough(beat, excess) }
-    invariant every beat in beats {
-      every index in beat.members { is_on_tick(index, beat.scale, beat.period, found) }
-    }
+    invariant every beat in beats { keeps_to_ticks(beat, found) }
 
     // An echo of a stronger beat, as at twice its period, has little evidence of its own.
     borrowed = candidate.bursts.filter(burst => candidate.borrows(burst, unclaimed, beats))
@@ -380,7 +391,16 @@ fn choose(found: [Candidate], runs: [Run], excess: [Micros], slow: [Size]) -> Li
   }
 
   // This comes last, since heavy runs that have a period of their own are another beat's.
-  for edit beat in beats { beat.take_heavy_ticks(edit unclaimed, runs, excess) }
+  for at in 0..beats.size {
+    invariant shares_out(beats, slow)
+    invariant every index in unclaimed { slow.has(index) and beats_with(index, beats) == 0 }
+    invariant every beat in beats {
+      is_light_enough(beat, excess) and keeps_to_ticks(beat, found)
+    }
+
+    beats[at].take_heavy_ticks(edit unclaimed, runs, excess)
+  }
+
   beats
 }
 

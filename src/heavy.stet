@@ -105,6 +105,12 @@ fn Beat.keeps_having(
 // Takes the runs that were left out, by the limits of the heavy ticks, for as long as those keep
 // coming.
 fn Beat.take_heavy_ticks(edit self, edit unclaimed: Set<Size>, runs: [Run], excess: [Micros]) {
+  claim @scale == old @scale and identical(@period, old @period)
+  claim identical(@left_out, old @left_out)
+  claim is_moved(old @members, old unclaimed, @members, unclaimed)
+  claim every index in @members { (old @members).has(index) or (old @left_out).has(index) }
+  claim if is_light_enough(old self, excess) { is_light_enough(self, excess) }
+
   loop {
     heavy = @heavy_bursts(unclaimed)
     if not @keeps_having(heavy, unclaimed, runs, excess) { return }
