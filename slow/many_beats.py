@@ -1,17 +1,18 @@
 #!/usr/bin/env python3
-"""Gives the built program, $PROGRAM, more and longer sessions than test/beats.py has time for.
+"""Gives the built program, $PROGRAM, more and longer sessions than the gate has time for.
 
-It takes about twenty minutes.
+It takes about half an hour.
 """
 import pathlib
 import sys
 
 sys.path.insert(0, str(pathlib.Path(__file__).resolve().parent.parent / "test"))
 import beats
+import noise
 
 beats.check(lambda rng: beats.timer_among_slow_runs(rng, longest_ms=3000), 300)
 beats.check(beats.stretch_in_runs, 3000)
 beats.check(beats.uneven_timer, 1000)
 beats.check(beats.timer_with_a_heavy_period, 300)
-beats.test_noise(10_000, 1000)
-beats.test_noise(100_000, 100)
+noise.test_noise(10_000, 1000)
+noise.test_noise(100_000, 100)

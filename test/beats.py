@@ -2,7 +2,7 @@
 """Has the built program, $PROGRAM, look for beats in made-up sessions too long for `stet test`."""
 import random
 
-from made import Plan, beats_and_members, beats_in, report
+from made import Plan, beats_and_members, report
 
 
 def ending(*options, exit_code=0):
@@ -125,33 +125,6 @@ def test_a_long_count_has_no_echo_among_other_slow_runs():
         assert beats_and_members()[0] == [f"{every} runs"], ending()
 
 
-def test_a_random_fifth_has_no_beat():
-    plan = Plan(600, 20, noise=0.2, noise_cost=lambda rng: 1400)
-    for count, seed in ((1000, 0), (10_000, 16)):
-        plan.write(count, seed)
-        assert report().endswith("\nNo beat was found.\n"), report()
-
-
-NOISES = [
-    Plan(noise=0.2),
-    Plan(600, 20, noise=0.2, noise_cost=lambda rng: 1400),
-    Plan(600, 20, noise=0.45, noise_cost=lambda rng: rng.randrange(200, 300)),
-    Plan(spread=1, noise=0.1, noise_cost=lambda rng: 1100),
-    Plan(noise=0.05, noise_cost=lambda rng: rng.choice([500, 5000])),
-]
-
-
-def test_noise(count, sessions):
-    """Rule 6 has to hold for each kind of noise by itself."""
-    for plan in NOISES:
-        false = []
-        for seed in range(sessions):
-            plan.write(count, seed)
-            if beats_in(report()):
-                false.append(seed)
-        assert 100 * len(false) <= sessions, (plan, count, false)
-
-
 if __name__ == "__main__":
     test_a_lone_heavy_tick_is_unexplained()
     test_heavy_ticks_are_on_their_beat()
@@ -163,5 +136,3 @@ if __name__ == "__main__":
     check(timer_among_slow_runs, 60)
     check(uneven_timer, 100)
     check(timer_with_a_heavy_period, 30)
-    test_a_random_fifth_has_no_beat()
-    test_noise(3000, 200)
