@@ -1,10 +1,7 @@
 # Notes
 
 ## Open questions about the spec
-- Which row should a run be in if it missed the budget but isn't slow? That happens whenever the
-  budget is under the limit for slow. The ticket has only the five groups' rows, and wants every miss
-  counted (rule 15), but rule 3 keeps a typical run out of every group, even "unexplained". For now
-  those runs have a row of their own, `typical`, as in the CSV file.
+None.
 
 ## Rules that must always hold
 1. Every percentile that I'm shown is the time that one of my runs really took.
@@ -19,11 +16,11 @@
 9. Once a run has finished, one SIGINT, SIGTERM, SIGHUP, SIGQUIT or SIGXCPU never costs me the CSV
    file. Any other signal, such as SIGKILL or SIGUSR1, has its usual effect.
 10. A steady timer whose period is at least four times a typical run's time, which ticks fifty times
-    or more, and most of whose ticks slow a run, is listed once. Its period is right to within 2%, and
-    it has at least nine in ten of those runs, even with uneven costs or among other slow runs. Rule 6
-    comes first where the evidence is thin, as with fifty ticks that barely half slow a run, among
-    other slow runs. And a job that's at work for most of its period may get under nine in ten of its
-    runs.
+    or more, and most of whose ticks slow a run, is listed once. Its period is right to within 2% before
+    it's rounded, and it has at least nine in ten of those runs, even with uneven costs or among other
+    slow runs. Rule 6 comes first where the evidence is thin, as with fifty ticks that barely half slow
+    a run, among other slow runs. And a job that's at work for most of its period may get under nine
+    in ten of its runs.
 11. A slowdown that really comes every 4, 5 or 6 runs is listed in runs. So is a timer that never
     slips from such a count of runs, since its timings are the same.
 12. A session that's saved with the columns `one_thread` and `stalls_read` gives the same report when

@@ -118,6 +118,9 @@ them. And a command that got slower in every run has no more spikes, so read the
 - A run goes to the cause with the largest estimate, if that's at least half of its excess.
   Otherwise it goes to a **beat** if it's on one, and is unexplained if not. A beat's period is a time
   or a number of runs, and it has to be too regular for chance, which usually takes five ticks.
+- A stretch of slow runs at each tick is one beat. Its period is in runs if a count fits every tick.
+- A run that lost over five times a beat's usual cost is left off it, unless such **heavy ticks** keep
+  coming. If they have a steady period of their own, they're a second beat.
 
 | Counter | From /proc | Covers |
 |-|-|-|
@@ -136,13 +139,24 @@ them. And a command that got slower in every run has no more spikes, so read the
   machine, those runs may only have slept.
 - Faults on huge pages cost more than the ceiling for a fault, so their runs are unexplained. So is
   time that a hypervisor takes. Time for which slowruns is suspended, as by Ctrl-Z, is added to a run.
+- One large write can leave small synced writes unexplained, since all of a session's writes share
+  one price.
+- A harmless rise in a counter can be blamed for a delay that always comes with it, such as a small
+  write for the sleep that follows.
 - A slowdown that hits half of the runs or more may be taken for typical.
+- A long slow stretch is one spike, so a much worse session can get `fewer`.
+- A run has no time limit, so a command that hangs holds up the session.
+- A period is shown to 0.1 ms. A steady timer's is right to within 2% before that rounding, so one
+  under 2.5 ms can be shown further off.
 - **A timer whose period is under four times a typical run's time may be missed, or listed at a
   multiple of its period.** So may one under ten times, or one that often skips a tick, unless it
   keeps steady time, ticks fifty times or more, and slows a run at most of its ticks.
 - Even then, a timer that stays on every fourth run, say, for the whole session is listed in runs. One
   that barely has those ticks, among other slow runs, is now and then missed. And a job that's at work
   for most of its period may get only some of the runs that it slowed.
+- If a fifth of the runs or more are as slow at random, a timer with about fifty ticks is now and then
+  missed, or listed at a wrong period. So, more often, is a stretch that comes only eight times.
+- A stretch in which only some of the runs are slow may be listed in time, or at a second period too.
 - Two timers whose periods are within 2% may be listed as one. A timer at a multiple of a quicker
   beat's period is joined to it, if it's no more than twice as heavy and mostly shows when that beat
   doesn't. A short stretch of a faint beat is sometimes listed as a beat of its own. So, in a very
@@ -168,7 +182,7 @@ Proved of the analysis, for any list of runs:
   command's processor wait was unusual and rose by half of the excess.
 - Any other slow run is in the beat group if it's on a beat, and is unexplained if not.
 - Every beat has runs, all of them slow, and no run is on two. None lost over five times the program's
-  estimate of what that beat's ticks usually cost. **It isn't proved that a beat is real,** or that
+  estimate of what that beat's ticks usually cost, or its heavy ones. **It isn't proved that a beat is real,** or that
   its period, its runs or that estimate are right.
 
 Proved of a session:
@@ -223,8 +237,11 @@ Only tested:
 - The rows of a comparison, against a plain model, and how they're printed.
 - Which file and field each counter comes from, on a fake /proc. test/counters.py also compares a
   real command's own counters with its account of itself.
-- Finding beats, with their periods and their runs, and not finding them in noise. Steady timers and
-  noise are each tried on hundreds of made-up sessions. REVIEWS.md has cases that go wrong.
+- Finding beats, with their periods and their runs, and not finding them in noise. That includes which
+  heavy ticks a beat takes. Steady timers, stretches and noise are each tried on hundreds of made-up
+  sessions, and on thousands by slow/many_beats.py.
+- That a long session's report takes time about in proportion to its runs. test/long.py tries 400,000,
+  and slow/million.py a million. It grows somewhat faster if many runs are slow at random.
 - The report and the CSV file, which tests read back and compare with the runs, and which runs the
   report calls uncertain or says that the stalls might explain.
 - Signals, exit codes and the command's streams.

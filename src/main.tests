@@ -623,6 +623,31 @@ test "the report shows the runs that missed the budget, in this session alone" w
   })
 }
 
+test "a typical run that misses the budget is in its own row, which is last in a tie"
+    with scenarios {
+  with_tool(() => {
+    write_steady("tie.csv", 100, number => match number {
+      9 => (1080, waited(0))
+      30 => (3000, waited(0))
+      48 => (1090, waited(0))
+      72 => (2500, waited(0))
+      else => none
+    })
+
+    result = run_command("--examples 0 --budget 1050 --saved tie.csv")
+    expect result.exit_code == 4
+    expect result.stdout.ends_with("""
+      Budget: 4 runs took over 1.050 ms
+        likely cause  runs  total over
+        unexplained      2    3.400 ms
+        typical          2    0.070 ms
+
+      No beat was found.
+
+      """)
+  })
+}
+
 test "a budget is a whole number, at least 0" with scenarios {
   with_tool(() => {
     result = run_command("--budget {each("2.5", "-1", "2ms", "''")} true")
