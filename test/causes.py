@@ -7,12 +7,13 @@ The machine adds slow runs of its own, so a test asks only about the runs that i
 """
 import collections
 import csv
-import fcntl
 import filecmp
 import os
 import re
 import subprocess
 import sys
+
+import turns
 
 COUNTERS = {
     "processor": ["command_wait_us", "launcher_wait_us", "machine_cpu_stall_us"],
@@ -158,10 +159,7 @@ for tick in range(int(60 / {period})):
 
 
 if __name__ == "__main__":
-    # The scripts that use made.py would crowd out the planted timer, so they wait their turn.
-    turn = open(os.environ["PROGRAM"], "rb")
-    fcntl.flock(turn, fcntl.LOCK_EX)
-
+    turns.have_it_alone()
     for test in (test_page_faults, test_disk, test_sleep_is_unexplained):
         test()
         test("--stalls")

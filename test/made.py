@@ -1,16 +1,15 @@
 """Makes up sessions, and has the built program, $PROGRAM, report them."""
 import csv
 import dataclasses
-import fcntl
 import os
 import random
 import re
 import subprocess
 import typing
 
-# These scripts keep a processor busy, so they take turns with causes.py, which times real runs.
-TURN = open(os.environ["PROGRAM"], "rb")
-fcntl.flock(TURN, fcntl.LOCK_SH)
+import turns
+
+turns.share_the_machine()
 
 HEADER = (
     "run,group,beat,started_us,elapsed_us,cpu_us,exit_code,signal,command_wait_us,launcher_wait_us,"

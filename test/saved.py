@@ -5,6 +5,10 @@ import random
 import re
 import subprocess
 
+import turns
+
+turns.share_the_machine()
+
 
 def slowruns(*arguments, exit_code=0, **options):
     command = [os.environ["PROGRAM"], *arguments]
