@@ -9,10 +9,12 @@ import sys
 sys.path.insert(0, str(pathlib.Path(__file__).resolve().parent.parent / "test"))
 import beats
 import noise
+import two_timers
 
 beats.check(lambda rng: beats.timer_among_slow_runs(rng, longest_ms=3000), 300)
 beats.check(beats.stretch_in_runs, 3000)
 beats.check(beats.uneven_timer, 1000)
 beats.check(beats.timer_with_a_heavy_period, 300)
+two_timers.check_all(300)
 noise.test_noise(10_000, 1000)
 noise.test_noise(100_000, 100)

@@ -1,4 +1,4 @@
-import ./neighbors { Machine, Neighbor, any_machine, with_any_timer }
+import ./neighbors { Machine, Neighbor, any_machine, with_any_timer, with_two_timers }
 import ./samples { Batches, mixed_session, plain_percentile, session_of, two_beat_session }
 
 test "each slow run goes to its group, and a counter comes before a beat" {
@@ -105,6 +105,49 @@ test "two short timers are told apart" {
   beats = Analysis.of(machine.session(1).runs).beats
   expect beats.map(each => (each.period / 1000).round()).sorted_by(ms => ms)
     == [quick, slow].map(period => (F64(period) / 1000).round())
+}
+
+// Whether a timer's ticks are never more than a run away from some count of runs.
+fn stays_by_a_count(ticks: [List<Size>]) -> Bool {
+  var seen = List<(Int, Int)>()
+  for tick, delayed in ticks {
+    if delayed.first() is some(index) { seen.push((tick, index)) }
+  }
+
+  [first, .., last] = seen else return false
+  count = (last.1 - first.1).mul_div(1, last.0 - first.0, :half_even) else panic("it's small")
+  offsets = seen.map(((tick, index)) => index - tick * count).sorted()
+  offsets[offsets.size - 1] - offsets[0] <= 2
+}
+
+// Judges the beats of a session that has a light neighbor and a slower one, by rule 18 in NOTES.md.
+fn slower_timer_verdict(machine: Machine, seed: Int) -> Verdict {
+  session = machine.session(seed)
+  if stays_by_a_count(session.delayed[1]) { return :not_promised }
+
+  analysis = Analysis.of(session.runs)
+  beats = analysis.beats.sorted_by(each => each.period)
+  listed = "{beats.map(each => (each.period.round(), each.scale, each.members.size))}"
+  if beats.size != 2 { return :wrong(listed) }
+  for at, each in beats {
+    period = F64(machine.neighbors[at].period)
+    if each.scale is :runs or (each.period - period).abs() > 0.02 * period { return :wrong(listed) }
+  }
+
+  shared = Set.of(session.delayed[0].flat_map(delayed => delayed))
+  own = session.delayed[1].flat_map(delayed => delayed).filter(index => {
+    analysis.baseline.is_slow(session.runs[index]) and not shared.has(index)
+  })
+
+  taken = own.count(index => beats[1].members.has(index))
+  if 10 * taken < 9 * own.size { :wrong("took {taken} of {own.size} runs") } else { :right }
+}
+
+test "any steady timer is listed beside a quicker and lighter one, with nine in ten of its runs" {
+  set_time_limit(120s)
+  verdicts = List.filled_by(60, seed => (seed, slower_timer_verdict(with_two_timers(seed), seed)))
+  expect verdicts.filter(((_, verdict)) => verdict is :wrong(_)).is_empty()
+  expect verdicts.count(((_, verdict)) => verdict is :right) >= 55
 }
 
 test "a slowdown that comes every few runs is listed in runs, however even the runs are" {

@@ -108,3 +108,23 @@ pub fn with_any_timer(seed: Int) -> Machine {
   length = (before + ticks + after) * period - part_of(ticks * work, 1 - skip_rate)
   Machine { ..machine, count: length / (machine.work + machine.gap) + 4, neighbors: [neighbor] }
 }
+
+// Draws a machine with a light timer of 6 to 15 runs, and one that's 3 to 10 times as heavy. That
+// ticks about 60 times, at 4 to 30 times the period, and never within a tenth of a whole multiple.
+pub fn with_two_timers(seed: Int) -> Machine {
+  var rng = random.new(seed + 2_000_000)
+  machine = Machine { ..any_machine(seed), spread: [0.002, 0.01, 0.03][rng.below(3)] }
+  light = Neighbor {
+    period: part_of(machine.work, 6 + 9 * rng.float()),
+    work: part_of(machine.work, 0.25 + 0.15 * rng.float()),
+  }
+
+  heavy = Neighbor {
+    period: part_of(light.period, F64(4 + rng.below(26)) + 0.1 + 0.8 * rng.float()),
+    work: part_of(light.work, 3 + 7 * rng.float()),
+    skip_rate: [0.0, 0.2][rng.below(2)],
+  }
+
+  count = 60 * heavy.period / (machine.work + machine.gap)
+  Machine { ..machine, count, neighbors: [light, heavy] }
+}
