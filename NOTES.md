@@ -33,6 +33,11 @@ None.
 17. A slowdown of the same stretch of runs in every N, eight times or more, is one beat, of N runs,
     with at least nine in ten of those runs. The stretch may be up to a fifth of N. Rule 6 comes first
     where the evidence is thin, as with eight short stretches among many other runs that are as slow.
+18. A timer of rule 10 is listed once, at its own period, beside a quicker and lighter beat too. It has
+    nine in ten of the runs that it alone slowed. A run at both beats' ticks may go to either. But two
+    timers whose ticks keep falling together, or a few runs apart, may be listed as one or at a wrong
+    period, and may get each other's runs. That takes periods in a simple ratio, as 4 and 100 ms are,
+    or two that are under about thirty runs long.
 
 ## Other rules
 - A run is slow if it's above the 99th percentile, or over both 10% and six median absolute
@@ -71,6 +76,10 @@ None.
 - Heavy ticks are a second beat if they fill most ticks of a period of their own, and stand out there
   from the first beat's other ticks. A job that's over five times heavier and has the same period is
   another beat, unless it falls on the same ticks.
+- A slower job that's at least a quarter heavier than a quick beat is a beat of its own, if its ticks
+  have heavy runs far more often than the moments a few of the quick beat's periods away. If it falls
+  on that beat's ticks, it has to be over five times as heavy. At its own ticks, it takes the heavy
+  runs from the quick beat, and the light ones that only lie next to one of that beat's ticks.
 - A timer that has slowed a run at twenty ticks of one even grid takes the slow run that a tick fell
   in, or the next, and those that follow unbroken. It also takes those in a part of its period, beside
   the tick, that's much busier than the rest. If it skips ticks, that goes for a few past each end.

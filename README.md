@@ -121,6 +121,8 @@ them. And a command that got slower in every run has no more spikes, so read the
 - A stretch of slow runs at each tick is one beat. Its period is in runs if a count fits every tick.
 - A run that lost over five times a beat's usual cost is left off it, unless such **heavy ticks** keep
   coming. If they have a steady period of their own, they're a second beat.
+- A slower, heavier timer is listed at its own period **beside a quick beat,** such as the kernel's
+  4 ms tick. A run at both beats' ticks may go to either.
 
 | Counter | From /proc | Covers |
 |-|-|-|
@@ -161,8 +163,10 @@ them. And a command that got slower in every run has no more spikes, so read the
   beat's period is joined to it, if it's no more than twice as heavy and mostly shows when that beat
   doesn't. A short stretch of a faint beat is sometimes listed as a beat of its own. So, in a very
   long session, are a few stray runs beside a timer's ticks.
-- Two timers whose ticks keep falling together, or a few runs apart, may be listed as one, or the
-  slower at a multiple. Two jobs a third of their period apart look like one that skips a tick in three.
+- **Two timers whose ticks keep falling together, or a few runs apart, may be listed as one or at a
+  wrong period, and may get each other's runs.** That takes periods in a simple ratio, as 4 and 100 ms
+  are, or two that are under about thirty runs long. Two jobs a third of their period apart look like
+  one that skips a tick in three.
 
 ## What's proved, and what's tested
 Proved of the analysis, for any list of runs:

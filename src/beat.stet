@@ -1,5 +1,5 @@
 // Looks for slowdowns that recur at a fixed period.
-part counts, heavy
+part beside, counts, heavy
 
 import ./chains { Track }
 import ./positions { Positions }
@@ -22,6 +22,7 @@ pub data Beat {
   scale: Scale,
   period: F64,  // in microseconds or in runs
   usual_cost: Micros,  // what a tick's slowest run usually lost, or a heavy one's if those recur
+  showing: Showing,  // of the candidate that it began with
   members: Set<Size>,  // the indexes of its slow runs
   left_out: Map<Size, Burst> = Map(),  // runs that were too heavy or too late, with their bursts
 }
@@ -321,32 +322,78 @@ fn Candidate.may_include(self, beat: Beat) -> Bool {
 // Whether most of its own bursts are two periods apart, with another beat's runs or nothing in
 // between.
 //
-// A steady timer has shown that it has the ticks in between too. So it only counts if nearly all of
-// its own bursts are two, three or four periods apart.
-fn Candidate.is_part_period(self, beats: [Beat], runs: [Run]) -> Bool {
-  own = @bursts.filter(burst => beats.all(beat => {
-    not beat.members.has(burst.first) or @may_include(beat)
+// A steady timer has shown that it has the ticks in between too, unless many are a quicker beat's.
+// So it only counts if nearly all of its own bursts are two, three or four periods apart.
+fn Candidate.is_part_period(self, rivals: [Rival], runs: [Run], excess: [Micros]) -> Bool {
+  own = @bursts.filter(burst => rivals.all(rival => {
+    not rival.holds(burst.first, burst, excess) or @may_include(rival.beat)
   }))
 
   places = own.map(burst => @scale.place_of(burst.first, runs))
   var gaps = List<F64>()
   for at in 1..places.size { gaps.push(((places[at] - places[at - 1]) / @period).round()) }
-  if @kind is not :steady { return 2 * gaps.count(gap => gap == 2) > places.size }
+  is_doubled = 2 * gaps.count(gap => gap == 2) > places.size
+  if @kind is not :steady { return is_doubled }
+  if is_doubled and rivals.any(rival => @leans_on(rival, runs, excess)) { return true }
   [2.0, 3.0, 4.0].any(multiple => 6 * gaps.count(gap => gap == multiple) > 5 * places.size)
 }
 
 // Whether the burst is a stronger beat's. It may begin with a stray run or two, just ahead of that
 // beat's. But a steady timer's burst has all the slow runs beside its tick, whoever slowed them.
-fn Candidate.borrows(self, burst: Burst, unclaimed: Set<Size>, beats: [Beat]) -> Bool {
-  if not unclaimed.has(burst.first) { return true }
+fn Candidate.borrows(
+  self,
+  burst: Burst,
+  unclaimed: Set<Size>,
+  rivals: [Rival],
+  excess: [Micros],
+) -> Bool {
+  if rivals.any(rival => rival.holds(burst.first, burst, excess)) { return true }
   last = if @kind is :steady { burst.last } else { min(burst.last, burst.first + 2) }
   var taken = 0, free = 0
   for index in burst.first..=last {
     if unclaimed.has(index) { free += 1 }
-    if beats.any(beat => beat.members.has(index)) { taken += 1 }
+    if rivals.any(rival => rival.holds(index, burst, excess)) { taken += 1 }
   }
 
   taken > if @kind is :steady { free } else { 0 }
+}
+
+// What a candidate is, given the stronger beats. `won` has the runs that they should yield to it.
+data Standing { is_echo: Bool, is_new: Bool, won: List<Size> }
+
+fn Candidate.standing(
+  self,
+  beats: [Beat],
+  cost: Micros,
+  unclaimed: Set<Size>,
+  runs: [Run],
+  excess: [Micros],
+  starts: Positions,
+) -> Standing {
+  is_piece = beats.any(beat => beat.has_piece(self, cost))
+  var rivals = List<Rival>()
+  for beat in beats {
+    rivals.push(Rival { beat, line: @line_above(beat, is_piece, runs, excess, starts) })
+  }
+
+  // An echo of a stronger beat, as at twice its period, has little evidence of its own.
+  borrowed = @bursts.filter(burst => @borrows(burst, unclaimed, rivals, excess))
+  is_echo = borrowed.sum(burst => max(burst.evidence, 0.0)) > @spare_evidence
+
+  is_new = not is_echo
+    and not is_piece
+    and not @is_part_period(rivals, runs, excess)
+    and rivals.all(rival => {
+      rival.line is not none
+        or not @is_mostly_left_by(rival.beat, unclaimed)
+        or @is_heavy_period_of(rival.beat, runs)
+    })
+
+  // A chain that's an echo only fills in ticks, and might not take the runs that it won.
+  takes_runs = is_new or (is_piece and not (is_echo and @kind is :chain))
+  if not takes_runs { return Standing { is_echo, is_new, won: [] } }
+  won = rivals.flat_map(rival => rival.runs_lost_to(@bursts, runs, excess, starts))
+  Standing { is_echo, is_new, won }
 }
 
 // Shares out the slow runs among the candidates, starting with the strongest.
@@ -357,6 +404,7 @@ fn choose(found: [Candidate], runs: [Run], excess: [Micros], slow: [Size]) -> Li
     every index in beat.members { is_on_tick(index, beat.scale, beat.period, found) }
   }
 
+  starts = Positions(runs.map(run => F64(run.started)))
   var unclaimed = Set.of(slow)
   var beats = List<Beat>()
   for candidate in found.sorted_by(each => -each.rank) {
@@ -365,29 +413,21 @@ fn choose(found: [Candidate], runs: [Run], excess: [Micros], slow: [Size]) -> Li
     invariant every beat in beats { is_light_enough(beat, excess) }
     invariant every beat in beats { keeps_to_ticks(beat, found) }
 
-    // An echo of a stronger beat, as at twice its period, has little evidence of its own.
-    borrowed = candidate.bursts.filter(burst => candidate.borrows(burst, unclaimed, beats))
-    is_echo = borrowed.sum(burst => max(burst.evidence, 0.0)) > candidate.spare_evidence
-
     cost = usual_cost(candidate.bursts, excess)
-    is_new = not is_echo
-      and not beats.any(beat => beat.has_piece(candidate, cost))
-      and not candidate.is_part_period(beats, runs)
-      and beats.all(beat => {
-        not candidate.is_mostly_left_by(beat, unclaimed) or candidate.is_heavy_period_of(beat, runs)
-      })
-
-    if is_new {
+    standing = candidate.standing(beats, cost, unclaimed, runs, excess, starts)
+    if standing.is_new {
       beats.push(Beat {
         scale: candidate.scale,
         period: candidate.period,
         usual_cost: cost,
+        showing: candidate.showing(runs, excess),
         members: Set(),
       })
     }
 
-    edit beat = beats.first_where(each => each.has_piece(candidate, cost)) else continue
-    beat.add_piece(candidate, is_echo, edit unclaimed, runs, excess)
+    own = beats.find_where(each => each.has_piece(candidate, cost)) else continue
+    take_back(standing.won, edit beats, edit unclaimed)
+    beats[own].add_piece(candidate, standing.is_echo, edit unclaimed, runs, excess)
   }
 
   // This comes last, since heavy runs that have a period of their own are another beat's.

@@ -221,6 +221,20 @@ test "a light, quick beat doesn't swallow a heavy one that falls on its ticks" {
     == [(200.0, 10), (20.0, 90)]
 }
 
+test "a heavier job gets its runs from a quick beat, wherever they fall among that one's ticks" {
+  period = each(101, 103, 107)
+  beats = beats_over(6000, ms => if ms % period == 1 { 200 } else if ms % 6 == 0 { 50 } else { 0 })
+  expect beats.map(((listed, _)) => listed) == [6.0, F64(period)]
+  for ms in 1..6000 by period { expect beats[1].1.has(ms) }
+  expect beats[0].1.size >= 950
+}
+
+test "a job on a quick beat's own ticks has to be over five times as heavy to be another beat" {
+  heavy = each(Size(250), 251)
+  beats = beats_over(6000, ms => if ms % 102 == 0 { heavy } else if ms % 6 == 0 { 50 } else { 0 })
+  expect beats.map(((listed, _)) => listed) == if heavy > 250 { [6.0, 102.0] } else { [6.0] }
+}
+
 // Returns the beats' periods, in a session whose every `light`th run loses about 3 ms, and every
 // `heavy`th about 30 ms. One run in fifty loses 5 ms more, at random.
 fn nested_periods(light: Int, heavy: Int, seed: Int) -> List<Text> {

@@ -375,7 +375,10 @@ fn Track.is_count(self, fit: Fit, slow: Set<Size>) -> Bool {
 }
 
 // The slow runs at one tick, and the evidence that they added.
-pub data Burst { first: Size, last: Size, evidence: F64 = 0 }
+pub data Burst { first: Size, last: Size, evidence: F64 = 0, seen_at: Size? = none }
+
+// Returns the run in which the tick was seen. A steady timer's burst may begin before that.
+pub fn Burst.hit(self) -> Size { @seen_at else @first }
 
 pub fn Burst.has_any(self, is_wanted: fn(Size) -> Bool) -> Bool {
   for index in @first..=@last {
@@ -470,7 +473,8 @@ fn Track.bursts(self, fit: Fit, slow: Set<Size>) -> List<Burst> {
     working = Span { from: tick.at + part.from, to: tick.at + part.to }
     next = working.from + fit.grid.period - window * @step / 2
     (first, last) = try @burst_in(working, next, slow)
-    Burst { first, last, evidence: if tick.is_hit() { hit_evidence } else { 0 } }
+    if not tick.is_hit() { return Burst { first, last } }
+    Burst { first, last, evidence: hit_evidence, seen_at: @run_at(tick) }
   })
 }
 

@@ -1,0 +1,190 @@
+// Tells a slower, heavier job from an echo of the quicker beat that it runs beside.
+//
+// A quick beat is the stronger, and takes any slow run near one of its ticks. That can be half of a
+// slower job's runs, and the job then looks like an echo. But whatever a beat does, it does again a
+// whole number of its periods away. So the job's ticks are compared with those moments.
+part of beat
+
+// How many of the beat's periods are tried to each side of a tick, and about how many ticks are.
+const periods_compared = 8
+const ticks_compared = 100
+
+// A timer with this many ticks has to be found, by the rules in NOTES.md.
+const long_series = 50
+
+// Returns the bursts at the ticks that the candidate's search saw.
+fn Candidate.hits(self) -> List<Burst> { @bursts.filter(burst => burst.evidence > 0) }
+
+fn Candidate.ticks_on(self, scale: Scale, period: F64, runs: [Run]) -> Int {
+  scale.ticks_between(@bursts[0].first, @bursts[@bursts.size - 1].first, period, runs)
+}
+
+// `cost` is what the run at a tick usually lost, whatever the runs beside it did. `rate` is the
+// share of the ticks that showed.
+pub data Showing { cost: Micros, rate: F64 }
+
+fn Candidate.showing(self, runs: [Run], excess: [Micros]) -> Showing {
+  lost = @hits().map(burst => excess[burst.hit()])
+  Showing {
+    cost: if lost.is_empty() { 0 } else { ranks.median(lost) },
+    rate: F64(@bursts.size) / F64(@ticks_on(@scale, @period, runs)),
+  }
+}
+
+fn Candidate.is_slower_than(self, beat: Beat, runs: [Run]) -> Bool {
+  not beat.has_period(@scale, @period)
+    and @ticks_on(@scale, @period, runs) < @ticks_on(beat.scale, beat.period, runs)
+}
+
+// The runs that start to either side of a place.
+data Pair { nearer: Size, farther: Size }
+
+fn Scale.pair_at(self, place: F64, starts: Positions) -> Pair? {
+  next = if self is :time {
+    starts.count_before(place)
+  } else {
+    try place.to_int(1, Size.largest())
+  }
+
+  if not (0 < next < starts.all.size) { return none }
+  if self is :time and starts.nearest(place) < next {
+    Pair { nearer: next - 1, farther: next }
+  } else {
+    Pair { nearer: next, farther: next - 1 }
+  }
+}
+
+// Returns the runs that are a few of the beat's periods from the bursts, and outside them.
+fn Beat.in_step_with(self, bursts: [Burst], runs: [Run], starts: Positions) -> List<Pair> {
+  var pairs = List<Pair>()
+  for at in 0..bursts.size by bursts.size / ticks_compared + 1 {
+    burst = bursts[at]
+    from = @scale.place_of(burst.hit(), runs)
+    for shift in -periods_compared..=periods_compared {
+      pair = @scale.pair_at(from + F64(shift) * @period, starts) else continue
+      if not (burst.first <= pair.nearer <= burst.last) { pairs.push(pair) }
+    }
+  }
+
+  pairs
+}
+
+// Whether over that share of the pairs are the beat's, allowing for the ticks that it skips. A
+// run's start only roughly places a tick, so even its own runs give a share of only about 0.8.
+fn Beat.fills(self, pairs: [Pair], share: F64) -> Bool {
+  own = pairs.count(pair => @members.has(pair.nearer) or @left_out.has(pair.nearer))
+  F64(own) > share * @showing.rate * F64(pairs.size)
+}
+
+// If the candidate is a job of its own beside the beat, returns the excess that divides its runs
+// from the beat's.
+fn Candidate.line_above(
+  self,
+  beat: Beat,
+  is_piece: Bool,
+  runs: [Run],
+  excess: [Micros],
+  starts: Positions,
+) -> Micros? {
+  if not @is_slower_than(beat, runs) { return none }
+  (light, cost) = (beat.showing.cost, @showing(runs, excess).cost)
+  if 4 * cost < 5 * light { return none }
+  line = min(2 * light, (light + cost) / 2)
+
+  // A grid with many light hits only mixes a job's ticks with the beat's, unless it's a piece of a
+  // job that has been found.
+  heavy = @bursts.filter(burst => excess[burst.hit()] > line)
+  if not is_piece and 4 * heavy.size < 3 * @hits().size { return none }
+
+  // If they fall together, the beat's ticks may just be uneven, so it has to be too heavy for
+  // those. A short series may have been picked for seeming so, or for seeming to fall apart.
+  own = Tally { chances: @ticks_on(@scale, @period, runs), events: heavy.size }
+  pairs = beat.in_step_with(heavy, runs, starts)
+  if own.chances < long_series and beat.fills(pairs, 0.45) { return none }
+  if beat.fills(pairs, 0.6) and usual_cost(@bursts, excess) <= heaviest_share * light {
+    return none
+  }
+
+  others = Tally {
+    chances: pairs.size,
+    events: pairs.count(pair => max(excess[pair.nearer], excess[pair.farther]) > line),
+  }
+
+  // A burst has more room for a heavy run than a pair has, so a small lead means nothing, however
+  // many ticks show it. And any two runs could have set the period.
+  needed = (F64(runs.size).powi(2) / false_alarm_rate).ln()
+  stands_out = 3 * (own.rate() - others.rate()) > 1 and own.evidence_against(others) >= needed
+  if stands_out { line } else { none }
+}
+
+// A stronger beat, as a candidate finds it. It has a `line` if the candidate is a job beside it.
+data Rival { beat: read Beat, line: Micros? }
+
+// Whether the run is the beat's, and its burst has no run that's over the line.
+fn Rival.holds(self, index: Size, burst: Burst, excess: [Micros]) -> Bool {
+  @beat.members.has(index)
+    and not (@line is some(line) and burst.has_any(each => excess[each] > line))
+}
+
+// Whether a quicker beat holds over a quarter of the candidate's bursts.
+fn Candidate.leans_on(self, rival: Rival, runs: [Run], excess: [Micros]) -> Bool {
+  @is_slower_than(rival.beat, runs)
+    and 4 * @bursts.count(burst => rival.holds(burst.first, burst, excess)) > @bursts.size
+}
+
+// Returns the beat's runs in these bursts that are over the line, or only next to one of its ticks.
+fn Rival.runs_lost_to(
+  self,
+  bursts: [Burst],
+  runs: [Run],
+  excess: [Micros],
+  starts: Positions,
+) -> List<Size> {
+  line = @line else return []
+  var lost = List<Size>()
+  for burst in bursts {
+    for index in burst.first..=burst.last {
+      if not @beat.members.has(index) { continue }
+      alone = Burst { first: index, last: index }
+      is_kept =
+        excess[index] <= line and @beat.fills(@beat.in_step_with([alone], runs, starts), 0.3)
+      if not is_kept { lost.push(index) }
+    }
+  }
+
+  lost
+}
+
+// Whether the beat is as it was, but for runs that it no longer has.
+spec fn is_cut_down(beat: Beat, was: Beat) -> Bool {
+  beat.scale == was.scale
+    and identical(beat.period, was.period)
+    and beat.usual_cost == was.usual_cost
+    and identical(beat.left_out, was.left_out)
+    and every index in beat.members { was.members.has(index) }
+}
+
+// Moves those of the runs that it has back to `unclaimed`.
+fn Beat.give_up(edit self, indexes: [Size], edit unclaimed: Set<Size>) {
+  claim is_cut_down(self, old self)
+  claim every index: Size {
+    (@members.has(index) == (old @members).has(index)
+        and unclaimed.has(index) == (old unclaimed).has(index))
+      or ((old @members).has(index) and not @members.has(index) and unclaimed.has(index))
+  }
+
+  for index in indexes {
+    if @members.swap_remove(index) { _ = unclaimed.add(index) }
+  }
+}
+
+// Takes the runs off whichever beats have them.
+fn take_back(indexes: [Size], edit beats: [Beat], edit unclaimed: Set<Size>) {
+  claim every at in 0..beats.size { is_cut_down(beats[at], (old beats)[at]) }
+  claim every index: Size {
+    is_freed = unclaimed.has(index) and not (old unclaimed).has(index)
+    beats_with(index, beats) <= beats_with(index, old beats) - if is_freed { 1 } else { 0 }
+  }
+
+  for at in 0..beats.size { beats[at].give_up(indexes, edit unclaimed) }
+}
