@@ -1,7 +1,7 @@
 #!/usr/bin/env python3
 """Gives the built program, $PROGRAM, more and longer sessions than the gate has time for.
 
-It takes about half an hour.
+It takes about three quarters of an hour.
 """
 import pathlib
 import sys
@@ -9,6 +9,7 @@ import sys
 sys.path.insert(0, str(pathlib.Path(__file__).resolve().parent.parent / "test"))
 import beats
 import noise
+import rare_timers
 import two_timers
 
 beats.check(lambda rng: beats.timer_among_slow_runs(rng, longest_ms=3000), 300)
@@ -16,5 +17,6 @@ beats.check(beats.stretch_in_runs, 3000)
 beats.check(beats.uneven_timer, 1000)
 beats.check(beats.timer_with_a_heavy_period, 300)
 two_timers.check_all(300)
+rare_timers.check_all(100)
 noise.test_noise(10_000, 1000)
 noise.test_noise(100_000, 100)
