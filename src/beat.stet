@@ -161,18 +161,26 @@ const echo_share = 0.65
 // A count of runs with this many ticks isn't a timer that has yet to slip.
 const long_count = 100
 
-fn steady_candidates(runs: [Run], lists: [List<Size>], counts: [Candidate]) -> List<Candidate> {
+fn steady_candidates(
+  runs: [Run],
+  excess: [Micros],
+  lists: [List<Size>],
+  counts: [Candidate],
+) -> List<Candidate> {
   starts = Positions(runs.map(run => F64(run.started)))
   step = usual_spacing(runs)
   slow = Set.of(lists[0])
   var explained = Set<Size>()
   for count in counts {
-    if count.bursts.size >= long_count { explained.extend(count.bursts.map(burst => burst.first)) }
+    if count.bursts.size >= long_count {
+      explained.extend(timers.explained_among(count.bursts.map(burst => burst.first), excess))
+    }
   }
 
   lists.flat_map(indexes => {
     needed = (F64(grids_per_event * lists.size * indexes.size) / false_alarm_rate).ln()
-    timers.find(timers.Track(starts, step, indexes), slow, needed, edit explained).map(timer => {
+    track = timers.Track(starts, step, indexes)
+    timers.find(track, slow, excess, needed, edit explained).map(timer => {
       Candidate {
         scale: :time,
         period: timer.period,
@@ -185,11 +193,11 @@ fn steady_candidates(runs: [Run], lists: [List<Size>], counts: [Candidate]) -> L
   })
 }
 
-fn candidates(runs: [Run], lists: [List<Size>]) -> List<Candidate> {
+fn candidates(runs: [Run], excess: [Micros], lists: [List<Size>]) -> List<Candidate> {
   var counts = count_candidates(runs.size, lists)
   chained = Search.all.flat_map(search => chain_candidates(search, runs, lists))
   put_counts_first(edit counts, chained, marks(lists[0], runs.size))
-  steady = steady_candidates(runs, lists, counts)
+  steady = steady_candidates(runs, excess, lists, counts)
   counts + chained + steady
 }
 
@@ -518,8 +526,8 @@ pub fn find(runs: [Run], excess: [Micros], slow: [Size]) -> List<Beat> {
 
   lists = tiers(runs, slow)
   if lists.is_empty() { return [] }
-  chosen =
-    choose(candidates(runs, lists), runs, excess, slow).filter(beat => not beat.members.is_empty())
+  chosen = choose(candidates(runs, excess, lists), runs, excess, slow)
+    .filter(beat => not beat.members.is_empty())
   beats = join_faint_parts(chosen.sorted_by(beat => beat.period), runs, excess)
   beats.sorted_by(beat => -beat.members.keys().sum(index => F64(excess[index])))
 }

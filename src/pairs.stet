@@ -134,8 +134,9 @@ fn Finder.try_pairs_apart(edit self, nearest: Size, edit explained: Set<Size>) {
   }
 }
 
-// Near pairs come first, so that a timer's runs are explained before its multiples are tried.
-fn Finder.try_pairs(edit self, edit explained: Set<Size>) {
+// Near pairs come first, so that a timer's runs are explained before its multiples are tried. That
+// doesn't carry over to a heavier track, since a light beat can hide all but a multiple here.
+fn Finder.try_pairs(edit self, take explained: Set<Size>) {
   var nearest = 1
   while nearest * fewest_hits < @track.indexes.size {
     @try_pairs_apart(nearest, edit explained)

@@ -11,6 +11,8 @@ part pairs
 
 import math { tau }
 import ./positions { Positions }
+import ./ranks
+import ./run { Micros }
 import ./tally { Tally }
 
 // Fewer ticks than this are left to the chains.
@@ -495,10 +497,17 @@ fn Track.timer(self, fit: Fit, slow: Set<Size>) -> Timer {
   }
 }
 
+// Returns the hits that a beat accounts for. A much heavier run may be another timer's too.
+pub fn explained_among(hits: [Size], excess: [Micros]) -> List<Size> {
+  usual = ranks.median(hits.map(index => excess[index]))
+  hits.filter(index => excess[index] <= 2 * usual)
+}
+
 // The search of one track. `slow` has every slow run, even those too light for the track.
 type Finder {
   track: read Track,
   slow: read Set<Size>,
+  excess: [Micros],
   least_evidence: F64,
   trails: Trails,
   timers: List<Timer> = [],
@@ -519,7 +528,7 @@ fn Finder.try_grid(
   if not @track.is_convincing(fit, least_evidence) { return }
   @trails.add(Trail { grid: fit.grid, span: fit.span })
   if fit.is_overtone() { return }
-  explained.extend(@track.hit_runs(fit))
+  explained.extend(explained_among(@track.hit_runs(fit), @excess))
   if not @track.is_count(fit, @slow) { @timers.push(@track.timer(fit, @slow)) }
 }
 
@@ -542,18 +551,19 @@ fn Finder.try_peaks(edit self, size: Size, edit explained: Set<Size>) {
 // Returns the timers with at least that much evidence. They overlap, since a timer also gives grids
 // at multiples of its period. `slow` has every slow run, even those too light for this track.
 //
-// `explained` gains the runs at the grids' hits. Those in it aren't paired, which would only find
-// every multiple of their period.
+// `explained` gains the runs that the spectrum's grids account for. Those in it aren't paired,
+// which would only find every multiple of their period.
 pub fn find(
   track: Track,
   slow: Set<Size>,
+  excess: [Micros],
   least_evidence: F64,
   edit explained: Set<Size>,
 ) -> List<Timer> {
-  var finder = Finder { track, slow, least_evidence, trails: Trails(track.events) }
+  var finder = Finder { track, slow, excess, least_evidence, trails: Trails(track.events) }
 
   // A long block finds a timer among other events, and a short one finds a timer that doesn't last.
   for size in [80, 20] { finder.try_peaks(size, edit explained) }
-  finder.try_pairs(edit explained)
+  finder.try_pairs(explained)
   finder.timers
 }
