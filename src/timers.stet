@@ -376,11 +376,11 @@ fn Track.is_count(self, fit: Fit, slow: Set<Size>) -> Bool {
   F64(slipped) <= 2 + 2 * by_chance and 2 * slipped < hits.size
 }
 
-// The slow runs at one tick, and the evidence that they added.
-pub data Burst { first: Size, last: Size, evidence: F64 = 0, seen_at: Size? = none }
+// The slow runs at one tick, and the evidence that they added. A steady timer's may begin `lead`
+// runs before the one in which the tick was seen.
+pub data Burst { first: Size, last: Size, evidence: F64 = 0, lead: Int = 0 }
 
-// Returns the run in which the tick was seen. A steady timer's burst may begin before that.
-pub fn Burst.hit(self) -> Size { @seen_at else @first }
+pub fn Burst.hit(self) -> Size { @first + @lead }
 
 pub fn Burst.has_any(self, is_wanted: fn(Size) -> Bool) -> Bool {
   for index in @first..=@last {
@@ -476,7 +476,7 @@ fn Track.bursts(self, fit: Fit, slow: Set<Size>) -> List<Burst> {
     next = working.from + fit.grid.period - window * @step / 2
     (first, last) = try @burst_in(working, next, slow)
     if not tick.is_hit() { return Burst { first, last } }
-    Burst { first, last, evidence: hit_evidence, seen_at: @run_at(tick) }
+    Burst { first, last, evidence: hit_evidence, lead: @run_at(tick) - first }
   })
 }
 
