@@ -20,7 +20,7 @@ None.
     it's rounded, and it has at least nine in ten of those runs, even with uneven costs or among other
     slow runs. Rule 6 comes first where the evidence is thin, as with fifty ticks that barely half slow
     a run, among other slow runs. And a job that's at work for most of its period may get under nine
-    in ten of its runs.
+    in ten of its runs. Rule 18 has the limit for two timers.
 11. A slowdown that really comes every 4, 5 or 6 runs is listed in runs. So is a timer that never
     slips from such a count of runs, since its timings are the same.
 12. A session that's saved with the columns `one_thread` and `stalls_read` gives the same report when
@@ -37,7 +37,9 @@ None.
     nine in ten of the runs that it alone slowed. A run at both beats' ticks may go to either. But two
     timers whose ticks keep falling together, or a few runs apart, may be listed as one or at a wrong
     period, and may get each other's runs. That takes periods in a simple ratio, as 4 and 100 ms are,
-    or two that are under about thirty runs long.
+    or two that are under about thirty runs long. The same goes for a slower timer that's under a
+    quarter heavier than the quick one, or is never more than a run away from one count of runs.
+    And where heavy runs fill much of the session's time, either timer is now and then missed.
 
 ## Other rules
 - A run is slow if it's above the 99th percentile, or over both 10% and six median absolute

@@ -165,8 +165,10 @@ them. And a command that got slower in every run has no more spikes, so read the
   long session, are a few stray runs beside a timer's ticks.
 - **Two timers whose ticks keep falling together, or a few runs apart, may be listed as one or at a
   wrong period, and may get each other's runs.** That takes periods in a simple ratio, as 4 and 100 ms
-  are, or two that are under about thirty runs long. Two jobs a third of their period apart look like
-  one that skips a tick in three.
+  are, or two that are under about thirty runs long. The same goes for a slower timer that's under a
+  quarter heavier than the quick one, or is never more than a run away from one count of runs.
+  And where heavy runs fill much of the session's time, either timer is now and then missed.
+- Two jobs a third of their period apart look like one that skips a tick in three.
 
 ## What's proved, and what's tested
 Proved of the analysis, for any list of runs:
@@ -242,10 +244,12 @@ Only tested:
 - Which file and field each counter comes from, on a fake /proc. test/counters.py also compares a
   real command's own counters with its account of itself.
 - Finding beats, with their periods and their runs, and not finding them in noise. That includes which
-  heavy ticks a beat takes. Steady timers, stretches and noise are each tried on hundreds of made-up
-  sessions, and on thousands by slow/many_beats.py.
+  heavy ticks a beat takes, and which runs a slower timer takes from a quick beat. Steady timers, pairs
+  of them, stretches and noise are each tried on hundreds of made-up sessions, and on thousands by
+  slow/many_beats.py.
 - That a long session's report takes time about in proportion to its runs. test/long.py tries 400,000,
-  and slow/million.py a million. It grows somewhat faster if many runs are slow at random.
+  and slow/million.py a million. It grows somewhat faster if many runs are slow at random, or many of
+  a quick beat's ticks are heavy.
 - The report and the CSV file, which tests read back and compare with the runs, and which runs the
   report calls uncertain or says that the stalls might explain.
 - Signals, exit codes and the command's streams.
