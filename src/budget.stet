@@ -42,6 +42,7 @@ fn all_rows(runs: [Run], analysis: Analysis, budget: Budget) -> List<Row> {
   groups = groups_of(runs, analysis)
   var rows = Group.all.map(group => Row { group }) + [Row { group: none }]
   for index, run in runs {
+    // Each miss so far is in just one row, which is why the rows add up.
     invariant rows.sum(row => row.runs) == runs[..index].count(each => each.elapsed > budget)
     invariant every row in rows { is_tally(row, runs, index, analysis.slow, budget) }
 
