@@ -398,6 +398,13 @@ test "a timer that skips ticks in a pattern keeps its period, if most of them sh
   expect beats.map(((period, _)) => period) == [20.0]
 }
 
+test "a session's last run isn't taken for a tick that would have come after it" {
+  last = 1980 + each(4..=16)
+  ticks = List.filled_by(100, i => 20 * i).filter(ms => ms % 140 != 60)
+  expect beats_over(last + 1, ms => if ticks.has(ms) or ms == last { 50 } else { 0 })
+    == [(20.0, ticks)]
+}
+
 test "a short timer whose job takes turns with the command gets all of the runs that it slowed" {
   period = each(16, 25)
   var rng = random.new(2), slow = List<Int>()
