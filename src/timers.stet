@@ -451,8 +451,10 @@ fn Track.working_part(self, fit: Fit, slow: Set<Size>) -> Span {
 }
 
 // Returns the first and last slow run while the timer is at work, and goes on through any that
-// follow unbroken before `next`.
+// follow unbroken before `next`. A tick that comes after the session has none.
 fn Track.burst_in(self, working: Span, next: F64, slow: Set<Size>) -> (Size, Size)? {
+  if working.from > @starts.all[@starts.all.size - 1] + window * @step { return none }
+
   var first = max(@starts.count_before(working.from) - 1, 0)
   var last = @starts.count_before(working.to) - 1
   while first <= last and not slow.has(first) { first += 1 }
