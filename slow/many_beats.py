@@ -10,8 +10,10 @@ sys.path.insert(0, str(pathlib.Path(__file__).resolve().parent.parent / "test"))
 import beats
 import noise
 import rare_timers
+import turns
 import two_timers
 
+turns.share_the_machine()
 beats.check(lambda rng: beats.timer_among_slow_runs(rng, longest_ms=3000), 300)
 beats.check(beats.stretch_in_runs, 3000)
 beats.check(beats.uneven_timer, 1000)

@@ -8,5 +8,7 @@ import sys
 
 sys.path.insert(0, str(pathlib.Path(__file__).resolve().parent.parent / "test"))
 import long
+import turns
 
+turns.share_the_machine()
 long.check_growth(1_000_000)

@@ -2,7 +2,9 @@
 """Has the built program, $PROGRAM, look for beats in made-up sessions too long for `stet test`."""
 import random
 
-from made import Plan, beats_and_members, report
+import turns
+from made import Plan, beats_and_members
+from program import report
 
 
 def ending(*options, exit_code=0):
@@ -126,6 +128,7 @@ def test_a_long_count_has_no_echo_among_other_slow_runs():
 
 
 if __name__ == "__main__":
+    turns.share_the_machine()
     test_a_lone_heavy_tick_is_unexplained()
     test_heavy_ticks_are_on_their_beat()
     test_a_slow_timer_is_found_among_other_slow_runs()

@@ -6,13 +6,13 @@ and has to give the same report when it's read back, with a budget or without.
 The machine adds slow runs of its own, so a test asks only about the runs that it planted.
 """
 import collections
-import csv
 import filecmp
 import os
 import re
 import subprocess
 import sys
 
+import program
 import turns
 
 COUNTERS = {
@@ -56,8 +56,7 @@ def check_budget(plain, runs):
     times = [int(run["elapsed_us"]) for run in runs]
     for budget in (percentile(times, 500), percentile(times, 990)):
         options = ["--budget", str(budget), "--csv", "held.csv", "--saved", "runs.csv"]
-        held = subprocess.run([os.environ["PROGRAM"], *options], stdout=subprocess.PIPE, text=True)
-        assert held.returncode == (4 if percentile(times, 990) > budget else 0), held
+        held = program.run(*options, exit_code=4 if percentile(times, 990) > budget else 0)
         assert filecmp.cmp("held.csv", "runs.csv", shallow=False)
 
         part = re.search(r"\nBudget: .*\n(  .*\n)*", held.stdout)[0]
@@ -72,15 +71,12 @@ def check_budget(plain, runs):
 
 
 def session(count, *command, options=()):
-    arguments = [os.environ["PROGRAM"], "-n", str(count), "--csv", "runs.csv", *options, *command]
-    report = subprocess.run(arguments, check=True, stdout=subprocess.PIPE, text=True).stdout
+    report = program.run("-n", str(count), "--csv", "runs.csv", *options, *command).stdout
     print(report)
-    with open("runs.csv") as file:
-        runs = list(csv.DictReader(file))
+    runs = program.runs_in("runs.csv")
     check_rules(report, runs, count)
 
-    arguments = [os.environ["PROGRAM"], "--saved", "runs.csv"]
-    again = subprocess.run(arguments, check=True, stdout=subprocess.PIPE, text=True).stdout
+    again = program.run("--saved", "runs.csv").stdout
     assert again == f"{count:,} runs from: runs.csv\n" + report.split("\n", 1)[1], again
     check_budget(again, runs)
     return report, runs

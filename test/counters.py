@@ -4,11 +4,11 @@
 The fake /proc in src/measure.tests shares our beliefs about the kernel's files. Here the command
 asks the real kernel about itself, by getrusage where it can, just before it ends.
 """
-import csv
 import json
 import os
-import subprocess
 import sys
+
+import program
 
 # It sleeps as well as computes, so that its time on a processor, in line and asleep all differ.
 COMMAND = """
@@ -40,10 +40,9 @@ os._exit(0)
 # The most that the command can add to a count between giving its account and ending.
 SLACK = {"minor_faults": 200, "major_faults": 50, "disk_read_kib": 1024, "disk_written_kib": 1024}
 
-arguments = ["-n", "3", "--csv", "runs.csv", sys.executable, "-ISc", COMMAND]
-subprocess.run([os.environ["PROGRAM"], *arguments], check=True)
-with open("runs.csv") as runs, open("accounts") as accounts:
-    pairs = list(zip(csv.DictReader(runs), map(json.loads, accounts), strict=True))
+program.run("-n", "3", "--csv", "runs.csv", sys.executable, "-ISc", COMMAND)
+with open("accounts") as accounts:
+    pairs = list(zip(program.runs_in("runs.csv"), map(json.loads, accounts), strict=True))
 
 assert len(pairs) == 3
 for run, own in pairs:

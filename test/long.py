@@ -5,7 +5,9 @@ It goes by the program's time on a processor, since other scripts run beside it.
 """
 import resource
 
-from made import Plan, beats_in, report
+import turns
+from made import Plan
+from program import beats_in, report
 
 
 def timed_report():
@@ -45,6 +47,7 @@ def check_quick(count, plan, period):
 
 
 if __name__ == "__main__":
+    turns.share_the_machine()
     check_growth(100_000)
     check_quick(300_000, Plan(600, 20, period=4000, cost=lambda rng, tick: 300), "4.0 ms")
     check_quick(400_000, Plan(every=3), "3 runs")

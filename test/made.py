@@ -1,15 +1,9 @@
 """Makes up sessions, and has the built program, $PROGRAM, report them."""
-import csv
 import dataclasses
-import os
 import random
-import re
-import subprocess
 import typing
 
-import turns
-
-turns.share_the_machine()
+from program import beats_in, report, runs_in
 
 HEADER = (
     "run,group,beat,started_us,elapsed_us,cpu_us,exit_code,signal,command_wait_us,launcher_wait_us,"
@@ -56,21 +50,7 @@ class Plan:
         return planted
 
 
-def report(*options, exit_code=0):
-    command = [os.environ["PROGRAM"], "--examples", "0", *options, "--saved", "runs.csv"]
-    result = subprocess.run(command, stdout=subprocess.PIPE, text=True)
-    assert result.returncode == exit_code, result
-    return result.stdout
-
-
-def beats_in(text):
-    """Returns each beat's period, and how many runs it has."""
-    beats = re.findall(r"^Beat \d+, every (.*?), from .*\n  ([\d,]+) run", text, re.MULTILINE)
-    return [(period.replace(",", ""), int(runs.replace(",", ""))) for period, runs in beats]
-
-
 def beats_and_members():
     """Returns the beats' periods, and the indexes of the runs that are on any of them."""
     periods = [period for period, _ in beats_in(report("--csv", "grouped.csv"))]
-    with open("grouped.csv") as file:
-        return periods, {index for index, run in enumerate(csv.DictReader(file)) if run["beat"]}
+    return periods, {index for index, run in enumerate(runs_in("grouped.csv")) if run["beat"]}

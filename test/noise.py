@@ -1,6 +1,8 @@
 #!/usr/bin/env python3
 """Checks that the built program, $PROGRAM, seldom finds a beat in slow runs that come at random."""
-from made import Plan, beats_in, report
+import turns
+from made import Plan
+from program import beats_in, report
 
 
 def test_a_random_fifth_has_no_beat():
@@ -31,5 +33,6 @@ def test_noise(count, sessions):
 
 
 if __name__ == "__main__":
+    turns.share_the_machine()
     test_a_random_fifth_has_no_beat()
     test_noise(3000, 200)

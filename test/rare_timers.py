@@ -1,5 +1,6 @@
 #!/usr/bin/env python3
 """Has the built program, $PROGRAM, look for a timer of about a second beside a 4 ms tick."""
+import turns
 from two_timers import HEAVY, TICK, Timer, beside_the_tick, check, fault_in, sometimes
 
 
@@ -22,5 +23,6 @@ def check_all(sessions):
 
 
 if __name__ == "__main__":
+    turns.share_the_machine()
     test_a_rare_timer_is_not_listed_at_twice_its_period()
     check_all(12)

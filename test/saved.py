@@ -3,37 +3,30 @@
 import os
 import random
 import re
-import subprocess
 
+import program
 import turns
-
-turns.share_the_machine()
-
-
-def slowruns(*arguments, exit_code=0, **options):
-    command = [os.environ["PROGRAM"], *arguments]
-    result = subprocess.run(command, capture_output=True, text=True, **options)
-    assert result.returncode == exit_code, result
-    return result
 
 
 def row_of_all(report):
     return re.search(r"^  all +(.*)", report, re.MULTILINE)[1].split()
 
 
+turns.share_the_machine()
+
 # A live session is compared with the file that it then replaces.
-slowruns("-n", "30", "--csv", "runs.csv", "true")
-live = slowruns("-n", "20", "--against", "runs.csv", "--csv", "runs.csv", "false", exit_code=1)
+program.run("-n", "30", "--csv", "runs.csv", "true")
+live = program.run("-n", "20", "--against", "runs.csv", "--csv", "runs.csv", "false", exit_code=1)
 assert re.search(r"\n  runs +30 +20\n  failed +0 +20\n", live.stdout), live.stdout
 with open("runs.csv") as file:
     header, *rows = file.readlines()
 assert len(rows) == 20
 
-piped = slowruns("--saved", "/dev/stdin", input=header + "".join(rows), exit_code=1)
+piped = program.run("--saved", "/dev/stdin", input=header + "".join(rows), exit_code=1)
 assert piped.stdout.startswith("20 runs from: /dev/stdin\n")
 
 os.mkdir("folder")
-refused = slowruns("--against", "folder", "touch", "ran", exit_code=2)
+refused = program.run("--against", "folder", "touch", "ran", exit_code=2)
 assert refused.stdout == "" and "folder" in refused.stderr and not os.path.exists("ran")
 
 
@@ -52,11 +45,11 @@ def write_million(name, spikes):
 # With these counts, the square in the verdict's test doesn't fit in 64 bits.
 write_million("before.csv", 6000)
 write_million("after.csv", 1250)
-report = slowruns("--against", "before.csv", "--saved", "after.csv").stdout
+report = program.run("--against", "before.csv", "--saved", "after.csv").stdout
 assert row_of_all(report) == ["6,000", "6.0", "1,250", "1.3", "fewer"], report
 
 # Every run of a million misses this budget, whether or not it's slow.
-report = slowruns("--budget", "999", "--saved", "after.csv", exit_code=4).stdout
+report = program.run("--budget", "999", "--saved", "after.csv", exit_code=4).stdout
 assert """
 Budget: 1,000,000 runs took over 0.999 ms
   likely cause                runs    total over
@@ -66,5 +59,5 @@ Budget: 1,000,000 runs took over 0.999 ms
 
 with open("after.csv", "a") as file:
     file.write("junk\n")
-refused = slowruns("--saved", "after.csv", exit_code=2)
+refused = program.run("--saved", "after.csv", exit_code=2)
 assert refused.stdout == "" and "after.csv: line 1000002:" in refused.stderr, refused

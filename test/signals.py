@@ -7,6 +7,8 @@ import signal
 import subprocess
 import time
 
+import program
+
 for number in (signal.SIGINT, signal.SIGTERM, signal.SIGHUP):
     ran, saved = pathlib.Path(f"ran-{number}"), pathlib.Path(f"runs-{number}.csv")
     ran.touch()
@@ -15,7 +17,7 @@ for number in (signal.SIGINT, signal.SIGTERM, signal.SIGHUP):
     reader, writer = os.pipe()
     os.write(writer, bytes(fcntl.fcntl(writer, fcntl.F_GETPIPE_SZ)))
     session = subprocess.Popen(
-        [os.environ["PROGRAM"], "-n", "3", "--csv", saved, "sh", "-c", f"echo >> {ran}"],
+        [program.PATH, "-n", "3", "--csv", saved, "sh", "-c", f"echo >> {ran}"],
         stdout=writer,
         preexec_fn=lambda: signal.signal(number, signal.SIG_DFL),
     )
@@ -39,7 +41,7 @@ for number in (signal.SIGINT, signal.SIGTERM, signal.SIGHUP):
 for delay in (0, 0.0003, 0.001, 0.003, 0.01):
     saved = pathlib.Path(f"runs-after-{delay}.csv")
     session = subprocess.Popen(
-        [os.environ["PROGRAM"], "-n", "500", "--csv", saved, "true"], stdout=subprocess.PIPE
+        [program.PATH, "-n", "500", "--csv", saved, "true"], stdout=subprocess.PIPE
     )
     session.stdout.read(1)
     time.sleep(delay)
@@ -52,7 +54,7 @@ for name, (reader, writer) in {"pipe": os.pipe(), "terminal": os.openpty()}.item
     ran, saved = pathlib.Path(f"ran-{name}"), pathlib.Path(f"runs-{name}.csv")
     script = f"[ -e {ran} ] && echo > {ran} && exec sleep 60; touch {ran}"
     session = subprocess.Popen(
-        [os.environ["PROGRAM"], "--csv", saved, "sh", "-c", script], stdout=writer, stderr=writer
+        [program.PATH, "--csv", saved, "sh", "-c", script], stdout=writer, stderr=writer
     )
     os.close(writer)
     while not (ran.exists() and ran.read_text()):

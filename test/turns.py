@@ -1,13 +1,16 @@
-"""Scripts run side by side, and one that keeps a processor busy would crowd out a planted timer."""
+"""Scripts run side by side, and one that keeps a processor busy would crowd out a planted timer.
+
+So each such script begins with one of these calls, which holds until the script ends.
+"""
 import fcntl
 import os
 
-LOCK = open(os.environ["PROGRAM"], "rb")
+import program
 
 
 def share_the_machine():
-    fcntl.flock(LOCK, fcntl.LOCK_SH)
+    fcntl.flock(os.open(program.PATH, os.O_RDONLY), fcntl.LOCK_SH)
 
 
 def have_it_alone():
-    fcntl.flock(LOCK, fcntl.LOCK_EX)
+    fcntl.flock(os.open(program.PATH, os.O_RDONLY), fcntl.LOCK_EX)

@@ -1,14 +1,13 @@
 #!/usr/bin/env python3
 """Has the built program, $PROGRAM, look for a slower timer beside a quick and light one."""
-import csv
 import dataclasses
 import itertools
-import os
 import random
-import subprocess
 import typing
 
-from made import HEADER, beats_in, report
+import turns
+from made import HEADER
+from program import beats_in, report, runs_in
 
 
 def between(low, high):
@@ -107,8 +106,7 @@ def check_against_calm(name, count, timers, noise, percentiles, beats):
     write(count, timers, noise, name=name)
     with open("calm.csv", "w") as file:
         file.write(HEADER + CALM)
-    command = [os.environ["PROGRAM"], "--examples", "0", "--against", name, "--saved", "calm.csv"]
-    text = subprocess.check_output(command, text=True)
+    text = report("--against", name, name="calm.csv")
     expected = AGAINST_CALM.format(*percentiles.split(), name=name, count=count, beats=beats)
     assert text == expected, text
 
@@ -139,8 +137,7 @@ def fault_in(count, timers, noise, seed):
     expected = [f"{timer.period / 1000} ms" for timer in timers]
     if sorted(listed) != sorted(expected):
         return f"{listed} for {expected}"
-    with open("grouped.csv") as file:
-        beats = [run["beat"] for run in csv.DictReader(file)]
+    beats = [run["beat"] for run in runs_in("grouped.csv")]
     for period, runs in zip(expected, slowed):
         own = runs.difference(*(others for others in slowed if others is not runs))
         taken = sum(beats[index] == str(listed.index(period) + 1) for index in own)
@@ -211,6 +208,7 @@ def check_all(sessions):
 
 
 if __name__ == "__main__":
+    turns.share_the_machine()
     test_a_tick_by_itself_is_one_beat()
     test_a_timer_beside_the_tick_has_its_own_period()
     check_all(30)
