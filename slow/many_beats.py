@@ -12,12 +12,13 @@ import noise
 import rare_timers
 import turns
 import two_timers
+from trials import check
 
 turns.share_the_machine()
-beats.check(lambda rng: beats.timer_among_slow_runs(rng, longest_ms=3000), 300)
-beats.check(beats.stretch_in_runs, 3000)
-beats.check(beats.uneven_timer, 1000)
-beats.check(beats.timer_with_a_heavy_period, 300)
+check(lambda rng: beats.timer_among_slow_runs(rng, longest_ms=3000), 300)
+check(beats.stretch_in_runs, 3000)
+check(beats.uneven_timer, 1000)
+check(beats.timer_with_a_heavy_period, 300)
 two_timers.check_all(300)
 rare_timers.check_all(100)
 noise.test_noise(10_000, 1000)

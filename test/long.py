@@ -6,7 +6,7 @@ It goes by the program's time on a processor, since other scripts run beside it.
 import resource
 
 import turns
-from made import Plan
+from made import Count, Plan, Timer, always, sometimes
 from program import beats_in, report
 
 
@@ -17,14 +17,14 @@ def timed_report():
 
 
 PLANS = [
-    *(Plan(every=every, spread=spread) for every in (2, 3, 7) for spread in (1, 50)),
-    Plan(every=5, spread=400, cost=lambda rng, tick: 2000),
-    *(Plan(period=period) for period in (4500, 10_000, 50_000)),
-    Plan(period=5750, spread=1),
-    Plan(period=10_000, noise=0.02, cost=lambda rng, tick: 0 if rng.random() < 0.4 else 500),
-    Plan(period=10_000, cost=lambda rng, tick: 0 if rng.random() < 0.7 else 500),
-    Plan(period=12_000, drift=300),
-    Plan(period=7000, every=40),
+    *(Plan(counts=[Count(every)], spread=spread) for every in (2, 3, 7) for spread in (1, 50)),
+    Plan(counts=[Count(5, always(2000))], spread=400),
+    *(Plan([Timer(period)]) for period in (4500, 10_000, 50_000)),
+    Plan([Timer(5750)], spread=1),
+    Plan([Timer(10_000, sometimes(0.4, always(0)))], noise=0.02),
+    Plan([Timer(10_000, sometimes(0.7, always(0)))]),
+    Plan([Timer(12_000, drift=300)]),
+    Plan([Timer(7000)], [Count(40)]),
     *(Plan(noise=noise) for noise in (0.05, 0.2)),
 ]
 
@@ -41,7 +41,7 @@ def check_growth(count):
 
 
 def check_quick(count, plan, period):
-    planted = plan.write(count)
+    [planted] = plan.write(count)
     text, seconds = timed_report()
     assert beats_in(text) == [(period, len(planted))] and seconds < 30, (text, seconds)
 
@@ -49,5 +49,5 @@ def check_quick(count, plan, period):
 if __name__ == "__main__":
     turns.share_the_machine()
     check_growth(100_000)
-    check_quick(300_000, Plan(600, 20, period=4000, cost=lambda rng, tick: 300), "4.0 ms")
-    check_quick(400_000, Plan(every=3), "3 runs")
+    check_quick(300_000, Plan([Timer(4000, always(300))], typical=600, spread=20), "4.0 ms")
+    check_quick(400_000, Plan(counts=[Count(3)]), "3 runs")

@@ -1,12 +1,12 @@
 #!/usr/bin/env python3
 """Checks that the built program, $PROGRAM, seldom finds a beat in slow runs that come at random."""
 import turns
-from made import Plan
+from made import Plan, always, between
 from program import beats_in, report
 
 
 def test_a_random_fifth_has_no_beat():
-    plan = Plan(600, 20, noise=0.2, noise_cost=lambda rng: 1400)
+    plan = Plan(typical=600, spread=20, noise=0.2, noise_cost=always(1400))
     for count, seed in ((1000, 0), (10_000, 16)):
         plan.write(count, seed)
         assert report().endswith("\nNo beat was found.\n"), report()
@@ -14,10 +14,10 @@ def test_a_random_fifth_has_no_beat():
 
 NOISES = [
     Plan(noise=0.2),
-    Plan(600, 20, noise=0.2, noise_cost=lambda rng: 1400),
-    Plan(600, 20, noise=0.45, noise_cost=lambda rng: rng.randrange(200, 300)),
-    Plan(spread=1, noise=0.1, noise_cost=lambda rng: 1100),
-    Plan(noise=0.05, noise_cost=lambda rng: rng.choice([500, 5000])),
+    Plan(typical=600, spread=20, noise=0.2, noise_cost=always(1400)),
+    Plan(typical=600, spread=20, noise=0.45, noise_cost=between(200, 300)),
+    Plan(spread=1, noise=0.1, noise_cost=always(1100)),
+    Plan(noise=0.05, noise_cost=lambda rng, tick: rng.choice([500, 5000])),
 ]
 
 

@@ -6,6 +6,7 @@ import re
 
 import program
 import turns
+from made import write_runs
 
 
 def row_of_all(report):
@@ -33,13 +34,8 @@ assert refused.stdout == "" and "folder" in refused.stderr and not os.path.exist
 def write_million(name, spikes):
     """Writes a million runs, of which that many wait for a processor, never two in a row."""
     slow = set(random.Random(spikes).sample(range(0, 1_000_000, 2), spikes))
-    with open(name, "w") as file:
-        file.write(header)
-        now = 0
-        for index in range(1_000_000):
-            wait = 4000 if index in slow else 0
-            file.write(f"{index + 1},,,{now},{1000 + wait},800,0,,{wait},0,,50,0,0,0,,1,0\n")
-            now += 1100 + wait
+    waits = (4000 if index in slow else 0 for index in range(1_000_000))
+    write_runs(name, ((1000 + wait, f"800,0,,{wait},0,,50,0,0,0,,1,0") for wait in waits), header)
 
 
 # With these counts, the square in the verdict's test doesn't fit in 64 bits.

@@ -1,64 +1,12 @@
 #!/usr/bin/env python3
 """Has the built program, $PROGRAM, look for a slower timer beside a quick and light one."""
-import dataclasses
 import itertools
-import random
-import typing
 
 import turns
-from made import HEADER
-from program import beats_in, report, runs_in
-
-
-def between(low, high):
-    return lambda rng: rng.randrange(low, high)
-
-
-def sometimes(chance, cost, usual):
-    return lambda rng: cost(rng) if rng.random() < chance else usual(rng)
-
-
-LIGHT, HEAVY = between(150, 350), between(1000, 1200)
-
-
-@dataclasses.dataclass
-class Timer:
-    """Times are in microseconds."""
-
-    period: int
-    first: int
-    cost: typing.Callable = HEAVY
-
-
-TICK = Timer(4000, 4000, LIGHT)
-
-
-def write(count, timers, noise=0, seed=0, name="runs.csv"):
-    """Each tick slows the run that it falls in, or else the next. Returns each timer's runs."""
-    rng, now = random.Random(seed), 0
-    due, slowed = [timer.first for timer in timers], [set() for _ in timers]
-    with open(name, "w") as file:
-        file.write(HEADER)
-        for index in range(count):
-            took = 600 + rng.randrange(50)
-            if rng.random() < noise:
-                took += HEAVY(rng)
-            while min(due) < now + took:
-                at = due.index(min(due))
-                due[at] += timers[at].period
-                if lost := timers[at].cost(rng):
-                    took += lost
-                    slowed[at].add(index)
-            file.write(f"{index + 1},,,{now},{took},200,0,,,,,,,,,\n")
-            now += took + 100
-    return slowed
-
-
-CALM = """\
-1,,,0,90000,200,0,,,,,,,,,
-2,,,90100,100000,200,0,,,,,,,,,
-3,,,190200,110000,200,0,,,,,,,,,
-"""
+from made import HEAVY, LIGHT, NO_COUNTERS, TICK, Timer
+from made import always, between, quick_command, sometimes, write_runs
+from program import report
+from trials import Trial, beside_the_tick, check
 
 AGAINST_CALM = """\
 3 runs from: calm.csv
@@ -103,9 +51,8 @@ Beats now: none
 
 
 def check_against_calm(name, count, timers, noise, percentiles, beats):
-    write(count, timers, noise, name=name)
-    with open("calm.csv", "w") as file:
-        file.write(HEADER + CALM)
+    quick_command(timers, noise).write(count, name=name)
+    write_runs("calm.csv", [(took, NO_COUNTERS) for took in (90_000, 100_000, 110_000)])
     text = report("--against", name, name="calm.csv")
     expected = AGAINST_CALM.format(*percentiles.split(), name=name, count=count, beats=beats)
     assert text == expected, text
@@ -115,46 +62,19 @@ def test_a_tick_by_itself_is_one_beat():
     uneven = sometimes(0.15, between(1500, 2000), LIGHT)
     for name, tick, noise, percentiles in (
         ("tick.csv", TICK, 0.05, "0.631 0.919 1.995 2.101 2.138"),
-        ("uneven.csv", Timer(4000, 4000, uneven), 0, "0.631 0.888 2.428 2.592 2.629"),
+        ("uneven.csv", Timer(4000, uneven), 0, "0.631 0.888 2.428 2.592 2.629"),
     ):
         check_against_calm(name, 3000, [tick], noise, percentiles, "every 4.0 ms")
 
 
 def test_a_timer_beside_the_tick_has_its_own_period():
     for name, count, timer, noise, percentiles in (
-        ("two.csv", 7000, Timer(103_000, 50_495), 0, "0.631 0.881 0.985 2.012 2.112"),
-        ("noisy.csv", 6500, Timer(101_700, 50_400), 0.05, "0.632 0.927 2.003 2.874 3.252"),
-        ("short.csv", 3500, Timer(51_300, 25_240), 0, "0.631 0.883 1.768 2.096 2.150"),
+        ("two.csv", 7000, Timer(103_000, HEAVY, 50_495), 0, "0.631 0.881 0.985 2.012 2.112"),
+        ("noisy.csv", 6500, Timer(101_700, HEAVY, 50_400), 0.05, "0.632 0.927 2.003 2.874 3.252"),
+        ("short.csv", 3500, Timer(51_300, HEAVY, 25_240), 0, "0.631 0.883 1.768 2.096 2.150"),
     ):
-        beats = f"every 4.0 ms, every {timer.period / 1000} ms"
+        beats = f"every 4.0 ms, every {timer.listed()}"
         check_against_calm(name, count, [TICK, timer], noise, percentiles, beats)
-
-
-def fault_in(count, timers, noise, seed):
-    """Each timer should be listed once, with nine in ten of the runs that it alone slowed."""
-    slowed = write(count, timers, noise, seed)
-    listed = [period for period, _ in beats_in(report("--csv", "grouped.csv"))]
-    expected = [f"{timer.period / 1000} ms" for timer in timers]
-    if sorted(listed) != sorted(expected):
-        return f"{listed} for {expected}"
-    beats = [run["beat"] for run in runs_in("grouped.csv")]
-    for period, runs in zip(expected, slowed):
-        own = runs.difference(*(others for others in slowed if others is not runs))
-        taken = sum(beats[index] == str(listed.index(period) + 1) for index in own)
-        if 10 * taken < 9 * len(own):
-            return f"{period} has {taken} of {len(own)} runs"
-
-
-def check(draw, sessions, allowed=0):
-    """`draw` gives a number of runs, the timers and the noise. A share may be `allowed` to fail."""
-    faults = [(seed, fault_in(*draw(random.Random(-1 - seed)), seed)) for seed in range(sessions)]
-    wrong = [f"seed {seed}: {fault}" for seed, fault in faults if fault]
-    summary = f"{len(wrong)} of {sessions} were wrong:\n" + "\n".join(wrong)
-    assert len(wrong) <= allowed * sessions, summary
-
-
-def beside_the_tick(period, count=10_000, noise=0.05):
-    return lambda rng: (count, [TICK, Timer(period, rng.randrange(period))], noise)
 
 
 def slower_timer(rng):
@@ -165,29 +85,36 @@ def slower_timer(rng):
     light, heavy = LIGHT, between(lost, lost + lost // 5)
     light, heavy = rng.choice([
         (light, heavy),
-        (sometimes(0.2, lambda rng: 0, light), heavy),
-        (light, sometimes(0.2, lambda rng: 0, heavy)),
+        (sometimes(0.2, always(0), light), heavy),
+        (light, sometimes(0.2, always(0), heavy)),
         (sometimes(0.1, HEAVY, light), heavy),
         (light, sometimes(0.3, between(6000, 8000), heavy)),
     ])
-    timers = [Timer(quick, rng.randrange(quick), light), Timer(period, rng.randrange(period), heavy)]
-    return rng.randrange(65, 100) * period // 800, timers, rng.choice([0, 0.05])
+    timers = [
+        Timer(quick, light, first=rng.randrange(quick)),
+        Timer(period, heavy, first=rng.randrange(period)),
+    ]
+    count = rng.randrange(65, 100) * period // 800
+    return Trial(quick_command(timers, rng.choice([0, 0.05])), count)
 
 
 def tick_that_is_heavy_at_random(rng):
     heavy = between(*rng.choice([(600, 800), (1000, 1200), (1500, 2000)]))
-    cost = sometimes(rng.choice([0.02, 0.15, 0.3, 0.5]), heavy, LIGHT)
-    return rng.choice([3000, 10_000]), [Timer(4000, 4000, cost)], rng.choice([0, 0.05])
+    tick = Timer(4000, sometimes(rng.choice([0.02, 0.15, 0.3, 0.5]), heavy, LIGHT))
+    count = rng.choice([3000, 10_000])
+    return Trial(quick_command([tick], rng.choice([0, 0.05])), count)
 
 
 def tick_with_an_uneven_pattern(rng):
     """A tick has to be over five times the usual one to be another beat's."""
     scales = itertools.cycle([rng.randint(2, 4)] + [1] * rng.choice([1, 2, 4, 9, 24]))
-    return 10_000, [Timer(4000, 4000, lambda rng: next(scales) * LIGHT(rng))], rng.choice([0, 0.05])
+    tick = Timer(4000, lambda rng, tick: next(scales) * LIGHT(rng, tick))
+    return Trial(quick_command([tick], rng.choice([0, 0.05])), 10_000)
 
 
 def tick_among_slow_runs(rng):
-    return rng.choice([3000, 10_000]), [TICK], rng.choice([0.01, 0.05, 0.1])
+    count = rng.choice([3000, 10_000])
+    return Trial(quick_command([TICK], rng.choice([0.01, 0.05, 0.1])), count)
 
 
 def check_all(sessions):
@@ -199,12 +126,12 @@ def check_all(sessions):
         tick_that_is_heavy_at_random,
         tick_among_slow_runs,
     ):
-        check(draw, sessions)
+        check(draw, sessions, first_draw=1)
 
     # A timer at an exact multiple isn't promised. It's held to the 84 in 100 that it once had.
     # A pattern of uneven ticks has the same timings as one.
-    check(beside_the_tick(100_000), sessions, allowed=0.16)
-    check(tick_with_an_uneven_pattern, sessions, allowed=0.01)
+    check(beside_the_tick(100_000), sessions, allowed=0.16, first_draw=1)
+    check(tick_with_an_uneven_pattern, sessions, allowed=0.01, first_draw=1)
 
 
 if __name__ == "__main__":
