@@ -73,7 +73,7 @@ fn runs_of(plan: Plan) -> List<Run> {
   runs
 }
 
-// Names the group of each spike, by the words of the ticket.
+// Names the group of each spike, as README.md defines them.
 fn plain_spikes(runs: [Run], bar: Int) -> List<Text> {
   analysis = Analysis.of(runs)
   indexes = List.filled_by(runs.size, i => i)
