@@ -69,6 +69,8 @@ pub fn write_session(name: Str, count: Size, gap_after: fn(Int) -> Int, row: fn(
   write_file(name, file)
 }
 
+pub fn slightly_uneven_gap(number: Int) -> Int { 100 + 7 * number * number % 53 }
+
 // The cells of a run that waited that long for a processor, and did nothing else unusual.
 pub fn waited(wait: Int, cpu_time: Int = 800, faults: Int = 50) -> Text {
   "{cpu_time},0,,{wait},0,,{faults},0,0,0,,1,0"

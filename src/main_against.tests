@@ -2,7 +2,8 @@
 import exec
 import server/scenarios { CommandResult, read_file, run_command, start_command, write_file }
 import ./files {
-  expected, file_names, lines_of_one, older_csv, one_csv, put_stalls, waited, write_session,
+  expected, file_names, lines_of_one, older_csv, one_csv, put_stalls, slightly_uneven_gap, waited,
+  write_session,
 }
 import ./main { taking, with_tool }
 
@@ -45,6 +46,22 @@ test "a fix is shown beside the earlier session, whose failure doesn't set the e
   })
 }
 
+test "a session that got worse has more spikes" with scenarios {
+  with_tool(() => {
+    write_session("calm.csv", 200, slightly_uneven_gap, number => {
+      (if number == 77 { 3000 } else { 1000 }, waited(0))
+    })
+
+    spikes = [3, 11, 30, 37, 59, 72, 101, 106, 131, 160, 177, 198]
+    write_session("worse.csv", 200, slightly_uneven_gap, number => {
+      if spikes.has(number) { (4000, waited(3000)) } else { (1000, waited(0)) }
+    })
+
+    expect run_command("--examples 0 --against calm.csv --saved worse.csv")
+      == CommandResult { stdout: expected("worse-against-calm.txt") }
+  })
+}
+
 test "the groups aren't comparable if only one session read the stalls" with scenarios {
   with_tool(() => {
     write_before_fix()
@@ -81,9 +98,11 @@ test "a live session is compared with the file that it replaces, even after a si
 test "nothing is run or written if the file to compare with is refused" with scenarios {
   with_tool(() => {
     write_file("cut.csv", lines_of_one([1, 2, 3, 4, 5]) + "5,typical,,8490,1000,800,0,,0,0,,50")
+    write_file("empty.csv", lines_of_one([1]))
     write_file("runs.csv", "an earlier session\n")
     (name, complaint) = each(
       ("cut.csv", "line 6: it has the wrong number of cells"),
+      ("empty.csv", "it has no runs"),
       ("absent.csv", "no such file or folder"),
     )
 
@@ -91,17 +110,18 @@ test "nothing is run or written if the file to compare with is refused" with sce
       == CommandResult { exit_code: 2, stderr: "slowruns: {name}: {complaint}\n" }
     expect Exec.calls.is_empty()
     expect read_file("runs.csv") == "an earlier session\n"
-    expect file_names().size == 2
+    expect file_names().size == 3
   })
 }
 
 test "the machine's stalls aren't read even as a saved session" with scenarios {
   with_tool(() => {
     put_stalls()
-    arguments = each("--saved /proc/pressure/io", "--against /proc/pressure/io quote")
+    path = each("/proc/pressure/io", "/proc/pressure/cpu")
+    arguments = each("--saved {path}", "--against {path} quote")
     expect run_command(arguments) == CommandResult {
       exit_code: 2,
-      stderr: "slowruns: /proc/pressure/io: the machine's stalls aren't a saved session\n",
+      stderr: "slowruns: {path}: the machine's stalls aren't a saved session\n",
     }
   })
 }

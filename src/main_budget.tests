@@ -1,7 +1,7 @@
 // Holding a session to a budget, with --budget.
 import exec
 import server/scenarios { CommandResult, read_file, run_command, start_command }
-import ./files { Row, expected, waited, write_session }
+import ./files { Row, expected, slightly_uneven_gap, waited, write_session }
 import ./main { taking, with_tool }
 
 fn even_gap(_number: Int) -> Int { 50 }
@@ -96,6 +96,14 @@ test "a typical run that misses the budget is in its own row, which is last in a
       No beat was found.
 
       """)
+  })
+}
+
+test "every run misses a budget of 0, even if none is slow" with scenarios {
+  with_tool(() => {
+    write_session("flat.csv", 5, slightly_uneven_gap, _ => (1000, waited(0)))
+    expect run_command("--budget 0 --saved flat.csv")
+      == CommandResult { exit_code: 4, stdout: expected("budget-flat.txt") }
   })
 }
 

@@ -1,7 +1,10 @@
 // Reading a session back, with --saved.
 import exec { Script }
 import server/scenarios { CommandResult, read_file, run_command, start_command, write_file }
-import ./files { expected, lines_of_one, older_csv, one_csv, put_stalls }
+import ./files {
+  expected, lines_of_one, older_csv, one_csv, put_stalls, slightly_uneven_gap, waited,
+  write_session,
+}
 import ./main { taking, with_tool }
 import ./samples { header }
 
@@ -12,6 +15,41 @@ test "a saved session is reported with nothing run, whatever --runs and --stalls
     expect run_command("{each("", "-n 3 --stalls")} --saved one.csv")
       == CommandResult { exit_code: 1, stdout: expected("saved-report.txt") }
     expect Exec.calls.is_empty()
+  })
+}
+
+test "a timer that has a counter to blame is listed beside a count of runs that has none"
+    with scenarios {
+  with_tool(() => {
+    at_ticks = [16, 65, 114, 162, 209, 258, 306, 355, 404, 451, 500, 548, 596]  // 70 ms apart
+    write_session(
+      "both.csv",
+      600,
+      number => 100 + 37 * number * number % 401,
+      number => {
+        if at_ticks.has(number) { return (6000, waited(5000)) }
+        (if number % 45 == 0 { 3000 } else { 1000 }, waited(0))
+      },
+    )
+
+    expect run_command("--examples 1 --saved both.csv")
+      == CommandResult { stdout: expected("two-beats.txt") }
+  })
+}
+
+test "two waits add up to a cause, and one that's just under half of the excess isn't one"
+    with scenarios {
+  with_tool(() => {
+    write_session("counters.csv", 40, slightly_uneven_gap, number => match number {
+      6 => (4000, "800,0,,1000,1800,,50,0,0,0,,1,0")
+      13 => (9000, "800,0,,0,0,,50,2,0,0,,1,0")
+      29 => (6000, "800,0,,0,0,,50,0,100,0,,1,0")
+      37 => (3000, waited(999))
+      else => (1000, waited(0))
+    })
+
+    expect run_command("--saved counters.csv")
+      == CommandResult { stdout: expected("four-causes.txt") }
   })
 }
 
@@ -60,6 +98,25 @@ test "a file that's refused is named, gets no report, and leaves the CSV file al
     expect run_command("--csv runs.csv --saved {name}")
       == CommandResult { exit_code: 2, stderr: "slowruns: {name}: {complaint}\n" }
     expect read_file("runs.csv") == "an earlier session\n"
+  })
+}
+
+test "a line that contradicts the ones before it is named" with scenarios {
+  with_tool(() => {
+    write_session("overlap.csv", 3, number => 1 - number, _ => (1000, waited(0)))
+    write_session(
+      "stalls.csv",
+      4,
+      _ => 100,
+      number => {
+        (1000, if number == 4 { "800,0,,0,0,,50,0,0,0,,1,1" } else { waited(0) })
+      },
+    )
+
+    (name, line) = each(("overlap.csv", 4), ("stalls.csv", 5))
+    result = run_command("--saved {name}")
+    expect result.exit_code == 2 and result.stdout == ""
+    expect result.stderr.starts_with("slowruns: {name}: line {line}: ")
   })
 }
 
