@@ -1,6 +1,6 @@
 // Puts each slow run in a group, by its likely cause.
 import ./baseline { Baseline, bounds_nearly_all, is_slow_among, is_usual_range, typical_readings }
-import ./beat { Beat, beats_with }
+import ./beats/beat { Beat, beats_with }
 import ./blame { Cause, Estimate, Prices, is_fair, is_likeliest }
 import ./counters { Counter }
 import ./ranks

@@ -38,15 +38,15 @@ fn shared_bar(before: Baseline, now: Baseline) -> Micros {
 }
 
 // A session's number of runs, and the group of each of its spikes.
-data Tally { runs: Size, groups: List<Group> }
+data SpikeGroups { runs: Size, groups: List<Group> }
 
-fn Side.tally(self, bar: Micros) -> Tally {
+fn Side.spike_groups(self, bar: Micros) -> SpikeGroups {
   slow = Map.of(@analysis.slow, each => (each.index, each.group))
   groups = spikes.find(@runs.map(run => @analysis.baseline.excess(run)), bar).map(spike => {
     slow.get(spike.slowest) else panic("a run that's over the bar is slow")
   })
 
-  Tally { runs: @runs.size, groups }
+  SpikeGroups { runs: @runs.size, groups }
 }
 
 fn verdict_for(before: Rate, now: Rate) -> Verdict {
@@ -85,11 +85,11 @@ fn have_same_counters(before: Baseline, now: Baseline) -> Bool {
   )
 }
 
-fn Tally.rate(self, group: Group?) -> Rate {
+fn SpikeGroups.rate(self, group: Group?) -> Rate {
   Rate { spikes: @groups.count(each => group is none or group == each), runs: @runs }
 }
 
-fn row_for(group: Group?, before: Tally, now: Tally, is_comparable: Bool) -> Row {
+fn row_for(group: Group?, before: SpikeGroups, now: SpikeGroups, is_comparable: Bool) -> Row {
   verdict = verdict_for(before.rate(group), now.rate(group))
   Row {
     group,
@@ -99,11 +99,11 @@ fn row_for(group: Group?, before: Tally, now: Tally, is_comparable: Bool) -> Row
   }
 }
 
-fn shown_groups(before: Tally, now: Tally) -> List<Group> {
+fn shown_groups(before: SpikeGroups, now: SpikeGroups) -> List<Group> {
   Group.all.filter(group => before.groups.has(group) or now.groups.has(group))
 }
 
-fn rows_for(before: Tally, now: Tally, is_comparable: Bool) -> List<Row> {
+fn rows_for(before: SpikeGroups, now: SpikeGroups, is_comparable: Bool) -> List<Row> {
   shown_groups(before, now).map(group => row_for(group, before, now, is_comparable))
     + [row_for(none, before, now, is_comparable)]
 }
@@ -127,7 +127,7 @@ pub fn Comparison.of(before: Side, now: Side) -> Comparison {
 
   bar = shared_bar(before.analysis.baseline, now.analysis.baseline)
   is_comparable = have_same_counters(before.analysis.baseline, now.analysis.baseline)
-  Comparison { bar, rows: rows_for(before.tally(bar), now.tally(bar), is_comparable) }
+  Comparison { bar, rows: rows_for(before.spike_groups(bar), now.spike_groups(bar), is_comparable) }
 }
 
 spec fn opposite(verdict: Verdict) -> Verdict {
@@ -145,7 +145,7 @@ spec fn is_swapped(forward: [Row], backward: [Row]) -> Bool {
   }
 }
 
-proof fn swapping_turns_rows(one: Tally, other: Tally, is_comparable: Bool) {
+proof fn swapping_turns_rows(one: SpikeGroups, other: SpikeGroups, is_comparable: Bool) {
   claim is_swapped(rows_for(one, other, is_comparable), rows_for(other, one, is_comparable))
 
   prove shown_groups(one, other) == shown_groups(other, one)
@@ -163,5 +163,5 @@ pub proof fn swapping_turns_verdicts(one: Side, other: Side) {
   spec is_comparable = have_same_counters(one.analysis.baseline, other.analysis.baseline)
   prove bar == shared_bar(other.analysis.baseline, one.analysis.baseline)
   prove is_comparable == have_same_counters(other.analysis.baseline, one.analysis.baseline)
-  swapping_turns_rows(one.tally(bar), other.tally(bar), is_comparable)
+  swapping_turns_rows(one.spike_groups(bar), other.spike_groups(bar), is_comparable)
 }

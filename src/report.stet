@@ -2,7 +2,7 @@
 import unicode
 import ./analysis { Analysis, Group, SlowRun }
 import ./baseline { Baseline }
-import ./beat { Beat }
+import ./beats/beat { Beat }
 import ./blame { Estimate }
 import ./budget { Budget, Misses }
 import ./compare { Comparison, Rate, Side }

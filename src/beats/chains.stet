@@ -12,7 +12,8 @@ const hit_rate = 0.8
 // How many of the events that follow an event are tried as the next tick.
 pub const partners = 16
 
-pub data Track {
+// The events to search, on a scale of time or of runs.
+pub data Series {
   events: Positions,
   chances: read Positions,  // where an event could have been, which is at the start of any run
   step: F64,                // the usual distance between chances
@@ -20,10 +21,10 @@ pub data Track {
   drift: F64,               // further slack, as a share of the period
 }
 
-fn Track.tolerance(self, period: F64) -> F64 { @slack + @drift * period }
+fn Series.tolerance(self, period: F64) -> F64 { @slack + @drift * period }
 
 // Ticks need room between them, or any event would be near one. Every other run leaves just enough.
-fn Track.can_show(self, period: F64) -> Bool { period > 0 and period >= 4 * @tolerance(period) }
+fn Series.can_show(self, period: F64) -> Bool { period > 0 and period >= 4 * @tolerance(period) }
 
 // Two events that follow each other in a chain, the earlier first, and the ticks between them.
 pub type Hop = (Size, Size, Int)
@@ -39,7 +40,7 @@ fn count_within(positions: Positions, middle: F64, reach: F64) -> F64 {
 }
 
 // Returns the event that's nearest to a tick, if it's near enough.
-fn Track.event_at(self, tick: F64, period: F64) -> Size? {
+fn Series.event_at(self, tick: F64, period: F64) -> Size? {
   nearest = @events.nearest(tick)
   if (@events.all[nearest] - tick).abs() <= @tolerance(period) { nearest } else { none }
 }
@@ -47,7 +48,7 @@ fn Track.event_at(self, tick: F64, period: F64) -> Size? {
 // The odds come from the period around the tick, so a noisy stretch earns little. They're counted
 // in chances and not in time: long slow runs crowd out the others, and that alone spaces them
 // evenly.
-fn Track.hit_evidence(self, tick: F64, period: F64) -> F64 {
+fn Series.hit_evidence(self, tick: F64, period: F64) -> F64 {
   events_per_chance =
     count_within(@events, tick, period / 2) / count_within(@chances, tick, period / 2)
   by_chance = events_per_chance * 2 * @tolerance(period) / @step
@@ -58,7 +59,7 @@ fn Track.hit_evidence(self, tick: F64, period: F64) -> F64 {
 // tick is predicted from the latest hit, since a job that sleeps between bursts keeps to no grid.
 // It stops at a hop that's already `known`, or every stray event that's near a long chain would
 // have it followed again. Returns the links that it went on to, but didn't keep.
-fn Track.extend(self, edit chain: Chain, known: Set<Hop>) -> List<Link> {
+fn Series.extend(self, edit chain: Chain, known: Set<Hop>) -> List<Link> {
   origin = @events.all[chain.links[0].event]
   var latest = chain.links[chain.links.size - 1].event, misses = 0
   var tick = @events.all[latest]
@@ -107,7 +108,7 @@ fn off_step(gap: F64, period: F64) -> F64 { (gap - (gap / period).round() * peri
 // The drift lets a chain follow a job that keeps poor time, but it also lets a stray event stand in
 // for a tick that didn't show. So this keeps only the links that are in step with two others
 // nearby, about as closely as the chain's links usually are. Returns none if no chain is left.
-fn Track.without_strays(self, chain: Chain) -> Chain? {
+fn Series.without_strays(self, chain: Chain) -> Chain? {
   places = chain.links.map(link => @events.all[link.event])
   gaps = List.filled_by(places.size - 1, i => places[i + 1] - places[i])
   usual_gap = middle_of(gaps.map(gap => gap / ticks_in(gap, chain.period)))
@@ -131,16 +132,16 @@ const long_walk = 20
 
 // Returns the chains with at least that much evidence. They overlap, since a beat also gives chains
 // at multiples of its period.
-pub fn find(track: Track, least_evidence: F64) -> List<Chain> {
+pub fn find(series: Series, least_evidence: F64) -> List<Chain> {
   var chains = List<Chain>()
   var known = Set<Hop>()
-  for first in 0..track.events.all.size {
-    for second in first + 1..min(first + 1 + partners, track.events.all.size) {
+  for first in 0..series.events.all.size {
+    for second in first + 1..min(first + 1 + partners, series.events.all.size) {
       hop = (Size(first), Size(second), 1)
       if known.has(hop) { continue }
-      period = track.events.all[second] - track.events.all[first]
+      period = series.events.all[second] - series.events.all[first]
       var chain = Chain { links: [Link { event: first }, Link { event: second, hop }], period }
-      beyond = track.extend(edit chain, known)
+      beyond = series.extend(edit chain, known)
       if chain.evidence < least_evidence {
         if chain.links.size + beyond.size >= long_walk {
           known.extend((chain.links + beyond).filter_map(link => link.hop))
@@ -151,10 +152,10 @@ pub fn find(track: Track, least_evidence: F64) -> List<Chain> {
 
       // One gap is a rough guess at the period, so earlier ticks may have failed to start a chain.
       chain.links.reverse()
-      _ = track.extend(edit chain, known)
+      _ = series.extend(edit chain, known)
       chain.links.reverse()
       known.extend(chain.links.filter_map(link => link.hop))
-      if track.without_strays(chain) is some(steady) { chains.push(steady) }
+      if series.without_strays(chain) is some(steady) { chains.push(steady) }
     }
   }
 

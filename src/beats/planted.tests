@@ -1,7 +1,7 @@
 // Made-up sessions whose slow runs are known, and the beats that the search finds in them.
 import random
 import ./beat { Beat }
-import ./run { Micros, Run }
+import ../run { Micros, Run }
 
 // `planted` has the runs that were slowed on purpose, and not at random.
 pub data Trial { runs: List<Run>, planted: List<Size>, beats: List<Beat> }

@@ -1,12 +1,13 @@
 // Looks for slowdowns that recur at a fixed period.
 part beside, counts, heavy
 
-import ./chains { Track }
+import ./burst { Burst, bursts_of }
+import ./chains { Series }
 import ./positions { Positions }
-import ./ranks
-import ./run { Micros, Run }
+import ../ranks
+import ../run { Micros, Run }
 import ./tally { Tally }
-import ./timers { Burst }
+import ./timers
 
 // A beat keeps time, as a timer does, or counts runs, as a log does that's rotated when it's full.
 pub type Scale = time | runs
@@ -70,10 +71,10 @@ const handicap = 0.9
 // The searches for chains in time. `reach` joins slow runs into one burst if they're at most that
 // many runs apart. Joining finds a job that slows several runs, but lets a stray slow run hide the
 // start of one that doesn't.
-table Search   | drift: F64 | reach: Size {
-  timer        | 0.002      | 0
-  timer_bursts | 0.002      | burst_reach
-  loose_bursts | 0.04       | burst_reach
+table ChainSearch | drift: F64 | reach: Size {
+  tight_runs      | 0.002      | 0
+  tight_bursts    | 0.002      | burst_reach
+  loose_bursts    | 0.04       | burst_reach
 }
 
 // A chain may have only one of the runs that a tick slowed. A steady timer has them all, and so
@@ -88,19 +89,6 @@ data Candidate {
   spare_evidence: F64,
   rank: F64,
   kind: Kind = :chain,
-}
-
-fn bursts_of(indexes: [Size], reach: Size) -> List<Burst> {
-  var bursts = List<Burst>()
-  for index in indexes {
-    if edit bursts.last() is some(burst) and index - burst.last <= reach {
-      burst.last = index
-    } else {
-      bursts.push(Burst { first: index, last: index })
-    }
-  }
-
-  bursts
 }
 
 // Returns all the slow runs, then their slower half, and so on. A rare, heavy beat that's lost
@@ -124,20 +112,20 @@ fn usual_spacing(runs: [Run]) -> F64 {
 
 // The more periods are tried, the more evidence each needs. The search in runs is one more.
 fn chain_evidence_needed(tier_count: Size, events: Size) -> F64 {
-  tries = (Search.all.size + 1) * tier_count * events * min(chains.partners, events)
+  tries = (ChainSearch.all.size + 1) * tier_count * events * min(chains.partners, events)
   (F64(tries) / false_alarm_rate).ln()
 }
 
-fn chain_candidates(search: Search, runs: [Run], lists: [List<Size>]) -> List<Candidate> {
+fn chain_candidates(search: ChainSearch, runs: [Run], lists: [List<Size>]) -> List<Candidate> {
   chances = Positions(runs.map(run => F64(run.started)))
   step = usual_spacing(runs)
   var found = List<Candidate>()
   for indexes in lists {
     bursts = bursts_of(indexes, search.reach)
     events = Positions(bursts.map(burst => chances.all[burst.first]))
-    track = Track { events, chances, step, slack: slack * step, drift: search.drift }
+    series = Series { events, chances, step, slack: slack * step, drift: search.drift }
     needed = chain_evidence_needed(lists.size, bursts.size)
-    for chain in chains.find(track, needed) {
+    for chain in chains.find(series, needed) {
       found.push(Candidate {
         scale: :time,
         period: chain.period,
@@ -195,7 +183,7 @@ fn steady_candidates(
 
 fn candidates(runs: [Run], excess: [Micros], lists: [List<Size>]) -> List<Candidate> {
   var counts = count_candidates(runs.size, lists)
-  chained = Search.all.flat_map(search => chain_candidates(search, runs, lists))
+  chained = ChainSearch.all.flat_map(search => chain_candidates(search, runs, lists))
   put_counts_first(edit counts, chained, marks(lists[0], runs.size))
   steady = steady_candidates(runs, excess, lists, counts)
   counts + chained + steady

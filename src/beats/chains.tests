@@ -2,7 +2,7 @@
 fn strongest(positions: [Int], slack: F64 = 0.5) -> (F64, List<Int>)? {
   events = positions.map(position => F64(position))
   chances = Positions(List.filled_by(2000, i => F64(i)))
-  chains = find(Track { events: Positions(events), chances, step: 1, slack, drift: 0 }, 10)
+  chains = find(Series { events: Positions(events), chances, step: 1, slack, drift: 0 }, 10)
   chain = try chains.max_by(each => each.evidence)
   (chain.period, chain.links.map(link => positions[link.event]))
 }
@@ -49,7 +49,7 @@ test "a long chain isn't followed again from each stray event beside it" {
   }
 
   chances = Positions(List.filled_by(40_000, i => F64(i)))
-  chains = find(Track { events: Positions(events), chances, step: 1, slack: 2, drift: 0 }, 10)
+  chains = find(Series { events: Positions(events), chances, step: 1, slack: 2, drift: 0 }, 10)
   at_period = chains.filter(chain => (chain.period - 100).abs() < 2)
   expect at_period.map(chain => chain.links.size) == [400]
 }

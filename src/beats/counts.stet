@@ -120,8 +120,8 @@ fn counts_among(
   needed: F64,
 ) -> List<Candidate> {
   events = Positions(firsts.map(index => F64(index)))
-  track = Track { events, chances, step: 1, slack: 0.5, drift: 0 }
-  chains.find(track, least_count_evidence).filter_map(chain => {
+  series = Series { events, chances, step: 1, slack: 0.5, drift: 0 }
+  chains.find(series, least_count_evidence).filter_map(chain => {
     period = chain.period.to_int(1, Size.largest()) else panic("a chain's events are apart")
     ticks = chain.links.map(link => firsts[link.event])
     stretch = if kind is :chain { Stretch {} } else { Stretch.at(ticks, period, slow) }

@@ -10,9 +10,10 @@
 part pairs
 
 import math { tau }
+import ./burst { Burst }
 import ./positions { Positions }
-import ./ranks
-import ./run { Micros }
+import ../ranks
+import ../run { Micros }
 import ./tally { Tally }
 
 // Fewer ticks than this are left to the chains.
@@ -374,20 +375,6 @@ fn Track.is_count(self, fit: Fit, slow: Set<Size>) -> Bool {
   // Among many slow runs, chance alone could excuse any number of slips.
   by_chance = fit.chance() * F64(fit.ticks.size - hits.size + slipped)
   F64(slipped) <= 2 + 2 * by_chance and 2 * slipped < hits.size
-}
-
-// The slow runs at one tick, and the evidence that they added. A steady timer's may begin `lead`
-// runs before the one in which the tick was seen.
-pub data Burst { first: Size, last: Size, evidence: F64 = 0, lead: Int = 0 }
-
-pub fn Burst.hit(self) -> Size { @first + @lead }
-
-pub fn Burst.has_any(self, is_wanted: fn(Size) -> Bool) -> Bool {
-  for index in @first..=@last {
-    if is_wanted(index) { return true }
-  }
-
-  false
 }
 
 // A job's slow runs come up to this many runs apart. Any that come later are another job's.
