@@ -7,14 +7,15 @@ import ./positions { Positions }
 import ../ranks
 import ../run { Micros, Run }
 import ./tally { Tally }
+import ./timeline { Tier, Timeline, fewest_searched }
 import ./timers
 
 // A beat keeps time, as a timer does, or counts runs, as a log does that's rotated when it's full.
 pub type Scale = time | runs
 
-fn Scale.place_of(self, index: Size, runs: [Run]) -> F64 {
+fn Scale.place_of(self, index: Size, timeline: Timeline) -> F64 {
   match self {
-    :time => F64(runs[index].started)
+    :time => timeline.starts.all[index]
     :runs => F64(index)
   }
 }
@@ -91,40 +92,26 @@ data Candidate {
   kind: Kind = :chain,
 }
 
-// Returns all the slow runs, then their slower half, and so on. A rare, heavy beat that's lost
-// among many light slowdowns stands out in one of the later lists.
-fn tiers(runs: [Run], slow: [Size]) -> List<List<Size>> {
-  var remaining = slow.sorted_by(index => -runs[index].elapsed)
-  var lists = List<List<Size>>()
-  while remaining.size >= 4 {
-    lists.push(remaining.sorted())
-    remaining.truncate(remaining.size.ceil_div(2))
-  }
-
-  lists
-}
-
-// Returns the median time from the start of one run to the start of the next.
-fn usual_spacing(runs: [Run]) -> F64 {
-  gaps = List.filled_by(runs.size - 1, i => Size(runs[i + 1].started - runs[i].started))
-  F64(max(ranks.median(gaps), 1))  // The clock can't show less than a microsecond.
-}
-
 // The more periods are tried, the more evidence each needs. The search in runs is one more.
 fn chain_evidence_needed(tier_count: Size, events: Size) -> F64 {
   tries = (ChainSearch.all.size + 1) * tier_count * events * min(chains.partners, events)
   (F64(tries) / false_alarm_rate).ln()
 }
 
-fn chain_candidates(search: ChainSearch, runs: [Run], lists: [List<Size>]) -> List<Candidate> {
-  chances = Positions(runs.map(run => F64(run.started)))
-  step = usual_spacing(runs)
+fn chain_candidates(search: ChainSearch, timeline: Timeline, tiers: [Tier]) -> List<Candidate> {
   var found = List<Candidate>()
-  for indexes in lists {
-    bursts = bursts_of(indexes, search.reach)
-    events = Positions(bursts.map(burst => chances.all[burst.first]))
-    series = Series { events, chances, step, slack: slack * step, drift: search.drift }
-    needed = chain_evidence_needed(lists.size, bursts.size)
+  for tier in tiers {
+    bursts = bursts_of(tier.indexes, search.reach)
+    events = Positions(bursts.map(burst => timeline.starts.all[burst.first]))
+    series = Series {
+      events,
+      chances: timeline.starts,
+      step: timeline.step,
+      slack: slack * timeline.step,
+      drift: search.drift,
+    }
+
+    needed = chain_evidence_needed(tiers.size, bursts.size)
     for chain in chains.find(series, needed) {
       found.push(Candidate {
         scale: :time,
@@ -149,26 +136,17 @@ const echo_share = 0.65
 // A count of runs with this many ticks isn't a timer that has yet to slip.
 const long_count = 100
 
-fn steady_candidates(
-  runs: [Run],
-  excess: [Micros],
-  lists: [List<Size>],
-  counts: [Candidate],
-) -> List<Candidate> {
-  starts = Positions(runs.map(run => F64(run.started)))
-  step = usual_spacing(runs)
-  slow = Set.of(lists[0])
+fn steady_candidates(timeline: Timeline, tiers: [Tier], counts: [Candidate]) -> List<Candidate> {
   var explained = Set<Size>()
   for count in counts {
     if count.bursts.size >= long_count {
-      explained.extend(timers.explained_among(count.bursts.map(burst => burst.first), excess))
+      explained.extend(timers.explained_among(count.bursts.map(burst => burst.first), timeline))
     }
   }
 
-  lists.flat_map(indexes => {
-    needed = (F64(grids_per_event * lists.size * indexes.size) / false_alarm_rate).ln()
-    track = timers.Track(starts, step, indexes)
-    timers.find(track, slow, excess, needed, edit explained).map(timer => {
+  tiers.flat_map(tier => {
+    needed = (F64(grids_per_event * tiers.size * tier.indexes.size) / false_alarm_rate).ln()
+    timers.find(timeline, tier, needed, edit explained).map(timer => {
       Candidate {
         scale: :time,
         period: timer.period,
@@ -181,11 +159,12 @@ fn steady_candidates(
   })
 }
 
-fn candidates(runs: [Run], excess: [Micros], lists: [List<Size>]) -> List<Candidate> {
-  var counts = count_candidates(runs.size, lists)
-  chained = ChainSearch.all.flat_map(search => chain_candidates(search, runs, lists))
-  put_counts_first(edit counts, chained, marks(lists[0], runs.size))
-  steady = steady_candidates(runs, excess, lists, counts)
+fn candidates(timeline: Timeline) -> List<Candidate> {
+  tiers = timeline.tiers()
+  var counts = count_candidates(timeline, tiers)
+  chained = ChainSearch.all.flat_map(search => chain_candidates(search, timeline, tiers))
+  put_counts_first(edit counts, chained, timeline.slow)
+  steady = steady_candidates(timeline, tiers, counts)
   counts + chained + steady
 }
 
@@ -199,27 +178,15 @@ fn Beat.has_period(self, scale: Scale, period: F64) -> Bool {
 }
 
 // Returns whether a beat in time already has a run for the tick that's nearest to this run.
-fn Beat.covers(self, runs: [Run], index: Size) -> Bool {
-  middle = F64(runs[index].started)
-  first = runs.partition_point(run => F64(run.started) < middle - @period / 2)
-  count = runs[first..].partition_point(run => F64(run.started) < middle + @period / 2)
+fn Beat.covers(self, timeline: Timeline, index: Size) -> Bool {
+  middle = F64(timeline.runs[index].started)
+  first = timeline.runs.partition_point(run => F64(run.started) < middle - @period / 2)
+  count = timeline.runs[first..].partition_point(run => F64(run.started) < middle + @period / 2)
   for near in first..first + count {
     if @members.has(near) { return true }
   }
 
   false
-}
-
-// Returns the median, over the bursts, of the most that one run lost.
-fn usual_cost(bursts: [Burst], excess: [Micros]) -> Micros {
-  ranks.median(bursts.map(burst => ranks.percentile(excess[burst.first..burst.last + 1], 1000)))
-}
-
-// Returns the median time from the start of a burst's first run to the end of its last.
-fn usual_length(bursts: [Burst], runs: [Run]) -> Micros {
-  ranks.median(bursts.map(burst => {
-    Size(runs[burst.last].started + runs[burst.last].elapsed - runs[burst.first].started)
-  }))
 }
 
 // Returns whether most of the beat's runs are in these bursts, or beside them.
@@ -258,8 +225,7 @@ fn Beat.add_piece(
   piece: Candidate,
   is_echo: Bool,
   edit unclaimed: Set<Size>,
-  runs: [Run],
-  excess: [Micros],
+  timeline: Timeline,
 ) {
   claim @scale == old @scale and identical(@period, old @period)
   claim is_moved(old @members, old unclaimed, @members, unclaimed)
@@ -268,21 +234,22 @@ fn Beat.add_piece(
     if @left_out.has(index) { (old @left_out).has(index) or is_in_piece(index, piece) }
   }
 
-  claim if is_light_enough(old self, excess) { is_light_enough(self, excess) }
+  claim if is_light_enough(old self, timeline.excess) { is_light_enough(self, timeline.excess) }
 
-  cost = usual_cost(piece.bursts, excess)
+  cost = timeline.usual_cost(piece.bursts)
   if cost > @usual_cost and @falls_with(piece.bursts) { @usual_cost = cost }
   most = heaviest_share * min(cost, @usual_cost)
-  longest = longest_share * usual_length(piece.bursts, runs)
+  longest = longest_share * timeline.usual_length(piece.bursts)
   for burst in piece.bursts {
     // An echo with more slack can still fill in a tick that came late. One that isn't a chain can
     // also add runs to a tick.
-    if is_echo and piece.kind is :chain and (@scale is :runs or @covers(runs, burst.first)) {
+    if is_echo and piece.kind is :chain and (@scale is :runs or @covers(timeline, burst.first)) {
       continue
     }
 
     for index in burst.first..=burst.last {
-      if excess[index] <= most and runs[index].started - runs[burst.first].started <= longest {
+      if timeline.excess[index] <= most
+          and timeline.runs[index].started - timeline.runs[burst.first].started <= longest {
         if unclaimed.swap_remove(index) { _ = @members.add(index) }
       } else if unclaimed.has(index) {
         @left_out[index] = burst
@@ -320,17 +287,17 @@ fn Candidate.may_include(self, beat: Beat) -> Bool {
 //
 // A steady timer has shown that it has the ticks in between too, unless many are a quicker beat's.
 // So it only counts if nearly all of its own bursts are two, three or four periods apart.
-fn Candidate.is_part_period(self, rivals: [Rival], runs: [Run], excess: [Micros]) -> Bool {
+fn Candidate.is_part_period(self, rivals: [Rival], timeline: Timeline) -> Bool {
   own = @bursts.filter(burst => rivals.all(rival => {
-    not rival.holds(burst.first, burst, excess) or @may_include(rival.beat)
+    not rival.holds(burst.first, burst, timeline) or @may_include(rival.beat)
   }))
 
-  places = own.map(burst => @scale.place_of(burst.first, runs))
+  places = own.map(burst => @scale.place_of(burst.first, timeline))
   var gaps = List<F64>()
   for at in 1..places.size { gaps.push(((places[at] - places[at - 1]) / @period).round()) }
   is_doubled = 2 * gaps.count(gap => gap == 2) > places.size
   if @kind is not :steady { return is_doubled }
-  if is_doubled and rivals.any(rival => @leans_on(rival, runs, excess)) { return true }
+  if is_doubled and rivals.any(rival => @leans_on(rival, timeline)) { return true }
   [2.0, 3.0, 4.0].any(multiple => 6 * gaps.count(gap => gap == multiple) > 5 * places.size)
 }
 
@@ -341,14 +308,14 @@ fn Candidate.borrows(
   burst: Burst,
   unclaimed: Set<Size>,
   rivals: [Rival],
-  excess: [Micros],
+  timeline: Timeline,
 ) -> Bool {
-  if rivals.any(rival => rival.holds(burst.first, burst, excess)) { return true }
+  if rivals.any(rival => rival.holds(burst.first, burst, timeline)) { return true }
   last = if @kind is :steady { burst.last } else { min(burst.last, burst.first + 2) }
   var taken = 0, free = 0
   for index in burst.first..=last {
     if unclaimed.has(index) { free += 1 }
-    if rivals.any(rival => rival.holds(index, burst, excess)) { taken += 1 }
+    if rivals.any(rival => rival.holds(index, burst, timeline)) { taken += 1 }
   }
 
   taken > if @kind is :steady { free } else { 0 }
@@ -362,68 +329,66 @@ fn Candidate.standing(
   beats: [Beat],
   cost: Micros,
   unclaimed: Set<Size>,
-  runs: [Run],
-  excess: [Micros],
-  starts: Positions,
+  timeline: Timeline,
 ) -> Standing {
   is_piece = beats.any(beat => beat.has_piece(self, cost))
   var rivals = List<Rival>()
   for beat in beats {
-    rivals.push(Rival { beat, line: @line_above(beat, is_piece, runs, excess, starts) })
+    rivals.push(Rival { beat, line: @line_above(beat, is_piece, timeline) })
   }
 
   // An echo of a stronger beat, as at twice its period, has little evidence of its own.
-  borrowed = @bursts.filter(burst => @borrows(burst, unclaimed, rivals, excess))
+  borrowed = @bursts.filter(burst => @borrows(burst, unclaimed, rivals, timeline))
   is_echo = borrowed.sum(burst => max(burst.evidence, 0.0)) > @spare_evidence
 
   is_new = not is_echo
     and not is_piece
-    and not @is_part_period(rivals, runs, excess)
+    and not @is_part_period(rivals, timeline)
     and rivals.all(rival => {
       rival.line is not none
         or not @is_mostly_left_by(rival.beat, unclaimed)
-        or @is_heavy_period_of(rival.beat, runs)
+        or @is_heavy_period_of(rival.beat, timeline)
     })
 
   // A chain that's an echo only fills in ticks, and might not take the runs that it won.
   takes_runs = is_new or (is_piece and not (is_echo and @kind is :chain))
   if not takes_runs { return Standing { is_echo, is_new, won: [] } }
-  won = rivals.flat_map(rival => rival.runs_lost_to(@bursts, runs, excess, starts))
+  won = rivals.flat_map(rival => rival.runs_lost_to(@bursts, timeline))
   Standing { is_echo, is_new, won }
 }
 
 // Shares out the slow runs among the candidates, starting with the strongest.
-fn choose(found: [Candidate], runs: [Run], excess: [Micros], slow: [Size]) -> List<Beat> {
-  claim shares_out(result, slow)
-  claim every beat in result { is_light_enough(beat, excess) }
+fn choose(found: [Candidate], timeline: Timeline) -> List<Beat> {
+  claim shares_out(result, timeline.slow.indexes)
+  claim every beat in result { is_light_enough(beat, timeline.excess) }
   claim every beat in result {
     every index in beat.members { is_on_tick(index, beat.scale, beat.period, found) }
   }
 
-  starts = Positions(runs.map(run => F64(run.started)))
+  slow = timeline.slow.indexes
   var unclaimed = Set.of(slow)
   var beats = List<Beat>()
   for candidate in found.sorted_by(each => -each.rank) {
     invariant shares_out(beats, slow)
     invariant every index in unclaimed { slow.has(index) and beats_with(index, beats) == 0 }
-    invariant every beat in beats { is_light_enough(beat, excess) }
+    invariant every beat in beats { is_light_enough(beat, timeline.excess) }
     invariant every beat in beats { keeps_to_ticks(beat, found) }
 
-    cost = usual_cost(candidate.bursts, excess)
-    standing = candidate.standing(beats, cost, unclaimed, runs, excess, starts)
+    cost = timeline.usual_cost(candidate.bursts)
+    standing = candidate.standing(beats, cost, unclaimed, timeline)
     if standing.is_new {
       beats.push(Beat {
         scale: candidate.scale,
         period: candidate.period,
         usual_cost: cost,
-        showing: candidate.showing(runs, excess),
+        showing: candidate.showing(timeline),
         members: Set(),
       })
     }
 
     own = beats.find_where(each => each.has_piece(candidate, cost)) else continue
     take_back(standing.won, edit beats, edit unclaimed)
-    beats[own].add_piece(candidate, standing.is_echo, edit unclaimed, runs, excess)
+    beats[own].add_piece(candidate, standing.is_echo, edit unclaimed, timeline)
   }
 
   // This comes last, since heavy runs that have a period of their own are another beat's.
@@ -431,10 +396,10 @@ fn choose(found: [Candidate], runs: [Run], excess: [Micros], slow: [Size]) -> Li
     invariant shares_out(beats, slow)
     invariant every index in unclaimed { slow.has(index) and beats_with(index, beats) == 0 }
     invariant every beat in beats {
-      is_light_enough(beat, excess) and keeps_to_ticks(beat, found)
+      is_light_enough(beat, timeline.excess) and keeps_to_ticks(beat, found)
     }
 
-    beats[at].take_heavy_ticks(edit unclaimed, runs, excess)
+    beats[at].take_heavy_ticks(edit unclaimed, timeline)
   }
 
   beats
@@ -444,53 +409,53 @@ fn choose(found: [Candidate], runs: [Run], excess: [Micros], slow: [Size]) -> Li
 // a chain at a multiple of its period may outlast it. Such a stretch is no heavier
 // than the beat, and has its ticks to itself, which tells it from a second job with a longer
 // period.
-fn Beat.is_faint_part_of(self, whole: Beat, runs: [Run], excess: [Micros]) -> Bool {
+fn Beat.is_faint_part_of(self, whole: Beat, timeline: Timeline) -> Bool {
   multiple = (@period / whole.period).round()
   @scale is :time
     and 2 <= multiple <= F64(chains.partners)
     and whole.scale is :time
     and (@period - multiple * whole.period).abs() <= faint_margin * whole.period
-    and @usual_excess(excess) <= 2 * whole.usual_excess(excess)
-    and 2 * @members.count(index => whole.covers(runs, index)) < @members.size
+    and @usual_excess(timeline) <= 2 * whole.usual_excess(timeline)
+    and 2 * @members.count(index => whole.covers(timeline, index)) < @members.size
 }
 
-fn Beat.usual_excess(self, excess: [Micros]) -> Micros {
-  ranks.median(@members.map(index => excess[index]))
+fn Beat.usual_excess(self, timeline: Timeline) -> Micros {
+  ranks.median(@members.map(index => timeline.excess[index]))
 }
 
-fn Beat.absorb(edit self, part: Beat, excess: [Micros]) {
+fn Beat.absorb(edit self, part: Beat, timeline: Timeline) {
   claim @usual_cost == old @usual_cost
   claim every index: Size {
     @members.has(index)
       == ((old @members).has(index)
-        or (part.members.has(index) and (excess.get(index) else 0) <= 5 * @usual_cost))
+        or (part.members.has(index) and (timeline.excess.get(index) else 0) <= 5 * @usual_cost))
   }
 
   for index in part.members {
-    if excess[index] <= heaviest_share * @usual_cost { _ = @members.add(index) }
+    if timeline.excess[index] <= heaviest_share * @usual_cost { _ = @members.add(index) }
   }
 }
 
 // `parts` are in order of their periods, so that a whole beat comes before its faint stretches.
-fn join_faint_parts(parts: [Beat], runs: [Run], excess: [Micros]) -> List<Beat> {
+fn join_faint_parts(parts: [Beat], timeline: Timeline) -> List<Beat> {
   proved require every part in parts {
-    not part.members.is_empty() and is_light_enough(part, excess)
+    not part.members.is_empty() and is_light_enough(part, timeline.excess)
   }
 
   claim every index: Size { beats_with(index, result) <= beats_with(index, parts) }
   claim every beat in result {
-    not beat.members.is_empty() and is_light_enough(beat, excess)
+    not beat.members.is_empty() and is_light_enough(beat, timeline.excess)
   }
 
   var beats = List<Beat>()
   for at, part in parts {
     invariant every index: Size { beats_with(index, beats) <= beats_with(index, parts[..at]) }
     invariant every beat in beats {
-      not beat.members.is_empty() and is_light_enough(beat, excess)
+      not beat.members.is_empty() and is_light_enough(beat, timeline.excess)
     }
 
-    if edit beats.first_where(beat => part.is_faint_part_of(beat, runs, excess)) is some(whole) {
-      whole.absorb(part, excess)
+    if edit beats.first_where(beat => part.is_faint_part_of(beat, timeline)) is some(whole) {
+      whole.absorb(part, timeline)
     } else {
       beats.push(part)
     }
@@ -500,7 +465,7 @@ fn join_faint_parts(parts: [Beat], runs: [Run], excess: [Micros]) -> List<Beat> 
 }
 
 // Returns the beats, starting with the one that lost the most time. `slow` has the indexes of the
-// slow runs, and `excess` has how much longer than typical each run took.
+// slow runs in rising order, and `excess` has how much longer than typical each run took.
 pub fn find(runs: [Run], excess: [Micros], slow: [Size]) -> List<Beat> {
   require excess.size == runs.size
   claim shares_out(result, slow)
@@ -512,10 +477,9 @@ pub fn find(runs: [Run], excess: [Micros], slow: [Size]) -> List<Beat> {
     not beat.members.is_empty() and is_light_enough(beat, excess)
   }
 
-  lists = tiers(runs, slow)
-  if lists.is_empty() { return [] }
-  chosen = choose(candidates(runs, excess, lists), runs, excess, slow)
-    .filter(beat => not beat.members.is_empty())
-  beats = join_faint_parts(chosen.sorted_by(beat => beat.period), runs, excess)
+  if slow.size < fewest_searched { return [] }
+  timeline = Timeline(runs, excess, slow)
+  chosen = choose(candidates(timeline), timeline).filter(beat => not beat.members.is_empty())
+  beats = join_faint_parts(chosen.sorted_by(beat => beat.period), timeline)
   beats.sorted_by(beat => -beat.members.keys().sum(index => F64(excess[index])))
 }

@@ -15,39 +15,39 @@ const long_series = 50
 // Returns the bursts at the ticks that the candidate's search saw.
 fn Candidate.hits(self) -> List<Burst> { @bursts.filter(burst => burst.evidence > 0) }
 
-fn Candidate.ticks_on(self, scale: Scale, period: F64, runs: [Run]) -> Int {
-  scale.ticks_between(@bursts[0].first, @bursts[@bursts.size - 1].first, period, runs)
+fn Candidate.ticks_on(self, scale: Scale, period: F64, timeline: Timeline) -> Int {
+  scale.ticks_between(@bursts[0].first, @bursts[@bursts.size - 1].first, period, timeline)
 }
 
 // `cost` is what the run at a tick usually lost, whatever the runs beside it did. `rate` is the
 // share of the ticks that showed.
 pub data Showing { cost: Micros, rate: F64 }
 
-fn Candidate.showing(self, runs: [Run], excess: [Micros]) -> Showing {
-  lost = @hits().map(burst => excess[burst.hit()])
+fn Candidate.showing(self, timeline: Timeline) -> Showing {
+  lost = @hits().map(burst => timeline.excess[burst.hit()])
   Showing {
     cost: if lost.is_empty() { 0 } else { ranks.median(lost) },
-    rate: F64(@bursts.size) / F64(@ticks_on(@scale, @period, runs)),
+    rate: F64(@bursts.size) / F64(@ticks_on(@scale, @period, timeline)),
   }
 }
 
-fn Candidate.is_slower_than(self, beat: Beat, runs: [Run]) -> Bool {
+fn Candidate.is_slower_than(self, beat: Beat, timeline: Timeline) -> Bool {
   not beat.has_period(@scale, @period)
-    and @ticks_on(@scale, @period, runs) < @ticks_on(beat.scale, beat.period, runs)
+    and @ticks_on(@scale, @period, timeline) < @ticks_on(beat.scale, beat.period, timeline)
 }
 
 // The runs that start to either side of a place.
 data Pair { nearer: Size, farther: Size }
 
-fn Scale.pair_at(self, place: F64, starts: Positions) -> Pair? {
+fn Scale.pair_at(self, place: F64, timeline: Timeline) -> Pair? {
   next = if self is :time {
-    starts.count_before(place)
+    timeline.starts.count_before(place)
   } else {
     try place.to_int(1, Size.largest())
   }
 
-  if not (0 < next < starts.all.size) { return none }
-  if self is :time and starts.nearest(place) < next {
+  if not (0 < next < timeline.starts.all.size) { return none }
+  if self is :time and timeline.starts.nearest(place) < next {
     Pair { nearer: next - 1, farther: next }
   } else {
     Pair { nearer: next, farther: next - 1 }
@@ -55,13 +55,13 @@ fn Scale.pair_at(self, place: F64, starts: Positions) -> Pair? {
 }
 
 // Returns the runs that are a few of the beat's periods from the bursts, and outside them.
-fn Beat.in_step_with(self, bursts: [Burst], runs: [Run], starts: Positions) -> List<Pair> {
+fn Beat.in_step_with(self, bursts: [Burst], timeline: Timeline) -> List<Pair> {
   var pairs = List<Pair>()
   for at in 0..bursts.size by bursts.size / ticks_compared + 1 {
     burst = bursts[at]
-    from = @scale.place_of(burst.hit(), runs)
+    from = @scale.place_of(burst.hit(), timeline)
     for shift in -periods_compared..=periods_compared {
-      pair = @scale.pair_at(from + F64(shift) * @period, starts) else continue
+      pair = @scale.pair_at(from + F64(shift) * @period, timeline) else continue
       if not (burst.first <= pair.nearer <= burst.last) { pairs.push(pair) }
     }
   }
@@ -78,41 +78,36 @@ fn Beat.fills(self, pairs: [Pair], share: F64) -> Bool {
 
 // If the candidate is a job of its own beside the beat, returns the excess that divides its runs
 // from the beat's.
-fn Candidate.line_above(
-  self,
-  beat: Beat,
-  is_piece: Bool,
-  runs: [Run],
-  excess: [Micros],
-  starts: Positions,
-) -> Micros? {
-  if not @is_slower_than(beat, runs) { return none }
-  (light, cost) = (beat.showing.cost, @showing(runs, excess).cost)
+fn Candidate.line_above(self, beat: Beat, is_piece: Bool, timeline: Timeline) -> Micros? {
+  if not @is_slower_than(beat, timeline) { return none }
+  (light, cost) = (beat.showing.cost, @showing(timeline).cost)
   if 4 * cost < 5 * light { return none }
   line = min(2 * light, (light + cost) / 2)
 
   // A grid with many light hits only mixes a job's ticks with the beat's, unless it's a piece of a
   // job that has been found.
-  heavy = @bursts.filter(burst => excess[burst.hit()] > line)
+  heavy = @bursts.filter(burst => timeline.excess[burst.hit()] > line)
   if not is_piece and 4 * heavy.size < 3 * @hits().size { return none }
 
   // If they fall together, the beat's ticks may just be uneven, so it has to be too heavy for
   // those. A short series may have been picked for seeming so, or for seeming to fall apart.
-  own = Tally { chances: @ticks_on(@scale, @period, runs), events: heavy.size }
-  pairs = beat.in_step_with(heavy, runs, starts)
+  own = Tally { chances: @ticks_on(@scale, @period, timeline), events: heavy.size }
+  pairs = beat.in_step_with(heavy, timeline)
   if own.chances < long_series and beat.fills(pairs, 0.45) { return none }
-  if beat.fills(pairs, 0.6) and usual_cost(@bursts, excess) <= heaviest_share * light {
+  if beat.fills(pairs, 0.6) and timeline.usual_cost(@bursts) <= heaviest_share * light {
     return none
   }
 
   others = Tally {
     chances: pairs.size,
-    events: pairs.count(pair => max(excess[pair.nearer], excess[pair.farther]) > line),
+    events: pairs.count(
+      pair => max(timeline.excess[pair.nearer], timeline.excess[pair.farther]) > line
+    ),
   }
 
   // A burst has more room for a heavy run than a pair has, so a small lead means nothing, however
   // many ticks show it. And any two runs could have set the period.
-  needed = (F64(runs.size).powi(2) / false_alarm_rate).ln()
+  needed = (F64(timeline.runs.size).powi(2) / false_alarm_rate).ln()
   stands_out = 3 * (own.rate() - others.rate()) > 1 and own.evidence_against(others) >= needed
   if stands_out { line } else { none }
 }
@@ -121,25 +116,19 @@ fn Candidate.line_above(
 data Rival { beat: read Beat, line: Micros? }
 
 // Whether the run is the beat's, and its burst has no run that's over the line.
-fn Rival.holds(self, index: Size, burst: Burst, excess: [Micros]) -> Bool {
+fn Rival.holds(self, index: Size, burst: Burst, timeline: Timeline) -> Bool {
   @beat.members.has(index)
-    and not (@line is some(line) and burst.has_any(each => excess[each] > line))
+    and not (@line is some(line) and burst.has_any(each => timeline.excess[each] > line))
 }
 
 // Whether a quicker beat holds over a quarter of the candidate's bursts.
-fn Candidate.leans_on(self, rival: Rival, runs: [Run], excess: [Micros]) -> Bool {
-  @is_slower_than(rival.beat, runs)
-    and 4 * @bursts.count(burst => rival.holds(burst.first, burst, excess)) > @bursts.size
+fn Candidate.leans_on(self, rival: Rival, timeline: Timeline) -> Bool {
+  @is_slower_than(rival.beat, timeline)
+    and 4 * @bursts.count(burst => rival.holds(burst.first, burst, timeline)) > @bursts.size
 }
 
 // Returns the beat's runs in these bursts that are over the line, or only next to one of its ticks.
-fn Rival.runs_lost_to(
-  self,
-  bursts: [Burst],
-  runs: [Run],
-  excess: [Micros],
-  starts: Positions,
-) -> List<Size> {
+fn Rival.runs_lost_to(self, bursts: [Burst], timeline: Timeline) -> List<Size> {
   line = @line else return []
   var lost = List<Size>()
   for burst in bursts {
@@ -147,7 +136,7 @@ fn Rival.runs_lost_to(
       if not @beat.members.has(index) { continue }
       alone = Burst { first: index, last: index }
       is_kept =
-        excess[index] <= line and @beat.fills(@beat.in_step_with([alone], runs, starts), 0.3)
+        timeline.excess[index] <= line and @beat.fills(@beat.in_step_with([alone], timeline), 0.3)
       if not is_kept { lost.push(index) }
     }
   }

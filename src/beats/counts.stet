@@ -11,18 +11,16 @@ const sure_ticks = 8
 // A chain with this much evidence is worth checking for that.
 const least_count_evidence = 5.0
 
-fn is_slow_at(index: Int, slow: [Bool]) -> Bool { slow.get(index) == true }
-
 // The runs of a period that are usually slow, counted from a tick. It `is_ragged` if most ticks
 // don't end just there.
 data Stretch { size: Size = 1, is_ragged: Bool = false }
 
-fn Stretch.at(ticks: [Size], period: Size, slow: [Bool]) -> Stretch {
+fn Stretch.at(ticks: [Size], period: Size, slow: Tier) -> Stretch {
   // It goes as far as gives the slow runs their greatest lead, so a gap in a few ticks doesn't end
   // it.
   var size = 1, lead = 0
   for at in 1..period - 1 {
-    lead += 2 * ticks.count(tick => is_slow_at(tick + at, slow)) - ticks.size
+    lead += 2 * ticks.count(tick => slow.has(tick + at)) - ticks.size
     if lead <= -ticks.size { break }
     if lead > 0 {
       size = at + 1
@@ -30,47 +28,46 @@ fn Stretch.at(ticks: [Size], period: Size, slow: [Bool]) -> Stretch {
     }
   }
 
-  even =
-    ticks.count(tick => is_slow_at(tick + size - 1, slow) and not is_slow_at(tick + size, slow))
+  even = ticks.count(tick => slow.has(tick + size - 1) and not slow.has(tick + size))
   Stretch { size, is_ragged: 2 * even <= ticks.size }
 }
 
 // Returns the part of the stretch at that tick that the session has room for, and where it starts.
-fn Stretch.part_at(self, tick: Int, slow: [Bool]) -> (Size, [Bool]) {
-  from = tick.clamp(0, slow.size)
-  (from, slow[from..(tick + @size).clamp(from, slow.size)])
+fn Stretch.part_at(self, tick: Int, slow: Tier) -> (Size, [Bool]) {
+  from = tick.clamp(0, slow.marks.size)
+  (from, slow.marks[from..(tick + @size).clamp(from, slow.marks.size)])
 }
 
 // Whether the stretch is just at that tick. A stray slow run can hide where it begins, and then all
 // of its runs have to be slow.
-fn Stretch.fits_at(self, tick: Int, slow: [Bool]) -> Bool {
+fn Stretch.fits_at(self, tick: Int, slow: Tier) -> Bool {
   (_, part) = @part_at(tick, slow)
   if part.first() != true { return false }
   count = part.count(is_slow => is_slow)
-  count == part.size or (2 * count >= part.size and not is_slow_at(tick - 1, slow))
+  count == part.size or (2 * count >= part.size and not slow.has(tick - 1))
 }
 
-fn Stretch.shows_at(self, tick: Int, slow: [Bool]) -> Bool {
+fn Stretch.shows_at(self, tick: Int, slow: Tier) -> Bool {
   (_, part) = @part_at(tick, slow)
   2 * part.count(is_slow => is_slow) > part.size
 }
 
 // Returns the tick's slow runs, if they begin there or are most of the stretch.
-fn Stretch.burst_at(self, tick: Int, period: Size, slow: [Bool]) -> Burst? {
-  begins = is_slow_at(tick, slow) and not is_slow_at(tick - 1, slow)
+fn Stretch.burst_at(self, tick: Int, period: Size, slow: Tier) -> Burst? {
+  begins = slow.has(tick) and not slow.has(tick - 1)
   if not begins and not @shows_at(tick, slow) { return none }
 
   (from, part) = @part_at(tick, slow)
   first = from + try part.find(true)
   var last = from + try part.find_last_where(is_slow => is_slow)
-  while @is_ragged and last + 1 < tick + period and is_slow_at(last + 1, slow) { last += 1 }
+  while @is_ragged and last + 1 < tick + period and slow.has(last + 1) { last += 1 }
   Burst { first, last }
 }
 
 // Returns the bursts at all of a chain's ticks, and past its ends for as long as the stretch shows.
 // Each has that evidence if it fits. One that shows without fitting is a sign of a timer that has
 // slipped from the count, and has twice as much against.
-fn Stretch.bursts(self, ticks: [Size], period: Size, evidence: F64, slow: [Bool]) -> List<Burst> {
+fn Stretch.bursts(self, ticks: [Size], period: Size, evidence: F64, slow: Tier) -> List<Burst> {
   var from = Int(ticks[0]), to = Int(ticks[ticks.size - 1]), bursts = List<Burst>()
   while @shows_at(from - period, slow) { from -= period }
   while @shows_at(to + period, slow) { to += period }
@@ -86,7 +83,7 @@ fn Stretch.bursts(self, ticks: [Size], period: Size, evidence: F64, slow: [Bool]
 // Returns the evidence that the stretch fits these ticks and few other runs, if it fits enough of
 // them in a row. A chain only weighs its hits, but with a short period the runs in between say as
 // much.
-fn Stretch.unbroken_evidence(self, bursts: [Burst], period: Size, slow: [Bool]) -> F64 {
+fn Stretch.unbroken_evidence(self, bursts: [Burst], period: Size, slow: Tier) -> F64 {
   [first, .., last] = bursts else return 0
   if bursts.size < sure_ticks or last.first - first.first > (bursts.size - 1) * period { return 0 }
   if not bursts.all(burst => @fits_at(burst.first, slow)) { return 0 }
@@ -105,7 +102,7 @@ fn stretch_starts(indexes: [Size]) -> List<List<Size>> {
   var lists = List<List<Size>>(), stretches = bursts_of(indexes, 1), shortest = 2
   loop {
     stretches.retain(each => each.last - each.first + 1 >= shortest)
-    if stretches.size < 4 { return lists }
+    if stretches.size < fewest_searched { return lists }
     _ = lists.push_unique(stretches.map(each => each.first))
     shortest *= 2
   }
@@ -115,7 +112,7 @@ fn stretch_starts(indexes: [Size]) -> List<List<Size>> {
 fn counts_among(
   firsts: [Size],
   kind: Kind,
-  slow: [Bool],
+  slow: Tier,
   chances: Positions,
   needed: F64,
 ) -> List<Candidate> {
@@ -148,38 +145,30 @@ fn counts_among(
   })
 }
 
-fn marks(indexes: [Size], run_count: Size) -> List<Bool> {
-  var marked = List.filled(run_count, false)
-  for index in indexes { marked[index] = true }
-  marked
-}
-
-fn count_candidates(run_count: Size, lists: [List<Size>]) -> List<Candidate> {
-  chances = Positions(List.filled_by(run_count, i => F64(i)))
-  lists.flat_map(indexes => {
-    slow = marks(indexes, run_count)
-    starts = stretch_starts(indexes)
-    counts_among(indexes, :chain, slow, chances, chain_evidence_needed(lists.size, indexes.size))
-      + starts.flat_map(firsts => {
-        needed = chain_evidence_needed(lists.size * starts.size, firsts.size)
-        counts_among(firsts, :stretches, slow, chances, needed)
-      })
+fn count_candidates(timeline: Timeline, tiers: [Tier]) -> List<Candidate> {
+  chances = Positions(List.filled_by(timeline.runs.size, i => F64(i)))
+  tiers.flat_map(tier => {
+    starts = stretch_starts(tier.indexes)
+    needed_by_runs = chain_evidence_needed(tiers.size, tier.indexes.size)
+    counts_among(tier.indexes, :chain, tier, chances, needed_by_runs) + starts.flat_map(firsts => {
+      needed = chain_evidence_needed(tiers.size * starts.size, firsts.size)
+      counts_among(firsts, :stretches, tier, chances, needed)
+    })
   })
 }
 
 // Returns the bursts that the count fits exactly. A chain through longer stretches fits none.
-fn Candidate.exact_bursts(self, slow: [Bool]) -> List<Burst> {
+fn Candidate.exact_bursts(self, slow: Tier) -> List<Burst> {
   if @kind is :stretches { return @bursts.filter(burst => burst.evidence > 0) }
-  inside =
-    @bursts.count(burst => is_slow_at(burst.first - 1, slow) or is_slow_at(burst.last + 1, slow))
+  inside = @bursts.count(burst => slow.has(burst.first - 1) or slow.has(burst.last + 1))
   if 2 * inside > @bursts.size { [] } else { @bursts }
 }
 
 // If runs are even, a count of them keeps time too, and a long stretch has room for many a chain.
 // So a count that fits every link of a chain in time is ranked just ahead of it.
-fn put_counts_first(edit counts: [Candidate], chained: [Candidate], slow: [Bool]) {
+fn put_counts_first(edit counts: [Candidate], chained: [Candidate], slow: Tier) {
   counts.sort_by(count => -count.rank)
-  var strongest = List<Size?>.filled(slow.size, none)  // of the counts that fit each run
+  var strongest = List<Size?>.filled(slow.marks.size, none)  // of the counts that fit each run
   for at, count in reverse counts {
     for burst in count.exact_bursts(slow) {
       for index in burst.first..=burst.last { strongest[index] = at }

@@ -5,16 +5,16 @@ part of beat
 const fewest_heavy = 3
 
 // Counts the ticks from one run's to another's, including both.
-fn Scale.ticks_between(self, first: Size, last: Size, period: F64, runs: [Run]) -> Int {
-  gaps = ((@place_of(last, runs) - @place_of(first, runs)) / period).round()
+fn Scale.ticks_between(self, first: Size, last: Size, period: F64, timeline: Timeline) -> Int {
+  gaps = ((@place_of(last, timeline) - @place_of(first, timeline)) / period).round()
   1 + (gaps.to_int() else panic("a period is at least a microsecond or a run"))
 }
 
 // Counts the beat's ticks that these runs fall at. They're in rising order.
-fn Beat.count_ticks(self, indexes: [Size], runs: [Run]) -> Int {
+fn Beat.count_ticks(self, indexes: [Size], timeline: Timeline) -> Int {
   var count = 0, next = 0.0
   for index in indexes {
-    place = @scale.place_of(index, runs)
+    place = @scale.place_of(index, timeline)
     if place >= next {
       count += 1
       next = place + @period / 2
@@ -30,18 +30,18 @@ fn Candidate.is_mostly_left_by(self, beat: Beat, unclaimed: Set<Size>) -> Bool {
 }
 
 // Whether a run was left out at the tick that the burst begins at. It may reach later ticks too.
-fn Beat.is_heavy_at(self, burst: Burst, runs: [Run]) -> Bool {
-  next = @scale.place_of(burst.first, runs) + @period / 2
-  burst.has_any(index => @left_out.has(index) and @scale.place_of(index, runs) < next)
+fn Beat.is_heavy_at(self, burst: Burst, timeline: Timeline) -> Bool {
+  next = @scale.place_of(burst.first, timeline) + @period / 2
+  burst.has_any(index => @left_out.has(index) and @scale.place_of(index, timeline) < next)
 }
 
 // Whether the beat's heavy ticks keep to the candidate's period. They're all on the beat's grid, so
 // they have to stand out from its other ticks, and not just from the runs in between.
-fn Candidate.is_heavy_period_of(self, beat: Beat, runs: [Run]) -> Bool {
+fn Candidate.is_heavy_period_of(self, beat: Beat, timeline: Timeline) -> Bool {
   [first, .., last] = @bursts else return false
   own = Tally {
-    chances: @scale.ticks_between(first.first, last.first, @period, runs),
-    events: @bursts.count(burst => beat.is_heavy_at(burst, runs)),
+    chances: @scale.ticks_between(first.first, last.first, @period, timeline),
+    events: @bursts.count(burst => beat.is_heavy_at(burst, timeline)),
   }
 
   if 2 * own.events <= own.chances { return false }
@@ -51,8 +51,8 @@ fn Candidate.is_heavy_period_of(self, beat: Beat, runs: [Run]) -> Bool {
   }
 
   all = Tally {
-    chances: beat.scale.ticks_between(first.first, last.first, beat.period, runs),
-    events: beat.count_ticks(heavy, runs),
+    chances: beat.scale.ticks_between(first.first, last.first, beat.period, timeline),
+    events: beat.count_ticks(heavy, timeline),
   }
 
   // Any two of the heavy ticks could have set the period, and the series has ten or so ways to end.
@@ -77,49 +77,43 @@ fn Beat.heavy_bursts(self, unclaimed: Set<Size>) -> List<Burst> {
   joined
 }
 
-fn loss_in(burst: Burst, excess: [Micros]) -> Micros { excess[burst.first..burst.last + 1].sum() }
-
 // Heavy bursts keep coming if they'd cost the beat too many of its ticks, or if far more of them
 // begin at its ticks than chance would put there. A long run is bound to have a tick somewhere in
 // it, so only a burst with evidence counts as beginning at one.
-fn Beat.keeps_having(
-  self,
-  heavy: [Burst],
-  unclaimed: Set<Size>,
-  runs: [Run],
-  excess: [Micros],
-) -> Bool {
+fn Beat.keeps_having(self, heavy: [Burst], unclaimed: Set<Size>, timeline: Timeline) -> Bool {
   if heavy.size < fewest_heavy { return false }
-  ticks = @count_ticks(@members.keys().sorted(), runs)
+  ticks = @count_ticks(@members.keys().sorted(), timeline)
   lost = heavy.count(burst => not burst.has_any(index => @members.has(index)))
   if lost >= fewest_heavy and 12 * lost > ticks { return true }
 
-  usual_loss = ranks.median(heavy.map(burst => loss_in(burst, excess)))
+  usual_loss = ranks.median(heavy.map(burst => timeline.loss_in(burst)))
   alike =
-    bursts_of(unclaimed.keys().sorted(), 1).count(each => 2 * loss_in(each, excess) >= usual_loss)
-  by_chance = F64(alike) * 2 * F64(ticks) / F64(runs.size)  // Two runs may begin near each tick.
+    bursts_of(unclaimed.keys().sorted(), 1).count(each => 2 * timeline.loss_in(each) >= usual_loss)
+
+  // Two runs may begin near each tick.
+  by_chance = F64(alike) * 2 * F64(ticks) / F64(timeline.runs.size)
   begun = heavy.count(burst => burst.evidence > 0)
   begun >= fewest_heavy and F64(begun) > 3 * by_chance + 1
 }
 
 // Takes the runs that were left out, by the limits of the heavy ticks, for as long as those keep
 // coming.
-fn Beat.take_heavy_ticks(edit self, edit unclaimed: Set<Size>, runs: [Run], excess: [Micros]) {
+fn Beat.take_heavy_ticks(edit self, edit unclaimed: Set<Size>, timeline: Timeline) {
   claim @scale == old @scale and identical(@period, old @period)
   claim identical(@left_out, old @left_out)
   claim is_moved(old @members, old unclaimed, @members, unclaimed)
   claim every index in @members { (old @members).has(index) or (old @left_out).has(index) }
-  claim if is_light_enough(old self, excess) { is_light_enough(self, excess) }
+  claim if is_light_enough(old self, timeline.excess) { is_light_enough(self, timeline.excess) }
 
   loop {
     heavy = @heavy_bursts(unclaimed)
-    if not @keeps_having(heavy, unclaimed, runs, excess) { return }
-    @usual_cost = max(@usual_cost, usual_cost(heavy, excess))
-    longest = longest_share * usual_length(heavy, runs)
+    if not @keeps_having(heavy, unclaimed, timeline) { return }
+    @usual_cost = max(@usual_cost, timeline.usual_cost(heavy))
+    longest = longest_share * timeline.usual_length(heavy)
     had = @members.size
     for index, burst in @left_out {
-      is_within = excess[index] <= heaviest_share * @usual_cost
-        and runs[index].started - runs[burst.first].started <= longest
+      is_within = timeline.excess[index] <= heaviest_share * @usual_cost
+        and timeline.runs[index].started - timeline.runs[burst.first].started <= longest
       if is_within and unclaimed.swap_remove(index) { _ = @members.add(index) }
     }
 

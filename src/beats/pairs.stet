@@ -105,11 +105,11 @@ fn Finder.try_pairs_apart(edit self, nearest: Size, edit explained: Set<Size>) {
   for index in @track.indexes {
     if explained.has(index) { continue }
     indexes.push(index)
-    if @track.is_slow.get(index + 1) == true { indexes.push(index + 1) }
+    if @track.tier.has(index + 1) { indexes.push(index + 1) }
   }
 
-  events = Positions(indexes.map(index => @track.starts.all[index]))
-  width = window * @track.step
+  events = Positions(indexes.map(index => @track.timeline.starts.all[index]))
+  width = @track.window()
 
   // Any hit of a timer will do to begin with, so where there are many partners, few events get
   // them. Distant partners cost the most, and beyond a point they're only tried for 45 ticks or

@@ -13,8 +13,8 @@ import math { tau }
 import ./burst { Burst }
 import ./positions { Positions }
 import ../ranks
-import ../run { Micros }
 import ./tally { Tally }
+import ./timeline { Tier, Timeline }
 
 // Fewer ticks than this are left to the chains.
 const fewest_hits = 20
@@ -28,33 +28,33 @@ const longest_pattern = 16
 // In runs: how short a period may be, and how widely the runs that a tick slows may start. The
 // period leaves room for the time between runs.
 const shortest_period = 2.3
-const window = 1.3
+const window_runs = 1.3
 
-// An event is a slow run that follows one that isn't slow. So a slow stretch counts only once.
-pub type Track {
-  starts: read Positions,  // of every run
-  step: F64,               // the usual distance between starts
-  chances: Positions,      // the starts of the runs that could have been events
-  events: Positions,       // the starts of those that were
-  is_slow: List<Bool>,     // for each run
-  indexes: List<Size>,     // the events' runs
+// One tier of a session. An event is a run in the tier that follows one that isn't, so a slow
+// stretch counts only once.
+type Track {
+  timeline: read Timeline,
+  tier: read Tier,
+  chances: Positions,   // the starts of the runs that could have been events
+  events: Positions,    // the starts of those that were
+  indexes: List<Size>,  // the events' runs
 }
 
-pub fn Track.new(starts: Positions, step: F64, slow: [Size]) -> Track {
+fn Track.new(timeline: Timeline, tier: Tier) -> Track {
   var chances = List<F64>(), events = List<F64>(), indexes = List<Size>()
-  var is_slow = List.filled(starts.all.size, false)
-  for index in slow { is_slow[index] = true }
-  for index, start in starts.all {
-    if index > 0 and is_slow[index - 1] { continue }
+  for index, start in timeline.starts.all {
+    if tier.has(index - 1) { continue }
     chances.push(start)
-    if is_slow[index] {
+    if tier.has(index) {
       events.push(start)
       indexes.push(index)
     }
   }
 
-  Track { starts, step, chances: Positions(chances), events: Positions(events), is_slow, indexes }
+  Track { timeline, tier, chances: Positions(chances), events: Positions(events), indexes }
 }
+
+fn Track.window(self) -> F64 { window_runs * @timeline.step }
 
 data Span { from: F64, to: F64 }
 
@@ -183,7 +183,7 @@ fn Track.fit_of(self, grid: Grid, take ticks: List<Tick>) -> Fit? {
 fn Fit.hits(self) -> Int { @ticks.count(tick => tick.is_hit()) }
 
 // How likely a tick is to have an event by chance.
-fn Fit.chance(self) -> F64 { window * @between.rate() }
+fn Fit.chance(self) -> F64 { window_runs * @between.rate() }
 
 // How many more events these ticks have than chance would give them.
 fn Fit.surplus(self, ticks: [Tick]) -> F64 {
@@ -215,7 +215,7 @@ fn Fit.shows_often(self) -> Bool {
 fn Track.ticks(self, grid: Grid, span: Span) -> List<Tick> {
   var ticks = List<Tick>(), at = grid.nearest(span.from)
   while at <= span.to + grid.period / 2 {
-    ticks.push(Tick { at, seen: @tally(around(at, window * @step)) })
+    ticks.push(Tick { at, seen: @tally(around(at, @window())) })
     at += grid.period
   }
 
@@ -225,7 +225,7 @@ fn Track.ticks(self, grid: Grid, span: Span) -> List<Tick> {
 // Returns the stretch of the grid that looks most like a timer, if it shows often enough there.
 fn Track.best_stretch(self, grid: Grid, span: Span) -> Fit? {
   // A fit to a short span can shrink the period to nothing.
-  if grid.period < shortest_period * @step { return none }
+  if grid.period < shortest_period * @timeline.step { return none }
 
   ticks = @ticks(grid, span)
   chance = (try @fit_of(grid, ticks)).chance().clamp(0.02, 0.25)
@@ -279,8 +279,8 @@ fn Trails.through(self, at: F64) -> List<Trail> {
 // Fits a rough grid to ever narrower windows.
 fn Track.sharpen(self, rough: Grid, span: Span) -> Grid {
   var grid = rough, width = rough.period / 2
-  while width > window * @step {
-    width = max(width / 2, window * @step)
+  while width > @window() {
+    width = max(width / 2, @window())
     grid = @refit(grid, span, width)
   }
 
@@ -297,16 +297,19 @@ fn Track.follow(self, grid: Grid, span: Span, known: [Trail]) -> Fit? {
     middle = fit.grid.nearest(fit.span.middle())
     is_known = known.any(trail => {
       trail.keeps_pace(fit.grid.period, fit.span.length())
-        and (trail.grid.nearest(middle) - middle).abs() < window * @step
+        and (trail.grid.nearest(middle) - middle).abs() < @window()
     })
 
     if is_known { return none }
     wider = Span {
-      from: max(fit.span.from - fit.span.length() / 2, @starts.all[0]),
-      to: min(fit.span.to + fit.span.length() / 2, @starts.all[@starts.all.size - 1]),
+      from: max(fit.span.from - fit.span.length() / 2, @timeline.starts.all[0]),
+      to: min(
+        fit.span.to + fit.span.length() / 2,
+        @timeline.starts.all[@timeline.starts.all.size - 1],
+      ),
     }
 
-    next = @best_stretch(@refit(fit.grid, wider, window * @step), wider) else return fit
+    next = @best_stretch(@refit(fit.grid, wider, @window()), wider) else return fit
     if next.hits() <= fit.hits() { return fit }
     is_stronger = next.evidence() > fit.evidence()
     fit = next
@@ -339,7 +342,7 @@ fn Fit.is_overtone(self) -> Bool {
 
 // Returns the run that made a tick a hit.
 fn Track.run_at(self, tick: Tick) -> Size {
-  @indexes[@events.count_before(around(tick.at, window * @step).from)]
+  @indexes[@events.count_before(around(tick.at, @window()).from)]
 }
 
 fn Track.hit_runs(self, fit: Fit) -> List<Size> {
@@ -354,7 +357,7 @@ fn commonest(values: [Int]) -> Int {
 
 // If runs are even, a slowdown every few of them also keeps time. But a timer sooner or later slips
 // from one run to the next, and then has hits where a count of runs has no slow run.
-fn Track.is_count(self, fit: Fit, slow: Set<Size>) -> Bool {
+fn Track.is_count(self, fit: Fit) -> Bool {
   hits = @hit_runs(fit).map(index => Int(index))
 
   every = commonest(List.filled_by(hits.size - 1, i => hits[i + 1] - hits[i]))
@@ -369,7 +372,7 @@ fn Track.is_count(self, fit: Fit, slow: Set<Size>) -> Bool {
 
   slipped = hits.count(index => {
     counted = index - (index - place + every / 2).floor_mod(every) + every / 2
-    not (Size.of(counted) is some(run) and slow.has(run))
+    not @timeline.slow.has(counted)
   })
 
   // Among many slow runs, chance alone could excuse any number of slips.
@@ -403,21 +406,21 @@ fn busy_count(size: Size, quiet: F64, slice_at: fn(Int) -> Tally?) -> Size {
 // Returns the part of the period that the timer is at work, from its tick. That has the run which
 // the tick fell in, and the next. A job that takes turns with the command slows other runs here and
 // there, so it also has the slices to either side that are much busier than the quietest third.
-fn Track.working_part(self, fit: Fit, slow: Set<Size>) -> Span {
-  core = Span { from: 0, to: window * @step }
-  rest = fit.grid.period - core.to - @step
-  count = (rest / @step).floor().to_int(3, Size.largest()) else return core
+fn Track.working_part(self, fit: Fit) -> Span {
+  core = Span { from: 0, to: @window() }
+  rest = fit.grid.period - core.to - @timeline.step
+  count = (rest / @timeline.step).floor().to_int(3, Size.largest()) else return core
   width = rest / F64(count)
 
   // If there are long gaps between runs, there can be far more slices than runs.
   var slices = Map<Int, Tally>()
   for tick in fit.ticks {
     from = tick.at + core.to
-    for index in @starts.count_before(from)..@starts.count_before(from + rest) {
-      at = ((@starts.all[index] - from) / width).to_int_clamped(0, count - 1)
+    for index in @timeline.starts.count_before(from)..@timeline.starts.count_before(from + rest) {
+      at = ((@timeline.starts.all[index] - from) / width).to_int_clamped(0, count - 1)
       edit slice = slices.get_or_insert(at, Tally { chances: 0, events: 0 })
       slice.chances += 1
-      if slow.has(index) { slice.events += 1 }
+      if @timeline.slow.has(index) { slice.events += 1 }
     }
   }
 
@@ -439,31 +442,31 @@ fn Track.working_part(self, fit: Fit, slow: Set<Size>) -> Span {
 
 // Returns the first and last slow run while the timer is at work, and goes on through any that
 // follow unbroken before `next`. A tick that comes after the session has none.
-fn Track.burst_in(self, working: Span, next: F64, slow: Set<Size>) -> (Size, Size)? {
-  if working.from > @starts.all[@starts.all.size - 1] + window * @step { return none }
+fn Track.burst_in(self, working: Span, next: F64) -> (Size, Size)? {
+  if working.from > @timeline.starts.all[@timeline.starts.all.size - 1] + @window() { return none }
 
-  var first = max(@starts.count_before(working.from) - 1, 0)
-  var last = @starts.count_before(working.to) - 1
-  while first <= last and not slow.has(first) { first += 1 }
+  var first = max(@timeline.starts.count_before(working.from) - 1, 0)
+  var last = @timeline.starts.count_before(working.to) - 1
+  while first <= last and not @timeline.slow.has(first) { first += 1 }
   if first > last { return none }
 
-  while not slow.has(last) { last -= 1 }
-  while slow.has(last + 1) and @starts.all[last + 1] < next { last += 1 }
+  while not @timeline.slow.has(last) { last -= 1 }
+  while @timeline.slow.has(last + 1) and @timeline.starts.all[last + 1] < next { last += 1 }
   (Size(first), Size(last))
 }
 
 // A stretch is cut at a few misses, so this looks on past its ends, for as many ticks in a row as
 // this timer would skip one time in a thousand.
-fn Track.bursts(self, fit: Fit, slow: Set<Size>) -> List<Burst> {
+fn Track.bursts(self, fit: Fit) -> List<Burst> {
   miss_rate = 1 - F64(fit.hits()) / F64(fit.ticks.size)
   margin = if miss_rate > 0 { (0.001.ln() / miss_rate.ln()).floor() } else { 0.0 }
   span = around(fit.span.middle(), fit.span.length() + (2 * margin - 1) * fit.grid.period)
-  part = @working_part(fit, slow)
+  part = @working_part(fit)
   hit_evidence = fit.evidence() / F64(fit.hits())
   @ticks(fit.grid, span).filter_map(tick => {
     working = Span { from: tick.at + part.from, to: tick.at + part.to }
-    next = working.from + fit.grid.period - window * @step / 2
-    (first, last) = try @burst_in(working, next, slow)
+    next = working.from + fit.grid.period - @window() / 2
+    (first, last) = try @burst_in(working, next)
     if not tick.is_hit() { return Burst { first, last } }
     Burst { first, last, evidence: hit_evidence, lead: @run_at(tick) - first }
   })
@@ -473,34 +476,28 @@ fn Track.bursts(self, fit: Fit, slow: Set<Size>) -> List<Burst> {
 // which `is_count` has ruled out, and a miss costs just enough to break a tie.
 pub data Timer { period: F64, bursts: List<Burst>, evidence: F64, strength: F64 }
 
-fn Track.timer(self, fit: Fit, slow: Set<Size>) -> Timer {
+fn Track.timer(self, fit: Fit) -> Timer {
   [first, .., last] = fit.ticks else panic("a stretch begins and ends with a hit")
   ticks = F64(fit.ticks.size)
   hits = F64(fit.hits())
-  runs_per_event = F64(within(@starts, fit.span).size) / (ticks + F64(fit.between.events))
+  runs_per_event = F64(within(@timeline.starts, fit.span).size) / (ticks + F64(fit.between.events))
   Timer {
-    period: (@starts.all[@run_at(last)] - @starts.all[@run_at(first)]) / (ticks - 1),
-    bursts: @bursts(fit, slow),
+    period: (@timeline.starts.all[@run_at(last)] - @timeline.starts.all[@run_at(first)])
+      / (ticks - 1),
+    bursts: @bursts(fit),
     evidence: fit.evidence(),
     strength: hits * (0.9 * runs_per_event).ln() - 0.1 * (ticks - hits),
   }
 }
 
 // Returns the hits that a beat accounts for. A much heavier run may be another timer's too.
-pub fn explained_among(hits: [Size], excess: [Micros]) -> List<Size> {
-  usual = ranks.median(hits.map(index => excess[index]))
-  hits.filter(index => excess[index] <= 2 * usual)
+pub fn explained_among(hits: [Size], timeline: Timeline) -> List<Size> {
+  usual = ranks.median(hits.map(index => timeline.excess[index]))
+  hits.filter(index => timeline.excess[index] <= 2 * usual)
 }
 
-// The search of one track. `slow` has every slow run, even those too light for the track.
-type Finder {
-  track: read Track,
-  slow: read Set<Size>,
-  excess: [Micros],
-  least_evidence: F64,
-  trails: Trails,
-  timers: List<Timer> = [],
-}
+// The search of one track.
+type Finder { track: read Track, least_evidence: F64, trails: Trails, timers: List<Timer> = [] }
 
 fn Finder.is_known(self, grid: Grid, span: Span) -> Bool {
   @trails.through(span.middle()).any(trail => trail.keeps_pace(grid.period, span.length()))
@@ -517,8 +514,8 @@ fn Finder.try_grid(
   if not @track.is_convincing(fit, least_evidence) { return }
   @trails.add(Trail { grid: fit.grid, span: fit.span })
   if fit.is_overtone() { return }
-  explained.extend(explained_among(@track.hit_runs(fit), @excess))
-  if not @track.is_count(fit, @slow) { @timers.push(@track.timer(fit, @slow)) }
+  explained.extend(explained_among(@track.hit_runs(fit), @track.timeline))
+  if not @track.is_count(fit) { @timers.push(@track.timer(fit)) }
 }
 
 // Tries the peaks in the spectrum of each block of that many events.
@@ -528,7 +525,7 @@ fn Finder.try_peaks(edit self, size: Size, edit explained: Set<Size>) {
     block = events[max(min(first, events.size - size), 0)..].first_items(size)
     if block.size < fewest_hits { break }
     span = Span { from: block[0], to: block[block.size - 1] }
-    for grid in proposals(block, shortest_period * @track.step) {
+    for grid in proposals(block, shortest_period * @track.timeline.step) {
       if @is_known(grid, span) { continue }
       @try_grid(@track.sharpen(grid, span), span, @least_evidence, edit explained)
     }
@@ -538,21 +535,21 @@ fn Finder.try_peaks(edit self, size: Size, edit explained: Set<Size>) {
 }
 
 // Returns the timers with at least that much evidence. They overlap, since a timer also gives grids
-// at multiples of its period. `slow` has every slow run, even those too light for this track.
+// at multiples of its period. They're found by the tier's runs, but take any slow run at a tick.
 //
 // `explained` gains the runs that the spectrum's grids account for. Those in it aren't paired,
 // which would only find every multiple of their period.
 pub fn find(
-  track: Track,
-  slow: Set<Size>,
-  excess: [Micros],
+  timeline: Timeline,
+  tier: Tier,
   least_evidence: F64,
   edit explained: Set<Size>,
 ) -> List<Timer> {
-  var finder = Finder { track, slow, excess, least_evidence, trails: Trails(track.events) }
+  track = Track(timeline, tier)
+  var finder = Finder { track, least_evidence, trails: Trails(track.events) }
 
   // A long block finds a timer among other events, and a short one finds a timer that doesn't last.
   for size in [80, 20] { finder.try_peaks(size, edit explained) }
-  finder.try_pairs(explained)
+  finder.try_pairs(copy explained)
   finder.timers
 }
