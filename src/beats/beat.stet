@@ -1,5 +1,5 @@
 // Looks for slowdowns that recur at a fixed period.
-part beside, counts, heavy
+part beside, counts, heavy, judge
 
 import ./burst { Burst, bursts_of }
 import ./chains { Series }
@@ -86,6 +86,7 @@ type Kind = chain | steady | stretches
 data Candidate {
   scale: Scale,
   period: F64,
+  usual_cost: Micros,
   bursts: List<Burst>,
   spare_evidence: F64,
   rank: F64,
@@ -113,10 +114,12 @@ fn chain_candidates(search: ChainSearch, timeline: Timeline, tiers: [Tier]) -> L
 
     needed = chain_evidence_needed(tiers.size, bursts.size)
     for chain in chains.find(series, needed) {
+      linked = chain.links.map(link => Burst { ..bursts[link.event], evidence: link.evidence })
       found.push(Candidate {
         scale: :time,
         period: chain.period,
-        bursts: chain.links.map(link => Burst { ..bursts[link.event], evidence: link.evidence }),
+        usual_cost: timeline.usual_cost(linked),
+        bursts: linked,
         spare_evidence: chain.evidence - needed,
         rank: chain.evidence + handicap * F64(chain.links.size),
       })
@@ -150,6 +153,7 @@ fn steady_candidates(timeline: Timeline, tiers: [Tier], counts: [Candidate]) -> 
       Candidate {
         scale: :time,
         period: timer.period,
+        usual_cost: timeline.usual_cost(timer.bursts),
         bursts: timer.bursts,
         spare_evidence: min(timer.evidence - needed, echo_share * timer.evidence),
         rank: timer.strength,
@@ -189,6 +193,11 @@ fn Beat.covers(self, timeline: Timeline, index: Size) -> Bool {
   false
 }
 
+// A count of runs has no late ticks, so it never lacks one that a looser search could supply.
+fn Beat.lacks_tick_at(self, index: Size, timeline: Timeline) -> Bool {
+  @scale is :time and not @covers(timeline, index)
+}
+
 // Returns whether most of the beat's runs are in these bursts, or beside them.
 fn Beat.falls_with(self, bursts: [Burst]) -> Bool {
   var near = Set<Size>()
@@ -201,9 +210,9 @@ fn Beat.falls_with(self, bursts: [Burst]) -> Bool {
 
 // A beat that pauses, or hits several runs in a row, is found in pieces that share a period. A much
 // heavier piece that has ticks of its own is another job.
-fn Beat.has_piece(self, piece: Candidate, cost: Micros) -> Bool {
+fn Beat.has_piece(self, piece: Candidate) -> Bool {
   @has_period(piece.scale, piece.period)
-    and (cost <= heaviest_share * @usual_cost or @falls_with(piece.bursts))
+    and (piece.usual_cost <= heaviest_share * @usual_cost or @falls_with(piece.bursts))
 }
 
 // Whether the run is in one of the piece's bursts.
@@ -223,7 +232,7 @@ spec fn is_moved(had: Set<Size>, was_free: Set<Size>, members: Set<Size>, free: 
 fn Beat.add_piece(
   edit self,
   piece: Candidate,
-  is_echo: Bool,
+  role: Role,
   edit unclaimed: Set<Size>,
   timeline: Timeline,
 ) {
@@ -236,17 +245,12 @@ fn Beat.add_piece(
 
   claim if is_light_enough(old self, timeline.excess) { is_light_enough(self, timeline.excess) }
 
-  cost = timeline.usual_cost(piece.bursts)
+  cost = piece.usual_cost
   if cost > @usual_cost and @falls_with(piece.bursts) { @usual_cost = cost }
   most = heaviest_share * min(cost, @usual_cost)
   longest = longest_share * timeline.usual_length(piece.bursts)
   for burst in piece.bursts {
-    // An echo with more slack can still fill in a tick that came late. One that isn't a chain can
-    // also add runs to a tick.
-    if is_echo and piece.kind is :chain and (@scale is :runs or @covers(timeline, burst.first)) {
-      continue
-    }
-
+    if role is :filler and not @lacks_tick_at(burst.first, timeline) { continue }
     for index in burst.first..=burst.last {
       if timeline.excess[index] <= most
           and timeline.runs[index].started - timeline.runs[burst.first].started <= longest {
@@ -274,89 +278,6 @@ spec fn keeps_to_ticks(beat: Beat, found: [Candidate]) -> Bool {
   }
 }
 
-// Whether the beat may be a faint stretch of this one.
-fn Candidate.may_include(self, beat: Beat) -> Bool {
-  multiple = (beat.period / @period).round() * @period
-  beat.scale == @scale
-    and beat.period > @period
-    and (@kind is not :steady or is_near(multiple, beat.period, @scale))
-}
-
-// Whether most of its own bursts are two periods apart, with another beat's runs or nothing in
-// between.
-//
-// A steady timer has shown that it has the ticks in between too, unless many are a quicker beat's.
-// So it only counts if nearly all of its own bursts are two, three or four periods apart.
-fn Candidate.is_part_period(self, rivals: [Rival], timeline: Timeline) -> Bool {
-  own = @bursts.filter(burst => rivals.all(rival => {
-    not rival.holds(burst.first, burst, timeline) or @may_include(rival.beat)
-  }))
-
-  places = own.map(burst => @scale.place_of(burst.first, timeline))
-  var gaps = List<F64>()
-  for at in 1..places.size { gaps.push(((places[at] - places[at - 1]) / @period).round()) }
-  is_doubled = 2 * gaps.count(gap => gap == 2) > places.size
-  if @kind is not :steady { return is_doubled }
-  if is_doubled and rivals.any(rival => @leans_on(rival, timeline)) { return true }
-  [2.0, 3.0, 4.0].any(multiple => 6 * gaps.count(gap => gap == multiple) > 5 * places.size)
-}
-
-// Whether the burst is a stronger beat's. It may begin with a stray run or two, just ahead of that
-// beat's. But a steady timer's burst has all the slow runs beside its tick, whoever slowed them.
-fn Candidate.borrows(
-  self,
-  burst: Burst,
-  unclaimed: Set<Size>,
-  rivals: [Rival],
-  timeline: Timeline,
-) -> Bool {
-  if rivals.any(rival => rival.holds(burst.first, burst, timeline)) { return true }
-  last = if @kind is :steady { burst.last } else { min(burst.last, burst.first + 2) }
-  var taken = 0, free = 0
-  for index in burst.first..=last {
-    if unclaimed.has(index) { free += 1 }
-    if rivals.any(rival => rival.holds(index, burst, timeline)) { taken += 1 }
-  }
-
-  taken > if @kind is :steady { free } else { 0 }
-}
-
-// What a candidate is, given the stronger beats. `won` has the runs that they should yield to it.
-data Standing { is_echo: Bool, is_new: Bool, won: List<Size> }
-
-fn Candidate.standing(
-  self,
-  beats: [Beat],
-  cost: Micros,
-  unclaimed: Set<Size>,
-  timeline: Timeline,
-) -> Standing {
-  is_piece = beats.any(beat => beat.has_piece(self, cost))
-  var rivals = List<Rival>()
-  for beat in beats {
-    rivals.push(Rival { beat, line: @line_above(beat, is_piece, timeline) })
-  }
-
-  // An echo of a stronger beat, as at twice its period, has little evidence of its own.
-  borrowed = @bursts.filter(burst => @borrows(burst, unclaimed, rivals, timeline))
-  is_echo = borrowed.sum(burst => max(burst.evidence, 0.0)) > @spare_evidence
-
-  is_new = not is_echo
-    and not is_piece
-    and not @is_part_period(rivals, timeline)
-    and rivals.all(rival => {
-      rival.line is not none
-        or not @is_mostly_left_by(rival.beat, unclaimed)
-        or @is_heavy_period_of(rival.beat, timeline)
-    })
-
-  // A chain that's an echo only fills in ticks, and might not take the runs that it won.
-  takes_runs = is_new or (is_piece and not (is_echo and @kind is :chain))
-  if not takes_runs { return Standing { is_echo, is_new, won: [] } }
-  won = rivals.flat_map(rival => rival.runs_lost_to(@bursts, timeline))
-  Standing { is_echo, is_new, won }
-}
-
 // Shares out the slow runs among the candidates, starting with the strongest.
 fn choose(found: [Candidate], timeline: Timeline) -> List<Beat> {
   claim shares_out(result, timeline.slow.indexes)
@@ -374,21 +295,21 @@ fn choose(found: [Candidate], timeline: Timeline) -> List<Beat> {
     invariant every beat in beats { is_light_enough(beat, timeline.excess) }
     invariant every beat in beats { keeps_to_ticks(beat, found) }
 
-    cost = timeline.usual_cost(candidate.bursts)
-    standing = candidate.standing(beats, cost, unclaimed, timeline)
-    if standing.is_new {
+    standing = standing_of(candidate, beats, unclaimed, timeline)
+    if standing.role is :unused { continue }
+    if standing.role is :founder {
       beats.push(Beat {
         scale: candidate.scale,
         period: candidate.period,
-        usual_cost: cost,
+        usual_cost: candidate.usual_cost,
         showing: candidate.showing(timeline),
         members: Set(),
       })
     }
 
-    own = beats.find_where(each => each.has_piece(candidate, cost)) else continue
+    own = beats.find_where(each => each.has_piece(candidate)) else panic("it has a role")
     take_back(standing.won, edit beats, edit unclaimed)
-    beats[own].add_piece(candidate, standing.is_echo, edit unclaimed, timeline)
+    beats[own].add_piece(candidate, standing.role, edit unclaimed, timeline)
   }
 
   // This comes last, since heavy runs that have a period of their own are another beat's.

@@ -31,9 +31,10 @@ fn Candidate.showing(self, timeline: Timeline) -> Showing {
   }
 }
 
-fn Candidate.is_slower_than(self, beat: Beat, timeline: Timeline) -> Bool {
-  not beat.has_period(@scale, @period)
-    and @ticks_on(@scale, @period, timeline) < @ticks_on(beat.scale, beat.period, timeline)
+fn is_slower(candidate: Candidate, beat: Beat, timeline: Timeline) -> Bool {
+  not beat.has_period(candidate.scale, candidate.period)
+    and candidate.ticks_on(candidate.scale, candidate.period, timeline)
+      < candidate.ticks_on(beat.scale, beat.period, timeline)
 }
 
 // The runs that start to either side of a place.
@@ -78,25 +79,27 @@ fn Beat.fills(self, pairs: [Pair], share: F64) -> Bool {
 
 // If the candidate is a job of its own beside the beat, returns the excess that divides its runs
 // from the beat's.
-fn Candidate.line_above(self, beat: Beat, is_piece: Bool, timeline: Timeline) -> Micros? {
-  if not @is_slower_than(beat, timeline) { return none }
-  (light, cost) = (beat.showing.cost, @showing(timeline).cost)
+fn line_above(beat: Beat, candidate: Candidate, is_piece: Bool, timeline: Timeline) -> Micros? {
+  if not is_slower(candidate, beat, timeline) { return none }
+  (light, cost) = (beat.showing.cost, candidate.showing(timeline).cost)
   if 4 * cost < 5 * light { return none }
   line = min(2 * light, (light + cost) / 2)
 
   // A grid with many light hits only mixes a job's ticks with the beat's, unless it's a piece of a
   // job that has been found.
-  heavy = @bursts.filter(burst => timeline.excess[burst.hit()] > line)
-  if not is_piece and 4 * heavy.size < 3 * @hits().size { return none }
+  heavy = candidate.bursts.filter(burst => timeline.excess[burst.hit()] > line)
+  if not is_piece and 4 * heavy.size < 3 * candidate.hits().size { return none }
 
   // If they fall together, the beat's ticks may just be uneven, so it has to be too heavy for
   // those. A short series may have been picked for seeming so, or for seeming to fall apart.
-  own = Tally { chances: @ticks_on(@scale, @period, timeline), events: heavy.size }
+  own = Tally {
+    chances: candidate.ticks_on(candidate.scale, candidate.period, timeline),
+    events: heavy.size,
+  }
+
   pairs = beat.in_step_with(heavy, timeline)
   if own.chances < long_series and beat.fills(pairs, 0.45) { return none }
-  if beat.fills(pairs, 0.6) and timeline.usual_cost(@bursts) <= heaviest_share * light {
-    return none
-  }
+  if beat.fills(pairs, 0.6) and candidate.usual_cost <= heaviest_share * light { return none }
 
   others = Tally {
     chances: pairs.size,
@@ -119,12 +122,6 @@ data Rival { beat: read Beat, line: Micros? }
 fn Rival.holds(self, index: Size, burst: Burst, timeline: Timeline) -> Bool {
   @beat.members.has(index)
     and not (@line is some(line) and burst.has_any(each => timeline.excess[each] > line))
-}
-
-// Whether a quicker beat holds over a quarter of the candidate's bursts.
-fn Candidate.leans_on(self, rival: Rival, timeline: Timeline) -> Bool {
-  @is_slower_than(rival.beat, timeline)
-    and 4 * @bursts.count(burst => rival.holds(burst.first, burst, timeline)) > @bursts.size
 }
 
 // Returns the beat's runs in these bursts that are over the line, or only next to one of its ticks.

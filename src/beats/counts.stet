@@ -115,6 +115,7 @@ fn counts_among(
   slow: Tier,
   chances: Positions,
   needed: F64,
+  timeline: Timeline,
 ) -> List<Candidate> {
   events = Positions(firsts.map(index => F64(index)))
   series = Series { events, chances, step: 1, slack: 0.5, drift: 0 }
@@ -137,6 +138,7 @@ fn counts_among(
     Candidate {
       scale: :runs,
       period: chain.period,
+      usual_cost: timeline.usual_cost(bursts),
       bursts,
       spare_evidence: max(chain.evidence - needed, 0.0),
       rank: if kind is :chain { chain.evidence } else { bursts.sum(burst => burst.evidence) },
@@ -150,10 +152,11 @@ fn count_candidates(timeline: Timeline, tiers: [Tier]) -> List<Candidate> {
   tiers.flat_map(tier => {
     starts = stretch_starts(tier.indexes)
     needed_by_runs = chain_evidence_needed(tiers.size, tier.indexes.size)
-    counts_among(tier.indexes, :chain, tier, chances, needed_by_runs) + starts.flat_map(firsts => {
-      needed = chain_evidence_needed(tiers.size * starts.size, firsts.size)
-      counts_among(firsts, :stretches, tier, chances, needed)
-    })
+    counts_among(tier.indexes, :chain, tier, chances, needed_by_runs, timeline)
+      + starts.flat_map(firsts => {
+        needed = chain_evidence_needed(tiers.size * starts.size, firsts.size)
+        counts_among(firsts, :stretches, tier, chances, needed, timeline)
+      })
   })
 }
 

@@ -24,8 +24,8 @@ fn Beat.count_ticks(self, indexes: [Size], timeline: Timeline) -> Int {
   count
 }
 
-fn Candidate.is_mostly_left_by(self, beat: Beat, unclaimed: Set<Size>) -> Bool {
-  own = @bursts.filter(burst => burst.has_any(index => unclaimed.has(index)))
+fn is_mostly_left_by(candidate: Candidate, beat: Beat, unclaimed: Set<Size>) -> Bool {
+  own = candidate.bursts.filter(burst => burst.has_any(index => unclaimed.has(index)))
   2 * own.count(burst => burst.has_any(index => beat.left_out.has(index))) > own.size
 }
 
@@ -37,11 +37,11 @@ fn Beat.is_heavy_at(self, burst: Burst, timeline: Timeline) -> Bool {
 
 // Whether the beat's heavy ticks keep to the candidate's period. They're all on the beat's grid, so
 // they have to stand out from its other ticks, and not just from the runs in between.
-fn Candidate.is_heavy_period_of(self, beat: Beat, timeline: Timeline) -> Bool {
-  [first, .., last] = @bursts else return false
+fn is_heavy_period_of(candidate: Candidate, beat: Beat, timeline: Timeline) -> Bool {
+  [first, .., last] = candidate.bursts else return false
   own = Tally {
-    chances: @scale.ticks_between(first.first, last.first, @period, timeline),
-    events: @bursts.count(burst => beat.is_heavy_at(burst, timeline)),
+    chances: candidate.scale.ticks_between(first.first, last.first, candidate.period, timeline),
+    events: candidate.bursts.count(burst => beat.is_heavy_at(burst, timeline)),
   }
 
   if 2 * own.events <= own.chances { return false }
