@@ -1,30 +1,22 @@
 // Looks for slowdowns that recur at a fixed period.
-part beside, counts, heavy, judge
+part beside, heavy, judge
 
-import ./burst { Burst, bursts_of }
-import ./chains { Series }
-import ./positions { Positions }
+import ./burst { Burst, burst_reach, bursts_of }
+import ./candidate { Candidate, is_in_piece }
+import ./chains
+import ./propose
 import ../ranks
 import ../run { Micros, Run }
-import ./tally { Tally }
-import ./timeline { Tier, Timeline, fewest_searched }
-import ./timers
-
-// A beat keeps time, as a timer does, or counts runs, as a log does that's rotated when it's full.
-pub type Scale = time | runs
-
-fn Scale.place_of(self, index: Size, timeline: Timeline) -> F64 {
-  match self {
-    :time => timeline.starts.all[index]
-    :runs => F64(index)
-  }
-}
+import ./scale { Pair, Scale, is_near }
+import ./evidence { Tally, evidence_needed }
+import ./timeline { Timeline, fewest_searched }
 
 pub data Beat {
   scale: Scale,
   period: F64,  // in microseconds or in runs
   usual_cost: Micros,  // what a tick's slowest run usually lost, or a heavy one's if those recur
-  showing: Showing,  // of the candidate that it began with
+  hit_cost: Micros,  // of the candidate that it began with
+  show_rate: F64,  // likewise
   members: Set<Size>,  // the indexes of its slow runs
   left_out: Map<Size, Burst> = Map(),  // runs that were too heavy or too late, with their bursts
 }
@@ -45,9 +37,6 @@ pub spec fn is_light_enough(beat: Beat, excess: [Micros]) -> Bool {
   every index in beat.members { (excess.get(index) else 0) <= 5 * beat.usual_cost }
 }
 
-// The chance that a session of random slowdowns is said to have a beat is at most about this.
-const false_alarm_rate = 0.01
-
 // A beat doesn't explain a run that lost over this many times what its ticks usually cost.
 const heaviest_share = 5
 
@@ -58,124 +47,6 @@ const longest_share = 3
 // A faint stretch's period is a multiple of its beat's, to within this share of the shorter one. A
 // share of the longer one would let almost any long period pass for a multiple.
 const faint_margin = 0.04
-
-// One job may slow several runs, up to this far apart.
-const burst_reach = 4
-
-// A slowdown is only seen from the start of the run that it falls in, so the time between two is
-// uncertain by about this many runs.
-const slack = 1.5
-
-// What a link in time gains to make up for that slack, when it competes with a count of runs.
-const handicap = 0.9
-
-// The searches for chains in time. `reach` joins slow runs into one burst if they're at most that
-// many runs apart. Joining finds a job that slows several runs, but lets a stray slow run hide the
-// start of one that doesn't.
-table ChainSearch | drift: F64 | reach: Size {
-  tight_runs      | 0.002      | 0
-  tight_bursts    | 0.002      | burst_reach
-  loose_bursts    | 0.04       | burst_reach
-}
-
-// A chain may have only one of the runs that a tick slowed. A steady timer has them all, and so
-// does a count of whole stretches.
-type Kind = chain | steady | stretches
-
-// What one of the searches found, in terms of runs.
-data Candidate {
-  scale: Scale,
-  period: F64,
-  usual_cost: Micros,
-  bursts: List<Burst>,
-  spare_evidence: F64,
-  rank: F64,
-  kind: Kind = :chain,
-}
-
-// The more periods are tried, the more evidence each needs. The search in runs is one more.
-fn chain_evidence_needed(tier_count: Size, events: Size) -> F64 {
-  tries = (ChainSearch.all.size + 1) * tier_count * events * min(chains.partners, events)
-  (F64(tries) / false_alarm_rate).ln()
-}
-
-fn chain_candidates(search: ChainSearch, timeline: Timeline, tiers: [Tier]) -> List<Candidate> {
-  var found = List<Candidate>()
-  for tier in tiers {
-    bursts = bursts_of(tier.indexes, search.reach)
-    events = Positions(bursts.map(burst => timeline.starts.all[burst.first]))
-    series = Series {
-      events,
-      chances: timeline.starts,
-      step: timeline.step,
-      slack: slack * timeline.step,
-      drift: search.drift,
-    }
-
-    needed = chain_evidence_needed(tiers.size, bursts.size)
-    for chain in chains.find(series, needed) {
-      linked = chain.links.map(link => Burst { ..bursts[link.event], evidence: link.evidence })
-      found.push(Candidate {
-        scale: :time,
-        period: chain.period,
-        usual_cost: timeline.usual_cost(linked),
-        bursts: linked,
-        spare_evidence: chain.evidence - needed,
-        rank: chain.evidence + handicap * F64(chain.links.size),
-      })
-    }
-  }
-
-  found
-}
-
-// Each event stands for about this many of the grids that are tried.
-const grids_per_event = 100
-
-// A steady timer is an echo if stronger beats have over this share of its hits, however many it
-// has.
-const echo_share = 0.65
-
-// A count of runs with this many ticks isn't a timer that has yet to slip.
-const long_count = 100
-
-fn steady_candidates(timeline: Timeline, tiers: [Tier], counts: [Candidate]) -> List<Candidate> {
-  var explained = Set<Size>()
-  for count in counts {
-    if count.bursts.size >= long_count {
-      explained.extend(timers.explained_among(count.bursts.map(burst => burst.first), timeline))
-    }
-  }
-
-  tiers.flat_map(tier => {
-    needed = (F64(grids_per_event * tiers.size * tier.indexes.size) / false_alarm_rate).ln()
-    timers.find(timeline, tier, needed, edit explained).map(timer => {
-      Candidate {
-        scale: :time,
-        period: timer.period,
-        usual_cost: timeline.usual_cost(timer.bursts),
-        bursts: timer.bursts,
-        spare_evidence: min(timer.evidence - needed, echo_share * timer.evidence),
-        rank: timer.strength,
-        kind: :steady,
-      }
-    })
-  })
-}
-
-fn candidates(timeline: Timeline) -> List<Candidate> {
-  tiers = timeline.tiers()
-  var counts = count_candidates(timeline, tiers)
-  chained = ChainSearch.all.flat_map(search => chain_candidates(search, timeline, tiers))
-  put_counts_first(edit counts, chained, timeline.slow)
-  steady = steady_candidates(timeline, tiers, counts)
-  counts + chained + steady
-}
-
-fn is_near(period: F64, target: F64, scale: Scale) -> Bool {
-  margin = if scale is :time { 0.02 * target } else { 0.0 }
-  (target - period).abs() <= margin
-}
 
 fn Beat.has_period(self, scale: Scale, period: F64) -> Bool {
   @scale == scale and is_near(period, @period, scale)
@@ -213,11 +84,6 @@ fn Beat.falls_with(self, bursts: [Burst]) -> Bool {
 fn Beat.has_piece(self, piece: Candidate) -> Bool {
   @has_period(piece.scale, piece.period)
     and (piece.usual_cost <= heaviest_share * @usual_cost or @falls_with(piece.bursts))
-}
-
-// Whether the run is in one of the piece's bursts.
-spec fn is_in_piece(index: Size, piece: Candidate) -> Bool {
-  any burst in piece.bursts { burst.first <= index <= burst.last }
 }
 
 // Whether each run is where it was, or has gone from the unclaimed ones to the members.
@@ -302,7 +168,8 @@ fn choose(found: [Candidate], timeline: Timeline) -> List<Beat> {
         scale: candidate.scale,
         period: candidate.period,
         usual_cost: candidate.usual_cost,
-        showing: candidate.showing(timeline),
+        hit_cost: candidate.hit_cost(timeline),
+        show_rate: candidate.show_rate(timeline),
         members: Set(),
       })
     }
@@ -400,7 +267,8 @@ pub fn find(runs: [Run], excess: [Micros], slow: [Size]) -> List<Beat> {
 
   if slow.size < fewest_searched { return [] }
   timeline = Timeline(runs, excess, slow)
-  chosen = choose(candidates(timeline), timeline).filter(beat => not beat.members.is_empty())
+  chosen =
+    choose(propose.candidates(timeline), timeline).filter(beat => not beat.members.is_empty())
   beats = join_faint_parts(chosen.sorted_by(beat => beat.period), timeline)
   beats.sorted_by(beat => -beat.members.keys().sum(index => F64(excess[index])))
 }

@@ -12,47 +12,9 @@ const ticks_compared = 100
 // A timer with this many ticks has to be found, by the rules in NOTES.md.
 const long_series = 50
 
-// Returns the bursts at the ticks that the candidate's search saw.
-fn Candidate.hits(self) -> List<Burst> { @bursts.filter(burst => burst.evidence > 0) }
-
-fn Candidate.ticks_on(self, scale: Scale, period: F64, timeline: Timeline) -> Int {
-  scale.ticks_between(@bursts[0].first, @bursts[@bursts.size - 1].first, period, timeline)
-}
-
-// `cost` is what the run at a tick usually lost, whatever the runs beside it did. `rate` is the
-// share of the ticks that showed.
-pub data Showing { cost: Micros, rate: F64 }
-
-fn Candidate.showing(self, timeline: Timeline) -> Showing {
-  lost = @hits().map(burst => timeline.excess[burst.hit()])
-  Showing {
-    cost: if lost.is_empty() { 0 } else { ranks.median(lost) },
-    rate: F64(@bursts.size) / F64(@ticks_on(@scale, @period, timeline)),
-  }
-}
-
 fn is_slower(candidate: Candidate, beat: Beat, timeline: Timeline) -> Bool {
   not beat.has_period(candidate.scale, candidate.period)
-    and candidate.ticks_on(candidate.scale, candidate.period, timeline)
-      < candidate.ticks_on(beat.scale, beat.period, timeline)
-}
-
-// The runs that start to either side of a place.
-data Pair { nearer: Size, farther: Size }
-
-fn Scale.pair_at(self, place: F64, timeline: Timeline) -> Pair? {
-  next = if self is :time {
-    timeline.starts.count_before(place)
-  } else {
-    try place.to_int(1, Size.largest())
-  }
-
-  if not (0 < next < timeline.starts.all.size) { return none }
-  if self is :time and timeline.starts.nearest(place) < next {
-    Pair { nearer: next - 1, farther: next }
-  } else {
-    Pair { nearer: next, farther: next - 1 }
-  }
+    and candidate.ticks(timeline) < candidate.ticks_on(beat.scale, beat.period, timeline)
 }
 
 // Returns the runs that are a few of the beat's periods from the bursts, and outside them.
@@ -74,14 +36,14 @@ fn Beat.in_step_with(self, bursts: [Burst], timeline: Timeline) -> List<Pair> {
 // run's start only roughly places a tick, so even its own runs give a share of only about 0.8.
 fn Beat.fills(self, pairs: [Pair], share: F64) -> Bool {
   own = pairs.count(pair => @members.has(pair.nearer) or @left_out.has(pair.nearer))
-  F64(own) > share * @showing.rate * F64(pairs.size)
+  F64(own) > share * @show_rate * F64(pairs.size)
 }
 
 // If the candidate is a job of its own beside the beat, returns the excess that divides its runs
 // from the beat's.
 fn line_above(beat: Beat, candidate: Candidate, is_piece: Bool, timeline: Timeline) -> Micros? {
   if not is_slower(candidate, beat, timeline) { return none }
-  (light, cost) = (beat.showing.cost, candidate.showing(timeline).cost)
+  (light, cost) = (beat.hit_cost, candidate.hit_cost(timeline))
   if 4 * cost < 5 * light { return none }
   line = min(2 * light, (light + cost) / 2)
 
@@ -92,10 +54,7 @@ fn line_above(beat: Beat, candidate: Candidate, is_piece: Bool, timeline: Timeli
 
   // If they fall together, the beat's ticks may just be uneven, so it has to be too heavy for
   // those. A short series may have been picked for seeming so, or for seeming to fall apart.
-  own = Tally {
-    chances: candidate.ticks_on(candidate.scale, candidate.period, timeline),
-    events: heavy.size,
-  }
+  own = Tally { chances: candidate.ticks(timeline), events: heavy.size }
 
   pairs = beat.in_step_with(heavy, timeline)
   if own.chances < long_series and beat.fills(pairs, 0.45) { return none }
@@ -110,7 +69,7 @@ fn line_above(beat: Beat, candidate: Candidate, is_piece: Bool, timeline: Timeli
 
   // A burst has more room for a heavy run than a pair has, so a small lead means nothing, however
   // many ticks show it. And any two runs could have set the period.
-  needed = (F64(timeline.runs.size).powi(2) / false_alarm_rate).ln()
+  needed = evidence_needed(F64(timeline.runs.size).powi(2))
   stands_out = 3 * (own.rate() - others.rate()) > 1 and own.evidence_against(others) >= needed
   if stands_out { line } else { none }
 }

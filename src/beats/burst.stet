@@ -1,5 +1,8 @@
 // Every search gives its findings as bursts, one for each tick that slowed a run.
 
+// One job may slow several runs, up to this far apart.
+pub const burst_reach = 4
+
 // The slow runs at one tick, and the evidence that they added. A steady timer's may begin `lead`
 // runs before the one in which the tick was seen.
 pub data Burst { first: Size, last: Size, evidence: F64 = 0, lead: Int = 0 }

@@ -5,12 +5,18 @@
 // doesn't is evidence against. This is a sequential likelihood ratio test, so chance alone takes a
 // chain's evidence up to e with a probability of about exp(-e) at most.
 import ./positions { Positions }
+import ./evidence as tally { evidence_needed }
 
 // How often a real beat is expected to show on one of its ticks.
 const hit_rate = 0.8
 
 // How many of the events that follow an event are tried as the next tick.
 pub const partners = 16
+
+// Returns the evidence that a chain among that many events needs, in one of that many searches.
+pub fn needed(searches: Int, events: Size) -> F64 {
+  evidence_needed(F64(searches * events * min(partners, events)))
+}
 
 // The events to search, on a scale of time or of runs.
 pub data Series {

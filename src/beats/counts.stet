@@ -3,7 +3,12 @@
 // A chain can pick its way through long stretches at almost any period near the true one. So
 // they're also followed by their first runs alone, and the chain that does that then takes them
 // whole.
-part of beat
+import ./burst { Burst, bursts_of }
+import ./candidate { Candidate, Kind }
+import ./chains { Chain, Series }
+import ./positions { Positions }
+import ./evidence as tally { Tally }
+import ./timeline { Tier, Timeline, fewest_searched }
 
 // A count that never misses in this many ticks may make up for having little evidence in each.
 const sure_ticks = 8
@@ -108,72 +113,106 @@ fn stretch_starts(indexes: [Size]) -> List<List<Size>> {
   }
 }
 
-// `firsts` are single runs for a `:chain`, and otherwise the first runs of stretches.
-fn counts_among(
-  firsts: [Size],
-  kind: Kind,
-  slow: Tier,
-  chances: Positions,
-  needed: F64,
-  timeline: Timeline,
-) -> List<Candidate> {
-  events = Positions(firsts.map(index => F64(index)))
-  series = Series { events, chances, step: 1, slack: 0.5, drift: 0 }
-  chains.find(series, least_count_evidence).filter_map(chain => {
-    period = chain.period.to_int(1, Size.largest()) else panic("a chain's events are apart")
-    ticks = chain.links.map(link => firsts[link.event])
-    stretch = if kind is :chain { Stretch {} } else { Stretch.at(ticks, period, slow) }
-    bursts = if kind is :chain {
-      chain.links.map(link => {
-        Burst { first: firsts[link.event], last: firsts[link.event], evidence: link.evidence }
-      })
-    } else {
-      stretch.bursts(ticks, period, chain.evidence / F64(ticks.size), slow)
-    }
+fn period_of(chain: Chain) -> Size {
+  chain.period.to_int(1, Size.largest()) else panic("a chain's events are apart")
+}
 
-    // As with a steady timer, more events give chance more stretches of the session to pick from.
-    is_found = chain.evidence >= needed
-      or stretch.unbroken_evidence(bursts, period, slow) >= needed + F64(firsts.size).ln()
-    if not is_found { return none }
-    Candidate {
-      scale: :runs,
-      period: chain.period,
-      usual_cost: timeline.usual_cost(bursts),
-      bursts,
-      spare_evidence: max(chain.evidence - needed, 0.0),
-      rank: if kind is :chain { chain.evidence } else { bursts.sum(burst => burst.evidence) },
-      kind,
-    }
+// A search among `firsts`, which are a tier's runs, or just those that begin its stretches.
+data CountSearch {
+  timeline: read Timeline,
+  tier: read Tier,
+  chances: read Positions,  // the index of every run
+  firsts: [Size],
+  needed: F64,  // the evidence for a count
+}
+
+fn CountSearch.chains(self) -> List<Chain> {
+  events = Positions(@firsts.map(index => F64(index)))
+  series = Series { events, chances: @chances, step: 1, slack: 0.5, drift: 0 }
+  chains.find(series, least_count_evidence)
+}
+
+// As with a steady timer, more events give chance more stretches of the session to pick from.
+fn CountSearch.is_convincing(self, chain: Chain, stretch: Stretch, bursts: [Burst]) -> Bool {
+  chain.evidence >= @needed
+    or stretch.unbroken_evidence(bursts, period_of(chain), @tier)
+      >= @needed + F64(@firsts.size).ln()
+}
+
+fn CountSearch.candidate(
+  self,
+  kind: Kind,
+  chain: Chain,
+  take bursts: List<Burst>,
+  rank: F64,
+) -> Candidate {
+  Candidate {
+    kind,
+    scale: :runs,
+    period: chain.period,
+    usual_cost: @timeline.usual_cost(bursts),
+    bursts,
+    spare_evidence: max(chain.evidence - @needed, 0.0),
+    rank,
+  }
+}
+
+fn CountSearch.single_runs(self) -> List<Candidate> {
+  @chains().filter_map(chain => {
+    bursts = chain.links.map(link => {
+      Burst { first: @firsts[link.event], last: @firsts[link.event], evidence: link.evidence }
+    })
+
+    if not @is_convincing(chain, Stretch {}, bursts) { return none }
+    @candidate(:chain, chain, bursts, rank: chain.evidence)
   })
 }
 
-fn count_candidates(timeline: Timeline, tiers: [Tier]) -> List<Candidate> {
-  chances = Positions(List.filled_by(timeline.runs.size, i => F64(i)))
-  tiers.flat_map(tier => {
-    starts = stretch_starts(tier.indexes)
-    needed_by_runs = chain_evidence_needed(tiers.size, tier.indexes.size)
-    counts_among(tier.indexes, :chain, tier, chances, needed_by_runs, timeline)
-      + starts.flat_map(firsts => {
-        needed = chain_evidence_needed(tiers.size * starts.size, firsts.size)
-        counts_among(firsts, :stretches, tier, chances, needed, timeline)
-      })
+fn CountSearch.whole_stretches(self) -> List<Candidate> {
+  @chains().filter_map(chain => {
+    ticks = chain.links.map(link => @firsts[link.event])
+    stretch = Stretch.at(ticks, period_of(chain), @tier)
+    bursts = stretch.bursts(ticks, period_of(chain), chain.evidence / F64(ticks.size), @tier)
+    if not @is_convincing(chain, stretch, bursts) { return none }
+    rank = bursts.sum(burst => burst.evidence)
+    @candidate(:stretches, chain, bursts, rank)
   })
+}
+
+// `searches` is how many searches for chains the session gets in all.
+internal fn find(timeline: Timeline, tiers: [Tier], searches: Int) -> List<Candidate> {
+  chances = Positions(List.filled_by(timeline.runs.size, i => F64(i)))
+  var found = List<Candidate>()
+  for tier in tiers {
+    needed = chains.needed(searches, tier.indexes.size)
+    found.append(
+      CountSearch { timeline, tier, chances, firsts: tier.indexes, needed }.single_runs()
+    )
+
+    starts = stretch_starts(tier.indexes)
+    for firsts in starts {
+      more = chains.needed(searches * starts.size, firsts.size)
+      found.append(CountSearch { timeline, tier, chances, firsts, needed: more }.whole_stretches())
+    }
+  }
+
+  found
 }
 
 // Returns the bursts that the count fits exactly. A chain through longer stretches fits none.
-fn Candidate.exact_bursts(self, slow: Tier) -> List<Burst> {
-  if @kind is :stretches { return @bursts.filter(burst => burst.evidence > 0) }
-  inside = @bursts.count(burst => slow.has(burst.first - 1) or slow.has(burst.last + 1))
-  if 2 * inside > @bursts.size { [] } else { @bursts }
+fn exact_bursts(count: Candidate, slow: Tier) -> List<Burst> {
+  if count.kind.marks_fits { return count.hits() }
+  inside = count.bursts.count(burst => slow.has(burst.first - 1) or slow.has(burst.last + 1))
+  if 2 * inside > count.bursts.size { [] } else { count.bursts }
 }
 
 // If runs are even, a count of them keeps time too, and a long stretch has room for many a chain.
 // So a count that fits every link of a chain in time is ranked just ahead of it.
-fn put_counts_first(edit counts: [Candidate], chained: [Candidate], slow: Tier) {
+internal fn put_first(edit counts: [Candidate], chained: [Candidate], slow: Tier) {
   counts.sort_by(count => -count.rank)
   var strongest = List<Size?>.filled(slow.marks.size, none)  // of the counts that fit each run
   for at, count in reverse counts {
-    for burst in count.exact_bursts(slow) {
+    for burst in exact_bursts(count, slow) {
       for index in burst.first..=burst.last { strongest[index] = at }
     }
   }

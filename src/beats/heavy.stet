@@ -4,12 +4,6 @@ part of beat
 // Fewer heavy ticks than this don't keep coming.
 const fewest_heavy = 3
 
-// Counts the ticks from one run's to another's, including both.
-fn Scale.ticks_between(self, first: Size, last: Size, period: F64, timeline: Timeline) -> Int {
-  gaps = ((@place_of(last, timeline) - @place_of(first, timeline)) / period).round()
-  1 + (gaps.to_int() else panic("a period is at least a microsecond or a run"))
-}
-
 // Counts the beat's ticks that these runs fall at. They're in rising order.
 fn Beat.count_ticks(self, indexes: [Size], timeline: Timeline) -> Int {
   var count = 0, next = 0.0
@@ -56,7 +50,7 @@ fn is_heavy_period_of(candidate: Candidate, beat: Beat, timeline: Timeline) -> B
   }
 
   // Any two of the heavy ticks could have set the period, and the series has ten or so ways to end.
-  needed = (10 * F64(beat.left_out.size).powi(2) / false_alarm_rate).ln()
+  needed = evidence_needed(10 * F64(beat.left_out.size).powi(2))
   others = all.without(own)
   others.chances > 0 and own.rate() > others.rate() and own.evidence_against(others) >= needed
 }

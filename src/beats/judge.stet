@@ -26,14 +26,14 @@ fn Contest.is_held(self, index: Size, burst: Burst) -> Bool {
 // beat's. But a steady timer's burst has all the slow runs beside its tick, whoever slowed them.
 fn Contest.is_borrowed(self, burst: Burst) -> Bool {
   if @is_held(burst.first, burst) { return true }
-  last = if @candidate.kind is :steady { burst.last } else { min(burst.last, burst.first + 2) }
+  last = if @candidate.kind.has_strays { burst.last } else { min(burst.last, burst.first + 2) }
   var held = 0, free = 0
   for index in burst.first..=last {
     if @unclaimed.has(index) { free += 1 }
     if @is_held(index, burst) { held += 1 }
   }
 
-  held > if @candidate.kind is :steady { free } else { 0 }
+  held > if @candidate.kind.has_strays { free } else { 0 }
 }
 
 // An echo of a stronger beat, as at twice its period, has little evidence of its own.
@@ -47,7 +47,7 @@ fn Contest.may_include(self, beat: Beat) -> Bool {
   multiple = (beat.period / @candidate.period).round() * @candidate.period
   beat.scale == @candidate.scale
     and beat.period > @candidate.period
-    and (@candidate.kind is not :steady or is_near(multiple, beat.period, beat.scale))
+    and (not @candidate.kind.is_fitted or is_near(multiple, beat.period, beat.scale))
 }
 
 // Whether a quicker beat holds over a quarter of the candidate's bursts.
@@ -74,7 +74,7 @@ fn Contest.is_part_period(self) -> Bool {
   }
 
   is_doubled = 2 * gaps.count(gap => gap == 2) > places.size
-  if @candidate.kind is not :steady { return is_doubled }
+  if not @candidate.kind.is_fitted { return is_doubled }
   if is_doubled and @rivals.any(rival => @leans_on(rival)) { return true }
   [2.0, 3.0, 4.0].any(multiple => 6 * gaps.count(gap => gap == multiple) > 5 * places.size)
 }
@@ -91,7 +91,7 @@ fn Contest.is_heavy_ticks(self) -> Bool {
 // `is_piece` is whether some beat has the candidate as a piece.
 fn Contest.role(self, is_piece: Bool) -> Role {
   if is_piece {
-    return if @candidate.kind is :chain and @is_echo() { :filler } else { :piece }
+    return if not @candidate.kind.is_whole and @is_echo() { :filler } else { :piece }
   }
 
   if @is_echo() or @is_part_period() or @is_heavy_ticks() { :unused } else { :founder }

@@ -13,7 +13,7 @@ import math { tau }
 import ./burst { Burst }
 import ./positions { Positions }
 import ../ranks
-import ./tally { Tally }
+import ./evidence as tally { Tally }
 import ./timeline { Tier, Timeline }
 
 // Fewer ticks than this are left to the chains.

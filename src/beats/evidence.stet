@@ -1,4 +1,11 @@
-// Compares how often something happened in two places.
+// Weighs what was seen against chance. Evidence is the log of how much likelier it is with a beat
+// than without.
+
+// The chance that a session of random slowdowns is said to have a beat is at most about this.
+const false_alarm_rate = 0.01
+
+// The more periods a search tries, the more evidence each needs.
+pub fn evidence_needed(tries: F64) -> F64 { (tries / false_alarm_rate).ln() }
 
 // How many times there could have been an event, and how many times there was.
 pub data Tally { chances: Int, events: Int }
