@@ -168,7 +168,7 @@ pub fn Analysis.of(runs: [Run]) -> Analysis {
 
   claim every found in result.beats {
     every index in found.members {
-      runs[index].elapsed - result.baseline.elapsed <= 5 * found.usual_cost
+      runs[index].elapsed - result.baseline.elapsed <= 5 * found.peak_cost
     }
   }
 

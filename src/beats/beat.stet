@@ -4,6 +4,7 @@ part beside, heavy, judge
 import ./burst { Burst, burst_reach, bursts_of }
 import ./candidate { Candidate, is_in_piece }
 import ./chains
+import ./limits { Limits, is_light }
 import ./propose
 import ../ranks
 import ../run { Micros, Run }
@@ -11,13 +12,20 @@ import ./scale { Pair, Scale, is_near }
 import ./evidence { Tally, evidence_needed }
 import ./timeline { Timeline, fewest_searched }
 
+// One tick may slow several runs by different amounts, so a beat's cost is measured in three ways.
+// Each is a median, and each answers its own question.
+// - `peak_cost` is what a tick's slowest run lost. It limits which runs the beat may take, so it
+//   rises when the beat gains a heavier piece, or heavy ticks keep coming.
+// - `hit_cost` is what the run in which a tick fell lost. A slower job is told from the beat by
+//   this, so it leaves out the runs beside a tick, which may be that job's, and it never changes.
+// - `run_cost` is what any of its runs lost. It compares two beats once both have all their runs.
 pub data Beat {
   scale: Scale,
   period: F64,  // in microseconds or in runs
-  usual_cost: Micros,  // what a tick's slowest run usually lost, or a heavy one's if those recur
-  hit_cost: Micros,  // of the candidate that it began with
-  show_rate: F64,  // likewise
-  members: Set<Size>,  // the indexes of its slow runs
+  peak_cost: Micros,
+  hit_cost: Micros,
+  show_rate: F64,                      // the share of its founder's ticks that slowed a run
+  members: Set<Size> = Set(),          // the indexes of its slow runs
   left_out: Map<Size, Burst> = Map(),  // runs that were too heavy or too late, with their bursts
 }
 
@@ -32,21 +40,29 @@ pub spec fn shares_out(beats: [Beat], slow: [Size]) -> Bool {
   }
 }
 
-// Whether none of the beat's runs lost over five times its usual cost.
+// Whether none of the beat's runs lost over five times its peak cost.
 pub spec fn is_light_enough(beat: Beat, excess: [Micros]) -> Bool {
-  every index in beat.members { (excess.get(index) else 0) <= 5 * beat.usual_cost }
+  every index in beat.members { (excess.get(index) else 0) <= 5 * beat.peak_cost }
 }
-
-// A beat doesn't explain a run that lost over this many times what its ticks usually cost.
-const heaviest_share = 5
-
-// Nor does it explain a run that starts after a tick has gone on for this many times its usual
-// length. Otherwise any slow stretch that began at a tick would be put down to the beat.
-const longest_share = 3
 
 // A faint stretch's period is a multiple of its beat's, to within this share of the shorter one. A
 // share of the longer one would let almost any long period pass for a multiple.
 const faint_margin = 0.04
+
+// It has no runs yet.
+fn Beat.founded_by(founder: Candidate, timeline: Timeline) -> Beat {
+  Beat {
+    scale: founder.scale,
+    period: founder.period,
+    peak_cost: founder.peak_cost,
+    hit_cost: founder.hit_cost(timeline),
+    show_rate: founder.show_rate(timeline),
+  }
+}
+
+fn Beat.run_cost(self, timeline: Timeline) -> Micros {
+  ranks.median(@members.map(index => timeline.excess[index]))
+}
 
 fn Beat.has_period(self, scale: Scale, period: F64) -> Bool {
   @scale == scale and is_near(period, @period, scale)
@@ -83,7 +99,7 @@ fn Beat.falls_with(self, bursts: [Burst]) -> Bool {
 // heavier piece that has ticks of its own is another job.
 fn Beat.has_piece(self, piece: Candidate) -> Bool {
   @has_period(piece.scale, piece.period)
-    and (piece.usual_cost <= heaviest_share * @usual_cost or @falls_with(piece.bursts))
+    and (is_light(piece.peak_cost, @peak_cost) or @falls_with(piece.bursts))
 }
 
 // Whether each run is where it was, or has gone from the unclaimed ones to the members.
@@ -111,15 +127,16 @@ fn Beat.add_piece(
 
   claim if is_light_enough(old self, timeline.excess) { is_light_enough(self, timeline.excess) }
 
-  cost = piece.usual_cost
-  if cost > @usual_cost and @falls_with(piece.bursts) { @usual_cost = cost }
-  most = heaviest_share * min(cost, @usual_cost)
-  longest = longest_share * timeline.usual_length(piece.bursts)
+  if piece.peak_cost > @peak_cost and @falls_with(piece.bursts) { @peak_cost = piece.peak_cost }
+  limits = Limits {
+    cost: min(piece.peak_cost, @peak_cost),
+    length: timeline.usual_length(piece.bursts),
+  }
+
   for burst in piece.bursts {
     if role is :filler and not @lacks_tick_at(burst.first, timeline) { continue }
     for index in burst.first..=burst.last {
-      if timeline.excess[index] <= most
-          and timeline.runs[index].started - timeline.runs[burst.first].started <= longest {
+      if limits.admit(index, burst, timeline) {
         if unclaimed.swap_remove(index) { _ = @members.add(index) }
       } else if unclaimed.has(index) {
         @left_out[index] = burst
@@ -163,17 +180,7 @@ fn choose(found: [Candidate], timeline: Timeline) -> List<Beat> {
 
     standing = standing_of(candidate, beats, unclaimed, timeline)
     if standing.role is :unused { continue }
-    if standing.role is :founder {
-      beats.push(Beat {
-        scale: candidate.scale,
-        period: candidate.period,
-        usual_cost: candidate.usual_cost,
-        hit_cost: candidate.hit_cost(timeline),
-        show_rate: candidate.show_rate(timeline),
-        members: Set(),
-      })
-    }
-
+    if standing.role is :founder { beats.push(Beat.founded_by(candidate, timeline)) }
     own = beats.find_where(each => each.has_piece(candidate)) else panic("it has a role")
     take_back(standing.won, edit beats, edit unclaimed)
     beats[own].add_piece(candidate, standing.role, edit unclaimed, timeline)
@@ -203,24 +210,20 @@ fn Beat.is_faint_part_of(self, whole: Beat, timeline: Timeline) -> Bool {
     and 2 <= multiple <= F64(chains.partners)
     and whole.scale is :time
     and (@period - multiple * whole.period).abs() <= faint_margin * whole.period
-    and @usual_excess(timeline) <= 2 * whole.usual_excess(timeline)
+    and @run_cost(timeline) <= 2 * whole.run_cost(timeline)
     and 2 * @members.count(index => whole.covers(timeline, index)) < @members.size
 }
 
-fn Beat.usual_excess(self, timeline: Timeline) -> Micros {
-  ranks.median(@members.map(index => timeline.excess[index]))
-}
-
 fn Beat.absorb(edit self, part: Beat, timeline: Timeline) {
-  claim @usual_cost == old @usual_cost
+  claim @peak_cost == old @peak_cost
   claim every index: Size {
     @members.has(index)
       == ((old @members).has(index)
-        or (part.members.has(index) and (timeline.excess.get(index) else 0) <= 5 * @usual_cost))
+        or (part.members.has(index) and (timeline.excess.get(index) else 0) <= 5 * @peak_cost))
   }
 
   for index in part.members {
-    if timeline.excess[index] <= heaviest_share * @usual_cost { _ = @members.add(index) }
+    if is_light(timeline.excess[index], @peak_cost) { _ = @members.add(index) }
   }
 }
 

@@ -58,7 +58,7 @@ fn line_above(beat: Beat, candidate: Candidate, is_piece: Bool, timeline: Timeli
 
   pairs = beat.in_step_with(heavy, timeline)
   if own.chances < long_series and beat.fills(pairs, 0.45) { return none }
-  if beat.fills(pairs, 0.6) and candidate.usual_cost <= heaviest_share * light { return none }
+  if beat.fills(pairs, 0.6) and is_light(candidate.peak_cost, light) { return none }
 
   others = Tally {
     chances: pairs.size,
@@ -104,7 +104,7 @@ fn Rival.runs_lost_to(self, bursts: [Burst], timeline: Timeline) -> List<Size> {
 spec fn is_cut_down(beat: Beat, was: Beat) -> Bool {
   beat.scale == was.scale
     and identical(beat.period, was.period)
-    and beat.usual_cost == was.usual_cost
+    and beat.peak_cost == was.peak_cost
     and identical(beat.left_out, was.left_out)
     and every index in beat.members { was.members.has(index) }
 }

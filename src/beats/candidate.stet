@@ -23,7 +23,7 @@ internal data Candidate {
   kind: Kind,
   scale: Scale,
   period: F64,
-  usual_cost: Micros,  // of its bursts
+  peak_cost: Micros,  // what the slowest run of a burst usually lost
   bursts: List<Burst>,
   spare_evidence: F64,  // how much it could lose to stronger beats, and not be their echo
   rank: F64,            // The highest is the first to take its runs.

@@ -150,7 +150,7 @@ fn CountSearch.candidate(
     kind,
     scale: :runs,
     period: chain.period,
-    usual_cost: @timeline.usual_cost(bursts),
+    peak_cost: @timeline.peak_cost(bursts),
     bursts,
     spare_evidence: max(chain.evidence - @needed, 0.0),
     rank,

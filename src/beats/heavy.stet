@@ -102,13 +102,13 @@ fn Beat.take_heavy_ticks(edit self, edit unclaimed: Set<Size>, timeline: Timelin
   loop {
     heavy = @heavy_bursts(unclaimed)
     if not @keeps_having(heavy, unclaimed, timeline) { return }
-    @usual_cost = max(@usual_cost, timeline.usual_cost(heavy))
-    longest = longest_share * timeline.usual_length(heavy)
+    @peak_cost = max(@peak_cost, timeline.peak_cost(heavy))
+    limits = Limits { cost: @peak_cost, length: timeline.usual_length(heavy) }
     had = @members.size
     for index, burst in @left_out {
-      is_within = timeline.excess[index] <= heaviest_share * @usual_cost
-        and timeline.runs[index].started - timeline.runs[burst.first].started <= longest
-      if is_within and unclaimed.swap_remove(index) { _ = @members.add(index) }
+      if limits.admit(index, burst, timeline) and unclaimed.swap_remove(index) {
+        _ = @members.add(index)
+      }
     }
 
     if @members.size == had { return }

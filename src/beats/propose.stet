@@ -48,7 +48,7 @@ fn chain_candidates(search: ChainSearch, timeline: Timeline, tiers: [Tier]) -> L
         kind: :chain,
         scale: :time,
         period: chain.period,
-        usual_cost: timeline.usual_cost(linked),
+        peak_cost: timeline.peak_cost(linked),
         bursts: linked,
         spare_evidence: chain.evidence - needed,
         rank: chain.evidence + handicap * F64(chain.links.size),
@@ -84,7 +84,7 @@ fn steady_candidates(timeline: Timeline, tiers: [Tier], counted: [Candidate]) ->
         kind: :steady,
         scale: :time,
         period: timer.period,
-        usual_cost: timeline.usual_cost(timer.bursts),
+        peak_cost: timeline.peak_cost(timer.bursts),
         bursts: timer.bursts,
         spare_evidence: min(timer.evidence - needed, echo_share * timer.evidence),
         rank: timer.strength,

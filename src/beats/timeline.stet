@@ -61,7 +61,7 @@ internal fn Timeline.tiers(self) -> List<Tier> {
 }
 
 // Returns the median, over the bursts, of the most that one run lost.
-internal fn Timeline.usual_cost(self, bursts: [Burst]) -> Micros {
+internal fn Timeline.peak_cost(self, bursts: [Burst]) -> Micros {
   ranks.median(bursts.map(burst => ranks.percentile(@excess[burst.first..burst.last + 1], 1000)))
 }
 
