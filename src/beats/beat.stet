@@ -1,15 +1,13 @@
 // Looks for slowdowns that recur at a fixed period.
-part beside, heavy, judge
-
-import ./burst { Burst, burst_reach, bursts_of }
-import ./candidate { Candidate, is_in_piece }
+import ./burst { Burst, burst_reach }
+import ./candidate { Candidate }
 import ./chains
-import ./limits { Limits, is_light }
+import ./limits { is_light }
 import ./propose
 import ../ranks
 import ../run { Micros, Run }
-import ./scale { Pair, Scale, is_near }
-import ./evidence { Tally, evidence_needed }
+import ./scale { Scale, is_near }
+import ./share { choose }
 import ./timeline { Timeline, fewest_searched }
 
 // One tick may slow several runs by different amounts, so a beat's cost is measured in three ways.
@@ -50,7 +48,7 @@ pub spec fn is_light_enough(beat: Beat, excess: [Micros]) -> Bool {
 const faint_margin = 0.04
 
 // It has no runs yet.
-fn Beat.founded_by(founder: Candidate, timeline: Timeline) -> Beat {
+internal fn Beat.founded_by(founder: Candidate, timeline: Timeline) -> Beat {
   Beat {
     scale: founder.scale,
     period: founder.period,
@@ -60,16 +58,16 @@ fn Beat.founded_by(founder: Candidate, timeline: Timeline) -> Beat {
   }
 }
 
-fn Beat.run_cost(self, timeline: Timeline) -> Micros {
+internal fn Beat.run_cost(self, timeline: Timeline) -> Micros {
   ranks.median(@members.map(index => timeline.excess[index]))
 }
 
-fn Beat.has_period(self, scale: Scale, period: F64) -> Bool {
+internal fn Beat.has_period(self, scale: Scale, period: F64) -> Bool {
   @scale == scale and is_near(period, @period, scale)
 }
 
 // Returns whether a beat in time already has a run for the tick that's nearest to this run.
-fn Beat.covers(self, timeline: Timeline, index: Size) -> Bool {
+internal fn Beat.covers(self, timeline: Timeline, index: Size) -> Bool {
   middle = F64(timeline.runs[index].started)
   first = timeline.runs.partition_point(run => F64(run.started) < middle - @period / 2)
   count = timeline.runs[first..].partition_point(run => F64(run.started) < middle + @period / 2)
@@ -80,13 +78,27 @@ fn Beat.covers(self, timeline: Timeline, index: Size) -> Bool {
   false
 }
 
+// Counts the beat's ticks that these runs fall at. They're in rising order.
+internal fn Beat.count_ticks(self, indexes: [Size], timeline: Timeline) -> Int {
+  var count = 0, next = 0.0
+  for index in indexes {
+    place = @scale.place_of(index, timeline)
+    if place >= next {
+      count += 1
+      next = place + @period / 2
+    }
+  }
+
+  count
+}
+
 // A count of runs has no late ticks, so it never lacks one that a looser search could supply.
-fn Beat.lacks_tick_at(self, index: Size, timeline: Timeline) -> Bool {
+internal fn Beat.lacks_tick_at(self, index: Size, timeline: Timeline) -> Bool {
   @scale is :time and not @covers(timeline, index)
 }
 
 // Returns whether most of the beat's runs are in these bursts, or beside them.
-fn Beat.falls_with(self, bursts: [Burst]) -> Bool {
+internal fn Beat.falls_with(self, bursts: [Burst]) -> Bool {
   var near = Set<Size>()
   for burst in bursts {
     for index in max(burst.first - burst_reach, 0)..=burst.last + burst_reach { near.add(index) }
@@ -97,107 +109,9 @@ fn Beat.falls_with(self, bursts: [Burst]) -> Bool {
 
 // A beat that pauses, or hits several runs in a row, is found in pieces that share a period. A much
 // heavier piece that has ticks of its own is another job.
-fn Beat.has_piece(self, piece: Candidate) -> Bool {
+internal fn Beat.has_piece(self, piece: Candidate) -> Bool {
   @has_period(piece.scale, piece.period)
     and (is_light(piece.peak_cost, @peak_cost) or @falls_with(piece.bursts))
-}
-
-// Whether each run is where it was, or has gone from the unclaimed ones to the members.
-spec fn is_moved(had: Set<Size>, was_free: Set<Size>, members: Set<Size>, free: Set<Size>) -> Bool {
-  every index: Size {
-    (members.has(index) == had.has(index) and free.has(index) == was_free.has(index))
-      or (was_free.has(index) and not free.has(index) and members.has(index))
-  }
-}
-
-// Moves the runs that the piece explains from `unclaimed` to the beat.
-fn Beat.add_piece(
-  edit self,
-  piece: Candidate,
-  role: Role,
-  edit unclaimed: Set<Size>,
-  timeline: Timeline,
-) {
-  claim @scale == old @scale and identical(@period, old @period)
-  claim is_moved(old @members, old unclaimed, @members, unclaimed)
-  claim every index in @members { (old @members).has(index) or is_in_piece(index, piece) }
-  claim every index: Size {
-    if @left_out.has(index) { (old @left_out).has(index) or is_in_piece(index, piece) }
-  }
-
-  claim if is_light_enough(old self, timeline.excess) { is_light_enough(self, timeline.excess) }
-
-  if piece.peak_cost > @peak_cost and @falls_with(piece.bursts) { @peak_cost = piece.peak_cost }
-  limits = Limits {
-    cost: min(piece.peak_cost, @peak_cost),
-    length: timeline.usual_length(piece.bursts),
-  }
-
-  for burst in piece.bursts {
-    if role is :filler and not @lacks_tick_at(burst.first, timeline) { continue }
-    for index in burst.first..=burst.last {
-      if limits.admit(index, burst, timeline) {
-        if unclaimed.swap_remove(index) { _ = @members.add(index) }
-      } else if unclaimed.has(index) {
-        @left_out[index] = burst
-      }
-    }
-  }
-}
-
-// Whether the run is on a tick of one of the candidates that have the beat's period.
-spec fn is_on_tick(index: Size, scale: Scale, period: F64, found: [Candidate]) -> Bool {
-  any piece in found {
-    piece.scale == scale and is_near(piece.period, period, scale) and is_in_piece(index, piece)
-  }
-}
-
-// Whether that's so of all the beat's runs, and of those that it may yet take.
-spec fn keeps_to_ticks(beat: Beat, found: [Candidate]) -> Bool {
-  every index: Size {
-    if beat.members.has(index) or beat.left_out.has(index) {
-      is_on_tick(index, beat.scale, beat.period, found)
-    }
-  }
-}
-
-// Shares out the slow runs among the candidates, starting with the strongest.
-fn choose(found: [Candidate], timeline: Timeline) -> List<Beat> {
-  claim shares_out(result, timeline.slow.indexes)
-  claim every beat in result { is_light_enough(beat, timeline.excess) }
-  claim every beat in result {
-    every index in beat.members { is_on_tick(index, beat.scale, beat.period, found) }
-  }
-
-  slow = timeline.slow.indexes
-  var unclaimed = Set.of(slow)
-  var beats = List<Beat>()
-  for candidate in found.sorted_by(each => -each.rank) {
-    invariant shares_out(beats, slow)
-    invariant every index in unclaimed { slow.has(index) and beats_with(index, beats) == 0 }
-    invariant every beat in beats { is_light_enough(beat, timeline.excess) }
-    invariant every beat in beats { keeps_to_ticks(beat, found) }
-
-    standing = standing_of(candidate, beats, unclaimed, timeline)
-    if standing.role is :unused { continue }
-    if standing.role is :founder { beats.push(Beat.founded_by(candidate, timeline)) }
-    own = beats.find_where(each => each.has_piece(candidate)) else panic("it has a role")
-    take_back(standing.won, edit beats, edit unclaimed)
-    beats[own].add_piece(candidate, standing.role, edit unclaimed, timeline)
-  }
-
-  // This comes last, since heavy runs that have a period of their own are another beat's.
-  for at in 0..beats.size {
-    invariant shares_out(beats, slow)
-    invariant every index in unclaimed { slow.has(index) and beats_with(index, beats) == 0 }
-    invariant every beat in beats {
-      is_light_enough(beat, timeline.excess) and keeps_to_ticks(beat, found)
-    }
-
-    beats[at].take_heavy_ticks(edit unclaimed, timeline)
-  }
-
-  beats
 }
 
 // Where a beat is faint, only every second or third tick may show, and where it keeps breaking up,

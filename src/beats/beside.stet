@@ -3,7 +3,14 @@
 // A quick beat is the stronger, and takes any slow run near one of its ticks. That can be half of a
 // slower job's runs, and the job then looks like an echo. But whatever a beat does, it does again a
 // whole number of its periods away. So the job's ticks are compared with those moments.
-part of beat
+import ./beat { Beat }
+import ./burst { Burst }
+import ./candidate { Candidate }
+import ./evidence { Tally, evidence_needed }
+import ./limits { is_light }
+import ../run { Micros }
+import ./scale { Pair }
+import ./timeline { Timeline }
 
 // How many of the beat's periods are tried to each side of a tick, and about how many ticks are.
 const periods_compared = 8
@@ -12,19 +19,19 @@ const ticks_compared = 100
 // A timer with this many ticks has to be found, by the rules in NOTES.md.
 const long_series = 50
 
-fn is_slower(candidate: Candidate, beat: Beat, timeline: Timeline) -> Bool {
+internal fn is_slower(candidate: Candidate, beat: Beat, timeline: Timeline) -> Bool {
   not beat.has_period(candidate.scale, candidate.period)
     and candidate.ticks(timeline) < candidate.ticks_on(beat.scale, beat.period, timeline)
 }
 
 // Returns the runs that are a few of the beat's periods from the bursts, and outside them.
-fn Beat.in_step_with(self, bursts: [Burst], timeline: Timeline) -> List<Pair> {
+fn in_step_with(beat: Beat, bursts: [Burst], timeline: Timeline) -> List<Pair> {
   var pairs = List<Pair>()
   for at in 0..bursts.size by bursts.size / ticks_compared + 1 {
     burst = bursts[at]
-    from = @scale.place_of(burst.hit(), timeline)
+    from = beat.scale.place_of(burst.hit(), timeline)
     for shift in -periods_compared..=periods_compared {
-      pair = @scale.pair_at(from + F64(shift) * @period, timeline) else continue
+      pair = beat.scale.pair_at(from + F64(shift) * beat.period, timeline) else continue
       if not (burst.first <= pair.nearer <= burst.last) { pairs.push(pair) }
     }
   }
@@ -34,14 +41,19 @@ fn Beat.in_step_with(self, bursts: [Burst], timeline: Timeline) -> List<Pair> {
 
 // Whether over that share of the pairs are the beat's, allowing for the ticks that it skips. A
 // run's start only roughly places a tick, so even its own runs give a share of only about 0.8.
-fn Beat.fills(self, pairs: [Pair], share: F64) -> Bool {
-  own = pairs.count(pair => @members.has(pair.nearer) or @left_out.has(pair.nearer))
-  F64(own) > share * @show_rate * F64(pairs.size)
+fn fills(beat: Beat, pairs: [Pair], share: F64) -> Bool {
+  own = pairs.count(pair => beat.members.has(pair.nearer) or beat.left_out.has(pair.nearer))
+  F64(own) > share * beat.show_rate * F64(pairs.size)
 }
 
 // If the candidate is a job of its own beside the beat, returns the excess that divides its runs
 // from the beat's.
-fn line_above(beat: Beat, candidate: Candidate, is_piece: Bool, timeline: Timeline) -> Micros? {
+internal fn line_above(
+  beat: Beat,
+  candidate: Candidate,
+  is_piece: Bool,
+  timeline: Timeline,
+) -> Micros? {
   if not is_slower(candidate, beat, timeline) { return none }
   (light, cost) = (beat.hit_cost, candidate.hit_cost(timeline))
   if 4 * cost < 5 * light { return none }
@@ -55,10 +67,9 @@ fn line_above(beat: Beat, candidate: Candidate, is_piece: Bool, timeline: Timeli
   // If they fall together, the beat's ticks may just be uneven, so it has to be too heavy for
   // those. A short series may have been picked for seeming so, or for seeming to fall apart.
   own = Tally { chances: candidate.ticks(timeline), events: heavy.size }
-
-  pairs = beat.in_step_with(heavy, timeline)
-  if own.chances < long_series and beat.fills(pairs, 0.45) { return none }
-  if beat.fills(pairs, 0.6) and is_light(candidate.peak_cost, light) { return none }
+  pairs = in_step_with(beat, heavy, timeline)
+  if own.chances < long_series and fills(beat, pairs, 0.45) { return none }
+  if fills(beat, pairs, 0.6) and is_light(candidate.peak_cost, light) { return none }
 
   others = Tally {
     chances: pairs.size,
@@ -75,16 +86,16 @@ fn line_above(beat: Beat, candidate: Candidate, is_piece: Bool, timeline: Timeli
 }
 
 // A stronger beat, as a candidate finds it. It has a `line` if the candidate is a job beside it.
-data Rival { beat: read Beat, line: Micros? }
+internal data Rival { beat: read Beat, line: Micros? }
 
 // Whether the run is the beat's, and its burst has no run that's over the line.
-fn Rival.holds(self, index: Size, burst: Burst, timeline: Timeline) -> Bool {
+internal fn Rival.holds(self, index: Size, burst: Burst, timeline: Timeline) -> Bool {
   @beat.members.has(index)
     and not (@line is some(line) and burst.has_any(each => timeline.excess[each] > line))
 }
 
 // Returns the beat's runs in these bursts that are over the line, or only next to one of its ticks.
-fn Rival.runs_lost_to(self, bursts: [Burst], timeline: Timeline) -> List<Size> {
+internal fn Rival.runs_lost_to(self, bursts: [Burst], timeline: Timeline) -> List<Size> {
   line = @line else return []
   var lost = List<Size>()
   for burst in bursts {
@@ -92,44 +103,10 @@ fn Rival.runs_lost_to(self, bursts: [Burst], timeline: Timeline) -> List<Size> {
       if not @beat.members.has(index) { continue }
       alone = Burst { first: index, last: index }
       is_kept =
-        timeline.excess[index] <= line and @beat.fills(@beat.in_step_with([alone], timeline), 0.3)
+        timeline.excess[index] <= line and fills(@beat, in_step_with(@beat, [alone], timeline), 0.3)
       if not is_kept { lost.push(index) }
     }
   }
 
   lost
-}
-
-// Whether the beat is as it was, but for runs that it no longer has.
-spec fn is_cut_down(beat: Beat, was: Beat) -> Bool {
-  beat.scale == was.scale
-    and identical(beat.period, was.period)
-    and beat.peak_cost == was.peak_cost
-    and identical(beat.left_out, was.left_out)
-    and every index in beat.members { was.members.has(index) }
-}
-
-// Moves those of the runs that it has back to `unclaimed`.
-fn Beat.give_up(edit self, indexes: [Size], edit unclaimed: Set<Size>) {
-  claim is_cut_down(self, old self)
-  claim every index: Size {
-    (@members.has(index) == (old @members).has(index)
-        and unclaimed.has(index) == (old unclaimed).has(index))
-      or ((old @members).has(index) and not @members.has(index) and unclaimed.has(index))
-  }
-
-  for index in indexes {
-    if @members.swap_remove(index) { _ = unclaimed.add(index) }
-  }
-}
-
-// Takes the runs off whichever beats have them.
-fn take_back(indexes: [Size], edit beats: [Beat], edit unclaimed: Set<Size>) {
-  claim every at in 0..beats.size { is_cut_down(beats[at], (old beats)[at]) }
-  claim every index: Size {
-    is_freed = unclaimed.has(index) and not (old unclaimed).has(index)
-    beats_with(index, beats) <= beats_with(index, old beats) - if is_freed { 1 } else { 0 }
-  }
-
-  for at in 0..beats.size { beats[at].give_up(indexes, edit unclaimed) }
 }

@@ -1,41 +1,33 @@
 // Decides what to make of the ticks that were too heavy or too long for their beat.
-part of beat
+import ./beat { Beat }
+import ./burst { Burst, bursts_of }
+import ./candidate { Candidate }
+import ./evidence { Tally, evidence_needed }
+import ../ranks
+import ./timeline { Timeline }
 
 // Fewer heavy ticks than this don't keep coming.
 const fewest_heavy = 3
 
-// Counts the beat's ticks that these runs fall at. They're in rising order.
-fn Beat.count_ticks(self, indexes: [Size], timeline: Timeline) -> Int {
-  var count = 0, next = 0.0
-  for index in indexes {
-    place = @scale.place_of(index, timeline)
-    if place >= next {
-      count += 1
-      next = place + @period / 2
-    }
-  }
-
-  count
-}
-
-fn is_mostly_left_by(candidate: Candidate, beat: Beat, unclaimed: Set<Size>) -> Bool {
+// Whether most of the candidate's bursts that no beat has were left out of this one.
+internal fn is_mostly_left_by(candidate: Candidate, beat: Beat, unclaimed: Set<Size>) -> Bool {
   own = candidate.bursts.filter(burst => burst.has_any(index => unclaimed.has(index)))
   2 * own.count(burst => burst.has_any(index => beat.left_out.has(index))) > own.size
 }
 
 // Whether a run was left out at the tick that the burst begins at. It may reach later ticks too.
-fn Beat.is_heavy_at(self, burst: Burst, timeline: Timeline) -> Bool {
-  next = @scale.place_of(burst.first, timeline) + @period / 2
-  burst.has_any(index => @left_out.has(index) and @scale.place_of(index, timeline) < next)
+fn is_heavy_at(beat: Beat, burst: Burst, timeline: Timeline) -> Bool {
+  next = beat.scale.place_of(burst.first, timeline) + beat.period / 2
+  burst.has_any(index => beat.left_out.has(index) and beat.scale.place_of(index, timeline) < next)
 }
 
 // Whether the beat's heavy ticks keep to the candidate's period. They're all on the beat's grid, so
 // they have to stand out from its other ticks, and not just from the runs in between.
-fn is_heavy_period_of(candidate: Candidate, beat: Beat, timeline: Timeline) -> Bool {
+internal fn is_heavy_period_of(candidate: Candidate, beat: Beat, timeline: Timeline) -> Bool {
   [first, .., last] = candidate.bursts else return false
   own = Tally {
     chances: candidate.scale.ticks_between(first.first, last.first, candidate.period, timeline),
-    events: candidate.bursts.count(burst => beat.is_heavy_at(burst, timeline)),
+    events: candidate.bursts.count(burst => is_heavy_at(beat, burst, timeline)),
   }
 
   if 2 * own.events <= own.chances { return false }
@@ -56,8 +48,8 @@ fn is_heavy_period_of(candidate: Candidate, beat: Beat, timeline: Timeline) -> B
 }
 
 // Returns the bursts that the beat still has runs left out of, with those that touch joined.
-fn Beat.heavy_bursts(self, unclaimed: Set<Size>) -> List<Burst> {
-  left = @left_out.filter_map((index, burst) => if unclaimed.has(index) { burst } else { none })
+fn heavy_bursts(beat: Beat, unclaimed: Set<Size>) -> List<Burst> {
+  left = beat.left_out.filter_map((index, burst) => if unclaimed.has(index) { burst } else { none })
   var joined = List<Burst>()
   for burst in left.sorted_by(each => each.first) {
     if edit joined.last() is some(before) and burst.first <= before.last + 1 {
@@ -74,10 +66,10 @@ fn Beat.heavy_bursts(self, unclaimed: Set<Size>) -> List<Burst> {
 // Heavy bursts keep coming if they'd cost the beat too many of its ticks, or if far more of them
 // begin at its ticks than chance would put there. A long run is bound to have a tick somewhere in
 // it, so only a burst with evidence counts as beginning at one.
-fn Beat.keeps_having(self, heavy: [Burst], unclaimed: Set<Size>, timeline: Timeline) -> Bool {
+fn keeps_having(beat: Beat, heavy: [Burst], unclaimed: Set<Size>, timeline: Timeline) -> Bool {
   if heavy.size < fewest_heavy { return false }
-  ticks = @count_ticks(@members.keys().sorted(), timeline)
-  lost = heavy.count(burst => not burst.has_any(index => @members.has(index)))
+  ticks = beat.count_ticks(beat.members.keys().sorted(), timeline)
+  lost = heavy.count(burst => not burst.has_any(index => beat.members.has(index)))
   if lost >= fewest_heavy and 12 * lost > ticks { return true }
 
   usual_loss = ranks.median(heavy.map(burst => timeline.loss_in(burst)))
@@ -90,27 +82,8 @@ fn Beat.keeps_having(self, heavy: [Burst], unclaimed: Set<Size>, timeline: Timel
   begun >= fewest_heavy and F64(begun) > 3 * by_chance + 1
 }
 
-// Takes the runs that were left out, by the limits of the heavy ticks, for as long as those keep
-// coming.
-fn Beat.take_heavy_ticks(edit self, edit unclaimed: Set<Size>, timeline: Timeline) {
-  claim @scale == old @scale and identical(@period, old @period)
-  claim identical(@left_out, old @left_out)
-  claim is_moved(old @members, old unclaimed, @members, unclaimed)
-  claim every index in @members { (old @members).has(index) or (old @left_out).has(index) }
-  claim if is_light_enough(old self, timeline.excess) { is_light_enough(self, timeline.excess) }
-
-  loop {
-    heavy = @heavy_bursts(unclaimed)
-    if not @keeps_having(heavy, unclaimed, timeline) { return }
-    @peak_cost = max(@peak_cost, timeline.peak_cost(heavy))
-    limits = Limits { cost: @peak_cost, length: timeline.usual_length(heavy) }
-    had = @members.size
-    for index, burst in @left_out {
-      if limits.admit(index, burst, timeline) and unclaimed.swap_remove(index) {
-        _ = @members.add(index)
-      }
-    }
-
-    if @members.size == had { return }
-  }
+// Returns the bursts that the beat still has runs left out of, if such bursts keep coming.
+internal fn recurring(beat: Beat, unclaimed: Set<Size>, timeline: Timeline) -> List<Burst>? {
+  heavy = heavy_bursts(beat, unclaimed)
+  if keeps_having(beat, heavy, unclaimed, timeline) { heavy } else { none }
 }

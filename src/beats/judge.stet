@@ -1,14 +1,20 @@
 // Decides what a candidate is, given the stronger beats that have been chosen already.
-part of beat
+import ./beat { Beat }
+import ./beside { Rival, is_slower, line_above }
+import ./burst { Burst }
+import ./candidate { Candidate }
+import ./heavy { is_heavy_period_of, is_mostly_left_by }
+import ./scale { is_near }
+import ./timeline { Timeline }
 
-type Role =
+internal type Role =
   | founder  // It begins a beat of its own.
   | piece    // It adds its runs to the beat that has its period.
   | filler   // It only adds the ticks that that beat has no run for, as when one came late.
   | unused
 
 // `won` has the runs that the stronger beats should yield to it.
-data Standing { role: Role, won: List<Size> = [] }
+internal data Standing { role: Role, won: List<Size> = [] }
 
 // A candidate, and what it's up against.
 data Contest {
@@ -97,7 +103,7 @@ fn Contest.role(self, is_piece: Bool) -> Role {
   if @is_echo() or @is_part_period() or @is_heavy_ticks() { :unused } else { :founder }
 }
 
-fn standing_of(
+internal fn standing_of(
   candidate: Candidate,
   beats: [Beat],
   unclaimed: Set<Size>,
