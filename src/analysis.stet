@@ -1,6 +1,7 @@
 // Puts each slow run in a group, by its likely cause.
 import ./baseline { Baseline, bounds_nearly_all, is_slow_among, is_usual_range, typical_readings }
 import ./beats/beat { Beat, beats_with }
+import ./beats/search
 import ./blame { Cause, Estimate, Prices, is_fair, is_likeliest }
 import ./counters { Counter }
 import ./ranks
@@ -175,7 +176,7 @@ pub fn Analysis.of(runs: [Run]) -> Analysis {
   baseline = Baseline.of(runs)
   prices = Prices.fit(runs, baseline)
   indexes = slow_indexes(runs, baseline)
-  beats = beat.find(runs, runs.map(run => baseline.excess(run)), indexes)
+  beats = search.find(runs, runs.map(run => baseline.excess(run)), indexes)
   prove every index in indexes {
     index < runs.size and runs[index].elapsed > baseline.slow_above
   }

@@ -1,14 +1,11 @@
-// Looks for slowdowns that recur at a fixed period.
+// A slowdown that recurs at a fixed period, and the runs that are put down to it.
+import ../ranks
+import ../run { Micros }
 import ./burst { Burst, burst_reach }
 import ./candidate { Candidate }
-import ./chains
 import ./limits { is_light }
-import ./propose
-import ../ranks
-import ../run { Micros, Run }
 import ./scale { Scale, is_near }
-import ./share { choose }
-import ./timeline { Timeline, fewest_searched }
+import ./timeline { Timeline }
 
 // One tick may slow several runs by different amounts, so a beat's cost is measured in three ways.
 // Each is a median, and each answers its own question.
@@ -43,10 +40,6 @@ pub spec fn is_light_enough(beat: Beat, excess: [Micros]) -> Bool {
   every index in beat.members { (excess.get(index) else 0) <= 5 * beat.peak_cost }
 }
 
-// A faint stretch's period is a multiple of its beat's, to within this share of the shorter one. A
-// share of the longer one would let almost any long period pass for a multiple.
-const faint_margin = 0.04
-
 // It has no runs yet.
 internal fn Beat.founded_by(founder: Candidate, timeline: Timeline) -> Beat {
   Beat {
@@ -67,7 +60,7 @@ internal fn Beat.has_period(self, scale: Scale, period: F64) -> Bool {
 }
 
 // Returns whether a beat in time already has a run for the tick that's nearest to this run.
-internal fn Beat.covers(self, timeline: Timeline, index: Size) -> Bool {
+internal fn Beat.covers(self, index: Size, timeline: Timeline) -> Bool {
   middle = F64(timeline.runs[index].started)
   first = timeline.runs.partition_point(run => F64(run.started) < middle - @period / 2)
   count = timeline.runs[first..].partition_point(run => F64(run.started) < middle + @period / 2)
@@ -94,7 +87,7 @@ internal fn Beat.count_ticks(self, indexes: [Size], timeline: Timeline) -> Int {
 
 // A count of runs has no late ticks, so it never lacks one that a looser search could supply.
 internal fn Beat.lacks_tick_at(self, index: Size, timeline: Timeline) -> Bool {
-  @scale is :time and not @covers(timeline, index)
+  @scale is :time and not @covers(index, timeline)
 }
 
 // Returns whether most of the beat's runs are in these bursts, or beside them.
@@ -112,80 +105,4 @@ internal fn Beat.falls_with(self, bursts: [Burst]) -> Bool {
 internal fn Beat.has_piece(self, piece: Candidate) -> Bool {
   @has_period(piece.scale, piece.period)
     and (is_light(piece.peak_cost, @peak_cost) or @falls_with(piece.bursts))
-}
-
-// Where a beat is faint, only every second or third tick may show, and where it keeps breaking up,
-// a chain at a multiple of its period may outlast it. Such a stretch is no heavier
-// than the beat, and has its ticks to itself, which tells it from a second job with a longer
-// period.
-fn Beat.is_faint_part_of(self, whole: Beat, timeline: Timeline) -> Bool {
-  multiple = (@period / whole.period).round()
-  @scale is :time
-    and 2 <= multiple <= F64(chains.partners)
-    and whole.scale is :time
-    and (@period - multiple * whole.period).abs() <= faint_margin * whole.period
-    and @run_cost(timeline) <= 2 * whole.run_cost(timeline)
-    and 2 * @members.count(index => whole.covers(timeline, index)) < @members.size
-}
-
-fn Beat.absorb(edit self, part: Beat, timeline: Timeline) {
-  claim @peak_cost == old @peak_cost
-  claim every index: Size {
-    @members.has(index)
-      == ((old @members).has(index)
-        or (part.members.has(index) and (timeline.excess.get(index) else 0) <= 5 * @peak_cost))
-  }
-
-  for index in part.members {
-    if is_light(timeline.excess[index], @peak_cost) { _ = @members.add(index) }
-  }
-}
-
-// `parts` are in order of their periods, so that a whole beat comes before its faint stretches.
-fn join_faint_parts(parts: [Beat], timeline: Timeline) -> List<Beat> {
-  proved require every part in parts {
-    not part.members.is_empty() and is_light_enough(part, timeline.excess)
-  }
-
-  claim every index: Size { beats_with(index, result) <= beats_with(index, parts) }
-  claim every beat in result {
-    not beat.members.is_empty() and is_light_enough(beat, timeline.excess)
-  }
-
-  var beats = List<Beat>()
-  for at, part in parts {
-    invariant every index: Size { beats_with(index, beats) <= beats_with(index, parts[..at]) }
-    invariant every beat in beats {
-      not beat.members.is_empty() and is_light_enough(beat, timeline.excess)
-    }
-
-    if edit beats.first_where(beat => part.is_faint_part_of(beat, timeline)) is some(whole) {
-      whole.absorb(part, timeline)
-    } else {
-      beats.push(part)
-    }
-  }
-
-  beats
-}
-
-// Returns the beats, starting with the one that lost the most time. `slow` has the indexes of the
-// slow runs in rising order, and `excess` has how much longer than typical each run took.
-pub fn find(runs: [Run], excess: [Micros], slow: [Size]) -> List<Beat> {
-  require excess.size == runs.size
-  claim shares_out(result, slow)
-  claim every beat in result {
-    every index in beat.members { slow.has(index) }
-  }
-
-  claim every beat in result {
-    not beat.members.is_empty() and is_light_enough(beat, excess)
-  }
-
-  if slow.size < fewest_searched { return [] }
-  timeline = Timeline(runs, excess, slow)
-  chosen =
-    choose(propose.candidates(timeline), timeline).filter(beat => not beat.members.is_empty())
-  beats = join_faint_parts(chosen.sorted_by(beat => beat.period), timeline)
-  beats.sorted_by(beat => -beat.members.keys().sum(index => F64(excess[index])))
 }

@@ -3,12 +3,12 @@
 // A quick beat is the stronger, and takes any slow run near one of its ticks. That can be half of a
 // slower job's runs, and the job then looks like an echo. But whatever a beat does, it does again a
 // whole number of its periods away. So the job's ticks are compared with those moments.
+import ../run { Micros }
 import ./beat { Beat }
 import ./burst { Burst }
 import ./candidate { Candidate }
 import ./evidence { Tally, evidence_needed }
 import ./limits { is_light }
-import ../run { Micros }
 import ./scale { Pair }
 import ./timeline { Timeline }
 

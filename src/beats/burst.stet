@@ -1,15 +1,15 @@
 // Every search gives its findings as bursts, one for each tick that slowed a run.
 
 // One job may slow several runs, up to this far apart.
-pub const burst_reach = 4
+internal const burst_reach = 4
 
 // The slow runs at one tick, and the evidence that they added. A steady timer's may begin `lead`
 // runs before the one in which the tick was seen.
 pub data Burst { first: Size, last: Size, evidence: F64 = 0, lead: Int = 0 }
 
-pub fn Burst.hit(self) -> Size { @first + @lead }
+internal fn Burst.hit(self) -> Size { @first + @lead }
 
-pub fn Burst.has_any(self, is_wanted: fn(Size) -> Bool) -> Bool {
+internal fn Burst.has_any(self, is_wanted: fn(Size) -> Bool) -> Bool {
   for index in @first..=@last {
     if is_wanted(index) { return true }
   }
@@ -18,7 +18,7 @@ pub fn Burst.has_any(self, is_wanted: fn(Size) -> Bool) -> Bool {
 }
 
 // Joins runs that are at most `reach` apart. The indexes are in rising order.
-pub fn bursts_of(indexes: [Size], reach: Size) -> List<Burst> {
+internal fn bursts_of(indexes: [Size], reach: Size) -> List<Burst> {
   var bursts = List<Burst>()
   for index in indexes {
     if edit bursts.last() is some(burst) and index - burst.last <= reach {

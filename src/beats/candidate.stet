@@ -1,7 +1,7 @@
 // What the searches find, before it's judged against the other findings.
-import ./burst { Burst }
 import ../ranks
 import ../run { Micros }
+import ./burst { Burst }
 import ./scale { Scale }
 import ./timeline { Timeline }
 

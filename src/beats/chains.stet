@@ -4,22 +4,22 @@
 // prediction that comes true is evidence, worth more the less likely it was by chance, and one that
 // doesn't is evidence against. This is a sequential likelihood ratio test, so chance alone takes a
 // chain's evidence up to e with a probability of about exp(-e) at most.
-import ./positions { Positions }
 import ./evidence as tally { evidence_needed }
+import ./positions { Positions }
 
 // How often a real beat is expected to show on one of its ticks.
 const hit_rate = 0.8
 
 // How many of the events that follow an event are tried as the next tick.
-pub const partners = 16
+internal const partners = 16
 
 // Returns the evidence that a chain among that many events needs, in one of that many searches.
-pub fn needed(searches: Int, events: Size) -> F64 {
+internal fn needed(searches: Int, events: Size) -> F64 {
   evidence_needed(F64(searches * events * min(partners, events)))
 }
 
 // The events to search, on a scale of time or of runs.
-pub data Series {
+internal data Series {
   events: Positions,
   chances: read Positions,  // where an event could have been, which is at the start of any run
   step: F64,                // the usual distance between chances
@@ -33,13 +33,13 @@ fn Series.tolerance(self, period: F64) -> F64 { @slack + @drift * period }
 fn Series.can_show(self, period: F64) -> Bool { period > 0 and period >= 4 * @tolerance(period) }
 
 // Two events that follow each other in a chain, the earlier first, and the ticks between them.
-pub type Hop = (Size, Size, Int)
+internal type Hop = (Size, Size, Int)
 
 // `hop` is how the chain got to the event, and is none for the event that it started from.
-pub data Link { event: Size, hop: Hop? = none, evidence: F64 = 0 }
+internal data Link { event: Size, hop: Hop? = none, evidence: F64 = 0 }
 
 // `ticks` is how many periods the chain was followed for, from one end to the other.
-pub data Chain { links: List<Link>, period: F64, ticks: Int = 1, evidence: F64 = 0 }
+internal data Chain { links: List<Link>, period: F64, ticks: Int = 1, evidence: F64 = 0 }
 
 fn count_within(positions: Positions, middle: F64, reach: F64) -> F64 {
   F64(positions.count_up_to(middle + reach) - positions.count_before(middle - reach))
@@ -138,7 +138,7 @@ const long_walk = 20
 
 // Returns the chains with at least that much evidence. They overlap, since a beat also gives chains
 // at multiples of its period.
-pub fn find(series: Series, least_evidence: F64) -> List<Chain> {
+internal fn find(series: Series, least_evidence: F64) -> List<Chain> {
   var chains = List<Chain>()
   var known = Set<Hop>()
   for first in 0..series.events.all.size {

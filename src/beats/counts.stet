@@ -6,8 +6,8 @@
 import ./burst { Burst, bursts_of }
 import ./candidate { Candidate, Kind }
 import ./chains { Chain, Series }
-import ./positions { Positions }
 import ./evidence as tally { Tally }
+import ./positions { Positions }
 import ./timeline { Tier, Timeline, fewest_searched }
 
 // A count that never misses in this many ticks may make up for having little evidence in each.

@@ -1,9 +1,9 @@
 // Decides what to make of the ticks that were too heavy or too long for their beat.
+import ../ranks
 import ./beat { Beat }
 import ./burst { Burst, bursts_of }
 import ./candidate { Candidate }
 import ./evidence { Tally, evidence_needed }
-import ../ranks
 import ./timeline { Timeline }
 
 // Fewer heavy ticks than this don't keep coming.

@@ -1,6 +1,6 @@
 // Decides whether a run is too heavy or too late to be put down to a beat.
-import ./burst { Burst }
 import ../run { Micros }
+import ./burst { Burst }
 import ./timeline { Timeline }
 
 // A beat doesn't explain a run that lost over this many times what its ticks usually cost.

@@ -2,6 +2,7 @@
 import random
 import ./beat { Beat }
 import ../run { Micros, Run }
+import ./search
 
 // `planted` has the runs that were slowed on purpose, and not at random.
 pub data Trial { runs: List<Run>, planted: List<Size>, beats: List<Beat> }
@@ -53,7 +54,7 @@ fn Draft.trial(self, typical: Micros) -> Trial {
   Trial {
     runs: @runs,
     planted: indexes.filter(index => @roles[index] is :planted),
-    beats: beat.find(@runs, excess, indexes.filter(index => @roles[index] is not :typical)),
+    beats: search.find(@runs, excess, indexes.filter(index => @roles[index] is not :typical)),
   }
 }
 

@@ -2,14 +2,14 @@
 //
 // A binary search of them all mostly waits for memory. So they're divided into as many even cells
 // as there are positions, and only one cell is searched.
-pub type Positions {
-  pub readonly all: List<F64>,
+internal type Positions {
+  internal readonly all: List<F64>,
   from: F64,
   cells_per_unit: F64,
   before_cell: List<Size>,  // how many are in the cells before each, and then how many in all
 }
 
-pub fn Positions.new(take all: List<F64>) -> Positions {
+internal fn Positions.new(take all: List<F64>) -> Positions {
   (from, length) = if all is [first, .., last] { (first, last - first) } else { (0.0, 0.0) }
   cells_per_unit = F64(all.size) / max(length, 1.0)
   var positions = Positions { all, from, cells_per_unit, before_cell: [] }
@@ -31,12 +31,12 @@ fn Positions.count_while(self, at: F64, is_counted: fn(F64) -> Bool) -> Size {
   first + @all[first..@before_cell[cell + 1]].partition_point(is_counted)
 }
 
-pub fn Positions.count_before(self, at: F64) -> Size { @count_while(at, each => each < at) }
+internal fn Positions.count_before(self, at: F64) -> Size { @count_while(at, each => each < at) }
 
-pub fn Positions.count_up_to(self, at: F64) -> Size { @count_while(at, each => each <= at) }
+internal fn Positions.count_up_to(self, at: F64) -> Size { @count_while(at, each => each <= at) }
 
 // Returns the index of the one that's nearest, or the later of two.
-pub fn Positions.nearest(self, at: F64) -> Size {
+internal fn Positions.nearest(self, at: F64) -> Size {
   require not @all.is_empty()
 
   next = @count_before(at)

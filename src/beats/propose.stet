@@ -4,8 +4,8 @@ import ./burst { Burst, burst_reach, bursts_of }
 import ./candidate { Candidate }
 import ./chains { Series }
 import ./counts
-import ./positions { Positions }
 import ./evidence { evidence_needed }
+import ./positions { Positions }
 import ./timeline { Tier, Timeline }
 import ./timers
 

@@ -1,8 +1,8 @@
 // One session, in the shape that every part of the search reads.
-import ./burst { Burst }
-import ./positions { Positions }
 import ../ranks
 import ../run { Micros, Run }
+import ./burst { Burst }
+import ./positions { Positions }
 
 // Some of the session's slow runs, to go through in order or to look up.
 internal type Tier {

@@ -10,10 +10,10 @@
 part pairs
 
 import math { tau }
-import ./burst { Burst }
-import ./positions { Positions }
 import ../ranks
+import ./burst { Burst }
 import ./evidence as tally { Tally }
+import ./positions { Positions }
 import ./timeline { Tier, Timeline }
 
 // Fewer ticks than this are left to the chains.
@@ -474,7 +474,7 @@ fn Track.bursts(self, fit: Fit) -> List<Burst> {
 
 // `strength` is for competing with chains. A hit is worth a little more than in a count of runs,
 // which `is_count` has ruled out, and a miss costs just enough to break a tie.
-pub data Timer { period: F64, bursts: List<Burst>, evidence: F64, strength: F64 }
+internal data Timer { period: F64, bursts: List<Burst>, evidence: F64, strength: F64 }
 
 fn Track.timer(self, fit: Fit) -> Timer {
   [first, .., last] = fit.ticks else panic("a stretch begins and ends with a hit")
@@ -491,7 +491,7 @@ fn Track.timer(self, fit: Fit) -> Timer {
 }
 
 // Returns the hits that a beat accounts for. A much heavier run may be another timer's too.
-pub fn explained_among(hits: [Size], timeline: Timeline) -> List<Size> {
+internal fn explained_among(hits: [Size], timeline: Timeline) -> List<Size> {
   usual = ranks.median(hits.map(index => timeline.excess[index]))
   hits.filter(index => timeline.excess[index] <= 2 * usual)
 }
@@ -539,7 +539,7 @@ fn Finder.try_peaks(edit self, size: Size, edit explained: Set<Size>) {
 //
 // `explained` gains the runs that the spectrum's grids account for. Those in it aren't paired,
 // which would only find every multiple of their period.
-pub fn find(
+internal fn find(
   timeline: Timeline,
   tier: Tier,
   least_evidence: F64,
