@@ -1,6 +1,7 @@
 // Every search gives its findings as bursts, one for each tick that slowed a run.
 
-// One job may slow several runs, up to this far apart.
+// Trial: one job may slow several runs, up to this far apart. With less, such a job is found in
+// pieces. With more, a quick beat's ticks run together.
 internal const burst_reach = 4
 
 // The slow runs at one tick, and the evidence that they added. A steady timer's may begin `lead`

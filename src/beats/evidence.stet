@@ -1,7 +1,7 @@
 // Weighs what was seen against chance. Evidence is the log of how much likelier it is with a beat
 // than without.
 
-// The chance that a session of random slowdowns is said to have a beat is at most about this.
+// Rule: a session of random slowdowns is said to have a beat with at most about this chance.
 const false_alarm_rate = 0.01
 
 // The more periods a search tries, the more evidence each needs.

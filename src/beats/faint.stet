@@ -4,9 +4,18 @@ import ./chains
 import ./limits { is_light }
 import ./timeline { Timeline }
 
-// A faint stretch's period is a multiple of its beat's, to within this share of the shorter one. A
-// share of the longer one would let almost any long period pass for a multiple.
+// Trial: a faint stretch's period is a multiple of its beat's, to within this share of the shorter
+// one. Twice this share of unrelated periods pass too, and with less, a stretch is listed by
+// itself.
 const faint_margin = 0.04
+
+// Derived: a chain pairs each event with that many of the next, so it can find a beat again at up
+// to that multiple of its period. With less, such a chain would be listed by itself. With more, a
+// rare job of its own would be joined.
+const greatest_multiple = F64(chains.partners)
+
+// Rule: a faint stretch is at most this many times as heavy as its beat. A heavier one is a job.
+const heaviest_part = 2
 
 // Where a beat is faint, only every second or third tick may show, and where it keeps breaking up,
 // a chain at a multiple of its period may outlast it. Such a stretch is about as light as the beat,
@@ -14,10 +23,10 @@ const faint_margin = 0.04
 fn is_faint_part_of(part: Beat, whole: Beat, timeline: Timeline) -> Bool {
   multiple = (part.period / whole.period).round()
   part.scale is :time
-    and 2 <= multiple <= F64(chains.partners)
+    and 2 <= multiple <= greatest_multiple
     and whole.scale is :time
     and (part.period - multiple * whole.period).abs() <= faint_margin * whole.period
-    and part.run_cost(timeline) <= 2 * whole.run_cost(timeline)
+    and part.run_cost(timeline) <= heaviest_part * whole.run_cost(timeline)
     and 2 * part.members.count(index => whole.covers(index, timeline)) < part.members.size
 }
 

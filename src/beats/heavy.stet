@@ -4,10 +4,31 @@ import ./beat { Beat }
 import ./burst { Burst, bursts_of }
 import ./candidate { Candidate }
 import ./evidence { Tally, evidence_needed }
+import ./ratio { Ratio, is_over, is_under }
 import ./timeline { Timeline }
 
-// Fewer heavy ticks than this don't keep coming.
+// Rule: fewer heavy ticks than this don't keep coming.
 const fewest_heavy = 3
+
+// Rule: heavy ticks keep coming if they'd cost the beat over this share of its ticks. It's a little
+// under the tenth of its runs that a timer may lose.
+const most_lost_ticks = Ratio(1, 12)
+
+// Trial: other slow stretches count toward chance if they lost this share of a usual heavy burst.
+// If it were lower, light noise would hide real heavy ticks. If higher, chance ones would pass.
+const least_alike_loss = Ratio(1, 2)
+
+// Derived: a tick is seen from the run that it falls in or the next, so two may begin near it.
+const runs_near_tick = 2.0
+
+// Trial: far more than chance is over this many times as many, and then this many more. With less,
+// a beat would take heavy runs that only happened at its ticks. With more, it would leave its own.
+const times_chance = 3.0
+const beyond_chance = 1.0
+
+// Trial: about how many ways a series of heavy ticks has to end. With fewer, ticks that are heavy
+// at random would get a period. With more, a short series that has one would be missed.
+const series_endings = 10.0
 
 // Whether most of the candidate's bursts that no beat has were left out of this one.
 internal fn is_mostly_left_by(candidate: Candidate, beat: Beat, unclaimed: Set<Size>) -> Bool {
@@ -41,8 +62,8 @@ internal fn is_heavy_period_of(candidate: Candidate, beat: Beat, timeline: Timel
     events: beat.count_ticks(heavy, timeline),
   }
 
-  // Any two of the heavy ticks could have set the period, and the series has ten or so ways to end.
-  needed = evidence_needed(10 * F64(beat.left_out.size).powi(2))
+  // Any two of the heavy ticks could have set the period.
+  needed = evidence_needed(series_endings * F64(beat.left_out.size).powi(2))
   others = all.without(own)
   others.chances > 0 and own.rate() > others.rate() and own.evidence_against(others) >= needed
 }
@@ -70,16 +91,16 @@ fn keeps_having(beat: Beat, heavy: [Burst], unclaimed: Set<Size>, timeline: Time
   if heavy.size < fewest_heavy { return false }
   ticks = beat.count_ticks(beat.members.keys().sorted(), timeline)
   lost = heavy.count(burst => not burst.has_any(index => beat.members.has(index)))
-  if lost >= fewest_heavy and 12 * lost > ticks { return true }
+  if lost >= fewest_heavy and is_over(lost, most_lost_ticks, ticks) { return true }
 
   usual_loss = ranks.median(heavy.map(burst => timeline.loss_in(burst)))
-  alike =
-    bursts_of(unclaimed.keys().sorted(), 1).count(each => 2 * timeline.loss_in(each) >= usual_loss)
+  alike = bursts_of(unclaimed.keys().sorted(), 1).count(each => {
+    not is_under(timeline.loss_in(each), least_alike_loss, usual_loss)
+  })
 
-  // Two runs may begin near each tick.
-  by_chance = F64(alike) * 2 * F64(ticks) / F64(timeline.runs.size)
+  by_chance = F64(alike) * runs_near_tick * F64(ticks) / F64(timeline.runs.size)
   begun = heavy.count(burst => burst.evidence > 0)
-  begun >= fewest_heavy and F64(begun) > 3 * by_chance + 1
+  begun >= fewest_heavy and F64(begun) > times_chance * by_chance + beyond_chance
 }
 
 // Returns the bursts that the beat still has runs left out of, if such bursts keep coming.

@@ -4,8 +4,25 @@ import ./beside { Rival, is_slower, line_above }
 import ./burst { Burst }
 import ./candidate { Candidate }
 import ./heavy { is_heavy_period_of, is_mostly_left_by }
+import ./ratio { Ratio, is_over }
 import ./scale { is_near }
 import ./timeline { Timeline }
+
+// Trial: an echo's burst may begin with this many stray runs, just ahead of a stronger beat's. With
+// fewer, a long session gets false beats at multiples of a period. With more, a job that begins
+// just before another's tick would pass for its echo.
+const most_leading_strays = 2
+
+// Trial: a candidate leans on a quicker beat that holds over this share of its bursts. If it were
+// higher, a grid at half a job's period could fill its other ticks from that beat, and be listed.
+// If lower, a timer that often skips could be dropped for the ticks that it shares by chance.
+const leaning_share = Ratio(1, 4)
+
+// Trial: a fitted grid is a fraction of the true period if over this share of its gaps are one of
+// these multiples. A lower share would drop timers that skip ticks, and a higher one would list
+// some at a half, a third or a quarter of their period.
+const nearly_all_gaps = Ratio(5, 6)
+const true_multiples = [2.0, 3.0, 4.0]
 
 internal type Role =
   | founder  // It begins a beat of its own.
@@ -28,18 +45,22 @@ fn Contest.is_held(self, index: Size, burst: Burst) -> Bool {
   @rivals.any(rival => rival.holds(index, burst, @timeline))
 }
 
-// Whether the burst is a stronger beat's. It may begin with a stray run or two, just ahead of that
-// beat's. But a steady timer's burst has all the slow runs beside its tick, whoever slowed them.
+// Whether the burst is a stronger beat's. One that has strays anyway is judged by all of its runs,
+// and any other by how it begins.
 fn Contest.is_borrowed(self, burst: Burst) -> Bool {
   if @is_held(burst.first, burst) { return true }
-  last = if @candidate.kind.has_strays { burst.last } else { min(burst.last, burst.first + 2) }
+  if not @candidate.kind.has_strays {
+    opening = Burst { first: burst.first, last: min(burst.last, burst.first + most_leading_strays) }
+    return opening.has_any(index => @is_held(index, burst))
+  }
+
   var held = 0, free = 0
-  for index in burst.first..=last {
+  for index in burst.first..=burst.last {
     if @unclaimed.has(index) { free += 1 }
     if @is_held(index, burst) { held += 1 }
   }
 
-  held > if @candidate.kind.has_strays { free } else { 0 }
+  held > free
 }
 
 // An echo of a stronger beat, as at twice its period, has little evidence of its own.
@@ -56,18 +77,17 @@ fn Contest.may_include(self, beat: Beat) -> Bool {
     and (not @candidate.kind.is_fitted or is_near(multiple, beat.period, beat.scale))
 }
 
-// Whether a quicker beat holds over a quarter of the candidate's bursts.
 fn Contest.leans_on(self, rival: Rival) -> Bool {
-  bursts = @candidate.bursts
-  is_slower(@candidate, rival.beat, @timeline)
-    and 4 * bursts.count(burst => rival.holds(burst.first, burst, @timeline)) > bursts.size
+  if not is_slower(@candidate, rival.beat, @timeline) { return false }
+  held = @candidate.bursts.count(burst => rival.holds(burst.first, burst, @timeline))
+  is_over(held, leaning_share, @candidate.bursts.size)
 }
 
 // Whether most of its own bursts are two periods apart, with another beat's runs or nothing in
 // between.
 //
-// A steady timer has shown that it has the ticks in between too, unless many are a quicker beat's.
-// So it only counts if nearly all of its own bursts are two, three or four periods apart.
+// A fitted grid has shown that it has the ticks in between too, unless many are a quicker beat's.
+// So it only counts if nearly all of its own bursts are the same few periods apart.
 fn Contest.is_part_period(self) -> Bool {
   own = @candidate.bursts.filter(burst => @rivals.all(rival => {
     not rival.holds(burst.first, burst, @timeline) or @may_include(rival.beat)
@@ -82,7 +102,9 @@ fn Contest.is_part_period(self) -> Bool {
   is_doubled = 2 * gaps.count(gap => gap == 2) > places.size
   if not @candidate.kind.is_fitted { return is_doubled }
   if is_doubled and @rivals.any(rival => @leans_on(rival)) { return true }
-  [2.0, 3.0, 4.0].any(multiple => 6 * gaps.count(gap => gap == multiple) > 5 * places.size)
+  true_multiples.any(multiple => {
+    is_over(gaps.count(gap => gap == multiple), nearly_all_gaps, places.size)
+  })
 }
 
 // Whether it's only made of ticks that were too heavy for a rival, and have no period of their own.

@@ -3,11 +3,12 @@ import ../run { Micros }
 import ./burst { Burst }
 import ./timeline { Timeline }
 
-// A beat doesn't explain a run that lost over this many times what its ticks usually cost.
+// Rule: a beat doesn't explain a run that lost over this many times what its ticks usually cost.
+// The claims spell it out too.
 const heaviest_share = 5
 
-// Nor does it explain a run that starts after a tick has gone on for this many times its usual
-// length. Otherwise any slow stretch that began at a tick would be put down to the beat.
+// Rule: nor does it explain a run that starts after a tick has gone on for this many times its
+// usual length. Otherwise any slow stretch that began at a tick would be put down to the beat.
 const longest_share = 3
 
 // Whether ticks of that cost could account for what was lost.

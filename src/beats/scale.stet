@@ -41,7 +41,10 @@ internal fn Scale.pair_at(self, place: F64, timeline: Timeline) -> Pair? {
   }
 }
 
+// Rule: periods in time that are within this share of each other may be one beat's.
+const period_margin = 0.02
+
 internal fn is_near(period: F64, target: F64, scale: Scale) -> Bool {
-  margin = if scale is :time { 0.02 * target } else { 0.0 }
+  margin = if scale is :time { period_margin * target } else { 0.0 }
   (target - period).abs() <= margin
 }

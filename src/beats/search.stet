@@ -6,6 +6,12 @@
 //    new beat, more of an old one or neither, with the help of `beside` and `heavy`. `limits` says
 //    which runs are too heavy or too late for it.
 // 3. `faint` joins the stretches in which only some of a beat's ticks showed.
+//
+// The comment on each number that decides an answer begins with where the number comes from.
+// - "Rule": README.md or NOTES.md gives it to the user, so it can't move unless they do.
+// - "Derived": it follows from how runs are timed, or from another number.
+// - "Trial": nothing fixes it, and only made-up sessions vouch for it. If you move one, run
+//   slow/many_beats.py, since the gate has too few sessions to show a small loss.
 import ../run { Micros, Run }
 import ./beat { Beat, is_light_enough, shares_out }
 import ./faint { join_faint_parts }

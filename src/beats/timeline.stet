@@ -21,7 +21,8 @@ fn Tier.new(take indexes: List<Size>, run_count: Size) -> Tier {
 // The index may be outside the session.
 internal fn Tier.has(self, index: Int) -> Bool { @marks.get(index) == true }
 
-// Fewer runs than this can't show a period, so they aren't searched.
+// Trial: fewer runs than this can hardly show a period, so they aren't searched. With more, a rare
+// and heavy beat would get no tier to itself.
 internal const fewest_searched = 4
 
 internal type Timeline {
