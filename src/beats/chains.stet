@@ -7,10 +7,12 @@
 import ./evidence as tally { evidence_needed }
 import ./positions { Positions }
 
-// How often a real beat is expected to show on one of its ticks.
+// Trial: how often a real beat is expected to show on one of its ticks. If it were higher, a few
+// skipped ticks would end a chain. If lower, a chain at a fraction of the period would last.
 const hit_rate = 0.8
 
-// How many of the events that follow an event are tried as the next tick.
+// Trial: how many of the events that follow an event are tried as the next tick. With fewer, a beat
+// among other slow runs is missed. More take longer, and raise the evidence that a chain needs.
 internal const partners = 16
 
 // Returns the evidence that a chain among that many events needs, in one of that many searches.
@@ -29,8 +31,13 @@ internal data Series {
 
 fn Series.tolerance(self, period: F64) -> F64 { @slack + @drift * period }
 
-// Ticks need room between them, or any event would be near one. Every other run leaves just enough.
-fn Series.can_show(self, period: F64) -> Bool { period > 0 and period >= 4 * @tolerance(period) }
+// Derived: ticks need room between them, or any event would be near one. A count of every other run
+// has this many tolerances to a period, and has to show.
+const least_tolerances = 4.0
+
+fn Series.can_show(self, period: F64) -> Bool {
+  period > 0 and period >= least_tolerances * @tolerance(period)
+}
 
 // Two events that follow each other in a chain, the earlier first, and the ticks between them.
 internal type Hop = (Size, Size, Int)
@@ -61,6 +68,12 @@ fn Series.hit_evidence(self, tick: F64, period: F64) -> F64 {
   (hit_rate / min(by_chance, 1.0)).ln()
 }
 
+// Trial: a chain is given up at this evidence, or this far below its best. That's after two misses
+// at first, and after eight in a row once it's strong. Sooner breaks up a beat that skips, and
+// later takes longer.
+const worst_evidence = -3.0
+const worst_fall = 12.0
+
 // Carries a chain on past its last link, forward or backward, as far as makes it strongest. Each
 // tick is predicted from the latest hit, since a job that sleeps between bursts keeps to no grid.
 // It stops at a hop that's already `known`, or every stray event that's near a long chain would
@@ -73,8 +86,7 @@ fn Series.extend(self, edit chain: Chain, known: Set<Hop>) -> List<Link> {
   var period = chain.period, ticks = chain.ticks, evidence = chain.evidence
   var best_size = chain.links.size
 
-  // It gives up after two misses at first, and after eight in a row once the chain is strong.
-  while @can_show(period) and evidence > max(-3.0, chain.evidence - 12) {
+  while @can_show(period) and evidence > max(worst_evidence, chain.evidence - worst_fall) {
     tick += direction * period
     ticks += 1
     event = @event_at(tick, period) else {
@@ -111,6 +123,15 @@ fn ticks_in(gap: F64, period: F64) -> F64 { max((gap / period).round(), 1.0) }
 // Returns how far `gap` is from a whole number of periods.
 fn off_step(gap: F64, period: F64) -> F64 { (gap - (gap / period).round() * period).abs() }
 
+// Rule: a link is in step with two others nearby, to within the slack plus three times the usual
+// error in the chain's gaps.
+const fewest_in_step = 2
+const errors_allowed = 3.0
+
+// Trial: nearby is up to this many links to either side. With fewer, a stray or two would cost a
+// real link its place. With more, strays could vouch for each other.
+const links_nearby = 3
+
 // The drift lets a chain follow a job that keeps poor time, but it also lets a stray event stand in
 // for a tick that didn't show. So this keeps only the links that are in step with two others
 // nearby, about as closely as the chain's links usually are. Returns none if no chain is left.
@@ -118,13 +139,13 @@ fn Series.without_strays(self, chain: Chain) -> Chain? {
   places = chain.links.map(link => @events.all[link.event])
   gaps = List.filled_by(places.size - 1, i => places[i + 1] - places[i])
   usual_gap = middle_of(gaps.map(gap => gap / ticks_in(gap, chain.period)))
-  limit = @slack + 3 * middle_of(gaps.map(gap => off_step(gap, usual_gap)))
+  limit = @slack + errors_allowed * middle_of(gaps.map(gap => off_step(gap, usual_gap)))
 
   var links = List<Link>()
   for at, link in chain.links {
-    nearby = places[max(at - 3, 0)..min(at + 4, places.size)]  // This includes its own place.
+    nearby = places[max(at - links_nearby, 0)..min(at + 1 + links_nearby, places.size)]
     in_step = nearby.count(other => off_step(other - places[at], usual_gap) <= limit)
-    if in_step >= 3 { links.push(link) }
+    if in_step >= 1 + fewest_in_step { links.push(link) }  // It counts its own place too.
   }
 
   [first, .., last] = links else return none
@@ -132,8 +153,9 @@ fn Series.without_strays(self, chain: Chain) -> Chain? {
   Chain { ..chain, period: span / ticks_in(span, chain.period), links }
 }
 
-// If events are about as common as a beat's hits, a chain can go a long way with its evidence
-// neither rising nor falling. One that got this many links isn't tried again from each of them.
+// Trial: if events are about as common as a beat's hits, a chain can go a long way with its
+// evidence neither rising nor falling. One that got this many links isn't tried again from each of
+// them, which would take quadratic time.
 const long_walk = 20
 
 // Returns the chains with at least that much evidence. They overlap, since a beat also gives chains

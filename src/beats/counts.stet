@@ -10,11 +10,18 @@ import ./evidence as tally { Tally }
 import ./positions { Positions }
 import ./timeline { Tier, Timeline, fewest_searched }
 
-// A count that never misses in this many ticks may make up for having little evidence in each.
+// Rule: a count that never misses in this many ticks may make up for having little evidence in
+// each.
 const sure_ticks = 8
 
-// A chain with this much evidence is worth checking for that.
+// Trial: a chain with this much evidence is worth checking for that. With more, eight ticks of a
+// short period would be missed. With less, the search takes longer.
 const least_count_evidence = 5.0
+
+// Trial: a tick that shows without fitting is a sign of a timer that has slipped from the count,
+// and weighs this much. If it were nearer 0, timers would be listed in runs. If further, uneven
+// stretches would be listed in time.
+const slip_weight = -2.0
 
 // The runs of a period that are usually slow, counted from a tick. It `is_ragged` if most ticks
 // don't end just there.
@@ -70,15 +77,21 @@ fn Stretch.burst_at(self, tick: Int, period: Size, slow: Tier) -> Burst? {
 }
 
 // Returns the bursts at all of a chain's ticks, and past its ends for as long as the stretch shows.
-// Each has that evidence if it fits. One that shows without fitting is a sign of a timer that has
-// slipped from the count, and has twice as much against.
+// Each has that evidence if it fits.
 fn Stretch.bursts(self, ticks: [Size], period: Size, evidence: F64, slow: Tier) -> List<Burst> {
   var from = Int(ticks[0]), to = Int(ticks[ticks.size - 1]), bursts = List<Burst>()
   while @shows_at(from - period, slow) { from -= period }
   while @shows_at(to + period, slow) { to += period }
   for tick in from..=to by period {
     burst = @burst_at(tick, period, slow) else continue
-    weight = if @fits_at(tick, slow) { 1.0 } else if @shows_at(tick, slow) { -2.0 } else { 0.0 }
+    weight = if @fits_at(tick, slow) {
+      1.0
+    } else if @shows_at(tick, slow) {
+      slip_weight
+    } else {
+      0.0
+    }
+
     bursts.push(Burst { ..burst, evidence: weight * evidence })
   }
 

@@ -5,15 +5,27 @@
 // the ticks to either side. Nearly all are given up after three or four.
 part of timers
 
-// How often a timer is expected to show at a tick.
+// Trial: how often a timer is expected to show at a tick. If it were higher, one that often skips
+// would be given up. If lower, chance pairs would be followed for longer.
 const usual_hit_rate = 0.75
 
-// A pair is given up at these odds, or once they're this much worse than they've been.
+// Trial: a pair is given up at these odds, or once they're this much worse than they've been.
+// Giving up sooner loses timers that skip a few ticks, and later takes longer.
 const worst_odds = 0.07
 const worst_fall = 100.0
 
-// No more ticks than this are needed to propose a grid.
+// Trial: no more ticks than this are needed to propose a grid. More would only take longer.
 const most_ticks = 100
+
+// Trial: a window is widened by at most this much, since a hit in a very wide one would say
+// nothing.
+const most_widening = 1.7
+
+// Trial: the chance of a stray hit is held within these. With no floor, a few hits among rare
+// events would make up for any number of misses. The ceiling keeps a hit from counting against a
+// timer.
+const least_stray_chance = 0.07
+const most_stray_chance = 0.7
 
 // The least-squares line through some hits, each of which has a tick's number and a time.
 data Line { hits: F64 = 0, mean_tick: F64 = 0, mean_time: F64 = 0, spread: F64 = 0, rise: F64 = 0 }
@@ -31,10 +43,9 @@ fn Line.period(self) -> F64 { @rise / @spread }
 
 fn Line.time_of(self, tick: F64) -> F64 { @mean_time + (tick - @mean_tick) * @period() }
 
-// How many times wider a tick's window has to be, to allow for the line's error there. It's capped,
-// since a hit in a very wide window would say nothing.
+// How many times wider a tick's window has to be, to allow for the line's error there.
 fn Line.widening(self, tick: F64) -> F64 {
-  min((1 + 1 / @hits + (tick - @mean_tick).powi(2) / @spread).sqrt(), 1.7)
+  min((1 + 1 / @hits + (tick - @mean_tick).powi(2) / @spread).sqrt(), most_widening)
 }
 
 // `odds` is how much likelier its hits and misses are with a timer than without.
@@ -56,9 +67,7 @@ fn lead_from(events: Positions, first: Size, second: Size, width: F64) -> Lead {
     lead.last = max(lead.last, tick)
 
     reach = width * lead.line.widening(F64(tick)) / 2
-
-    // With no floor, a few hits among rare events would make up for any number of misses.
-    chance = (2 * reach * density).clamp(0.07, 0.7)
+    chance = (2 * reach * density).clamp(least_stray_chance, most_stray_chance)
     event = events.all[events.nearest(at)]
     if (event - at).abs() <= reach {
       lead.odds *= usual_hit_rate / chance
@@ -98,6 +107,30 @@ fn Lead.evidence(self, events: Positions, width: F64) -> F64 {
   if own.rate() > others.rate() { own.evidence_against(others) } else { 0.0 }
 }
 
+// Trial: any hit of a timer will do to begin with, so events are skipped: one more for each time
+// that this goes into the square root of their partners. If it were lower, all of a timer's hits
+// could be skipped. If higher, the search would take longer.
+const stride_divisor = 4
+
+// Trial: distant partners cost the most. Beyond this many events apart, they're only tried as far
+// as leaves room for this many ticks, which is a little under the fifty that are promised. Reaching
+// less far loses rare timers among many slow runs, and farther takes longer.
+const near_partners = 200
+const fewest_distant_ticks = 45
+
+// Derived: with fewer than this many windows to an event, most would have one anyway, so a hit says
+// nothing.
+const least_windows_per_event = 2.0
+
+// Trial: a lead needs only half of a timer's hits, since its grid is then followed further. With
+// more, a timer whose lead ends early would be missed. With fewer, many more grids would be tried.
+const fewest_lead_hits = F64(fewest_hits) / 2
+
+// Trial: a longer period has more grids for chance to pick from, so its evidence rises by the log
+// of its partners, divided by this. If it were higher, noise would get rare timers. If lower, real
+// ones would be missed.
+const distance_divisor = 3.0
+
 // Tries the pairs that are from `nearest` to twice that many events apart.
 fn Finder.try_pairs_apart(edit self, nearest: Size, edit explained: Set<Size>) {
   // A tick's run may just follow one that's slow by chance, so a stretch's second run counts too.
@@ -110,26 +143,23 @@ fn Finder.try_pairs_apart(edit self, nearest: Size, edit explained: Set<Size>) {
 
   events = Positions(indexes.map(index => @track.timeline.starts.all[index]))
   width = @track.window()
-
-  // Any hit of a timer will do to begin with, so where there are many partners, few events get
-  // them. Distant partners cost the most, and beyond a point they're only tried for 45 ticks or
-  // more.
-  stride = nearest.isqrt() / 4 + 1
-  farthest = min(2 * nearest, min(indexes.size / fewest_hits, 200 + indexes.size / 45))
+  stride = nearest.isqrt() / stride_divisor + 1
+  reach = min(indexes.size / fewest_hits, near_partners + indexes.size / fewest_distant_ticks)
+  farthest = min(2 * nearest, reach)
   tries = F64(indexes.size * nearest / stride + 1)
   for first in 0..indexes.size by stride {
     for second in first + nearest..min(first + farthest, indexes.size) {
       if explained.has(indexes[first]) { break }
+      period = events.all[second] - events.all[first]
+      if period < least_windows_per_event * width * F64(second - first) { continue }
 
-      // If most windows would have an event anyway, a hit says nothing.
-      if events.all[second] - events.all[first] < 2 * width * F64(second - first) { continue }
       lead = lead_from(events, first, second, width)
-      if 2 * lead.line.hits < F64(fewest_hits) or lead.odds < tries { continue }
+      if lead.line.hits < fewest_lead_hits or lead.odds < tries { continue }
       grid = Grid { origin: lead.line.time_of(0), period: lead.line.period() }
       if @is_known(grid, lead.span()) or lead.evidence(events, width) < tries.ln() { continue }
 
-      // A longer period has more grids for chance to pick from.
-      @try_grid(grid, lead.span(), @least_evidence + F64(nearest).ln() / 3, edit explained)
+      needed = @least_evidence + F64(nearest).ln() / distance_divisor
+      @try_grid(grid, lead.span(), needed, edit explained)
     }
   }
 }

@@ -9,16 +9,20 @@ import ./positions { Positions }
 import ./timeline { Tier, Timeline }
 import ./timers
 
-// A slowdown is only seen from the start of the run that it falls in, so the time between two is
-// uncertain by about this many runs.
+// Rule: a slowdown is only seen from the start of the run that it falls in, so the time between two
+// is uncertain by about this many runs.
 const slack = 1.5
 
-// What a link in time gains to make up for that slack, when it competes with a count of runs.
+// Trial: what a link in time gains to make up for that slack, when it competes with a count of
+// runs. With less, a timer would be listed as a count that fits it for a while.
 const handicap = 0.9
 
 // The searches for chains in time. `reach` joins slow runs into one burst if they're at most that
 // many runs apart. Joining finds a job that slows several runs, but lets a stray slow run hide the
 // start of one that doesn't.
+//
+// Trial: the tight drift is for a timer, and the loose one for a job that sleeps between ticks.
+// More drift leaves a hit less evidence, and less loses late ticks.
 table ChainSearch | drift: F64 | reach: Size {
   tight_runs      | 0.002      | 0
   tight_bursts    | 0.002      | burst_reach
@@ -59,14 +63,18 @@ fn chain_candidates(search: ChainSearch, timeline: Timeline, tiers: [Tier]) -> L
   found
 }
 
-// Each event stands for about this many of the grids that are tried.
+// Trial: each event stands for about this many of the grids that are tried. With fewer, noise would
+// get a timer too often. With more, short timers would be missed.
 const grids_per_event = 100
 
-// A steady timer is an echo if stronger beats have over this share of its hits, however many it
-// has.
+// Trial: a steady timer is an echo if stronger beats have over this share of its hits, however many
+// it has. If it were higher, a long session would list a beat's multiples. If lower, a timer that
+// shares every second tick would be dropped.
 const echo_share = 0.65
 
-// A count of runs with this many ticks isn't a timer that has yet to slip.
+// Trial: a count of runs with this many ticks isn't a timer that has yet to slip, so its runs
+// aren't paired. With fewer, such a timer could be listed in runs. With more, the search takes
+// longer.
 const long_count = 100
 
 fn steady_candidates(timeline: Timeline, tiers: [Tier], counted: [Candidate]) -> List<Candidate> {

@@ -14,20 +14,23 @@ import ../ranks
 import ./burst { Burst }
 import ./evidence as tally { Tally }
 import ./positions { Positions }
+import ./ratio { Ratio, is_over }
 import ./timeline { Tier, Timeline }
 
-// Fewer ticks than this are left to the chains.
+// Rule: a timer that slowed a run at fewer ticks than this is left to the chains.
 const fewest_hits = 20
 
-// How many of a timer's ticks have to show, of those that chance doesn't account for.
+// Trial: how many of a timer's ticks have to show, of those that chance doesn't account for. It's
+// under the half that's promised, to allow for hidden ticks. Lower lets in grids at a fraction of a
+// period.
 const least_hit_rate = 0.35
 
-// The most ticks after which a grid's hits are checked for repeating.
-const longest_pattern = 16
-
-// In runs: how short a period may be, and how widely the runs that a tick slows may start. The
-// period leaves room for the time between runs.
+// Trial: how short a period may be, in runs. It's under the four that are promised, which leaves
+// room for the time between runs. With less, hardly a run would start between two windows.
 const shortest_period = 2.3
+
+// Trial: how widely the runs that a tick slows may start, in runs. Narrower misses ticks, and wider
+// lets more chance runs in.
 const window_runs = 1.3
 
 // One tier of a session. An event is a run in the tier that follows one that isn't, so a slow
@@ -75,11 +78,16 @@ data Grid { origin: F64, period: F64 }
 
 fn Grid.nearest(self, at: F64) -> F64 { @origin + ((at - @origin) / @period).round() * @period }
 
-// Events at random have a power of 1 on average, and this much at one frequency in a hundred.
+// Derived: events at random have a power of 1 on average, and this much at one frequency in a
+// hundred.
 const least_power = 4.5
 
-// Returns the grids that these events are bunched on, by Rayleigh's test. Each has from eight ticks
-// among them to three for every event.
+// Trial: a block of events is tried for this many ticks or more, up to this many for each event. A
+// narrower range misses timers, and a wider one takes longer.
+const fewest_cycles = 8.0
+const most_cycles_per_event = 3.0
+
+// Returns the grids that these events are bunched on, by Rayleigh's test.
 fn proposals(events: [F64], shortest: F64) -> List<Grid> {
   span = Span { from: events[0], to: events[events.size - 1] }
   count = F64(events.size)
@@ -93,7 +101,7 @@ fn proposals(events: [F64], shortest: F64) -> List<Grid> {
 
   var points = List.filled(events.size, (1.0, 0.0)), cycles = 0.0
   var grids = List<Grid>(), last_power = 0.0, is_rising = false, last_sum = (0.0, 0.0)
-  while cycles <= min(3 * count, span.length() / shortest) {
+  while cycles <= min(most_cycles_per_event * count, span.length() / shortest) {
     var sum = (0.0, 0.0)
     for at, edit point in points {
       (x, y) = point
@@ -102,7 +110,7 @@ fn proposals(events: [F64], shortest: F64) -> List<Grid> {
     }
 
     power = (sum.0 * sum.0 + sum.1 * sum.1) / count
-    if is_rising and power <= last_power and last_power >= least_power and cycles >= 8 {
+    if is_rising and power <= last_power and last_power >= least_power and cycles >= fewest_cycles {
       period = span.length() / cycles
       grids.push(Grid {
         origin: span.middle() + period * last_sum.1.atan2(last_sum.0) / tau,
@@ -119,7 +127,8 @@ fn proposals(events: [F64], shortest: F64) -> List<Grid> {
   grids
 }
 
-// The weights of the events in each eighth of a window. They favor a grid that has them centered.
+// Trial: the weights of the events in each eighth of a window. They favor a grid that has them
+// centered.
 const weights = [2, 3, 4, 4, 4, 4, 3, 2]
 
 // Shifts and stretches the grid by up to `width` or so, to get the most events into windows of that
@@ -194,16 +203,26 @@ fn Fit.surplus(self, ticks: [Tick]) -> F64 {
 // The evidence that its windows have another rate than the time between them.
 fn Fit.evidence(self) -> F64 { tally_of(@ticks).evidence_against(@between) }
 
+// Trial: a stretch may fall this far short of the evidence that's needed, if it stands out from the
+// runs in a span this many times as long. If not, it needs this much more. Stricter values lose
+// timers of about fifty ticks, and looser ones give noise a beat too often.
+const evidence_forgiven = 4.0
+const surrounding_spans = 5.0
+const evidence_added = 2.0
+
 // A stretch is picked for how well it stands out, so noise gives one now and then, mostly where the
 // time between its ticks happens to be quiet. It takes much more evidence to rule that out, unless
 // the ticks stand out from the runs around the stretch too. The more events, the more stretches
-// there are to pick from. The margins come from made-up sessions.
+// there are to pick from.
 fn Track.is_convincing(self, fit: Fit, least_evidence: F64) -> Bool {
   needed = least_evidence + F64(@indexes.size).ln()
-  if fit.hits() < fewest_hits or fit.evidence() < max(least_evidence, needed - 4) { return false }
+  if fit.hits() < fewest_hits or fit.evidence() < max(least_evidence, needed - evidence_forgiven) {
+    return false
+  }
+
   seen = tally_of(fit.ticks)
-  others = @tally(around(fit.span.middle(), 5 * fit.span.length())).without(seen)
-  seen.evidence_against(others) >= needed or fit.evidence() >= needed + 2
+  others = @tally(around(fit.span.middle(), surrounding_spans * fit.span.length())).without(seen)
+  seen.evidence_against(others) >= needed or fit.evidence() >= needed + evidence_added
 }
 
 fn Fit.shows_often(self) -> Bool {
@@ -222,13 +241,18 @@ fn Track.ticks(self, grid: Grid, span: Span) -> List<Tick> {
   ticks
 }
 
+// Trial: the chance of a stray hit is held within these when a stretch is cut. With a lower floor,
+// one stray would outweigh many misses. With a higher ceiling, a hit would count for nothing.
+const least_chance = 0.02
+const most_chance = 0.25
+
 // Returns the stretch of the grid that looks most like a timer, if it shows often enough there.
 fn Track.best_stretch(self, grid: Grid, span: Span) -> Fit? {
   // A fit to a short span can shrink the period to nothing.
   if grid.period < shortest_period * @timeline.step { return none }
 
   ticks = @ticks(grid, span)
-  chance = (try @fit_of(grid, ticks)).chance().clamp(0.02, 0.25)
+  chance = (try @fit_of(grid, ticks)).chance().clamp(least_chance, most_chance)
   var first = 0, sum = 0.0, best = (0, 0), best_sum = 0.0
   for index, tick in ticks {
     if sum <= 0 {
@@ -317,6 +341,28 @@ fn Track.follow(self, grid: Grid, span: Span, known: [Trail]) -> Fit? {
   }
 }
 
+// Trial: the most ticks after which a grid's hits are checked for repeating. Two timers whose joint
+// pattern is longer can be listed as one that divides them both.
+const longest_pattern = 16
+
+// Trial: a pattern needs evidence of one for each of its places, and this much more. With less,
+// ticks that are skipped at random would make a pattern. With more, a short session's would be
+// missed.
+const pattern_evidence = 5
+
+// Trial: a place in a pattern shows if its surplus is over this share of the best place's, plus
+// this many times its scatter. If these were lower, stray runs would fill the empty places. If
+// higher, the places of a faint timer would look empty.
+const least_place_share = 0.1
+const least_place_scatters = 3.0
+
+// Derived: a timer is promised if most of its ticks show, so an overtone has no more than half.
+const overtone_share = Ratio(1, 2)
+
+// Derived: but a timer on every second tick and another on every third fill this share. With less,
+// they'd be listed as one. With more, a timer that skips ticks in a pattern would be dropped.
+const paired_overtone_share = Ratio(2, 3)
+
 // Whether the grid only takes in the ticks of slower timers. Its hits then repeat a pattern, which
 // has no more than half of its ticks, or has every second tick and a few of the others.
 fn Fit.is_overtone(self) -> Bool {
@@ -324,17 +370,19 @@ fn Fit.is_overtone(self) -> Bool {
     var places = List.filled(length, List<Tick>())
     for index, tick in @ticks { places[index % length].push(tick) }
     evidence = places.sum(ticks => tally_of(ticks).likelihood()) - tally_of(@ticks).likelihood()
-    if evidence < F64(length + 5) { continue }
+    if evidence < F64(length + pattern_evidence) { continue }
 
     most = places.map(ticks => @surplus(ticks)).max_by(surplus => surplus) else panic("it has two")
     var shown = [0, 0]  // at even places, and at odd ones
     for at, ticks in places {
       scatter = (F64(ticks.size) * @chance()).sqrt()
-      if @surplus(ticks) > 0.1 * most + 3 * scatter { shown[at % 2] += 1 }
+      least = least_place_share * most + least_place_scatters * scatter
+      if @surplus(ticks) > least { shown[at % 2] += 1 }
     }
 
     has_every_second = length % 2 == 0 and shown.has(length / 2)
-    if 6 * shown.sum() <= length * if has_every_second { 4 } else { 3 } { return true }
+    share = if has_every_second { paired_overtone_share } else { overtone_share }
+    if not is_over(shown.sum(), share, length) { return true }
   }
 
   false
@@ -354,6 +402,12 @@ fn commonest(values: [Int]) -> Int {
   for value in values { counts.increment(value) }
   counts.entry_list().max_by(entry => entry.value)?.key else panic("a fit has many hits")
 }
+
+// Trial: a count of runs may seem to slip this often, plus this many times what chance would give.
+// With less, a count among stray runs would be listed in time. With more, a timer that seldom slips
+// would be listed in runs.
+const slips_excused = 2.0
+const slips_per_chance = 2.0
 
 // If runs are even, a slowdown every few of them also keeps time. But a timer sooner or later slips
 // from one run to the next, and then has hits where a count of runs has no slow run.
@@ -377,18 +431,26 @@ fn Track.is_count(self, fit: Fit) -> Bool {
 
   // Among many slow runs, chance alone could excuse any number of slips.
   by_chance = fit.chance() * F64(fit.ticks.size - hits.size + slipped)
-  F64(slipped) <= 2 + 2 * by_chance and 2 * slipped < hits.size
+  F64(slipped) <= slips_excused + slips_per_chance * by_chance and 2 * slipped < hits.size
 }
 
-// A job's slow runs come up to this many runs apart. Any that come later are another job's.
+// Trial: a job's slow runs come up to this many runs apart. With less, it would lose its later
+// runs. With more, it would take another job's.
 const longest_lull = 6
+
+// Trial: a busy slice has this many times the quiet rate of slow runs, and at least this rate.
+// Slices need this much evidence of that. If any were lower, a timer would take the stray runs
+// beside its ticks. If higher, a job that takes turns with the command would lose some of its runs.
+const times_quiet = 3.0
+const least_busy_rate = 0.1
+const least_busy_evidence = 5.0
 
 // Returns how many of the first slices have far more slow runs than `quiet` of their runs. There
 // are `size` slices, and one that no run started in is none.
 fn busy_count(size: Size, quiet: F64, slice_at: fn(Int) -> Tally?) -> Size {
-  busy = max(3 * quiet, 0.1)
+  busy = max(times_quiet * quiet, least_busy_rate)
   if busy >= 1 { return 0 }
-  var sum = 0.0, best_sum = 5.0, count = 0
+  var sum = 0.0, best_sum = least_busy_evidence, count = 0
   for at in 0..size {
     if at > count + longest_lull { break }
     slice = slice_at(at) else continue
@@ -455,11 +517,14 @@ fn Track.burst_in(self, working: Span, next: F64) -> (Size, Size)? {
   (Size(first), Size(last))
 }
 
-// A stretch is cut at a few misses, so this looks on past its ends, for as many ticks in a row as
-// this timer would skip one time in a thousand.
+// Trial: a timer has ended once it skips as many ticks in a row as it would with this chance. If it
+// were higher, a timer would lose its last runs. If lower, it would take strays after its end.
+const ending_chance = 0.001
+
+// A stretch is cut at a few misses, so this looks on past its ends.
 fn Track.bursts(self, fit: Fit) -> List<Burst> {
   miss_rate = 1 - F64(fit.hits()) / F64(fit.ticks.size)
-  margin = if miss_rate > 0 { (0.001.ln() / miss_rate.ln()).floor() } else { 0.0 }
+  margin = if miss_rate > 0 { (ending_chance.ln() / miss_rate.ln()).floor() } else { 0.0 }
   span = around(fit.span.middle(), fit.span.length() + (2 * margin - 1) * fit.grid.period)
   part = @working_part(fit)
   hit_evidence = fit.evidence() / F64(fit.hits())
@@ -472,8 +537,13 @@ fn Track.bursts(self, fit: Fit) -> List<Burst> {
   })
 }
 
-// `strength` is for competing with chains. A hit is worth a little more than in a count of runs,
-// which `is_count` has ruled out, and a miss costs just enough to break a tie.
+// Trial: these make a hit worth a little more than in a count of runs, which `is_count` has ruled
+// out, and make a miss cost just enough to break a tie. If a hit were worth less, a count that fits
+// for a while would outrank the timer. If a miss cost more, so would a multiple of its period.
+const hit_worth = 0.9
+const miss_cost = 0.1
+
+// `strength` is for competing with chains.
 internal data Timer { period: F64, bursts: List<Burst>, evidence: F64, strength: F64 }
 
 fn Track.timer(self, fit: Fit) -> Timer {
@@ -486,14 +556,19 @@ fn Track.timer(self, fit: Fit) -> Timer {
       / (ticks - 1),
     bursts: @bursts(fit),
     evidence: fit.evidence(),
-    strength: hits * (0.9 * runs_per_event).ln() - 0.1 * (ticks - hits),
+    strength: hits * (hit_worth * runs_per_event).ln() - miss_cost * (ticks - hits),
   }
 }
 
-// Returns the hits that a beat accounts for. A much heavier run may be another timer's too.
+// Trial: a hit that lost over this many times the usual may be another timer's too. With more, a
+// rare timer would lose the ticks that it shares with a quick one. With less, the search takes
+// longer.
+const heaviest_explained = 2
+
+// Returns the hits that a beat accounts for.
 internal fn explained_among(hits: [Size], timeline: Timeline) -> List<Size> {
   usual = ranks.median(hits.map(index => timeline.excess[index]))
-  hits.filter(index => timeline.excess[index] <= 2 * usual)
+  hits.filter(index => timeline.excess[index] <= heaviest_explained * usual)
 }
 
 // The search of one track.
@@ -517,6 +592,10 @@ fn Finder.try_grid(
   explained.extend(explained_among(@track.hit_runs(fit), @track.timeline))
   if not @track.is_count(fit) { @timers.push(@track.timer(fit)) }
 }
+
+// Trial: a long block finds a timer among other events, and a short one finds a timer that doesn't
+// last.
+const block_sizes = [Size(80), 20]
 
 // Tries the peaks in the spectrum of each block of that many events.
 fn Finder.try_peaks(edit self, size: Size, edit explained: Set<Size>) {
@@ -548,8 +627,7 @@ internal fn find(
   track = Track(timeline, tier)
   var finder = Finder { track, least_evidence, trails: Trails(track.events) }
 
-  // A long block finds a timer among other events, and a short one finds a timer that doesn't last.
-  for size in [80, 20] { finder.try_peaks(size, edit explained) }
+  for size in block_sizes { finder.try_peaks(size, edit explained) }
   finder.try_pairs(copy explained)
   finder.timers
 }
