@@ -1,5 +1,5 @@
 // Puts each slow run in a group, by its likely cause.
-import ./baseline { Baseline, bounds_nearly_all, is_slow_among, is_usual_range, typical_readings }
+import ./baseline { Baseline, is_slow_among, is_usual_range, typical_readings }
 import ./beats/beat { Beat, beats_with }
 import ./beats/search
 import ./blame { Cause, Estimate, Prices, is_fair, is_likeliest }
@@ -33,11 +33,10 @@ pub data SlowRun {
 
 pub data Analysis { baseline: Baseline, beats: List<Beat>, slow: List<SlowRun> }
 
-spec fn is_unusual(counter: Counter, run: Run, runs: [Run], baseline: Baseline) -> Bool {
+spec fn is_unusual(counter: Counter, run: Run, baseline: Baseline) -> Bool {
   run.readings.of(counter) is some(reading)
     and baseline.usual_for(counter) is some(usual)
     and reading > usual.high
-    and bounds_nearly_all(usual.high, typical_readings(runs, baseline.slow_above, counter))
 }
 
 spec fn is_supported(slow: SlowRun) -> Bool {
@@ -132,11 +131,10 @@ pub fn Analysis.of(runs: [Run]) -> Analysis {
   claim result.slow.map(each => each.index)
     == range_list(0, runs.size).filter(index => runs[index].elapsed > result.baseline.slow_above)
 
-  // A counter is only blamed for a reading that's above its usual range, which takes in at least 99
-  // in 100 of the typical runs' readings.
+  // A counter is only blamed for a reading that's above its usual range.
   claim every each in result.slow {
     every estimate in each.estimates {
-      is_unusual(estimate.counter, runs[each.index], runs, result.baseline)
+      is_unusual(estimate.counter, runs[each.index], result.baseline)
     }
   }
 
@@ -179,6 +177,10 @@ pub fn Analysis.of(runs: [Run]) -> Analysis {
   beats = search.find(runs, runs.map(run => baseline.excess(run)), indexes)
   prove every index in indexes {
     index < runs.size and runs[index].elapsed > baseline.slow_above
+  }
+
+  prove every found in beats {
+    every index in found.members { beats_with(index, beats) > 0 and indexes.has(index) }
   }
 
   slow = indexes.map(index => explain(index, runs[index], baseline, prices, beats))

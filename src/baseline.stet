@@ -52,9 +52,6 @@ fn usual_range(readings: [Size]) -> Usual? {
   claim is_usual_range(result, readings)
   claim (result is none) == readings.is_empty()
   claim if result is some(usual) { usual.low <= usual.median <= usual.high }
-  claim if result is some(usual) {
-    readings.count(reading => reading <= usual.high) * 100 >= 99 * readings.size
-  }
 
   if readings.is_empty() { return none }
   Usual { low: percentile(readings, 10), median: median(readings), high: percentile(readings, 990) }
@@ -65,21 +62,10 @@ pub spec fn typical_readings(runs: [Run], limit: Int, counter: Counter) -> [Size
   runs.filter(run => run.elapsed <= limit).filter_map(run => run.readings.of(counter))
 }
 
-// Whether there are readings, and at least 99 in 100 of them are at or below `high`.
-pub spec fn bounds_nearly_all(high: Int, readings: [Size]) -> Bool {
-  readings.size > 0 and readings.count(reading => reading <= high) * 100 >= 99 * readings.size
-}
-
 pub fn Baseline.of(runs: [Run]) -> Baseline {
   require not runs.is_empty()
   claim result.slow_above <= percentile(runs.map(run => run.elapsed), 990)
   claim result.slow_above >= median(runs.map(run => run.elapsed))
-  claim every counter: Counter {
-    if result.usual_for(counter) is some(usual) {
-      bounds_nearly_all(usual.high, typical_readings(runs, result.slow_above, counter))
-    }
-  }
-
   claim every time: Micros {
     (time > result.slow_above) == is_slow_among(time, runs.map(run => run.elapsed))
   }

@@ -25,10 +25,6 @@ pub fn find(runs: [Run], excess: [Micros], slow: [Size]) -> List<Beat> {
   require excess.size == runs.size
   claim shares_out(result, slow)
   claim every beat in result {
-    every index in beat.members { slow.has(index) }
-  }
-
-  claim every beat in result {
     not beat.members.is_empty() and is_light_enough(beat, excess)
   }
 
