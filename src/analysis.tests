@@ -48,7 +48,7 @@ test "the rules hold in any session" (batches: Batches) {
 
 type Verdict = right | wrong(Text) | not_promised
 
-// Judges the beats of a session that has one neighbor, by rule 10 in NOTES.md.
+// Judges the beats of a session that has one neighbor, by rule 8 in NOTES.md.
 fn timer_verdict(machine: Machine, seed: Int) -> Verdict {
   session = machine.session(seed)
   analysis = Analysis.of(session.runs)
@@ -60,7 +60,7 @@ fn timer_verdict(machine: Machine, seed: Int) -> Verdict {
   if period < 4 * F64(analysis.baseline.elapsed) or ticks.size < 50 { return :not_promised }
   if 2 * ticks.count(slow => not slow.is_empty()) <= ticks.size { return :not_promised }
 
-  // If it never slips from one count of runs, rule 11 comes first.
+  // If it never slips from one count of runs, rule 9 comes first.
   firsts = ticks.filter_map(slow => slow.first())
   if firsts.all(index => (index - firsts[0]) % (firsts[1] - firsts[0]) == 0) {
     return :not_promised
@@ -120,7 +120,7 @@ fn stays_by_a_count(ticks: [List<Size>]) -> Bool {
   offsets[offsets.size - 1] - offsets[0] <= 2
 }
 
-// Judges the beats of a session that has a light neighbor and a slower one, by rule 18 in NOTES.md.
+// Judges the beats of a session that has a light neighbor and a slower one, by rule 8 in NOTES.md.
 fn slower_timer_verdict(machine: Machine, seed: Int) -> Verdict {
   session = machine.session(seed)
   if stays_by_a_count(session.delayed[1]) { return :not_promised }
