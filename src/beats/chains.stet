@@ -4,7 +4,7 @@
 // prediction that comes true is evidence, worth more the less likely it was by chance, and one that
 // doesn't is evidence against. This is a sequential likelihood ratio test, so chance alone takes a
 // chain's evidence up to e with a probability of about exp(-e) at most.
-import ./evidence as tally { evidence_needed }
+import ./evidence { evidence_needed }
 import ./positions { Positions }
 
 // Trial: how often a real beat is expected to show on one of its ticks. If it were higher, a few

@@ -6,7 +6,7 @@
 import ./burst { Burst, bursts_of }
 import ./candidate { Candidate, Kind }
 import ./chains { Chain, Series }
-import ./evidence as tally { Tally }
+import ./evidence { Tally }
 import ./positions { Positions }
 import ./timeline { Tier, Timeline, fewest_searched }
 

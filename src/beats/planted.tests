@@ -29,10 +29,10 @@ pub fn Trial.sizes(self) -> List<(F64, Int)> {
   @starts().map(((period, starts)) => (period, starts.size))
 }
 
-type Role = typical | noise | planted
+type Label = typical | noise | planted
 
 // A session as it's being made up.
-data Draft { runs: List<Run> = [], roles: List<Role> = [] }
+data Draft { runs: List<Run> = [], labels: List<Label> = [] }
 
 // A run starts 0.1 ms after the one before has ended.
 fn Draft.next_start(self) -> Micros {
@@ -40,11 +40,11 @@ fn Draft.next_start(self) -> Micros {
   last.started + last.elapsed + 100
 }
 
-fn Draft.add(edit self, elapsed: Micros, role: Role) { @add_at(@next_start(), elapsed, role) }
+fn Draft.add(edit self, elapsed: Micros, label: Label) { @add_at(@next_start(), elapsed, label) }
 
-fn Draft.add_at(edit self, started: Micros, elapsed: Micros, role: Role) {
+fn Draft.add_at(edit self, started: Micros, elapsed: Micros, label: Label) {
   @runs.push(Run { started, elapsed })
-  @roles.push(role)
+  @labels.push(label)
 }
 
 // A run's excess is its time over `typical`.
@@ -53,12 +53,12 @@ fn Draft.trial(self, typical: Micros) -> Trial {
   excess = @runs.map(run => Size(max(run.elapsed - typical, 0)))
   Trial {
     runs: @runs,
-    planted: indexes.filter(index => @roles[index] is :planted),
-    beats: search.find(@runs, excess, indexes.filter(index => @roles[index] is not :typical)),
+    planted: indexes.filter(index => @labels[index] is :planted),
+    beats: search.find(@runs, excess, indexes.filter(index => @labels[index] is not :typical)),
   }
 }
 
-fn role_of(is_planted: Bool, is_noise: Bool = false) -> Role {
+fn label_of(is_planted: Bool, is_noise: Bool = false) -> Label {
   if is_planted { :planted } else if is_noise { :noise } else { :typical }
 }
 
@@ -94,7 +94,7 @@ pub fn trial_by_plan(plan: Plan, seed: Int) -> Trial {
     }
 
     if is_planted { elapsed += 5000 }
-    draft.add(elapsed, role_of(is_planted, is_noise))
+    draft.add(elapsed, label_of(is_planted, is_noise))
   }
 
   draft.trial(typical: 1000)
@@ -105,7 +105,7 @@ pub fn trial_by_index(count: Size, is_slow: fn(Int) -> Bool) -> Trial {
   var rng = random.new(1), draft = Draft {}
   for index in 0..count {
     lost = if is_slow(index) { 10_000 } else { 0 }
-    draft.add(1000 + rng.below(50) + lost, role_of(lost > 0))
+    draft.add(1000 + rng.below(50) + lost, label_of(lost > 0))
   }
 
   draft.trial(typical: 1000)
@@ -117,7 +117,7 @@ pub fn trial_by_time(length_ms: Int, excess_at: fn(Int) -> Micros) -> Trial {
   for ms in 0..length_ms {
     // Uneven runs keep the count of runs from showing the beat.
     if excess_at(ms) == 0 and rng.below(5) == 0 { continue }
-    draft.add_at(ms * 1000, 100 + excess_at(ms), role_of(excess_at(ms) > 0))
+    draft.add_at(ms * 1000, 100 + excess_at(ms), label_of(excess_at(ms) > 0))
   }
 
   draft.trial(typical: 100)
@@ -130,7 +130,7 @@ pub fn trial_of_nested_counts(light: Int, heavy: Int, seed: Int) -> Trial {
   for index in 0..20 * heavy {
     lost = if index % heavy == 0 { 30_000 } else if index % light == 0 { 3000 } else { 0 }
     noise = if rng.below(50) == 0 { 5000 } else { 0 }
-    draft.add(1000 + lost + noise + rng.below(200), role_of(lost > 0, noise > 0))
+    draft.add(1000 + lost + noise + rng.below(200), label_of(lost > 0, noise > 0))
   }
 
   draft.trial(typical: 1000)

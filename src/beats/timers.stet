@@ -12,7 +12,7 @@ part pairs
 import math { tau }
 import ../ranks
 import ./burst { Burst }
-import ./evidence as tally { Tally }
+import ./evidence { Tally }
 import ./positions { Positions }
 import ./ratio { Ratio, is_over }
 import ./timeline { Tier, Timeline }
